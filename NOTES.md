@@ -1,0 +1,65 @@
+# Notes
+
+## Open questions
+- **Does "everyone" who reads the log include visitors?** Here it means every member. The log names
+  threads, and those are only for people who have signed in.
+- **What if fewer than three members are uninvolved?** Those who are take their seats, and the rest
+  are filled as soon as someone becomes free. Two matching votes still settle the case. If the whole
+  community has written in a thread, its case waits for a newcomer, and the post stays up.
+- **When has a juror failed to respond?** After two days, unless the stewards choose another time.
+- **Do stewards sit on juries?** No. They can see how many jurors have voted, which a juror mustn't.
+- **Should anyone be able to join?** They can for now, so one person with several addresses could
+  hold several seats. To admit people only by invitation, change share/joining.stet.
+
+## Rules that always hold
+
+### Who may see and do what
+- A **visitor** can join, sign in or reset a password, and sees nothing else.
+- A **member** reads the threads and the log, writes in their own name, and flags others' posts.
+- A **juror** is a member who was called to a case. They read the post in its thread, with the
+  flags' reasons and notes, and then vote or step aside.
+- A **steward** also sees which seats are waiting, replaces jurors who are late, sets the time to
+  vote, and invites or disables members. A steward can't choose a juror, vote, or hide a post.
+- An **admin** is a steward who also gives out roles.
+
+### Juries
+1. The author, anyone who flagged the post and anyone who has written in the thread never sit on its
+   jury. So a juror can't write in that thread while their case is open.
+2. A jury never has more than three members, and nobody is called to the same case twice.
+3. Each seat goes to someone who has served least, among those who could take it.
+4. Only a juror can cast their vote, and it can't be changed or taken away.
+5. Only a steward replaces a juror, and only one whose time has run out with no vote.
+6. A juror who was replaced, or who stepped aside, has no vote, even from a screen left open.
+7. Two matching votes settle a case, and nothing else does.
+8. A case is settled for good. Its outcome and its jury never change, and the post gets no new case.
+
+### Posts
+9. Nobody writes or flags in someone else's name.
+10. A post is never deleted, and never changes once it's been flagged.
+
+### Secrets
+11. Nobody is told who else is on a jury, how another juror voted, or who flagged a post. That goes
+    for stewards and admins too.
+12. A juror can't tell whether the others have voted until the case is settled.
+13. Only its author can read a hidden post.
+
+## Other rules
+- Ties between members who have served equally are broken by lot.
+- A turn counts from the moment that someone is called, even if the other two settle the case first.
+  It stops counting if they step aside or are replaced.
+- A juror who is late can still vote until a steward replaces them.
+- A juror isn't replaced while there's nobody to take the seat.
+- A replaced juror isn't called again until they say that they're back. Otherwise people who have
+  drifted away would always be first in line. Anyone can take such a break, and keeps their seats.
+- A juror who is disabled or made a steward gives up any seat in which they haven't voted.
+- A steward may replace a late juror in a case about their own post or flag, since they learn no
+  name and have no say in who comes next.
+- A case keeps the time to vote that applied when it opened. Each new juror gets all of that time.
+- A flagged post stays up, unmarked. Only its author, its flaggers, its jurors and the stewards are
+  told of an open case. Only jurors read a flag's note.
+- Further flags on a post join its case, and the log gives the first one's reason. A juror who flags
+  the post gives up their seat, and one who has voted can't flag it.
+- A member can flag five posts in any 24 hours, since each flag calls on three people.
+- Hiding a thread's first post hides its title too. The replies stay.
+- The log shows whether a vote was 2–0 or 2–1. It leaves out the author's name as well.
+- An author can edit a post until it's flagged or another post follows it.
