@@ -3,10 +3,19 @@
 @palette { color: #2f5d50; gray: warm }
 
 :root {
-  --font-heading: "Iowan Old Style", Charter, "Palatino Linotype", Georgia, serif;
+  --font-heading: "Iowan Old Style", Charter, "Palatino Linotype", Georgia, "Liberation Serif", serif;
   --font-size: 15px;
   --radius: 10px;
 }
+
+main.flow:not(.narrow) { max-width: 68rem }
+h1 { font-size: 2rem; line-height: 1.15; overflow-wrap: anywhere }
+h2 { font-size: 1.3rem }
+
+/* A column that's narrow enough for reading. */
+.reading { width: 100%; max-width: 46rem; margin-inline: auto; --gap: 1.25rem }
+.back { display: inline-flex; align-items: center; gap: .25rem; color: var(--muted-foreground); text-decoration: none }
+textarea[name=body] { min-height: 7rem }
 
 .own-account { display: flex; align-items: center; gap: .5rem; color: inherit; text-decoration: none }
 .own-account .wide-only { max-width: 10rem; overflow: hidden; text-overflow: ellipsis; white-space: nowrap }

@@ -1,8 +1,34 @@
 // Writing in the forum.
 part of state
 
-pub fn State.start_thread(edit self, edit tx: Tx, title: Title) -> Text {
-  id = tx.new_id()
-  @threads.insert(id, Thread { title, last_post_at: tx.now })
+fn State.thread(self, id: Str) -> Thread {
+  @threads.get(id) else fail calls.not_found("There's no such thread.")
+}
+
+fn State.post(self, id: Str) -> Post {
+  @posts.get(id) else fail calls.not_found("There's no such post.")
+}
+
+// Returns the new thread's id.
+pub fn State.start_thread(edit self, edit tx: Tx, title: Title, body: Body) -> Text {
+  (thread_id, first_post_id) = (tx.new_id(), tx.new_id())
+  @threads.insert(thread_id, Thread { title, first_post_id, last_post_at: tx.now })
+  @posts.insert(first_post_id, Post {
+    thread_id,
+    number: 1,
+    author_id: tx.user_id,
+    body,
+    written_at: tx.now,
+  })
+
+  thread_id
+}
+
+// Returns the new post's id.
+pub fn State.reply(edit self, edit tx: Tx, thread_id: Str, body: Body) -> Text {
+  thread = @thread(thread_id)
+  (id, number) = (tx.new_id(), @posts.count_by(it => it.thread, thread_id) + 1)
+  @posts.insert(id, Post { thread_id, number, author_id: tx.user_id, body, written_at: tx.now })
+  @threads.put(thread_id, Thread { ..thread, last_post_at: tx.now })
   id
 }

@@ -5,16 +5,18 @@ part posting
 part rules
 
 import calls
+import server/backend { User }
 import server/members
 import server/saved_state { Tx }
 import server/store
 import ./roles { Role }
-import ./rows { Thread, ThreadIndexes, Title, UserName }
+import ./rows { Body, Post, PostIndexes, Thread, ThreadIndexes, Title, UserName }
 
 pub type State {
   // By user id. Show these to others, and not email addresses.
   pub names: store.Table<Text, UserName> = store.Table(),
   threads: store.Table<Text, Thread, store.InMemory, ThreadIndexes> = store.Table(),
+  posts: store.Table<Text, Post, store.InMemory, PostIndexes> = store.Table(),
 }
 
 pub State is store.Tables
@@ -41,8 +43,9 @@ pub State is saved_state.Stored {
   // nothing is saved.
   fn rules(before: State, after: State, edit tx: Tx) {
     // A new table won't compile until it's listed here, as a reminder to give it rules.
-    State { names: _, threads: _ } = after
+    State { names: _, threads: _, posts: _ } = after
 
     people_rules(before, after, edit tx)
+    post_rules(before, after, edit tx)
   }
 }

@@ -1,0 +1,15 @@
+.post {
+  display: grid;
+  gap: .75rem;
+  padding: 1rem 1.25rem 1.25rem;
+  border: 1px solid var(--border);
+  border-radius: var(--radius);
+  background: var(--card);
+  scroll-margin-block: 6rem;
+}
+.post:target { border-color: var(--primary) }
+
+header { display: flex; align-items: center; gap: .65rem }
+header > div { display: flex; flex: 1; flex-wrap: wrap; align-items: baseline; gap: 0 .6rem; overflow-wrap: anywhere }
+
+.body { font-size: 1rem; line-height: 1.6; white-space: pre-wrap; overflow-wrap: anywhere }

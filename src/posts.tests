@@ -1,0 +1,52 @@
+import test_tabs { css }
+import server/scenarios { anonymous, becomes_true, wait }
+import ./account { joined }
+import ./main { play }
+import ./threads
+
+test "one member starts a thread, and sees another's reply arrive" with scenarios, test_tabs {
+  play(() => {
+    ann = joined("ann").open_tab("/")
+    ann.click("Start a thread")
+    ann.type("Title", "Bike racks")
+    ann.type("First post", "Where should they go?")
+    ann.click("Post thread")
+
+    bo = joined("bo").open_tab("/")
+    bo.click("Bike racks")
+    bo.type("Your reply", " ")
+    bo.click("Post reply")
+    expect bo.is_visible("Write something, in up to 5,000 characters.")
+    bo.type("Your reply", "By the library.")
+    bo.click("Post reply")
+    expect bo.value("Your reply") == ""
+
+    expect becomes_true(5s, () => ann.is_visible("By the library."))
+    expect ann.texts(css(".post b")) == ["ann", "bo"]
+    expect ann.texts(css(".post .body")) == ["Where should they go?", "By the library."]
+  })
+}
+
+test "a reply is posted once, whatever the network does" with scenarios, test_tabs {
+  play(() => {
+    ann = joined("ann")
+    id = ann.send(Server.threads.start("Bike racks", "Where?"))
+    tab = ann.open_tab("/threads/{id}")
+    tab.type("Your reply", "Anyone?")
+    tab.set_network(each(:lost_request(1), :lost_reply(1), :repeat(5s)))
+    tab.click("Post reply")
+    wait(45s)
+    expect tab.texts(css(".post .body")) == ["Where?", "Anyone?"]
+  })
+}
+
+test "a visitor can't read or reply, and nobody can reply to a missing thread" with scenarios {
+  play(() => {
+    ann = joined("ann")
+    id = ann.send(Server.threads.start("Bike racks", "Where?"))
+    expect anonymous().send(Server.posts.in_thread(id)) fails e and e.kind is :signed_out
+    expect anonymous().send(Server.posts.reply(id, "Hi")) fails e and e.kind is :signed_out
+    expect ann.send(Server.posts.reply("none", "Hi")) fails e
+      and e.message == "There's no such thread."
+  })
+}
