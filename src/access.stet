@@ -31,7 +31,7 @@ pub fn State.visible_post(self, user: User, id: Str) -> VisiblePost {
     id,
     thread_id: post.thread_id,
     number: post.number,
-    author: @names.get(post.author_id) else "",
+    author: @name_of(post.author_id),
     is_mine: post.author_id == user.id,
     written_at: post.written_at,
     body: post.body,

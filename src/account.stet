@@ -9,12 +9,12 @@ import ./state { database, State }
 
 pub type UserName = rows.UserName
 
-pub fn name_of(db: State, user_id: Str) -> Text { db.names.get(user_id) else "" }
+pub data Me { name: Text, role: Role, is_on_roster: Bool }
 
-export query my_name(user: User, db: State) -> Text { name_of(db, user.id) }
-
-export query is_staff(user: User) -> Bool { user.role >= Role.staff.rank() }
-export query is_admin(user: User) -> Bool { user.role >= Role.admin.rank() }
+export query me(user: User, db: State) -> Me {
+  profile = db.profiles.get(user.id) else panic("every account is added with a profile")
+  Me { name: profile.name, role: roles.with_rank(user.role), is_on_roster: profile.is_on_roster }
+}
 
 // The page calls this twice: the first call mails a code, and the second brings it. Without that, a
 // stranger could take someone's address, and be given their records by staff who go by it. The
@@ -32,7 +32,7 @@ export mutation join(
   if not anyone_may_join { fail calls.forbidden("You need an invitation to join.") }
   account_mail.check_can_send()
   backend.sign_up_with_code(edit session, email, password, code, database, (draft, user) => {
-    draft.state.names.insert(user.id, name)
+    draft.state.add_profile(edit draft.tx, user.id, name)
   })
 }
 

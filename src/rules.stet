@@ -1,12 +1,11 @@
 // The rules that every change has to follow. state.tests breaks each one on purpose.
 part of state
 
+fn is_by_steward(tx: Tx) -> Bool { tx.role >= Role.steward.rank() }
+
 fn people_rules(before: State, after: State, edit tx: Tx) {
-  only_own_name = after.names.all_changes(before.names, (id, _, _) => id == tx.user_id)
-  tx.guard_rule(
-    "only staff can set someone else's name",
-    only_own_name or tx.role >= Role.staff.rank(),
-  )
+  only_own = after.profiles.all_changes(before.profiles, (id, _, _) => id == tx.user_id)
+  tx.guard_rule("only a steward changes someone else's profile", only_own or is_by_steward(tx))
 }
 
 fn post_rules(before: State, after: State, edit tx: Tx) {

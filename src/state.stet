@@ -2,6 +2,7 @@
 // synced to a log on disk before the reply is sent.
 part access
 part posting
+part roster
 part rules
 
 import calls
@@ -10,11 +11,10 @@ import server/members
 import server/saved_state { Tx }
 import server/store
 import ./roles { Role }
-import ./rows { Body, Post, PostIndexes, Thread, ThreadIndexes, Title, UserName }
+import ./rows { Body, Post, PostIndexes, Profile, Thread, ThreadIndexes, Title, UserName }
 
 pub type State {
-  // By user id. Show these to others, and not email addresses.
-  pub names: store.Table<Text, UserName> = store.Table(),
+  pub profiles: store.Table<Text, Profile> = store.Table(),  // by account id
   threads: store.Table<Text, Thread, store.InMemory, ThreadIndexes> = store.Table(),
   posts: store.Table<Text, Post, store.InMemory, PostIndexes> = store.Table(),
 }
@@ -37,13 +37,13 @@ pub const store_options: saved_state.Options = saved_state.Options {
 pub State is saved_state.Stored {
   keeps_members = true
   keeps_jobs = true
-  staff_role = Role.staff.rank()  // The lowest rank for an export that takes `Staff`.
+  staff_role = Role.steward.rank()  // The lowest rank for an export that takes `Staff`.
 
   // This runs after every change, whichever mutation, job or sign-up made it. If a rule is broken,
   // nothing is saved.
   fn rules(before: State, after: State, edit tx: Tx) {
     // A new table won't compile until it's listed here, as a reminder to give it rules.
-    State { names: _, threads: _, posts: _ } = after
+    State { profiles: _, threads: _, posts: _ } = after
 
     people_rules(before, after, edit tx)
     post_rules(before, after, edit tx)

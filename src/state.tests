@@ -11,10 +11,11 @@ fn is_allowed(user_id: Str, role: Int = 0, make_edit: fn(edit State)) -> Bool {
   tx.broken_rule is none  // It's an Error, whose text() is the rule's message, or else its name.
 }
 
-test "only staff can set someone else's name" {
-  expect is_allowed("ann", current => current.names.put("ann", "Ann"))
-  expect not is_allowed("bo", current => current.names.put("ann", "Ann"))
-  expect is_allowed("bo", Role.staff.rank(), current => current.names.put("ann", "Ann"))
+test "only a steward changes someone else's profile" {
+  profile = Profile { name: "Ann", is_on_roster: false }
+  expect is_allowed("ann", db => db.profiles.put("ann", profile))
+  expect not is_allowed("bo", db => db.profiles.put("ann", profile))
+  expect is_allowed("bo", Role.steward.rank(), db => db.profiles.put("ann", profile))
 }
 
 fn post_by(author_id: Str) -> Post {

@@ -26,7 +26,7 @@ pub view VisitorLayout(children: view()) in Layout { <main class="flow narrow">c
 
 // Goes around the screens that need an account.
 pub view MemberLayout(children: view()) in Layout {
-  live name = await Server.account.my_name()
+  live me = await Server.account.me()
 
   task live { await Server.follow_changes() }
 
@@ -38,11 +38,16 @@ pub view MemberLayout(children: view()) in Layout {
           <Icon name={icons.messages_square}/>
           "Threads"
         </a>
+        if @me.role is not :member {
+          <a href="/people" aria-current={current_if(["people"])}>
+            <Icon name={icons.users}/>"People"
+          </a>
+        }
       </nav>
       <div class="row">
         <a class="own-account" href="/account" aria-label="Your account">
-          <Avatar name={@name}/>
-          <span class="wide-only">{@name}</span>
+          <Avatar name={@me.name}/>
+          <span class="wide-only">{@me.name}</span>
         </a>
         <button class="ghost small" on.click={Server.sign_out("/")}>"Sign out"</button>
       </div>

@@ -1,0 +1,18 @@
+// The roster is the members who can be called to a jury.
+part of state
+
+pub fn State.name_of(self, member_id: Str) -> Text { @profiles.get(member_id)?.name else "" }
+
+pub fn State.add_profile(edit self, edit tx: Tx, member_id: Str, name: UserName) {
+  @profiles.put(member_id, Profile { name, is_on_roster: false })
+  @follow_account(edit tx, member_id)
+}
+
+// Brings the roster up to date with someone's account. Call it after any change to that.
+pub fn State.follow_account(edit self, edit tx: Tx, member_id: Str) {
+  is_on_roster = tx.members.get(member_id) is some(account)
+    and account.role < Role.steward.rank()
+    and not account.invited
+    and not account.disabled
+  _ = @profiles.update(member_id, profile => { profile.is_on_roster = is_on_roster })
+}
