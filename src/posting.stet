@@ -1,14 +1,6 @@
 // Writing in the forum.
 part of state
 
-fn State.thread(self, id: Str) -> Thread {
-  @threads.get(id) else fail calls.not_found("There's no such thread.")
-}
-
-fn State.post(self, id: Str) -> Post {
-  @posts.get(id) else fail calls.not_found("There's no such post.")
-}
-
 // Returns the new thread's id.
 pub fn State.start_thread(edit self, edit tx: Tx, title: Title, body: Body) -> Text {
   (thread_id, first_post_id) = (tx.new_id(), tx.new_id())

@@ -1,5 +1,6 @@
 // The rows that the server saves. A form shows the message that follows each `where`.
 import server/store
+import ../share/terms { Reason, TimeToVote, Verdict }
 
 // ## People
 
@@ -35,5 +36,80 @@ pub PostIndexes is store.Indexes<Text, Post> {
   fn add_keys(edit self, _id: Text, post: Post) {
     @thread.add(post.thread_id)
     @writer.add((post.thread_id, post.author_id))
+  }
+}
+
+// ## Cases
+
+// A post has at most one case, which is open until it has an outcome. The log is made from these
+// rows, so they name nobody. `reason` is the first flag's.
+pub data Case {
+  thread_id: Text,
+  reason: Reason,
+  opened_at: Moment,
+  time_to_vote: TimeToVote,
+  outcome: Outcome? = none,
+}
+
+pub data Outcome { verdict: Verdict, votes_against: Int, settled_at: Moment }
+
+pub data CaseIndexes {
+  open_since: store.Index<Moment>,
+  open_in_thread: store.Index<Text>,
+  settled: store.Index<Moment>,
+}
+
+pub CaseIndexes is store.Indexes<Text, Case> {
+  fn add_keys(edit self, _post_id: Text, case: Case) {
+    if case.outcome is some(outcome) {
+      @settled.add(outcome.settled_at)
+    } else {
+      @open_since.add(case.opened_at)
+      @open_in_thread.add(case.thread_id)
+    }
+  }
+}
+
+// Flags and seats are saved under a post's id and a member's, so nobody has two in one case.
+pub type PostAndMember = (Text, Text)
+
+pub type Note = Text where it.char_count() <= 500, "Keep the note to 500 characters."
+
+pub data Flag { reason: Reason, note: Note, flagged_at: Moment }
+
+pub data FlagIndexes { flagger: store.Index<Text> }
+
+pub FlagIndexes is store.Indexes<PostAndMember, Flag> {
+  fn add_keys(edit self, key: PostAndMember, _flag: Flag) { @flagger.add(key.1) }
+}
+
+// A vote is a status, so a seat that was given up can't have one.
+pub type SeatStatus = waiting | voted(Verdict) | replaced | stepped_aside
+
+// `number` counts the jurors who have been called to the case. It lets a steward point to a seat
+// without knowing whose it is.
+pub data Seat { number: Int, due_at: Moment, status: SeatStatus = :waiting }
+
+pub fn Seat.is_held(self) -> Bool { @status is :waiting | :voted(_) }
+
+pub data SeatIndexes {
+  called: store.Index<Text>,    // by member
+  held_by: store.Index<Text>,   // by member
+  held_for: store.Index<Text>,  // by post
+  to_keep: store.Index<Text>,   // by post
+  to_hide: store.Index<Text>,   // by post
+}
+
+pub SeatIndexes is store.Indexes<PostAndMember, Seat> {
+  fn add_keys(edit self, key: PostAndMember, seat: Seat) {
+    (post_id, juror_id) = key
+    @called.add(juror_id)
+    if seat.is_held() {
+      @held_by.add(juror_id)
+      @held_for.add(post_id)
+    }
+
+    if seat.status is :voted(:keep) { @to_keep.add(post_id) }
+    if seat.status is :voted(:hide) { @to_hide.add(post_id) }
   }
 }

@@ -1,6 +1,7 @@
 // What the server saves, and the rules that it follows. Rows are held in memory, and each change is
 // synced to a log on disk before the reply is sent.
 part access
+part lookups
 part posting
 part roster
 part rules
@@ -10,13 +11,22 @@ import server/backend { User }
 import server/members
 import server/saved_state { Tx }
 import server/store
+import ../share/terms { Verdict }
 import ./roles { Role }
-import ./rows { Body, Post, PostIndexes, Profile, Thread, ThreadIndexes, Title, UserName }
+import ./rows {
+  Body, Case, CaseIndexes, Flag, FlagIndexes, Outcome, Post, PostAndMember, PostIndexes, Profile,
+  Seat, SeatIndexes, SeatStatus, Thread, ThreadIndexes, Title, UserName,
+}
 
+// Only this module's parts can touch a table that isn't `pub`. That hides its keys and indexes as
+// well as its rows, which matters because a seat's key says who the juror is.
 pub type State {
   pub profiles: store.Table<Text, Profile> = store.Table(),  // by account id
   threads: store.Table<Text, Thread, store.InMemory, ThreadIndexes> = store.Table(),
   posts: store.Table<Text, Post, store.InMemory, PostIndexes> = store.Table(),
+  cases: store.Table<Text, Case, store.InMemory, CaseIndexes> = store.Table(),  // by post id
+  flags: store.Table<PostAndMember, Flag, store.InMemory, FlagIndexes> = store.Table(),
+  seats: store.Table<PostAndMember, Seat, store.InMemory, SeatIndexes> = store.Table(),
 }
 
 pub State is store.Tables
@@ -43,9 +53,12 @@ pub State is saved_state.Stored {
   // nothing is saved.
   fn rules(before: State, after: State, edit tx: Tx) {
     // A new table won't compile until it's listed here, as a reminder to give it rules.
-    State { profiles: _, threads: _, posts: _ } = after
+    State { profiles: _, threads: _, posts: _, cases: _, flags: _, seats: _ } = after
 
     people_rules(before, after, edit tx)
     post_rules(before, after, edit tx)
+    impartiality_rules(before, after, edit tx)
+    seat_rules(before, after, edit tx)
+    verdict_rules(before, after, edit tx)
   }
 }

@@ -1,29 +1,150 @@
-// These tests break each rule in `State.rules` on purpose. The mutations never do, so nothing else
-// would notice if a rule were weakened or removed. The same works for a rule that you add.
+// These tests break each rule in rules.stet on purpose. The mutations never do, so nothing else
+// would notice if a rule were weakened or removed.
 
-// Returns whether the rules let `user_id` make this edit, after Ann has started a thread.
-fn is_allowed(user_id: Str, role: Int = 0, make_edit: fn(edit State)) -> Bool {
-  var before = State {}
-  before.posts.insert("p1", post_by("ann"))
-  var after = copy before, tx = saved_state.fake_tx(user_id, Moment.epoch(), role)
+const opening = Moment.epoch()
+const deadline = opening + 48h
+
+// Ann wrote the post "p", Bo replied, and Fay flagged it. Jo has voted to hide it, Kim is waiting,
+// and Rex was replaced, which leaves one seat empty. Una has had no part in it.
+fn open_case() -> State {
+  var db = State {}
+  for id in ["ann", "bo", "fay", "jo", "kim", "rex", "una"] {
+    db.profiles.put(id, Profile { name: "Someone", is_on_roster: true })
+  }
+
+  db.posts.put("p", post_by("ann"))
+  db.posts.put("reply", post_by("bo"))
+  db.cases.put("p", case_in("thread"))
+  add_flag(edit db, "fay")
+  set_seat(edit db, "jo", :voted(:hide))
+  set_seat(edit db, "kim", :waiting)
+  set_seat(edit db, "rex", :replaced)
+  db
+}
+
+fn post_by(author_id: Str, thread_id: Str = "thread") -> Post {
+  Post { thread_id, number: 1, author_id, body: "Hello", written_at: opening }
+}
+
+fn case_in(thread_id: Str) -> Case {
+  Case { thread_id, reason: :spam, opened_at: opening, time_to_vote: :two_days }
+}
+
+fn add_flag(edit db: State, member_id: Str) {
+  db.flags.put(("p", member_id), Flag { reason: :spam, note: "", flagged_at: opening })
+}
+
+fn set_seat(edit db: State, member_id: Str, status: SeatStatus) {
+  db.seats.put(("p", member_id), Seat { number: 1, due_at: deadline, status })
+}
+
+fn set_outcome(edit db: State, verdict: Verdict) {
+  outcome = Outcome { verdict, votes_against: 0, settled_at: opening }
+  db.cases.put("p", Case { ..case_in("thread"), outcome })
+}
+
+fn cast_deciding_vote(edit db: State) {
+  set_seat(edit db, "kim", :voted(:hide))
+  set_outcome(edit db, :hide)
+}
+
+// Returns whether the rules let `user_id` make this edit. The user called "steward" is one.
+fn is_allowed(
+  user_id: Str,
+  before: State = open_case(),
+  now: Moment = opening,
+  make_edit: fn(edit State),
+) -> Bool {
+  role: Role = if user_id == "steward" { :steward } else { :member }
+  var after = copy before, tx = saved_state.fake_tx(user_id, now, role.rank())
   make_edit(edit after)
   saved_state.run_rules(before, after, edit tx)
-  tx.broken_rule is none  // It's an Error, whose text() is the rule's message, or else its name.
+  tx.broken_rule is none
 }
 
 test "only a steward changes someone else's profile" {
   profile = Profile { name: "Ann", is_on_roster: false }
-  expect is_allowed("ann", db => db.profiles.put("ann", profile))
+  expect is_allowed(each("ann", "steward"), db => db.profiles.put("ann", profile))
   expect not is_allowed("bo", db => db.profiles.put("ann", profile))
-  expect is_allowed("bo", Role.steward.rank(), db => db.profiles.put("ann", profile))
 }
 
-fn post_by(author_id: Str) -> Post {
-  Post { thread_id: "t1", number: 1, author_id, body: "Hello", written_at: Moment.epoch() }
-}
-
-test "nobody writes in someone else's name, and no post is deleted" {
+test "nobody writes or flags in someone else's name" {
   expect is_allowed("bo", db => db.posts.put("new", post_by("bo")))
   expect not is_allowed("bo", db => db.posts.put("new", post_by("ann")))
-  expect not is_allowed("ann", db => db.posts.remove("p1"))
+  expect is_allowed("bo", db => add_flag(edit db, "bo"))
+  expect not is_allowed("bo", db => add_flag(edit db, "una"))
+}
+
+test "no post, flag, case or seat is deleted" {
+  user_id = each("ann", "fay", "kim", "steward")
+  expect not is_allowed(user_id, db => db.posts.remove("p"))
+  expect not is_allowed(user_id, db => db.flags.remove(("p", "fay")))
+  expect not is_allowed(user_id, db => db.cases.remove("p"))
+  expect not is_allowed(user_id, db => db.seats.remove(("p", "kim")))
+}
+
+test "the author, a flagger and a writer in the thread aren't called" {
+  expect is_allowed("steward", db => set_seat(edit db, "una", :waiting))
+  involved = each("ann", "bo", "fay")
+  expect not is_allowed("steward", db => set_seat(edit db, involved, :waiting))
+}
+
+test "a juror can't become involved" {
+  juror = each("jo", "kim")
+  expect not is_allowed(juror, db => db.posts.put("new", post_by(juror)))
+  expect not is_allowed(juror, db => add_flag(edit db, juror))
+  expect is_allowed(juror, db => db.posts.put("new", post_by(juror, "elsewhere")))
+  expect is_allowed("rex", db => db.posts.put("new", post_by("rex")))
+  expect not is_allowed(juror, db => db.cases.put("p", case_in("elsewhere")))
+}
+
+test "a jury has no fourth member" {
+  expect not is_allowed("steward", db => {
+    set_seat(edit db, "una", :waiting)
+    set_seat(edit db, "vic", :waiting)
+  })
+}
+
+test "a vote is its juror's own, and is final" {
+  expect is_allowed("kim", db => set_seat(edit db, "kim", :voted(:keep)))
+  expect not is_allowed("steward", db => set_seat(edit db, "kim", :voted(:keep)))
+  expect not is_allowed("una", db => set_seat(edit db, "una", :voted(:keep)))
+  expect not is_allowed("jo", db => set_seat(edit db, "jo", :voted(:keep)))
+  expect not is_allowed("steward", now: deadline, db => set_seat(edit db, "jo", :replaced))
+}
+
+test "a juror is only replaced by a steward, once they're late" {
+  expect is_allowed("steward", now: deadline, db => set_seat(edit db, "kim", :replaced))
+  expect not is_allowed("steward", now: deadline - 1ms, db => set_seat(edit db, "kim", :replaced))
+  expect not is_allowed("ann", now: deadline, db => set_seat(edit db, "kim", :replaced))
+  expect not is_allowed("steward", db => set_seat(edit db, "kim", :stepped_aside))
+  expect not is_allowed("steward", db => db.seats.put(("p", "kim"), Seat {
+    number: 1,
+    due_at: opening,
+  }))
+}
+
+test "a replaced juror can't vote or come back" {
+  expect not is_allowed("rex", db => set_seat(edit db, "rex", :voted(:keep)))
+  expect not is_allowed("steward", db => set_seat(edit db, "rex", :waiting))
+}
+
+test "two matching votes settle a case, and nothing else does" {
+  expect is_allowed("kim", cast_deciding_vote)
+  expect not is_allowed("kim", db => set_seat(edit db, "kim", :voted(:hide)))
+  verdict = each(Verdict.keep, Verdict.hide)
+  expect not is_allowed("steward", db => set_outcome(edit db, verdict))
+  expect not is_allowed("kim", db => {
+    set_seat(edit db, "kim", :voted(:keep))
+    set_outcome(edit db, verdict)
+  })
+}
+
+test "a case is settled for good" {
+  var settled = open_case()
+  set_seat(edit settled, "una", :waiting)
+  cast_deciding_vote(edit settled)
+  expect not is_allowed("steward", before: settled, db => db.cases.put("p", case_in("thread")))
+  expect not is_allowed("una", before: settled, db => set_seat(edit db, "una", :voted(:keep)))
+  expect is_allowed("jo", before: settled, db => db.posts.put("new", post_by("jo")))
 }

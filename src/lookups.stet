@@ -1,0 +1,34 @@
+// Facts that State's other parts share. Many are secret, so none of these is `pub`.
+part of state
+
+fn State.thread(self, id: Str) -> Thread {
+  @threads.get(id) else fail calls.not_found("There's no such thread.")
+}
+
+fn State.post(self, id: Str) -> Post {
+  @posts.get(id) else fail calls.not_found("There's no such post.")
+}
+
+fn State.is_on_roster(self, member_id: Str) -> Bool {
+  @profiles.get(member_id)?.is_on_roster == true
+}
+
+// Returns none unless the post has a case that's been settled.
+fn State.verdict_on(self, post_id: Str) -> Verdict? { @cases.get(post_id)?.outcome?.verdict }
+
+fn State.votes_for(self, post_id: Str, verdict: Verdict) -> Int {
+  match verdict {
+    :keep => @seats.count_by(it => it.to_keep, post_id)
+    :hide => @seats.count_by(it => it.to_hide, post_id)
+  }
+}
+
+fn State.holds_seat(self, member_id: Str, post_id: Str) -> Bool {
+  @seats.get((post_id, member_id)) is some(seat) and seat.is_held()
+}
+
+// If the member is a juror in an open case in this thread, returns the id of that case's post.
+fn State.case_heard_by(self, member_id: Str, thread_id: Str) -> Text? {
+  flagged = @cases.all_with_key(it => it.open_in_thread, thread_id).keys()
+  flagged.first_where(post_id => @holds_seat(member_id, post_id))
+}
