@@ -37,3 +37,37 @@ pub fn State.visible_post(self, user: User, id: Str) -> VisiblePost {
     body: post.body,
   }
 }
+
+// ## Jury duty
+
+// A member's own part in a case. It says nothing of the other jurors.
+pub data Summons {
+  key post_id: Text,
+  thread_id: Text,
+  title: Text,
+  reason: Reason,
+  due_at: Moment,
+  status: SeatStatus,
+  verdict: Verdict?,
+}
+
+// Someone who wasn't called gets the same refusal whether or not the post has a case.
+pub fn State.summons(self, user: User, post_id: Str) -> Summons {
+  seat = @own_seat(user.id, post_id)
+  case = @case(post_id)
+  Summons {
+    post_id,
+    thread_id: case.thread_id,
+    title: @title_of(case.thread_id),
+    reason: case.reason,
+    due_at: seat.due_at,
+    status: seat.status,
+    verdict: case.outcome?.verdict,
+  }
+}
+
+// Every case that the user has been called to, in the order of their deadlines.
+pub fn State.summonses(self, user: User) -> List<Summons> {
+  keys = @seats.all_with_key(it => it.called, user.id).keys()
+  keys.map(((post_id, _)) => @summons(user, post_id)).sorted_by(summons => summons.due_at)
+}

@@ -9,6 +9,15 @@ fn State.post(self, id: Str) -> Post {
   @posts.get(id) else fail calls.not_found("There's no such post.")
 }
 
+fn State.case(self, post_id: Str) -> Case {
+  @cases.get(post_id) else fail calls.not_found("There's no such case.")
+}
+
+fn State.own_seat(self, member_id: Str, post_id: Str) -> Seat {
+  @seats.get((post_id, member_id))
+    else fail calls.not_found("You haven't been called to this jury.")
+}
+
 fn State.is_on_roster(self, member_id: Str) -> Bool {
   @profiles.get(member_id)?.is_on_roster == true
 }

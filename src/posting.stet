@@ -19,6 +19,12 @@ pub fn State.start_thread(edit self, edit tx: Tx, title: Title, body: Body) -> T
 // Returns the new post's id.
 pub fn State.reply(edit self, edit tx: Tx, thread_id: Str, body: Body) -> Text {
   thread = @thread(thread_id)
+  if @case_heard_by(tx.user_id, thread_id) is not none {
+    fail calls.forbidden(
+      "You're on a jury for this thread, so you can't write here until it has decided."
+    )
+  }
+
   (id, number) = (tx.new_id(), @posts.count_by(it => it.thread, thread_id) + 1)
   @posts.insert(id, Post { thread_id, number, author_id: tx.user_id, body, written_at: tx.now })
   @threads.put(thread_id, Thread { ..thread, last_post_at: tx.now })

@@ -1,6 +1,8 @@
 // Reading a thread, and writing in it.
+import calls { Seen }
 import server/backend { Tx, User }
-import ./rows { Body }
+import ../share/terms { Reason }
+import ./rows { Body, Note }
 import ./state { State, VisiblePost }
 
 pub data Conversation { title: Text, posts: List<VisiblePost> }
@@ -14,4 +16,16 @@ export query in_thread(user: User, db: State, thread_id: Text) -> Conversation {
 
 export mutation reply(edit db: State, edit tx: Tx, thread_id: Text, body: Body) -> Text {
   db.reply(edit tx, thread_id, body)
+}
+
+// `seen` is the text that the flagger read, so a jury is never asked about words that they didn't.
+export mutation flag(
+  edit db: State,
+  edit tx: Tx,
+  post_id: Text,
+  seen: Seen<Body>,
+  reason: Reason,
+  note: Note,
+) {
+  db.flag(edit tx, post_id, seen, reason, note)
 }

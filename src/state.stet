@@ -1,26 +1,29 @@
 // What the server saves, and the rules that it follows. Rows are held in memory, and each change is
 // synced to a log on disk before the reply is sent.
 part access
+part drawing
+part flagging
 part lookups
 part posting
 part roster
 part rules
 
-import calls
+import calls { Seen }
 import server/backend { User }
 import server/members
 import server/saved_state { Tx }
 import server/store
-import ../share/terms { Verdict }
+import ../share/terms { Reason, TimeToVote, Verdict, jury_size }
 import ./roles { Role }
 import ./rows {
-  Body, Case, CaseIndexes, Flag, FlagIndexes, Outcome, Post, PostAndMember, PostIndexes, Profile,
-  Seat, SeatIndexes, SeatStatus, Thread, ThreadIndexes, Title, UserName,
+  Body, Case, CaseIndexes, Flag, FlagIndexes, Note, Outcome, Post, PostAndMember, PostIndexes,
+  Profile, Seat, SeatIndexes, SeatStatus, Thread, ThreadIndexes, Title, UserName,
 }
 
 // Only this module's parts can touch a table that isn't `pub`. That hides its keys and indexes as
 // well as its rows, which matters because a seat's key says who the juror is.
 pub type State {
+  pub time_to_vote: TimeToVote = :two_days,                  // for new cases
   pub profiles: store.Table<Text, Profile> = store.Table(),  // by account id
   threads: store.Table<Text, Thread, store.InMemory, ThreadIndexes> = store.Table(),
   posts: store.Table<Text, Post, store.InMemory, PostIndexes> = store.Table(),
@@ -53,7 +56,8 @@ pub State is saved_state.Stored {
   // nothing is saved.
   fn rules(before: State, after: State, edit tx: Tx) {
     // A new table won't compile until it's listed here, as a reminder to give it rules.
-    State { profiles: _, threads: _, posts: _, cases: _, flags: _, seats: _ } = after
+    State { time_to_vote: _, profiles: _, threads: _, posts: _, cases: _, flags: _, seats: _ } =
+      after
 
     people_rules(before, after, edit tx)
     post_rules(before, after, edit tx)

@@ -1,0 +1,69 @@
+// The cast that most scenes start with, and the things that they do.
+import calls { ExportCall, Seen }
+import server/scenarios { TestClient }
+import ../share/terms { Reason }
+import ./account { joined }
+import ./jury
+import ./posts
+import ./rows { Body }
+import ./threads
+
+// A post, as someone who has read it knows it.
+pub data Written { thread_id: Text, id: Text, body: Body }
+
+pub data Town {
+  ann: TestClient,
+  bo: TestClient,
+  fay: TestClient,
+  jo: TestClient,
+  kim: TestClient,
+  lu: TestClient,
+  insult: Written,
+}
+
+// Bo starts a thread, and Ann replies with an insult.
+pub fn town() -> Town {
+  (ann, bo) = (joined("ann"), joined("bo"))
+  question = start_thread(bo, "Bike racks", "Where should they go?")
+  insult = reply(ann, question.thread_id, "Only fools ride bikes.")
+  Town {
+    ann,
+    bo,
+    fay: joined("fay"),
+    jo: joined("jo"),
+    kim: joined("kim"),
+    lu: joined("lu"),
+    insult,
+  }
+}
+
+// Fay then flags the insult, which leaves just Jo, Kim and Lu to be its jury.
+pub fn town_with_case() -> Town {
+  cast = town()
+  cast.fay.send(flag(cast.insult, note: "This is aimed at Bo."))
+  cast
+}
+
+pub fn start_thread(author: TestClient, title: Str, body: Str = "Buy my pills.") -> Written {
+  thread_id = author.send(Server.threads.start(title, body))
+  Written { thread_id, id: author.send(Server.posts.in_thread(thread_id)).posts[0].id, body }
+}
+
+pub fn reply(author: TestClient, thread_id: Str, body: Str) -> Written {
+  Written { thread_id, id: author.send(Server.posts.reply(thread_id, body)), body }
+}
+
+pub fn flag(post: Written, reason: Reason = :attack, note: Str = "") -> ExportCall<()> {
+  Server.posts.flag(post.id, Seen.of(post.body), reason, note)
+}
+
+pub fn is_juror(member: TestClient, post: Written) -> Bool {
+  duty = member.send(Server.jury.my_duty())
+  duty.any(summons => summons.post_id == post.id and summons.status is :waiting | :voted(_))
+}
+
+// Returns what the member is told if the call is refused, or "" if it works.
+pub fn refusal(member: TestClient, call: ExportCall<()>) -> Text {
+  member.send(call) catch error { return error.message }
+  ""
+}
