@@ -6,6 +6,10 @@
   --font-heading: "Iowan Old Style", Charter, "Palatino Linotype", Georgia, "Liberation Serif", serif;
   --font-size: 15px;
   --radius: 10px;
+
+  /* Ochre marks whatever is waiting for a jury. */
+  --summons: light-dark(#b7791f, #d9a441);
+  --summons-soft: light-dark(#fcf3df, #332a17);
 }
 
 main.flow:not(.narrow) { max-width: 68rem }

@@ -7,14 +7,26 @@ part of state
 // The threads' ids, with the most recently active first.
 pub fn State.thread_ids(self) -> List<Text> { @threads.all_by(it => it.activity).reversed().keys() }
 
-pub fn State.title_of(self, thread_id: Str) -> Text { @thread(thread_id).title }
+// The title was written with the first post, and may be what a jury objected to.
+pub fn State.title_of(self, thread_id: Str) -> Text {
+  thread = @thread(thread_id)
+  if @verdict_on(thread.first_post_id) is some(:hide) {
+    "Title hidden by a jury"
+  } else {
+    thread.title
+  }
+}
 
 // A thread's posts, in the order that they were written.
 pub fn State.post_ids(self, thread_id: Str) -> List<Text> {
   @posts.all_with_key(it => it.thread, thread_id).keys()
 }
 
-// A post as one member may see it.
+// A post with an open case is `unmarked` to those who have no part in it, so that a flag alone
+// can't cast doubt on it.
+pub type Review = unmarked | with_jury | settled(Verdict, Reason)
+
+// A post as one member may see it. It has no `body` if that's hidden from them.
 pub data VisiblePost {
   key id: Text,
   thread_id: Text,
@@ -22,20 +34,36 @@ pub data VisiblePost {
   author: Text,
   is_mine: Bool,
   written_at: Moment,
-  body: Body,
+  body: Body?,
+  review: Review,
+  may_flag: Bool,
 }
 
 pub fn State.visible_post(self, user: User, id: Str) -> VisiblePost {
+  claim if succeeds and @posts.row(id) is some(saved) {
+    is_hidden = @cases.row(id)?.outcome?.verdict is some(:hide) and saved.author_id != user.id
+    if is_hidden { result.body is none } else { result.body == saved.body }
+  }
+
   post = @post(id)
+  is_mine = post.author_id == user.id
   VisiblePost {
     id,
     thread_id: post.thread_id,
     number: post.number,
     author: @name_of(post.author_id),
-    is_mine: post.author_id == user.id,
+    is_mine,
     written_at: post.written_at,
-    body: post.body,
+    body: if is_mine or @verdict_on(id) is not some(:hide) { post.body } else { none },
+    review: @review(id, is_party: is_mine or @flags.has((id, user.id))),
+    may_flag: @flag_refusal(user.id, id, post) is none,
   }
+}
+
+fn State.review(self, post_id: Str, is_party: Bool) -> Review {
+  case = @cases.get(post_id) else return :unmarked
+  if case.outcome is some(outcome) { return :settled(outcome.verdict, case.reason) }
+  if is_party { :with_jury } else { :unmarked }
 }
 
 // ## Jury duty

@@ -7,13 +7,14 @@ part lookups
 part posting
 part roster
 part rules
+part voting
 
 import calls { Seen }
 import server/backend { User }
 import server/members
 import server/saved_state { Tx }
 import server/store
-import ../share/terms { Reason, TimeToVote, Verdict, jury_size }
+import ../share/terms { Reason, TimeToVote, Verdict, jury_size, votes_to_settle }
 import ./roles { Role }
 import ./rows {
   Body, Case, CaseIndexes, Flag, FlagIndexes, Note, Outcome, Post, PostAndMember, PostIndexes,

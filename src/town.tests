@@ -1,11 +1,12 @@
 // The cast that most scenes start with, and the things that they do.
 import calls { ExportCall, Seen }
 import server/scenarios { TestClient }
-import ../share/terms { Reason }
+import ../share/terms { Reason, Verdict }
 import ./account { joined }
 import ./jury
 import ./posts
 import ./rows { Body }
+import ./state { VisiblePost }
 import ./threads
 
 // A post, as someone who has read it knows it.
@@ -44,6 +45,11 @@ pub fn town_with_case() -> Town {
   cast
 }
 
+pub fn Town.settle(self, verdict: Verdict) {
+  @jo.send(vote(@insult, verdict))
+  @kim.send(vote(@insult, verdict))
+}
+
 pub fn start_thread(author: TestClient, title: Str, body: Str = "Buy my pills.") -> Written {
   thread_id = author.send(Server.threads.start(title, body))
   Written { thread_id, id: author.send(Server.posts.in_thread(thread_id)).posts[0].id, body }
@@ -55,6 +61,15 @@ pub fn reply(author: TestClient, thread_id: Str, body: Str) -> Written {
 
 pub fn flag(post: Written, reason: Reason = :attack, note: Str = "") -> ExportCall<()> {
   Server.posts.flag(post.id, Seen.of(post.body), reason, note)
+}
+
+pub fn vote(post: Written, verdict: Verdict) -> ExportCall<()> {
+  Server.jury.vote(post.id, verdict)
+}
+
+pub fn as_seen_by(member: TestClient, post: Written) -> VisiblePost {
+  thread = member.send(Server.posts.in_thread(post.thread_id))
+  thread.posts.first_where(it => it.id == post.id) else panic("it isn't in its thread")
 }
 
 pub fn is_juror(member: TestClient, post: Written) -> Bool {

@@ -13,3 +13,8 @@ header { display: flex; align-items: center; gap: .65rem }
 header > div { display: flex; flex: 1; flex-wrap: wrap; align-items: baseline; gap: 0 .6rem; overflow-wrap: anywhere }
 
 .body { font-size: 1rem; line-height: 1.6; white-space: pre-wrap; overflow-wrap: anywhere }
+
+.review { display: flex; align-items: center; gap: .5rem; font-size: .875rem; color: var(--muted-foreground) }
+.review :global(svg) { flex: none }
+.waiting { padding: .5rem .75rem; border-radius: 6px; background: var(--summons-soft); color: var(--foreground) }
+.post:has(.hidden-post) { border-style: dashed; background: none }

@@ -1,5 +1,6 @@
 // One post, as it's shown in a thread and to a jury.
 import avatar { Avatar }
+import icons { Icon }
 import widgets/relative_time { RelativeTime }
 import ../../src/state { VisiblePost }
 
@@ -22,5 +23,24 @@ pub view PostCard(post: VisiblePost, buttons: view(), children: view(), ...artic
 }
 
 pub view PostBody(post: VisiblePost) {
-  <p class="body" dir="auto">{post.body}</p>
+  if post.body is some(body) {
+    <p class="body" dir="auto">{body}</p>
+  }
+  match post.review {
+    :unmarked => {}
+    :with_jury => <p class="review waiting">
+      <Icon name={icons.scale}/>
+      if post.is_mine {
+        "Your post was flagged. It stays up while a jury decides."
+      } else {
+        "You flagged this post. It stays up while a jury decides."
+      }
+    </p>
+    :settled(:keep, _) => <p class="review"><Icon name={icons.check}/>"A jury kept this post."</p>
+    :settled(:hide, reason) => <p class="review hidden-post">
+      <Icon name={icons.eye_off}/>
+      "A jury hid this post. It was flagged as “{reason.label}”."
+      if post.is_mine { " Only you can read it." }
+    </p>
+  }
 }

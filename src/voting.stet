@@ -1,0 +1,46 @@
+// What a juror can do with their seat.
+part of state
+
+pub fn State.vote(edit self, tx: Tx, post_id: Str, verdict: Verdict) {
+  // The rules would all hold if every vote were refused, so this says just when one is taken.
+  claim succeeds == (old self).awaits_vote(tx.user_id, post_id)
+  claim if succeeds {
+    @seats.row((post_id, tx.user_id))?.status == some(:voted(verdict))
+  }
+
+  (seat, case) = (@waiting_seat(tx.user_id, post_id), @case(post_id))
+  @seats.put((post_id, tx.user_id), Seat { ..seat, status: :voted(verdict) })
+  if @votes_for(post_id, verdict) >= votes_to_settle {
+    votes_against = @votes_for(post_id, if verdict is :keep { :hide } else { :keep })
+    outcome = Outcome { verdict, votes_against, settled_at: tx.now }
+    @cases.put(post_id, Case { ..case, outcome })
+  }
+}
+
+spec fn State.awaits_vote(self, member_id: Str, post_id: Str) -> Bool {
+  @cases.row(post_id) is some(case)
+    and case.outcome is none
+    and @seats.row((post_id, member_id))?.status is some(:waiting)
+}
+
+pub fn State.step_aside(edit self, edit tx: Tx, post_id: Str) {
+  seat = @waiting_seat(tx.user_id, post_id)
+  @seats.put((post_id, tx.user_id), Seat { ..seat, status: :stepped_aside })
+  @call_juror(edit tx, post_id)
+}
+
+// Returns the member's seat if the case is waiting for their vote, and otherwise says why it isn't.
+fn State.waiting_seat(self, member_id: Str, post_id: Str) -> Seat {
+  seat = @own_seat(member_id, post_id)
+  is_settled = @verdict_on(post_id) is not none
+  if vote_refusal(seat.status, is_settled) is some(why) { fail calls.forbidden(why) }
+  seat
+}
+
+table vote_refusal(status: SeatStatus, is_settled: Bool) -> Str? {
+  :replaced      | _     => "A steward has given your seat to someone else, so your vote doesn't count."
+  :stepped_aside | _     => "You've left this jury, so you no longer have a vote."
+  :voted(_)      | _     => "You've already voted, and a vote can't be changed."
+  :waiting       | true  => "The other two jurors agreed, so this case is already settled."
+  :waiting       | false => none
+}
