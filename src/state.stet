@@ -60,10 +60,56 @@ pub State is saved_state.Stored {
     State { time_to_vote: _, profiles: _, threads: _, posts: _, cases: _, flags: _, seats: _ } =
       after
 
-    people_rules(before, after, edit tx)
-    post_rules(before, after, edit tx)
-    impartiality_rules(before, after, edit tx)
-    seat_rules(before, after, edit tx)
-    verdict_rules(before, after, edit tx)
+    kept_settings =
+      tx.keeps_rule("only a steward manages other members", only_stewards_manage(before, after, tx))
+    proved require kept_settings
+
+    kept_names =
+      tx.keeps_rule("nobody writes or flags in another's name", is_in_own_name(before, after, tx))
+    proved require kept_names
+
+    kept_posts = tx.keeps_rule("a post is never deleted or changed", posts_stay(before, after))
+    proved require kept_posts
+
+    kept_draw =
+      tx.keeps_rule("nobody who is involved is called", only_uninvolved_are_called(before, after))
+    proved require kept_draw
+
+    kept_silence =
+      tx.keeps_rule("a juror stays out of the thread", jurors_keep_out_of_thread(before, after))
+    proved require kept_silence
+
+    kept_flaggers = tx.keeps_rule("a flagger leaves the jury", flaggers_leave_jury(before, after))
+    proved require kept_flaggers
+
+    kept_threads =
+      tx.keeps_rule("a case stays with its post's thread", cases_stay_in_thread(before, after))
+    proved require kept_threads
+
+    kept_size =
+      tx.keeps_rule("a jury has at most three members", juries_have_at_most_three(before, after))
+    proved require kept_size
+
+    kept_seats =
+      tx.keeps_rule("only a waiting seat changes", only_waiting_seats_change(before, after))
+    proved require kept_seats
+
+    kept_roles = tx.keeps_rule(
+      "jurors cast their own votes, and stewards replace late ones",
+      right_person_changes_seat(before, after, tx),
+    )
+    proved require kept_roles
+
+    kept_majority =
+      tx.keeps_rule("a verdict needs two matching votes", verdicts_have_two_votes(before, after))
+    proved require kept_majority
+
+    kept_settling =
+      tx.keeps_rule("two matching votes settle the case", two_votes_settle(before, after))
+    proved require kept_settling
+
+    kept_outcomes =
+      tx.keeps_rule("a settled case and its jury never change", settled_is_for_good(before, after))
+    proved require kept_outcomes
   }
 }
