@@ -21,6 +21,18 @@ h2 { font-size: 1.3rem }
 .back { display: inline-flex; align-items: center; gap: .25rem; color: var(--muted-foreground); text-decoration: none }
 textarea[name=body] { min-height: 7rem }
 
+.notice {
+  display: flex;
+  flex-wrap: wrap;
+  align-items: center;
+  gap: .75rem;
+  padding: .85rem 1rem;
+  border: 1px solid var(--summons);
+  border-radius: var(--radius);
+  background: var(--summons-soft);
+}
+.notice > span { flex: 1 1 14rem }
+
 .own-account { display: flex; align-items: center; gap: .5rem; color: inherit; text-decoration: none }
 .own-account .wide-only { max-width: 10rem; overflow: hidden; text-overflow: ellipsis; white-space: nowrap }
 

@@ -99,3 +99,7 @@ pub fn State.summonses(self, user: User) -> List<Summons> {
   keys = @seats.all_with_key(it => it.called, user.id).keys()
   keys.map(((post_id, _)) => @summons(user, post_id)).sorted_by(summons => summons.due_at)
 }
+
+pub fn State.own_case_in(self, user: User, thread_id: Str) -> Text? {
+  @case_heard_by(user.id, thread_id)
+}

@@ -1,5 +1,6 @@
 import tasks
-import server/scenarios { wait }
+import test_tabs { css }
+import server/scenarios { becomes_true, wait }
 import ./account { joined }
 import ./main { play }
 import ./posts
@@ -58,5 +59,60 @@ test "a juror can't write in the thread, but can in any other" {
       and e.message
         == "You're on a jury for this thread, so you can't write here until it has decided."
     _ = reply(cast.jo, start_thread(cast.bo, "Seed swap").thread_id, "I have beans.")
+  })
+}
+
+// ## Through the page
+
+test "a flag is shown to its flagger and the author, and to nobody else" with test_tabs {
+  play(() => {
+    cast = town()
+    address = "/threads/{cast.insult.thread_id}"
+    fay = cast.fay.open_tab(address)
+    fay.click("Flag post 2")
+    fay.click("Something else")
+    fay.click("Send to a jury")
+    expect fay.is_visible("Tell the jury what's wrong with this post.")
+    fay.type("Note for the jury", "This is aimed at Bo.")
+    fay.click("Send to a jury")
+    expect fay.texts(css("#post-2 .review"))
+      == ["You flagged this post. It stays up while a jury decides."]
+    expect fay.is_visible("Flag post 1") and not fay.is_visible("Flag post 2")
+
+    (ann, bo) = (cast.ann.open_tab(address), cast.bo.open_tab(address))
+    expect ann.texts(css(".review")) == ["Your post was flagged. It stays up while a jury decides."]
+    expect not ann.is_visible("Flag post 2")
+    expect bo.count(css(".review")) == 0 and bo.is_visible("Flag post 2")
+  })
+}
+
+test "a verdict reaches a thread that's open" with test_tabs {
+  (verdict, mark) = each(
+    (Verdict.keep, "A jury kept this post."),
+    (Verdict.hide, "A jury hid this post. It was flagged as “Personal attack”."),
+  )
+  play(() => {
+    cast = town_with_case()
+    bo = cast.bo.open_tab("/threads/{cast.insult.thread_id}")
+    cast.settle(verdict)
+    expect becomes_true(5s, () => bo.texts(css("#post-2 .review")) == [mark])
+    expect bo.is_visible("Only fools ride bikes.") == (verdict is :keep)
+    expect not bo.is_visible("Flag post 2")
+  })
+}
+
+test "someone who is called while they type keeps their words, and can post them afterward"
+    with test_tabs {
+  play(() => {
+    cast = town()
+    lu = cast.lu.open_tab("/threads/{cast.insult.thread_id}")
+    lu.type("Your reply", "By the library.")
+    cast.fay.send(flag(cast.insult))
+    expect becomes_true(5s, () => lu.is_disabled("Post reply"))
+    expect lu.is_visible("Go to the case")
+    cast.settle(:keep)
+    wait(3s)
+    lu.click("Post reply")
+    expect lu.texts(css("#post-3 .body")) == ["By the library."]
   })
 }

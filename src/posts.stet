@@ -5,12 +5,14 @@ import ../share/terms { Reason }
 import ./rows { Body, Note }
 import ./state { State, VisiblePost }
 
-pub data Conversation { title: Text, posts: List<VisiblePost> }
+// `my_case` is a post here that the user is a juror for, which keeps them from replying.
+pub data Conversation { title: Text, posts: List<VisiblePost>, my_case: Text? }
 
 export query in_thread(user: User, db: State, thread_id: Text) -> Conversation {
   Conversation {
     title: db.title_of(thread_id),
     posts: db.post_ids(thread_id).map(id => db.visible_post(user, id)),
+    my_case: db.own_case_in(user, thread_id),
   }
 }
 

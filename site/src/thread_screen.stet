@@ -1,6 +1,8 @@
 // One thread, with a form to reply.
 import icons { Icon }
 import ../../src/posts
+import ../../src/state { VisiblePost }
+import ./flag_dialog { FlagDialog }
 import ./layout { MemberLayout }
 import ./post_card { PostBody, PostCard }
 
@@ -12,13 +14,47 @@ view ThreadScreen(id: Text) at "/threads/{id}" in MemberLayout {
     <a class="back" href="/"><Icon name={icons.arrow_left}/>"All threads"</a>
     <h1>{@thread.title}</h1>
     <div class="stack">
-      for post in @thread.posts { <PostCard post={post}><PostBody post={post}/></PostCard> }
+      for post in @thread.posts { <ThreadPost post={post}/> }
     </div>
-    <ReplyForm thread_id={id}/>
+    if @thread.my_case is some(post_id) {
+      <p class="notice">
+        <Icon name={icons.armchair}/>
+        <span>
+          "You're on a jury for this thread, so you can't write here until it has decided."
+        </span>
+        <a class="button" href="/jury/{post_id}">"Go to the case"</a>
+      </p>
+    }
+    <ReplyForm thread_id={id} is_barred={@thread.my_case is not none}/>
   </div>
 }
 
-view ReplyForm(thread_id: Text) {
+view ThreadPost(post: VisiblePost) {
+  var is_flagging = false
+
+  <PostCard post={post}>
+    view buttons() {
+      if post.may_flag {
+        <button
+          class="ghost small muted"
+          aria-label="Flag post {post.number}"
+          on.click={@is_flagging = true}
+        >
+          <Icon name={icons.flag}/>
+          "Flag"
+        </button>
+      }
+    }
+    <PostBody post={post}/>
+  </PostCard>
+  if @is_flagging and post.body is some(body) {
+    <FlagDialog post_id={post.id} body={body} on.close={@is_flagging = false}/>
+  }
+}
+
+// Someone can be called to a jury while they're typing, so the field stays, and only the button is
+// turned off.
+view ReplyForm(thread_id: Text, is_barred: Bool) {
   <form
     on.submit={
       _ = await Server.posts.reply(thread_id, form)
@@ -26,6 +62,6 @@ view ReplyForm(thread_id: Text) {
     }
   >
     <div><label>"Your reply" <textarea name="body" required></textarea></label></div>
-    <footer><button class="primary">"Post reply"</button></footer>
+    <footer><button class="primary" disabled={is_barred}>"Post reply"</button></footer>
   </form>
 }
