@@ -21,6 +21,12 @@ h2 { font-size: 1.3rem }
 .back { display: inline-flex; align-items: center; gap: .25rem; color: var(--muted-foreground); text-decoration: none }
 textarea[name=body] { min-height: 7rem }
 
+.with-aside { display: grid; grid-template-columns: minmax(0, 1fr); gap: 2rem }
+.with-aside > * { align-content: start; justify-content: stretch }
+@media (min-width: 56rem) {
+  .with-aside { grid-template-columns: minmax(0, 1fr) 20rem }
+}
+
 .notice {
   display: flex;
   flex-wrap: wrap;

@@ -17,11 +17,6 @@ pub fn State.title_of(self, thread_id: Str) -> Text {
   }
 }
 
-// A thread's posts, in the order that they were written.
-pub fn State.post_ids(self, thread_id: Str) -> List<Text> {
-  @posts.all_with_key(it => it.thread, thread_id).keys()
-}
-
 // A post with an open case is `unmarked` to those who have no part in it, so that a flag alone
 // can't cast doubt on it.
 pub type Review = unmarked | with_jury | settled(Verdict, Reason)
@@ -58,6 +53,11 @@ pub fn State.visible_post(self, user: User, id: Str) -> VisiblePost {
     review: @review(id, is_party: is_mine or @flags.has((id, user.id))),
     may_flag: @flag_refusal(user.id, id, post) is none,
   }
+}
+
+// A thread's posts, in the order that they were written.
+pub fn State.visible_posts(self, user: User, thread_id: Str) -> List<VisiblePost> {
+  @posts.all_with_key(it => it.thread, thread_id).keys().map(id => @visible_post(user, id))
 }
 
 fn State.review(self, post_id: Str, is_party: Bool) -> Review {
@@ -102,4 +102,15 @@ pub fn State.summonses(self, user: User) -> List<Summons> {
 
 pub fn State.own_case_in(self, user: User, thread_id: Str) -> Text? {
   @case_heard_by(user.id, thread_id)
+}
+
+// A flag, without its flagger.
+pub data Complaint { reason: Reason, note: Text }
+
+// Only those who hold a seat get any. They're in the order of their times, since the order of their
+// keys would hint at who made them.
+pub fn State.complaints(self, user: User, post_id: Str) -> List<Complaint> {
+  if not @holds_seat(user.id, post_id) { return [] }
+  flags = @flags.all().under(post_id).values().sorted_by(flag => flag.flagged_at)
+  flags.map(flag => Complaint { reason: flag.reason, note: flag.note })
 }

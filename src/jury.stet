@@ -1,9 +1,17 @@
 // What a member sees and does as a juror.
 import server/backend { Tx, User }
 import ../share/terms { Verdict }
-import ./state { State, Summons }
+import ./state { Complaint, State, Summons, VisiblePost }
 
 export query my_duty(user: User, db: State) -> List<Summons> { db.summonses(user) }
+
+pub data Room { summons: Summons, complaints: List<Complaint>, posts: List<VisiblePost> }
+
+export query room(user: User, db: State, post_id: Text) -> Room {
+  summons = db.summons(user, post_id)
+  posts = db.visible_posts(user, summons.thread_id)
+  Room { summons, complaints: db.complaints(user, post_id), posts }
+}
 
 // A flagged post can't change, so this needs no record of what the juror saw.
 export mutation vote(edit db: State, edit tx: Tx, post_id: Text, verdict: Verdict) {

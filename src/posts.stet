@@ -11,7 +11,7 @@ pub data Conversation { title: Text, posts: List<VisiblePost>, my_case: Text? }
 export query in_thread(user: User, db: State, thread_id: Text) -> Conversation {
   Conversation {
     title: db.title_of(thread_id),
-    posts: db.post_ids(thread_id).map(id => db.visible_post(user, id)),
+    posts: db.visible_posts(user, thread_id),
     my_case: db.own_case_in(user, thread_id),
   }
 }

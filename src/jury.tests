@@ -1,0 +1,82 @@
+// A juror's screens.
+import test_tabs { BrowserTab, css }
+import server/scenarios { becomes_true, wait }
+import ./main { play }
+import ./town { as_seen_by, flag, reply, town, town_with_case, vote }
+
+with scenarios, test_tabs
+
+fn vote_in(tab: BrowserTab, button: Str) {
+  tab.click(button)
+  tab.click("Cast my vote")
+}
+
+test "a juror reads the post in its thread, votes, and then sees the outcome" {
+  (button, verdict, outcome) =
+    each(("Keep it", Verdict.keep, "Kept"), ("Hide it", Verdict.hide, "Hidden"))
+  play(() => {
+    cast = town_with_case()
+    jo = cast.jo.open_tab("/jury/{cast.insult.id}")
+    expect jo.texts(css(".post .body")) == ["Where should they go?", "Only fools ride bikes."]
+    expect jo.texts(css(".flagged .body")) == ["Only fools ride bikes."]
+    expect jo.texts(css(".complaint b")) == ["Personal attack"]
+    expect jo.is_visible("This is aimed at Bo.") and not jo.screen().contains("fay")
+    expect jo.has_text(css(".ballot"), "Vote by Mar 3, 2027")
+
+    vote_in(jo, button)
+    expect jo.is_visible("You voted to {verdict.name} it") and not jo.is_visible(outcome)
+    cast.kim.send(vote(cast.insult, verdict))
+    expect becomes_true(5s, () => jo.is_visible(outcome))
+
+    lu = cast.lu.open_tab("/jury/{cast.insult.id}")
+    expect lu.is_visible("Settled without your vote") and not lu.is_visible(button)
+  })
+}
+
+test "a long thread is shown around the flagged post, and the rest is a click away" {
+  play(() => {
+    cast = town()
+    replies =
+      ["3", "4", "5", "6", "7", "8", "9"].map(body => reply(cast.ann, cast.insult.thread_id, body))
+    cast.fay.send(flag(replies[3]))
+    jo = cast.jo.open_tab("/jury/{replies[3].id}")
+    expect jo.texts(css(".post .body")) == ["Where should they go?", "4", "5", "6", "7", "8"]
+    expect jo.is_visible("Show 1 more post")
+    jo.click("Show 2 more posts")
+    expect jo.count(css(".post")) == 9
+  })
+}
+
+test "a juror can think again before voting, and step aside instead" {
+  play(() => {
+    cast = town_with_case()
+    jo = cast.jo.open_tab("/jury/{cast.insult.id}")
+    jo.click("Hide it")
+    jo.click("Cancel")
+    jo.click("Step aside")
+    jo.click("Give up my seat")
+    expect jo.is_visible("You left this jury")
+    expect not jo.is_visible("Hide it") and not jo.is_visible("This is aimed at Bo.")
+  })
+}
+
+test "a vote counts once, whatever the network does" {
+  play(() => {
+    cast = town_with_case()
+    jo = cast.jo.open_tab("/jury/{cast.insult.id}")
+    jo.click("Hide it")
+    jo.set_network(each(:lost_request(1), :lost_reply(1), :repeat(5s)))
+    jo.click("Cast my vote")
+    wait(45s)
+    expect jo.is_visible("You voted to hide it") and not jo.screen().contains("already voted")
+    expect as_seen_by(cast.bo, cast.insult).body is not none
+  })
+}
+
+test "someone who isn't on the jury can't open its room" {
+  play(() => {
+    cast = town_with_case()
+    expect cast.ann.open_tab("/jury/{cast.insult.id}")
+      .is_visible("You haven't been called to this jury.")
+  })
+}
