@@ -37,7 +37,10 @@ textarea[name=body] { min-height: 7rem }
   border-radius: var(--radius);
   background: var(--summons-soft);
 }
-.notice > span { flex: 1 1 14rem }
+.notice > span { flex: 1 1 14rem; overflow-wrap: anywhere }
+.notice small { display: block }
+
+.count { min-width: 1.2rem; padding: 0 .3rem; border-radius: 1rem; background: #f0b840; color: #2b1d00; font-size: .75rem; font-weight: 700; line-height: 1.2rem; text-align: center }
 
 .own-account { display: flex; align-items: center; gap: .5rem; color: inherit; text-decoration: none }
 .own-account .wide-only { max-width: 10rem; overflow: hidden; text-overflow: ellipsis; white-space: nowrap }

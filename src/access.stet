@@ -76,6 +76,7 @@ pub data Summons {
   reason: Reason,
   due_at: Moment,
   status: SeatStatus,
+  needs_vote: Bool,
   verdict: Verdict?,
 }
 
@@ -90,6 +91,7 @@ pub fn State.summons(self, user: User, post_id: Str) -> Summons {
     reason: case.reason,
     due_at: seat.due_at,
     status: seat.status,
+    needs_vote: seat.status is :waiting and case.outcome is none,
     verdict: case.outcome?.verdict,
   }
 }
@@ -113,4 +115,25 @@ pub fn State.complaints(self, user: User, post_id: Str) -> List<Complaint> {
   if not @holds_seat(user.id, post_id) { return [] }
   flags = @flags.all().under(post_id).values().sorted_by(flag => flag.flagged_at)
   flags.map(flag => Complaint { reason: flag.reason, note: flag.note })
+}
+
+// The available members who have served the same number of turns.
+pub data TurnGroup { key turns: Int, members: Int, has_me: Bool }
+
+// Open cases are left out, or anyone who watched these figures could tell when a post is flagged.
+pub fn State.rotation(self, user: User) -> List<TurnGroup> {
+  available = @profiles.all().keys().filter(id => @is_available(id))
+  served = available.map(id => @turns_finished(id)).sorted()
+  var groups = List<TurnGroup>()
+  for turns in Set.of(served) {
+    has_me = @is_available(user.id) and @turns_finished(user.id) == turns
+    groups.push(TurnGroup { turns, members: served.count(it => it == turns), has_me })
+  }
+
+  groups
+}
+
+fn State.turns_finished(self, member_id: Str) -> Int {
+  held = @seats.all_with_key(it => it.held_by, member_id).keys()
+  held.count(((post_id, _)) => @verdict_on(post_id) is not none)
 }

@@ -9,11 +9,16 @@ import ./state { database, State }
 
 pub type UserName = rows.UserName
 
-pub data Me { name: Text, role: Role, is_on_roster: Bool }
+pub data Me { name: Text, role: Role, is_on_roster: Bool, is_away: Bool }
 
 export query me(user: User, db: State) -> Me {
   profile = db.profiles.get(user.id) else panic("every account is added with a profile")
-  Me { name: profile.name, role: roles.with_rank(user.role), is_on_roster: profile.is_on_roster }
+  Me {
+    name: profile.name,
+    role: roles.with_rank(user.role),
+    is_on_roster: profile.is_on_roster,
+    is_away: profile.is_away,
+  }
 }
 
 // The page calls this twice: the first call mails a code, and the second brings it. Without that, a

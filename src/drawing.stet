@@ -12,7 +12,7 @@ fn State.can_be_called(self, member_id: Str, post_id: Str) -> Bool {
   is_involved = post.author_id == member_id
     or @flags.has((post_id, member_id))
     or @posts.count_by(it => it.writer, (post.thread_id, member_id)) > 0
-  @is_on_roster(member_id) and not is_involved and not @seats.has((post_id, member_id))
+  @is_available(member_id) and not is_involved and not @seats.has((post_id, member_id))
 }
 
 fn State.candidates(self, post_id: Str) -> List<Text> {

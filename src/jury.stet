@@ -1,9 +1,15 @@
 // What a member sees and does as a juror.
 import server/backend { Tx, User }
 import ../share/terms { Verdict }
-import ./state { Complaint, State, Summons, VisiblePost }
+import ./state { Complaint, State, Summons, TurnGroup, VisiblePost }
 
 export query my_duty(user: User, db: State) -> List<Summons> { db.summonses(user) }
+
+export query rotation(user: User, db: State) -> List<TurnGroup> { db.rotation(user) }
+
+export mutation set_away(edit db: State, edit tx: Tx, is_away: Bool) {
+  db.set_away(edit tx, is_away)
+}
 
 pub data Room { summons: Summons, complaints: List<Complaint>, posts: List<VisiblePost> }
 

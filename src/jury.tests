@@ -1,8 +1,9 @@
 // A juror's screens.
 import test_tabs { BrowserTab, css }
 import server/scenarios { becomes_true, wait }
+import ./account { joined }
 import ./main { play }
-import ./town { as_seen_by, flag, reply, town, town_with_case, vote }
+import ./town { as_seen_by, flag, is_juror, reply, start_thread, town, town_with_case, vote }
 
 with scenarios, test_tabs
 
@@ -78,5 +79,55 @@ test "someone who isn't on the jury can't open its room" {
     cast = town_with_case()
     expect cast.ann.open_tab("/jury/{cast.insult.id}")
       .is_visible("You haven't been called to this jury.")
+  })
+}
+
+test "the duty screen lists what needs a vote, and keeps a record of the rest" {
+  play(() => {
+    cast = town_with_case()
+    second = reply(cast.ann, cast.insult.thread_id, "Buy my pills.")
+    cast.fay.send(flag(second, :spam))
+    cast.settle(:hide)
+    lu = cast.lu.open_tab("/jury")
+    expect lu.texts(css("nav .count")) == ["1"]
+    expect lu.texts(css(".list small")) == ["Personal attack · Settled without your vote"]
+
+    lu.click("Read and vote")
+    expect lu.texts(css(".flagged .body")) == ["Buy my pills."]
+    vote_in(lu, "Keep it")
+    lu.click("Your jury duty")
+    expect lu.is_visible("Nothing is waiting for your vote.") and lu.count(css("nav .count")) == 0
+    expect lu.texts(css(".list small"))[0] == "Spam · You voted to keep it"
+    expect lu.texts(css(".list .badge")) == ["With the jury", "Hidden"]
+  })
+}
+
+test "the chart counts the settled turns of those who are available" {
+  play(() => {
+    cast = town_with_case()
+    cast.lu.send(Server.jury.step_aside(cast.insult.id))
+    cast.settle(:keep)
+    cast.bo.send(Server.jury.set_away(true))
+    _ = joined("una")
+    cast.fay.send(flag(start_thread(cast.ann, "Offer")))
+
+    // Jo and Kim have served. Ann, Fay, Lu and Una haven't, and Bo is away.
+    jo = cast.jo.open_tab("/jury")
+    expect jo.texts(css("aside li b")) == ["0 turns", "1 turn"]
+    expect jo.texts(css("aside li span")) == ["4 members", "2 members, including you"]
+    expect jo.attribute(css(".mine .bar"), "style")?.contains("width: 50%") == true
+  })
+}
+
+test "someone who is away isn't called, and takes an empty seat when they're back" {
+  play(() => {
+    cast = town()
+    lu = cast.lu.open_tab("/jury")
+    lu.click("I'm available to serve")
+    cast.fay.send(flag(cast.insult))
+    expect not is_juror(cast.lu, cast.insult)
+    lu.click("I'm back")
+    expect lu.is_visible("You've been called to a jury in “Bike racks”")
+    expect lu.is_checked("I'm available to serve")
   })
 }

@@ -22,6 +22,10 @@ fn State.is_on_roster(self, member_id: Str) -> Bool {
   @profiles.get(member_id)?.is_on_roster == true
 }
 
+fn State.is_available(self, member_id: Str) -> Bool {
+  @profiles.get(member_id) is some(profile) and profile.is_on_roster and not profile.is_away
+}
+
 // Returns none unless the post has a case that's been settled.
 fn State.verdict_on(self, post_id: Str) -> Verdict? { @cases.get(post_id)?.outcome?.verdict }
 

@@ -24,3 +24,8 @@ pub fn State.follow_account(edit self, edit tx: Tx, member_id: Str) {
 
   @fill_all_juries(edit tx)
 }
+
+pub fn State.set_away(edit self, edit tx: Tx, is_away: Bool) {
+  _ = @profiles.update(tx.user_id, profile => { profile.is_away = is_away })
+  if not is_away { @fill_all_juries(edit tx) }
+}

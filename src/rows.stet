@@ -8,7 +8,8 @@ pub type UserName = Text
   where not it.is_blank() and it.char_count() <= 100, "Enter a name of up to 100 characters."
 
 // A member is on the roster unless they're a steward, disabled, or yet to accept an invitation.
-pub data Profile { name: UserName, is_on_roster: Bool }
+// While they're away, they stay on it but aren't called.
+pub data Profile { name: UserName, is_on_roster: Bool, is_away: Bool = false }
 
 // ## The forum
 

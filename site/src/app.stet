@@ -4,6 +4,7 @@ import calls { CallError }
 import site
 import ./layout { VisitorLayout }
 import ./account_screen
+import ./duty_screen
 import ./jury_room_screen
 import ./new_thread_screen
 import ./people_screen

@@ -5,6 +5,7 @@ import router
 import widgets/dialog
 import widgets/toasts
 import ../../src/account
+import ../../src/jury
 import ./sign_in { SignInAgain }
 
 // Goes around every screen.
@@ -27,6 +28,8 @@ pub view VisitorLayout(children: view()) in Layout { <main class="flow narrow">c
 // Goes around the screens that need an account.
 pub view MemberLayout(children: view()) in Layout {
   live me = await Server.account.me()
+  live duty = await Server.jury.my_duty()
+  live votes_needed = @duty.count(summons => summons.needs_vote)
 
   task live { await Server.follow_changes() }
 
@@ -37,6 +40,11 @@ pub view MemberLayout(children: view()) in Layout {
         <a href="/" aria-current={current_if(["", "threads", "new"])}>
           <Icon name={icons.messages_square}/>
           "Threads"
+        </a>
+        <a href="/jury" aria-current={current_if(["jury"])}>
+          <Icon name={icons.armchair}/>
+          "Jury duty"
+          <Count count={@votes_needed}/>
         </a>
         if @me.role is not :member {
           <a href="/people" aria-current={current_if(["people"])}>
@@ -52,8 +60,24 @@ pub view MemberLayout(children: view()) in Layout {
         <button class="ghost small" on.click={Server.sign_out("/")}>"Sign out"</button>
       </div>
     </header>
-    <main class="flow">children()</main>
+    <main class="flow">
+      if @me.is_away and @me.is_on_roster { <AwayNotice/> }
+      children()
+    </main>
   </div>
+}
+
+// How many things are waiting behind a link.
+view Count(count: Int) {
+  if count > 0 { <span class="count">"{count}"</span> }
+}
+
+view AwayNotice() {
+  <p class="notice">
+    <Icon name={icons.moon}/>
+    <span>"You're marked as away, so you won't be called to a jury."</span>
+    <button on.click={await Server.jury.set_away(false)}>"I'm back"</button>
+  </p>
 }
 
 // Gives a link's `aria-current`, which is set while the address begins with one of `sections`.

@@ -1,0 +1,17 @@
+import icons { Icon }
+import locale
+import ../../src/state { Summons }
+
+// A notice for each case that's waiting for this member's vote.
+pub view CallsToServe(duty: List<Summons>) {
+  for summons in duty if summons.needs_vote {
+    <p class="notice">
+      <Icon name={icons.armchair}/>
+      <span>
+        <b>"You've been called to a jury in “{summons.title}”"</b>
+        <small>"{summons.reason.label} · Vote by {locale.date_time(summons.due_at)}"</small>
+      </span>
+      <a class="button" href="/jury/{summons.post_id}">"Read and vote"</a>
+    </p>
+  }
+}

@@ -1,0 +1,79 @@
+// A member's own jury duty: the cases that need them, those that are past, and their place in line.
+import icons { Icon }
+import ../../src/account { Me }
+import ../../src/jury
+import ../../src/state { Summons }
+import ./calls_to_serve { CallsToServe }
+import ./layout { MemberLayout }
+import ./rotation_chart { RotationChart }
+import ./verdict_badge { VerdictBadge }
+
+view DutyScreen() at "/jury" in MemberLayout {
+  live me = await Server.account.me()
+  live duty = await Server.jury.my_duty()
+  live rotation = await Server.jury.rotation()
+  live past = @duty.filter(summons => not summons.needs_vote).reversed()
+
+  <title>"Your jury duty"</title>
+  <hgroup>
+    <h1>"Your jury duty"</h1>
+    <p>"Only you can see which cases you've been called to."</p>
+  </hgroup>
+  <div class="with-aside">
+    <div class="stack">
+      <CallsToServe duty={@duty}/>
+      if @past.size == @duty.size {
+        <p class="empty"><Icon name={icons.armchair}/>"Nothing is waiting for your vote."</p>
+      }
+      if not @past.is_empty() {
+        <h2>"Your record"</h2>
+        <ul class="list" aria-label="Your record">
+          for summons in @past { <PastCase summons={summons}/> }
+        </ul>
+      }
+    </div>
+    <aside class="stack">
+      <RotationChart rotation={@rotation}/>
+      <Availability me={@me}/>
+    </aside>
+  </div>
+}
+
+view PastCase(summons: Summons) {
+  <li>
+    <div>
+      <a href="/jury/{summons.post_id}">{summons.title}</a>
+      <small>
+        "{summons.reason.label} · "
+        match summons.status {
+          :voted(vote) => "You voted to {vote.name} it"
+          :waiting => "Settled without your vote"
+          :replaced => "You were replaced"
+          :stepped_aside => "You left this jury"
+        }
+      </small>
+    </div>
+    <VerdictBadge verdict={summons.verdict}/>
+  </li>
+}
+
+view Availability(me: Me) {
+  <div class="card stack">
+    if me.is_on_roster {
+      <label>
+        <input
+          type="checkbox"
+          role="switch"
+          checked={not me.is_away}
+          on.change={await Server.jury.set_away(not checked)}
+        />
+        "I'm available to serve"
+      </label>
+      <small class="muted">
+        "Turn this off while you're away. You keep any seat that you already have."
+      </small>
+    } else {
+      <p class="muted">"Stewards look after the juries, so they don't sit on them."</p>
+    }
+  </div>
+}
