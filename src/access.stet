@@ -137,3 +137,48 @@ fn State.turns_finished(self, member_id: Str) -> Int {
   held = @seats.all_with_key(it => it.held_by, member_id).keys()
   held.count(((post_id, _)) => @verdict_on(post_id) is not none)
 }
+
+// ## The steward's desk
+
+pub type Progress = waiting | late | voted
+
+// A seat, without its juror or which way they voted.
+pub data AnonymousSeat { key number: Int, due_at: Moment, progress: Progress }
+
+fn anonymous_seat(seat: Seat, now: Moment) -> AnonymousSeat {
+  progress: Progress = match seat.status {
+    :voted(_) => :voted
+    else => if now < seat.due_at { :waiting } else { :late }
+  }
+
+  AnonymousSeat { number: seat.number, due_at: seat.due_at, progress }
+}
+
+// `has_reserve` is whether there's anyone else who could be called.
+pub data OpenCase {
+  key post_id: Text,
+  thread_id: Text,
+  title: Text,
+  post_number: Int,
+  reason: Reason,
+  opened_at: Moment,
+  seats: List<AnonymousSeat>,
+  has_reserve: Bool,
+}
+
+// The oldest comes first. This takes a `Staff` so that a query for members can't call it.
+pub fn State.open_cases(self, _steward: Staff, now: Moment) -> List<OpenCase> {
+  @cases.all_by(it => it.open_since).to_list().map(((post_id, case)) => {
+    held = @seats.all_with_key(it => it.held_for, post_id).values()
+    OpenCase {
+      post_id,
+      thread_id: case.thread_id,
+      title: @title_of(case.thread_id),
+      post_number: @post(post_id).number,
+      reason: case.reason,
+      opened_at: case.opened_at,
+      seats: held.map(seat => anonymous_seat(seat, now)).sorted_by(seat => seat.number),
+      has_reserve: not @candidates(post_id).is_empty(),
+    }
+  })
+}

@@ -22,7 +22,7 @@ test "a juror reads the post in its thread, votes, and then sees the outcome" {
     expect jo.texts(css(".flagged .body")) == ["Only fools ride bikes."]
     expect jo.texts(css(".complaint b")) == ["Personal attack"]
     expect jo.is_visible("This is aimed at Bo.") and not jo.screen().contains("fay")
-    expect jo.has_text(css(".ballot"), "Vote by Mar 3, 2027")
+    expect jo.has_text(css(".ballot"), "Vote by Mar 3, 9:00 AM")
 
     vote_in(jo, button)
     expect jo.is_visible("You voted to {verdict.name} it") and not jo.is_visible(outcome)

@@ -8,7 +8,7 @@ fn is_by_steward(tx: Tx) -> Bool { tx.role >= Role.steward.rank() }
 
 fn only_stewards_manage(before: State, after: State, tx: Tx) -> Bool {
   only_own_profile = after.profiles.all_changes(before.profiles, (id, _, _) => id == tx.user_id)
-  is_by_steward(tx) or only_own_profile
+  is_by_steward(tx) or (only_own_profile and after.time_to_vote == before.time_to_vote)
 }
 
 fn is_in_own_name(before: State, after: State, tx: Tx) -> Bool {

@@ -5,12 +5,13 @@ part drawing
 part flagging
 part lookups
 part posting
+part replacing
 part roster
 part rules
 part voting
 
 import calls { Seen }
-import server/backend { User }
+import server/backend { Staff, User }
 import server/members
 import server/saved_state { Tx }
 import server/store
@@ -60,8 +61,10 @@ pub State is saved_state.Stored {
     State { time_to_vote: _, profiles: _, threads: _, posts: _, cases: _, flags: _, seats: _ } =
       after
 
-    kept_settings =
-      tx.keeps_rule("only a steward manages other members", only_stewards_manage(before, after, tx))
+    kept_settings = tx.keeps_rule(
+      "only a steward manages people and settings",
+      only_stewards_manage(before, after, tx),
+    )
     proved require kept_settings
 
     kept_names =

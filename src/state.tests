@@ -68,6 +68,11 @@ test "only a steward changes someone else's profile" {
   expect not is_allowed("bo", db => db.profiles.put("ann", profile))
 }
 
+test "only a steward sets the time to vote" {
+  expect is_allowed("steward", db => { db.time_to_vote = :hour })
+  expect not is_allowed("ann", db => { db.time_to_vote = :hour })
+}
+
 test "nobody writes or flags in someone else's name" {
   expect is_allowed("bo", db => db.posts.put("new", post_by("bo")))
   expect not is_allowed("bo", db => db.posts.put("new", post_by("ann")))

@@ -10,6 +10,7 @@ import ./new_thread_screen
 import ./people_screen
 import ./reset_screens
 import ./sign_in { SignInForm }
+import ./steward_screen
 import ./thread_screen
 import ./threads_screen
 

@@ -1,11 +1,11 @@
 // A juror's choices, or what became of their seat.
 import icons { Icon }
-import locale
 import widgets/dialog
 import ../../share/terms { Verdict }
 import ../../src/jury
 import ../../src/state { Summons }
 import ./verdict_badge { VerdictBadge }
+import ./times { deadline }
 
 pub view Ballot(summons: Summons) {
   <div class="card stack ballot" tabindex="-1">
@@ -69,7 +69,7 @@ view Choices(summons: Summons) {
     <button on.click={await vote(:hide)}><Icon name={icons.eye_off}/>"Hide it"</button>
   </div>
   <small class="muted">
-    "Vote by {locale.date_time(summons.due_at)}. After that, a steward may replace you."
+    "Vote by {deadline(summons.due_at)}. After that, a steward may replace you."
   </small>
   <small class="muted">
     "Too close to this to be fair? "

@@ -1,6 +1,6 @@
 import icons { Icon }
-import locale
 import ../../src/state { Summons }
+import ./times { deadline }
 
 // A notice for each case that's waiting for this member's vote.
 pub view CallsToServe(duty: List<Summons>) {
@@ -9,7 +9,7 @@ pub view CallsToServe(duty: List<Summons>) {
       <Icon name={icons.armchair}/>
       <span>
         <b>"You've been called to a jury in “{summons.title}”"</b>
-        <small>"{summons.reason.label} · Vote by {locale.date_time(summons.due_at)}"</small>
+        <small>"{summons.reason.label} · Vote by {deadline(summons.due_at)}"</small>
       </span>
       <a class="button" href="/jury/{summons.post_id}">"Read and vote"</a>
     </p>

@@ -6,6 +6,7 @@ import widgets/dialog
 import widgets/toasts
 import ../../src/account
 import ../../src/jury
+import ../../src/steward
 import ./sign_in { SignInAgain }
 
 // Goes around every screen.
@@ -46,11 +47,7 @@ pub view MemberLayout(children: view()) in Layout {
           "Jury duty"
           <Count count={@votes_needed}/>
         </a>
-        if @me.role is not :member {
-          <a href="/people" aria-current={current_if(["people"])}>
-            <Icon name={icons.users}/>"People"
-          </a>
-        }
+        if @me.role is not :member { <StewardLinks/> }
       </nav>
       <div class="row">
         <a class="own-account" href="/account" aria-label="Your account">
@@ -65,6 +62,17 @@ pub view MemberLayout(children: view()) in Layout {
       children()
     </main>
   </div>
+}
+
+view StewardLinks() {
+  live desk = Server.steward.desk()
+
+  <a href="/steward" aria-current={current_if(["steward"])}>
+    <Icon name={icons.concierge_bell}/>
+    "Desk"
+    <Count count={@desk?.late_jurors else 0}/>
+  </a>
+  <a href="/people" aria-current={current_if(["people"])}><Icon name={icons.users}/>"People"</a>
 }
 
 // How many things are waiting behind a link.

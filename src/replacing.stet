@@ -1,0 +1,34 @@
+// Replacing a juror who hasn't responded.
+part of state
+
+// A seat's number is never reused, so a screen that's out of date can't unseat the newcomer.
+pub fn State.replace_juror(edit self, edit tx: Tx, post_id: Str, seat_number: Int) {
+  juror_id = @juror_in(post_id, seat_number) else fail calls.not_found("There's no such seat.")
+  seat = @own_seat(juror_id, post_id)
+  if @replacement_refusal(post_id, seat, tx.now) is some(why) { fail calls.forbidden(why) }
+  @seats.put((post_id, juror_id), Seat { ..seat, status: :replaced })
+
+  // This turn no longer counts, so they would otherwise be first in line for the next case too.
+  _ = @profiles.update(juror_id, profile => { profile.is_away = true })
+  @call_juror(edit tx, post_id)
+}
+
+fn State.juror_in(self, post_id: Str, seat_number: Int) -> Text? {
+  for row in @seats.all().under(post_id) {
+    if row.value().number == seat_number { return row.key().1 }
+  }
+
+  none
+}
+
+fn State.replacement_refusal(self, post_id: Str, seat: Seat, now: Moment) -> Literal? {
+  if @verdict_on(post_id) is not none { return "This case has been settled." }
+  if seat.status is :voted(_) { return "That juror has voted, so they keep their seat." }
+  if seat.status is not :waiting { return "That juror has already left the jury." }
+  if now < seat.due_at { return "That juror still has time to vote." }
+  if @candidates(post_id).is_empty() {
+    return "Nobody else can take that seat, so the juror keeps it for now."
+  }
+
+  none
+}
