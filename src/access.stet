@@ -2,6 +2,8 @@
 // what these functions tell it.
 part of state
 
+import fields
+
 // ## Threads and posts
 
 // The threads' ids, with the most recently active first.
@@ -179,6 +181,64 @@ pub fn State.open_cases(self, _steward: Staff, now: Moment) -> List<OpenCase> {
       opened_at: case.opened_at,
       seats: held.map(seat => anonymous_seat(seat, now)).sorted_by(seat => seat.number),
       has_reserve: not @candidates(post_id).is_empty(),
+    }
+  })
+}
+
+// ## The log
+
+pub data LogEntry {
+  post_id: Text,
+  thread_id: Text,
+  title: Text,
+  post_number: Int,
+  reason: Reason,
+  verdict: Verdict,
+  votes_against: Int,
+  settled_at: Moment,
+}
+
+pub LogEntry is fields.Fields
+
+// The settled cases, with the newest first.
+pub fn State.log(self) -> List<LogEntry> {
+  @cases.all_by(it => it.settled).reversed().to_list().filter_map(((post_id, case)) => {
+    Outcome { verdict, votes_against, settled_at } = try case.outcome
+    LogEntry {
+      post_id,
+      thread_id: case.thread_id,
+      title: @title_of(case.thread_id),
+      post_number: @post(post_id).number,
+      reason: case.reason,
+      verdict,
+      votes_against,
+      settled_at,
+    }
+  })
+}
+
+pub data OwnCase {
+  key post_id: Text,
+  thread_id: Text,
+  title: Text,
+  post_number: Int,
+  is_my_post: Bool,
+  verdict: Verdict?,
+}
+
+// The cases about posts that the user wrote or flagged, with the newest post first.
+pub fn State.own_cases(self, user: User) -> List<OwnCase> {
+  @cases.all().reversed().keys().filter_map(post_id => {
+    post = @post(post_id)
+    is_my_post = post.author_id == user.id
+    if not is_my_post and not @flags.has((post_id, user.id)) { return none }
+    OwnCase {
+      post_id,
+      thread_id: post.thread_id,
+      title: @title_of(post.thread_id),
+      post_number: post.number,
+      is_my_post,
+      verdict: @verdict_on(post_id),
     }
   })
 }

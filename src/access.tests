@@ -14,7 +14,7 @@ test "each route keeps users apart" with scenarios {
     :shared("/_calls/account/join"),
     :shared("/_calls/reset/*"),
     :shared("/_calls/threads/list /_calls/posts/in_thread /_calls/posts/reply"),
-    :shared("/_calls/posts/flag /_calls/jury/rotation"),
+    :shared("/_calls/posts/flag /_calls/jury/rotation /_calls/outcomes/log"),
   ])
 }
 

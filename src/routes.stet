@@ -4,6 +4,7 @@ import server/http
 import ./account
 import ./account_mail
 import ./jury
+import ./outcomes
 import ./people
 import ./posts
 import ./reset
@@ -22,6 +23,7 @@ pub fn config() -> http.Config {
 pub fn add(edit router: backend.Router) {
   account.add_routes(edit router)
   jury.add_routes(edit router)
+  outcomes.add_routes(edit router)
   people.add_routes(edit router)
   posts.add_routes(edit router)
   reset.add_routes(edit router)

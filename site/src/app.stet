@@ -7,6 +7,7 @@ import ./account_screen
 import ./duty_screen
 import ./jury_room_screen
 import ./new_thread_screen
+import ./outcomes_screen
 import ./people_screen
 import ./reset_screens
 import ./sign_in { SignInForm }

@@ -47,6 +47,10 @@ pub view MemberLayout(children: view()) in Layout {
           "Jury duty"
           <Count count={@votes_needed}/>
         </a>
+        <a href="/outcomes" aria-current={current_if(["outcomes"])}>
+          <Icon name={icons.scroll_text}/>
+          "Outcomes"
+        </a>
         if @me.role is not :member { <StewardLinks/> }
       </nav>
       <div class="row">

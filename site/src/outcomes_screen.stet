@@ -1,0 +1,78 @@
+// The log of outcomes, which every member can read.
+import extra/data_table { DataTable }
+import ../../share/terms { Reason, votes_to_settle }
+import ../../src/outcomes
+import ../../src/state { LogEntry, OwnCase }
+import ./layout { MemberLayout }
+import ./verdict_badge { VerdictBadge }
+
+view OutcomesScreen() at "/outcomes" in MemberLayout {
+  live log = await Server.outcomes.log()
+  live mine = await Server.outcomes.mine()
+
+  <title>"Outcomes"</title>
+  <hgroup>
+    <h1>"Outcomes"</h1>
+    <p>"Every case that a jury has settled. Jurors and flaggers are never named."</p>
+  </hgroup>
+  <dl class="stats">
+    <div><dt>"Cases settled"</dt><dd>"{@log.size}"</dd></div>
+    <div><dt>"Posts kept"</dt><dd>"{@log.count(entry => entry.verdict is :keep)}"</dd></div>
+    <div><dt>"Posts hidden"</dt><dd>"{@log.count(entry => entry.verdict is :hide)}"</dd></div>
+    <div><dt>"Split votes"</dt><dd>"{@log.count(entry => entry.votes_against > 0)}"</dd></div>
+  </dl>
+  <LogTable log={@log}/>
+  if not @mine.is_empty() {
+    <section>
+      <hgroup><h2>"Your flags and posts"</h2><p>"Only you can see this list."</p></hgroup>
+      <ul class="list">
+        for case in @mine { <OwnCaseRow case={case}/> }
+      </ul>
+    </section>
+  }
+}
+
+view LogTable(log: List<LogEntry>) {
+  live reasons = Reason.all.map(reason => option(reason.name, reason.label))
+  live columns = [
+    data_table.column("title", "Post", cell_class: "wrap"),
+    data_table.column("reason", "Flagged as", options: @reasons),
+    data_table.column("verdict", "Outcome", options: [
+      option("keep", "Kept"), option("hide", "Hidden"),
+    ]),
+    data_table.column("votes_against", "Vote", searchable: false),
+    data_table.column("settled_at", "Settled"),
+  ]
+  live table = data_table.table(log, entry => entry.post_id, @columns, default_sort: "-settled_at")
+
+  <DataTable table={@table} label="Outcomes" empty="No case has been settled yet.">
+    view cell(entry, field) {
+      match field {
+        "title" => <a href="/threads/{entry.thread_id}#post-{entry.post_number}">
+          "{entry.title}, #{entry.post_number}"
+        </a>
+        "verdict" => <VerdictBadge verdict={entry.verdict}/>
+        "votes_against" => "{votes_to_settle}–{entry.votes_against}"
+        else => "{@table.cell_text(entry, field)}"
+      }
+    }
+  </DataTable>
+}
+
+fn option(value: Str, label: Str) -> data_table.FilterOption {
+  data_table.FilterOption { value, label }
+}
+
+view OwnCaseRow(case: OwnCase) {
+  <li>
+    <div>
+      <a href="/threads/{case.thread_id}#post-{case.post_number}">
+        "{case.title}, #{case.post_number}"
+      </a>
+      <small>
+        if case.is_my_post { "Your post was flagged" } else { "You flagged this post" }
+      </small>
+    </div>
+    <VerdictBadge verdict={case.verdict}/>
+  </li>
+}
