@@ -6,8 +6,16 @@ import fields
 
 // ## Threads and posts
 
-// The threads' ids, with the most recently active first.
-pub fn State.thread_ids(self) -> List<Text> { @threads.all_by(it => it.activity).reversed().keys() }
+// A page of the ids of the threads that are wanted, with the most recently active first.
+pub fn State.thread_ids(
+  self,
+  cursor: Str,
+  limit: Int,
+  is_wanted: fn(Str) -> Bool fails calls.CallError,
+) -> store.Page<Text> {
+  newest_first = @threads.all_by(it => it.activity).reversed()
+  newest_first.page(cursor, limit, (id, _) => if is_wanted(id) { some(copy id) } else { none })
+}
 
 // The title was written with the first post, and may be what a jury objected to.
 pub fn State.title_of(self, thread_id: Str) -> Text {

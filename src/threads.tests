@@ -1,13 +1,52 @@
 import test_tabs { css }
-import server/scenarios
+import server/scenarios { wait }
 import ./account { joined }
 import ./main { play }
+import ./town { reply, start_thread, town, town_with_case }
 
-test "the newest thread is listed first" with scenarios, test_tabs {
+with scenarios, test_tabs
+
+test "a reply lifts its thread to the top, and is counted" {
+  play(() => {
+    cast = town()
+    _ = start_thread(cast.jo, "Seed swap", "I have beans.")
+    wait(2h)
+    _ = reply(cast.bo, cast.insult.thread_id, "That's unkind.")
+    wait(330s)
+    tab = cast.fay.open_tab("/")
+    expect tab.texts(css(".threads a")) == ["Bike racks", "Seed swap"]
+    expect tab.texts(css(".opening")) == ["Where should they go?", "I have beans."]
+    expect tab.texts(css(".activity small"))
+      == ["2 replies · bo wrote 5 minutes ago", "0 replies · jo wrote 2 hours ago"]
+    expect tab.texts(css(".writers > *")) == ["b", "a", "j"]
+  })
+}
+
+test "search looks in titles and posts, but not in a hidden post" {
+  play(() => {
+    cast = town_with_case()
+    _ = start_thread(cast.jo, "Seed swap", "Only beans.")
+    tab = cast.bo.open_tab("/")
+    tab.type("Search threads", "ONLY racks")
+    tab.click("Search")
+    expect tab.texts(css(".threads a")) == ["Bike racks"]
+    cast.settle(:hide)
+    wait(3s)
+    expect tab.is_visible("No thread has those words.")
+    tab.click("Show all")
+    expect tab.count(css(".threads a")) == 2 and tab.value("Search threads") == ""
+  })
+}
+
+test "the second page starts where the first one ends" {
   play(() => {
     ann = joined("ann")
-    _ = ann.send(Server.threads.start("Bike racks", "Where?"))
-    _ = ann.send(Server.threads.start("Seed swap", "When?"))
-    expect ann.open_tab("/").texts(css("main li")) == ["Seed swap", "Bike racks"]
+    tab = ann.open_tab("/")
+    expect tab.is_visible("Nobody has written anything yet. Start the first thread.")
+    for number in 1..=22 { _ = start_thread(ann, "{number}") }
+    wait(3s)
+    expect tab.texts(css(".threads a")).last() == "3"
+    tab.click("Older threads")
+    expect tab.texts(css(".threads a")) == ["2", "1"]
   })
 }
