@@ -5,7 +5,7 @@
 :root {
   --font-heading: "Iowan Old Style", Charter, "Palatino Linotype", Georgia, "Liberation Serif", serif;
   --font-size: 15px;
-  --radius: 10px;
+  --radius: 8px;
 
   /* Ochre marks whatever is waiting for a jury. */
   --summons: light-dark(#b7791f, #d9a441);
@@ -13,8 +13,10 @@
 }
 
 main.flow:not(.narrow) { max-width: 68rem }
+main.flow > hgroup, .stats { margin-bottom: .75rem }
 h1 { font-size: 2rem; line-height: 1.15; overflow-wrap: anywhere }
-h2 { font-size: 1.3rem }
+h2 { font: 700 1.35rem / 1.25 var(--font-heading); text-wrap: pretty }
+blockquote { margin: 0; padding-inline-start: .85rem; border-inline-start: 3px solid var(--border) }
 
 /* A column that's narrow enough for reading. */
 .reading { width: 100%; max-width: 46rem; margin-inline: auto; --gap: 1.25rem }
@@ -42,10 +44,17 @@ textarea[name=body] { min-height: 7rem }
 
 .count { min-width: 1.2rem; padding: 0 .3rem; border-radius: 1rem; background: #f0b840; color: #2b1d00; font-size: .75rem; font-weight: 700; line-height: 1.2rem; text-align: center }
 
+/* On a phone the links are stacked icons, so a count sits on its icon's corner. */
+@media (max-width: 48rem) {
+  nav a { position: relative }
+  nav .count { position: absolute; top: .1rem; inset-inline-start: calc(50% + .5rem) }
+}
+
 .own-account { display: flex; align-items: center; gap: .5rem; color: inherit; text-decoration: none }
 .own-account .wide-only { max-width: 10rem; overflow: hidden; text-overflow: ellipsis; white-space: nowrap }
 
 .sign-in { width: 100%; max-width: 24rem; margin-inline: auto }
+.sign-in button { width: 100% }
 .signed-out { visibility: hidden }
 .sign-in-again { width: 26rem; border: 0; background: none; box-shadow: none }
 .sign-in-again[open] { display: grid; gap: 1rem }

@@ -27,12 +27,13 @@ test "the log lists the settled cases, newest first, and adds them up" {
   play(() => {
     tab = town_with_history().ann.open_tab("/outcomes")
     expect tab.texts(css(".stats dd")) == ["3", "1", "2", "1"]
-    expect tab.texts(css("tbody a")) == ["Bike racks, #4", "Bike racks, #3", "Bike racks, #2"]
+    expect tab.texts(css("tbody a"))
+      == ["#4 in “Bike racks”", "#3 in “Bike racks”", "#2 in “Bike racks”"]
     expect tab.texts(css("tbody tr > :nth-child(2)")) == ["Spam", "Misleading", "Personal attack"]
     expect tab.texts(css("tbody .badge")) == ["Hidden", "Kept", "Hidden"]
     expect tab.texts(css("tbody tr > :nth-child(4)")) == ["2–0", "2–1", "2–0"]
     expect tab.texts(css("tbody tr > :nth-child(5)"))[1] == "Mar 2, 2027, 9:00 AM"
-    tab.click(css("tbody a", text: "Bike racks, #3"))
+    tab.click(css("tbody a", text: "#3 in “Bike racks”"))
     expect tab.address().ends_with("#post-3") and tab.is_visible("A jury kept this post.")
   })
 }
@@ -41,7 +42,8 @@ test "a member can follow their own flags and posts, and not those that they jud
   play(() => {
     cast = town_with_history()
     ann = cast.ann.open_tab("/outcomes")
-    expect ann.texts(css(".list a")) == ["Offer, #1", "Bike racks, #3", "Bike racks, #2"]
+    expect ann.texts(css(".list a"))
+      == ["#1 in “Offer”", "#3 in “Bike racks”", "#2 in “Bike racks”"]
     expect ann.texts(css(".list small"))[..2] == ["You flagged this post", "Your post was flagged"]
     expect ann.texts(css(".list .badge")) == ["With the jury", "Kept", "Hidden"]
     expect not cast.jo.open_tab("/outcomes").is_visible("Your flags and posts")

@@ -16,8 +16,10 @@ test "a reply lifts its thread to the top, and is counted" {
     tab = cast.fay.open_tab("/")
     expect tab.texts(css(".threads a")) == ["Bike racks", "Seed swap"]
     expect tab.texts(css(".opening")) == ["Where should they go?", "I have beans."]
-    expect tab.texts(css(".activity small"))
-      == ["2 replies · bo wrote 5 minutes ago", "0 replies · jo wrote 2 hours ago"]
+    expect tab.texts(css(".activity small")) == [
+      "2 replies · Last post by bo · 5 minutes ago",
+      "0 replies · Last post by jo · 2 hours ago",
+    ]
     expect tab.texts(css(".writers > *")) == ["b", "a", "j"]
   })
 }

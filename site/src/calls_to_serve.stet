@@ -11,7 +11,7 @@ pub view CallsToServe(duty: List<Summons>) {
         <b>"You've been called to a jury in “{summons.title}”"</b>
         <small>"{summons.reason.label} · Vote by {deadline(summons.due_at)}"</small>
       </span>
-      <a class="button" href="/jury/{summons.post_id}">"Read and vote"</a>
+      <a class="button primary" href="/jury/{summons.post_id}">"Read and vote"</a>
     </p>
   }
 }

@@ -14,7 +14,7 @@ view JuryRoomScreen(post_id: Text) at "/jury/{post_id}" in MemberLayout {
     <a class="back" href="/jury"><Icon name={icons.arrow_left}/>"Your jury duty"</a>
     <hgroup>
       <h1>"Should this post stay up?"</h1>
-      <p>"It was flagged in “{@room.summons.title}”."</p>
+      <p>"From the thread “{@room.summons.title}”"</p>
     </hgroup>
   </div>
   <div class="with-aside">

@@ -49,7 +49,7 @@ view LogTable(log: List<LogEntry>) {
     view cell(entry, field) {
       match field {
         "title" => <a href="/threads/{entry.thread_id}#post-{entry.post_number}">
-          "{entry.title}, #{entry.post_number}"
+          "#{entry.post_number} in “{entry.title}”"
         </a>
         "verdict" => <VerdictBadge verdict={entry.verdict}/>
         "votes_against" => "{votes_to_settle}–{entry.votes_against}"
@@ -67,7 +67,7 @@ view OwnCaseRow(case: OwnCase) {
   <li>
     <div>
       <a href="/threads/{case.thread_id}#post-{case.post_number}">
-        "{case.title}, #{case.post_number}"
+        "#{case.post_number} in “{case.title}”"
       </a>
       <small>
         if case.is_my_post { "Your post was flagged" } else { "You flagged this post" }

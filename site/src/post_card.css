@@ -1,12 +1,13 @@
 .post {
   display: grid;
-  gap: .75rem;
+  gap: .6rem;
   padding: 1rem 1.25rem 1.25rem;
   border: 1px solid var(--border);
-  border-radius: var(--radius);
+  border-radius: calc(var(--radius) * 1.5);
   background: var(--card);
   scroll-margin-block: 6rem;
 }
+.post > :global(*) { margin: 0 }
 .post:target { border-color: var(--primary) }
 
 header { display: flex; align-items: center; gap: .65rem }

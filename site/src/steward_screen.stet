@@ -89,7 +89,7 @@ view SeatTile(case: OpenCase, seat: AnonymousSeat) {
     </small>
     if seat.progress is :late and case.has_reserve {
       <button
-        class="small"
+        class="small primary"
         aria-label="Replace juror {seat.number} in {case.title}"
         on.click={await replace_juror()}
       >

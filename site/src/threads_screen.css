@@ -9,7 +9,7 @@
 .threads a::after { content: ""; position: absolute; inset: 0 }
 .threads a:hover { color: var(--primary-text) }
 
-.opening { display: -webkit-box; -webkit-box-orient: vertical; -webkit-line-clamp: 2; overflow: hidden }
+.opening { margin: 0; display: -webkit-box; -webkit-box-orient: vertical; -webkit-line-clamp: 2; overflow: hidden }
 .activity { display: flex; align-items: center; gap: .6rem; margin-top: .2rem }
 .writers { display: flex; flex: none; gap: 2px }
 .writers > :global(*) { width: 1.5rem; height: 1.5rem; font-size: .6rem }

@@ -72,7 +72,7 @@ view ThreadRow(thread: Summary) {
         for name in thread.writers { <Avatar name={name} title={name}/> }
       </span>
       <small class="muted">
-        "{thread.replies.with_noun("reply", "replies")} · {thread.last_writer} wrote "
+        "{thread.replies.with_noun("reply", "replies")} · Last post by {thread.last_writer} · "
         <RelativeTime at={thread.last_post_at} is_past={true}/>
       </small>
     </div>
