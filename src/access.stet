@@ -41,6 +41,8 @@ pub data VisiblePost {
   written_at: Moment,
   body: Body?,
   review: Review,
+  is_edited: Bool,
+  may_edit: Bool,
   may_flag: Bool,
 }
 
@@ -61,6 +63,8 @@ pub fn State.visible_post(self, user: User, id: Str) -> VisiblePost {
     written_at: post.written_at,
     body: if is_mine or @verdict_on(id) is not some(:hide) { post.body } else { none },
     review: @review(id, is_party: is_mine or @flags.has((id, user.id))),
+    is_edited: post.is_edited,
+    may_edit: @edit_refusal(user.id, id, post) is none,
     may_flag: @flag_refusal(user.id, id, post) is none,
   }
 }

@@ -30,3 +30,25 @@ pub fn State.reply(edit self, edit tx: Tx, thread_id: Str, body: Body) -> Text {
   @threads.put(thread_id, Thread { ..thread, last_post_at: tx.now })
   id
 }
+
+pub fn State.revise(edit self, tx: Tx, post_id: Str, change: Edit<Body>) -> Body {
+  post = @post(post_id)
+  if @edit_refusal(tx.user_id, post_id, post) is some(why) { fail calls.forbidden(why) }
+  body = change.over(post.body)
+  if body != post.body { @posts.put(post_id, Post { ..post, body, is_edited: true }) }
+  body
+}
+
+// A jury has to read the words that were flagged, and the words that led up to them.
+fn State.edit_refusal(self, member_id: Str, post_id: Str, post: Post) -> Literal? {
+  if post.author_id != member_id { return "That isn't your post." }
+  if @cases.has(post_id) {
+    return "This post has been flagged, so it can no longer be edited."
+  }
+
+  if post.number < @posts.count_by(it => it.thread, post.thread_id) {
+    return "Another post has followed this one, so it can no longer be edited."
+  }
+
+  none
+}

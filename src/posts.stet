@@ -1,5 +1,5 @@
 // Reading a thread, and writing in it.
-import calls { Seen }
+import calls { Edit, Seen }
 import server/backend { Tx, User }
 import ../share/terms { Reason }
 import ./rows { Body, Note }
@@ -18,6 +18,10 @@ export query in_thread(user: User, db: State, thread_id: Text) -> Conversation {
 
 export mutation reply(edit db: State, edit tx: Tx, thread_id: Text, body: Body) -> Text {
   db.reply(edit tx, thread_id, body)
+}
+
+export mutation revise(edit db: State, edit tx: Tx, post_id: Text, change: Edit<Body>) -> Body {
+  db.revise(tx, post_id, change)
 }
 
 // `seen` is the text that the flagger read, so a jury is never asked about words that they didn't.

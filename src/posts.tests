@@ -3,6 +3,7 @@ import server/scenarios { anonymous, becomes_true, wait }
 import ./account { joined }
 import ./main { play }
 import ./threads
+import ./town { as_seen_by, flag, refusal, town }
 
 test "one member starts a thread, and sees another's reply arrive" with scenarios, test_tabs {
   play(() => {
@@ -48,5 +49,46 @@ test "a visitor can't read or reply, and nobody can reply to a missing thread" w
     expect anonymous().send(Server.posts.reply(id, "Hi")) fails e and e.kind is :signed_out
     expect ann.send(Server.posts.reply("none", "Hi")) fails e
       and e.message == "There's no such thread."
+  })
+}
+
+test "an author edits their post, and a flag of the old words is refused"
+    with scenarios, test_tabs {
+  play(() => {
+    cast = town()
+    ann = cast.ann.open_tab("/threads/{cast.insult.thread_id}")
+    ann.click("Edit post 2")
+    ann.type("Your post", "I'd rather walk.")
+    ann.click("Save")
+    expect ann.texts(css("#post-2 .body")) == ["I'd rather walk."]
+    expect ann.texts(css("#post-2 small")) == ["#2 · now · edited"]
+    expect refusal(cast.fay, flag(cast.insult))
+      == "This post has just been edited. Please read it again."
+  })
+}
+
+test "an editor that was left open can't change a post that's been flagged"
+    with scenarios, test_tabs {
+  play(() => {
+    cast = town()
+    ann = cast.ann.open_tab("/threads/{cast.insult.thread_id}")
+    ann.click("Edit post 2")
+    ann.type("Your post", "I'd rather walk.")
+    cast.fay.send(flag(cast.insult))
+    wait(3s)
+    ann.click("Save")
+    expect ann.is_visible("This post has been flagged, so it can no longer be edited.")
+    expect as_seen_by(cast.jo, cast.insult).body == "Only fools ride bikes."
+  })
+}
+
+test "nobody edits another's post, or their own once it's been answered" with scenarios {
+  play(() => {
+    cast = town()
+    revising = Server.posts.revise(cast.insult.id, Edit.of(cast.insult.body, "Sorry."))
+    expect cast.bo.send(revising) fails e and e.message == "That isn't your post."
+    _ = cast.bo.send(Server.posts.reply(cast.insult.thread_id, "That's unkind."))
+    expect not as_seen_by(cast.ann, cast.insult).may_edit
+    expect cast.ann.send(revising) fails e and e.message.starts_with("Another post has followed")
   })
 }

@@ -29,7 +29,14 @@ pub ThreadIndexes is store.Indexes<Text, Thread> {
 }
 
 // `number` is the post's place in its thread, counting from 1.
-pub data Post { thread_id: Text, number: Int, author_id: Text, body: Body, written_at: Moment }
+pub data Post {
+  thread_id: Text,
+  number: Int,
+  author_id: Text,
+  body: Body,
+  written_at: Moment,
+  is_edited: Bool = false,
+}
 
 pub data PostIndexes { thread: store.Index<Text>, writer: store.Index<(Text, Text)> }
 

@@ -18,8 +18,14 @@ fn is_in_own_name(before: State, after: State, tx: Tx) -> Bool {
     })
 }
 
-fn posts_stay(before: State, after: State) -> Bool {
-  after.posts.all_old_rows(before.posts, _ => false)
+fn only_unflagged_posts_change(before: State, after: State, tx: Tx) -> Bool {
+  after.posts.all_changes(before.posts, (id, old_post, new_post) => {
+    previous = old_post else return true
+    post = new_post else return false
+    previous.author_id == tx.user_id
+      and not after.cases.has(id)
+      and post == Post { ..previous, body: post.body, is_edited: true }
+  })
 }
 
 // ## Impartiality

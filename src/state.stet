@@ -10,7 +10,7 @@ part roster
 part rules
 part voting
 
-import calls { Seen }
+import calls { Edit, Seen }
 import server/backend { Staff, User }
 import server/members
 import server/saved_state { Tx }
@@ -71,7 +71,10 @@ pub State is saved_state.Stored {
       tx.keeps_rule("nobody writes or flags in another's name", is_in_own_name(before, after, tx))
     proved require kept_names
 
-    kept_posts = tx.keeps_rule("a post is never deleted or changed", posts_stay(before, after))
+    kept_posts = tx.keeps_rule(
+      "only its author edits a post, and never once it's flagged",
+      only_unflagged_posts_change(before, after, tx),
+    )
     proved require kept_posts
 
     kept_draw =

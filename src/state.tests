@@ -80,6 +80,14 @@ test "nobody writes or flags in someone else's name" {
   expect not is_allowed("bo", db => add_flag(edit db, "una"))
 }
 
+test "only its author edits a post, and never once it's flagged" {
+  edited = Post { ..post_by("bo"), body: "Sorry", is_edited: true }
+  expect is_allowed("bo", db => db.posts.put("reply", edited))
+  expect not is_allowed("steward", db => db.posts.put("reply", edited))
+  expect not is_allowed("bo", db => db.posts.put("reply", Post { ..edited, thread_id: "other" }))
+  expect not is_allowed("ann", db => db.posts.put("p", Post { ..edited, author_id: "ann" }))
+}
+
 test "no post, flag, case or seat is deleted" {
   user_id = each("ann", "fay", "kim", "steward")
   expect not is_allowed(user_id, db => db.posts.remove("p"))

@@ -14,6 +14,7 @@ pub view PostCard(post: VisiblePost, buttons: view(), children: view(), ...artic
         <small class="muted">
           "#{post.number} · "
           <RelativeTime at={post.written_at} is_past={true}/>
+          if post.is_edited { " · edited" }
         </small>
       </div>
       buttons()

@@ -5,6 +5,7 @@ import ../../src/state { VisiblePost }
 import ./flag_dialog { FlagDialog }
 import ./layout { MemberLayout }
 import ./post_card { PostBody, PostCard }
+import ./post_editor { PostEditor }
 
 view ThreadScreen(id: Text) at "/threads/{id}" in MemberLayout {
   live thread = await Server.posts.in_thread(id)
@@ -30,10 +31,21 @@ view ThreadScreen(id: Text) at "/threads/{id}" in MemberLayout {
 }
 
 view ThreadPost(post: VisiblePost) {
+  var is_editing = false
   var is_flagging = false
 
   <PostCard post={post}>
     view buttons() {
+      if post.may_edit and not @is_editing {
+        <button
+          class="ghost small muted"
+          aria-label="Edit post {post.number}"
+          on.click={@is_editing = true}
+        >
+          <Icon name={icons.pencil}/>
+          "Edit"
+        </button>
+      }
       if post.may_flag {
         <button
           class="ghost small muted"
@@ -45,7 +57,11 @@ view ThreadPost(post: VisiblePost) {
         </button>
       }
     }
-    <PostBody post={post}/>
+    if @is_editing and post.body is some(body) {
+      <PostEditor post_id={post.id} body={body} on.close={@is_editing = false}/>
+    } else {
+      <PostBody post={post}/>
+    }
   </PostCard>
   if @is_flagging and post.body is some(body) {
     <FlagDialog post_id={post.id} body={body} on.close={@is_flagging = false}/>
