@@ -41,6 +41,7 @@ pub data VisiblePost {
   written_at: Moment,
   body: Body?,
   review: Review,
+  is_unread: Bool,
   is_edited: Bool,
   may_edit: Bool,
   may_flag: Bool,
@@ -63,6 +64,7 @@ pub fn State.visible_post(self, user: User, id: Str) -> VisiblePost {
     written_at: post.written_at,
     body: if is_mine or @verdict_on(id) is not some(:hide) { post.body } else { none },
     review: @review(id, is_party: is_mine or @flags.has((id, user.id))),
+    is_unread: not is_mine and post.number > (@bookmarks.get((user.id, post.thread_id)) else 0),
     is_edited: post.is_edited,
     may_edit: @edit_refusal(user.id, id, post) is none,
     may_flag: @flag_refusal(user.id, id, post) is none,

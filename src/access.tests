@@ -13,7 +13,9 @@ test "each route keeps users apart" with scenarios {
   access_test.run(play, set_up_users, [
     :shared("/_calls/account/join"),
     :shared("/_calls/reset/*"),
-    :shared("/_calls/threads/list /_calls/posts/in_thread /_calls/posts/reply"),
+    :shared(
+      "/_calls/threads/list /_calls/posts/in_thread /_calls/posts/reply /_calls/posts/mark_read"
+    ),
     :shared("/_calls/posts/flag /_calls/jury/rotation /_calls/outcomes/log"),
   ])
 }

@@ -1,4 +1,4 @@
-// Writing in the forum.
+// Writing in the forum, and keeping one's place in it.
 part of state
 
 // Returns the new thread's id.
@@ -51,4 +51,11 @@ fn State.edit_refusal(self, member_id: Str, post_id: Str, post: Post) -> Literal
   }
 
   none
+}
+
+// A bookmark only moves forward, so a request that arrives late can't make posts unread again.
+pub fn State.mark_read(edit self, tx: Tx, post_id: Str) {
+  post = @post(post_id)
+  key = (copy tx.user_id, copy post.thread_id)
+  if post.number > (@bookmarks.get(key) else 0) { @bookmarks.put(key, post.number) }
 }

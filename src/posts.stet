@@ -16,6 +16,8 @@ export query in_thread(user: User, db: State, thread_id: Text) -> Conversation {
   }
 }
 
+export mutation mark_read(edit db: State, edit tx: Tx, post_id: Text) { db.mark_read(tx, post_id) }
+
 export mutation reply(edit db: State, edit tx: Tx, thread_id: Text, body: Body) -> Text {
   db.reply(edit tx, thread_id, body)
 }

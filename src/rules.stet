@@ -13,6 +13,7 @@ fn only_stewards_manage(before: State, after: State, tx: Tx) -> Bool {
 
 fn is_in_own_name(before: State, after: State, tx: Tx) -> Bool {
   after.posts.all_new_values(before.posts, post => post.author_id, id => id == tx.user_id)
+    and after.bookmarks.all_changes(before.bookmarks, ((id, _), _, _) => id == tx.user_id)
     and after.flags.all_changes(before.flags, ((_, flagger_id), old_flag, _) => {
       flagger_id == tx.user_id and old_flag is none
     })

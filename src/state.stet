@@ -29,6 +29,10 @@ pub type State {
   pub profiles: store.Table<Text, Profile> = store.Table(),  // by account id
   threads: store.Table<Text, Thread, store.InMemory, ThreadIndexes> = store.Table(),
   posts: store.Table<Text, Post, store.InMemory, PostIndexes> = store.Table(),
+
+  // The number of the last post that each member has read, by their id and the thread's.
+  bookmarks: store.Table<(Text, Text), Int> = store.Table(),
+
   cases: store.Table<Text, Case, store.InMemory, CaseIndexes> = store.Table(),  // by post id
   flags: store.Table<PostAndMember, Flag, store.InMemory, FlagIndexes> = store.Table(),
   seats: store.Table<PostAndMember, Seat, store.InMemory, SeatIndexes> = store.Table(),
@@ -58,8 +62,16 @@ pub State is saved_state.Stored {
   // nothing is saved.
   fn rules(before: State, after: State, edit tx: Tx) {
     // A new table won't compile until it's listed here, as a reminder to give it rules.
-    State { time_to_vote: _, profiles: _, threads: _, posts: _, cases: _, flags: _, seats: _ } =
-      after
+    State {
+      time_to_vote: _,
+      profiles: _,
+      threads: _,
+      posts: _,
+      bookmarks: _,
+      cases: _,
+      flags: _,
+      seats: _,
+    } = after
 
     kept_settings = tx.keeps_rule(
       "only a steward manages people and settings",

@@ -78,6 +78,7 @@ test "nobody writes or flags in someone else's name" {
   expect not is_allowed("bo", db => db.posts.put("new", post_by("ann")))
   expect is_allowed("bo", db => add_flag(edit db, "bo"))
   expect not is_allowed("bo", db => add_flag(edit db, "una"))
+  expect not is_allowed("bo", db => db.bookmarks.put(("una", "thread"), 1))
 }
 
 test "only its author edits a post, and never once it's flagged" {

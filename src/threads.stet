@@ -11,6 +11,8 @@ pub data Summary {
   opening: Text,
   writers: List<Text>,
   replies: Int,
+  unread: Int,
+  first_unread: Int?,
   last_writer: Text,
   last_post_at: Moment,
 }
@@ -50,6 +52,8 @@ fn summary(db: State, user: User, id: Str) -> Summary {
     opening: first.body?.first_bytes(opening_bytes) else "",
     writers,
     replies: posts.size - 1,
+    unread: posts.count(post => post.is_unread),
+    first_unread: posts.first_where(post => post.is_unread)?.number,
     last_writer: last.author,
     last_post_at: last.written_at,
   }

@@ -52,3 +52,24 @@ test "the second page starts where the first one ends" {
     expect tab.texts(css(".threads a")) == ["2", "1"]
   })
 }
+
+test "posts are new until they've been read, and the link goes to the first of them" {
+  play(() => {
+    cast = town()
+    bo = cast.bo.open_tab("/")
+    expect bo.texts(css(".threads .badge")) == ["1 new"]
+    bo.click("Bike racks")
+    bo.click("All threads")
+    expect bo.count(css(".threads .badge")) == 0
+
+    for body in ["By the library.", "Or the pool."] {
+      _ = reply(cast.jo, cast.insult.thread_id, body)
+    }
+
+    wait(3s)
+    expect bo.texts(css(".threads .badge")) == ["2 new"]
+    bo.click("Bike racks")
+    expect bo.address().ends_with("#post-3")
+    expect cast.fay.open_tab("/").texts(css(".threads .badge")) == ["4 new"]
+  })
+}

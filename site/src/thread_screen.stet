@@ -9,6 +9,16 @@ import ./post_editor { PostEditor }
 
 view ThreadScreen(id: Text) at "/threads/{id}" in MemberLayout {
   live thread = await Server.posts.in_thread(id)
+  live last_unread = @thread.posts.last_where(post => post.is_unread)?.id
+
+  // If this fails, the posts just stay new, which isn't worth interrupting a reader for.
+  task keep_place {
+    restart on @last_unread
+
+    if @last_unread is some(post_id) {
+      await Server.posts.mark_read(post_id) catch _ {}
+    }
+  }
 
   <title>{@thread.title}</title>
   <div class="reading stack">

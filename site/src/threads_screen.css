@@ -13,3 +13,4 @@
 .activity { display: flex; align-items: center; gap: .6rem; margin-top: .2rem }
 .writers { display: flex; flex: none; gap: 2px }
 .writers > :global(*) { width: 1.5rem; height: 1.5rem; font-size: .6rem }
+.activity .badge { flex: none; margin-inline-start: auto }

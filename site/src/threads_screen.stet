@@ -65,7 +65,13 @@ view SearchForm(search: Text) {
 
 view ThreadRow(thread: Summary) {
   <li>
-    <h2><a href="/threads/{thread.id}">{thread.title}</a></h2>
+    <h2>
+      if thread.first_unread is some(number) and number > 1 {
+        <a href="/threads/{thread.id}#post-{number}">{thread.title}</a>
+      } else {
+        <a href="/threads/{thread.id}">{thread.title}</a>
+      }
+    </h2>
     <p class="opening muted" dir="auto">{thread.opening}</p>
     <div class="activity">
       <span class="writers">
@@ -75,6 +81,7 @@ view ThreadRow(thread: Summary) {
         "{thread.replies.with_noun("reply", "replies")} · Last post by {thread.last_writer} · "
         <RelativeTime at={thread.last_post_at} is_past={true}/>
       </small>
+      if thread.unread > 0 { <span class="badge primary">"{thread.unread} new"</span> }
     </div>
   </li>
 }
