@@ -63,3 +63,6 @@
 - Hiding a thread's first post hides its title too. The replies stay.
 - The log shows whether a vote was 2–0 or 2–1. It leaves out the author's name as well.
 - An author can edit a post until it's flagged or another post follows it.
+- Jurors are mailed when they're called or replaced, and the author and flaggers when a case is
+  settled. No mail quotes a post or a title.
+- Opening a thread marks all of its posts as read. Nobody else can see what a member has read.

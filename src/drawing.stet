@@ -49,6 +49,7 @@ fn State.call_juror(edit self, edit tx: Tx, post_id: Str) {
   juror_id = @next_juror(post_id, draw_lot(edit tx)) else return
   number = @seats.count_under(post_id) + 1
   @seats.insert((post_id, juror_id), Seat { number, due_at: tx.now + case.time_to_vote.duration })
+  notices.queue(edit tx, juror_id, :called, post_id)
 }
 
 fn State.fill_jury(edit self, edit tx: Tx, post_id: Str) {

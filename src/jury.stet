@@ -21,7 +21,7 @@ export query room(user: User, db: State, post_id: Text) -> Room {
 
 // A flagged post can't change, so this needs no record of what the juror saw.
 export mutation vote(edit db: State, edit tx: Tx, post_id: Text, verdict: Verdict) {
-  db.vote(tx, post_id, verdict)
+  db.vote(edit tx, post_id, verdict)
 }
 
 export mutation step_aside(edit db: State, edit tx: Tx, post_id: Text) {

@@ -4,6 +4,7 @@ import server/http
 import ./account
 import ./account_mail
 import ./jury
+import ./notices
 import ./outcomes
 import ./people
 import ./posts
@@ -32,6 +33,7 @@ pub fn add(edit router: backend.Router) {
   backend.add_sign_out(edit router, database)
   router.background(() => account_mail.send_codes(database))
   router.background(() => account_mail.send_links(database))
+  router.background(() => notices.send_queued())
 }
 
 // Says who sent each request.

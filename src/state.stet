@@ -16,6 +16,7 @@ import server/members
 import server/saved_state { Tx }
 import server/store
 import ../share/terms { Reason, TimeToVote, Verdict, jury_size, votes_to_settle }
+import ./notices
 import ./roles { Role }
 import ./rows {
   Body, Case, CaseIndexes, Flag, FlagIndexes, Note, Outcome, Post, PostAndMember, PostIndexes,

@@ -1,7 +1,7 @@
 // What a juror can do with their seat.
 part of state
 
-pub fn State.vote(edit self, tx: Tx, post_id: Str, verdict: Verdict) {
+pub fn State.vote(edit self, edit tx: Tx, post_id: Str, verdict: Verdict) {
   // The rules would all hold if every vote were refused, so this says just when one is taken.
   claim succeeds == (old self).awaits_vote(tx.user_id, post_id)
   claim if succeeds {
@@ -14,6 +14,15 @@ pub fn State.vote(edit self, tx: Tx, post_id: Str, verdict: Verdict) {
     votes_against = @votes_for(post_id, if verdict is :keep { :hide } else { :keep })
     outcome = Outcome { verdict, votes_against, settled_at: tx.now }
     @cases.put(post_id, Case { ..case, outcome })
+    @announce(edit tx, post_id, verdict)
+  }
+}
+
+fn State.announce(self, edit tx: Tx, post_id: Str, verdict: Verdict) {
+  occasion: notices.Occasion = if verdict is :keep { :post_kept } else { :post_hidden }
+  if @posts.get(post_id) is some(post) { notices.queue(edit tx, post.author_id, occasion, post_id) }
+  for (_, flagger_id) in @flags.all().under(post_id).keys() {
+    notices.queue(edit tx, flagger_id, :flag_settled, post_id)
   }
 }
 

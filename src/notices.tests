@@ -1,0 +1,57 @@
+import server/scenarios { Checkpoint, checkpoint, last_as_reply, wait }
+import ../share/terms { Verdict }
+import ./account { joined, signed_in }
+import ./main { play }
+import ./steward
+import ./town { flag, town, town_with_case }
+
+with scenarios
+
+// Returns those who have been sent a mail, once for each.
+fn recipients(since: Checkpoint) -> List<Text> {
+  wait(20s)
+  var names = List<Text>()
+  for name in ["admin", "ann", "bo", "fay", "jo", "kim", "lu", "una"] {
+    for _ in since.outgoing_calls("MAIL {name}@example.com") { names.push(name) }
+  }
+
+  names
+}
+
+fn mail_to(name: Str, since: Checkpoint) -> Text {
+  last_as_reply(since.outgoing_calls("MAIL {name}@example.com")).body
+}
+
+test "each juror is mailed a link to the case" {
+  play(() => {
+    (cast, since) = (town(), checkpoint())
+    cast.fay.send(flag(cast.insult))
+    expect recipients(since) == ["jo", "kim", "lu"]
+    expect mail_to("jo", since).contains("https://app.example/jury/{cast.insult.id}")
+  })
+}
+
+test "the author and the flagger are told of the outcome" {
+  (verdict, words) = each((Verdict.keep, "it stays up"), (Verdict.hide, "decided to hide it"))
+  play(() => {
+    cast = town_with_case()
+    wait(20s)
+    since = checkpoint()
+    cast.settle(verdict)
+    expect recipients(since) == ["ann", "fay"]
+    expect mail_to("ann", since).contains(words)
+    expect mail_to("fay", since).contains("https://app.example/outcomes")
+  })
+}
+
+test "a replaced juror is told, and so is the newcomer" {
+  play(() => {
+    (cast, _) = (town_with_case(), joined("una"))
+    wait(49h)
+    since = checkpoint()
+    signed_in("admin").send(Server.steward.replace_juror(cast.insult.id, 1))
+    told = recipients(since)
+    expect told.size == 2 and told[1] == "una"
+    expect mail_to(told[0], since).contains("Your time to vote ran out.")
+  })
+}
