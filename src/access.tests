@@ -1,9 +1,11 @@
 import server/access_test { Customer }
-import server/scenarios { anonymous }
+import server/scenarios { TestClient, anonymous }
 import server/two_worlds
 import ./account { joined, signed_in }
 import ./main { play }
 import ./people { invited }
+import ./town { flag, start_thread }
+import ./jury
 
 // This fails if a user can see or change what's another's, or use what's only for staff. It finds
 // each export by itself, so keep it when you replace the example. If the app is meant to share
@@ -17,12 +19,12 @@ test "each route keeps users apart" with scenarios {
       "/_calls/threads/list /_calls/posts/in_thread /_calls/posts/reply /_calls/posts/mark_read"
     ),
     :shared("/_calls/posts/flag /_calls/jury/rotation /_calls/outcomes/log"),
+    :shared("/_calls/jury/set_away"),  // Coming back takes an empty seat in anyone's case.
   ])
 }
 
-// The test above lets a `:shared` route send anything. This one plays a scene twice, changing only
-// a secret, and fails if any route then sends an outsider something different. Copy it for each
-// thing that your app hides, such as a private title or a bid.
+// The test above lets a `:shared` route send anything, so this one and those in secrets.tests
+// check what such routes give away.
 test "only stewards can tell what a member's email address is" with scenarios {
   set_time_limit(5m)
   two_worlds.run(play, worlds => {
@@ -46,9 +48,11 @@ const only_for_admins = """
 // prints a line to add here, and a release waits for that.
 fn set_up_users(name: Str) -> Customer {
   (user, signed_out, admin) = (joined(name), joined("old-{name}"), signed_in("admin"))
+  signed_out.send(Server.jury.set_away(true))
   expect signed_out.post("/_calls/sign_out", "").status() == 204
   ((clerk, _), (leaver, leaver_id)) =
     (invited("clerk-{name}", :steward), invited("left-{name}", :steward))
+  give_jury_duty(name, user, author: admin, flagger: clerk)
   Customer {
     people: [user],
     staff: [copy admin, copy clerk],  // They may see every user's data.
@@ -56,4 +60,12 @@ fn set_up_users(name: Str) -> Customer {
     refused: [(signed_out, "/_calls/account/me"), (clerk, only_for_admins)],
     leavers: [(leaver, admin.new_call(Server.people.set_disabled(leaver_id, true)))],
   }
+}
+
+// Seats the user on a full jury. Its members then go away, so that the other user's jury is
+// separate.
+fn give_jury_duty(name: Str, user: TestClient, author: TestClient, flagger: TestClient) {
+  jurors = [copy user, joined("second-{name}"), joined("third-{name}")]
+  flagger.send(flag(start_thread(author, "Offer"), note: "Only for {name} to read"))
+  for juror in jurors { juror.send(Server.jury.set_away(true)) }
 }

@@ -1,0 +1,104 @@
+// Each of these plays a scene twice, changing only a secret. The outsiders then make every call
+// that the server has, and the test fails if any reply differs.
+import server/scenarios { Reply, TestClient, anonymous }
+import server/two_worlds
+import ./account { joined, signed_in }
+import ./jury
+import ./main { play }
+import ./town { Town, flag, reply, town, town_with_case, vote }
+
+with scenarios
+
+test "nobody else can tell which way a juror has voted" {
+  set_time_limit(5m)
+  two_worlds.run(play, worlds => {
+    cast = town_with_case()
+    _ = worlds.secretly_either(
+      owner: cast.jo,
+      outsiders: [cast.ann, cast.fay, signed_in("admin")],
+      () => cast.jo.post_call(vote(cast.insult, :keep)),
+      () => cast.jo.post_call(vote(cast.insult, :hide)),
+    )
+  })
+}
+
+// Kim's own vote is left out, since it may settle the case.
+test "a juror can't tell whether another has voted" {
+  set_time_limit(5m)
+  two_worlds.run(play, except: ["POST /_calls/jury/vote"], worlds => {
+    cast = town_with_case()
+    _ = worlds.secretly(
+      owner: cast.jo,
+      outsiders: [cast.kim],
+      () => cast.jo.post_call(vote(cast.insult, :hide)),
+    )
+  })
+}
+
+test "nobody can tell who sat on a jury, even once it's in the log" {
+  set_time_limit(5m)
+  is_settled = each(false, true)
+  two_worlds.run(play, worlds => {
+    (cast, una) = (town(), joined("una"))
+    _ = worlds.secretly_either(
+      owner: una,
+      outsiders: [cast.ann, cast.jo, signed_in("admin")],
+      () => flag_while_away(cast, una),
+      () => flag_while_away(cast, cast.lu),
+    )
+
+    if is_settled { cast.settle(:hide) }
+  })
+}
+
+fn flag_while_away(cast: Town, absentee: TestClient) -> Reply {
+  absentee.send(Server.jury.set_away(true))
+  cast.fay.send(flag(cast.insult))
+  absentee.post_call(Server.jury.set_away(false))
+}
+
+test "nobody can tell who flagged a post" {
+  set_time_limit(5m)
+  two_worlds.run(play, worlds => {
+    cast = town()
+    cast.fay.send(Server.jury.set_away(true))  // so that the jury is the same either way
+    _ = worlds.secretly_either(
+      owner: cast.fay,
+      outsiders: [cast.ann, cast.jo, signed_in("admin")],
+      () => cast.fay.post_call(flag(cast.insult)),
+      () => cast.bo.post_call(flag(cast.insult)),
+    )
+  })
+}
+
+test "a bystander can't tell that a post has been flagged" {
+  set_time_limit(5m)
+  two_worlds.run(play, worlds => {
+    cast = town()
+    _ = worlds.secretly(
+      owner: cast.fay,
+      outsiders: [cast.bo, anonymous()],
+      () => cast.fay.post_call(flag(cast.insult)),
+    )
+  })
+}
+
+test "only its author can tell what a hidden post said" {
+  set_time_limit(5m)
+  two_worlds.run(play, worlds => {
+    cast = town()
+    _ = worlds.secretly_either(
+      owner: cast.ann,
+      outsiders: [cast.bo, cast.lu, signed_in("admin")],
+      () => post_and_hide(cast, "Bo lives at number 12."),
+      () => post_and_hide(cast, "Bo lives by the station."),
+    )
+  })
+}
+
+fn post_and_hide(cast: Town, body: Str) -> Reply {
+  post = reply(cast.ann, cast.insult.thread_id, body)
+  cast.fay.send(flag(post, :privacy))
+  cast.jo.send(vote(post, :hide))
+  cast.kim.post_call(vote(post, :hide))
+}
