@@ -7,9 +7,11 @@
   are filled as soon as someone becomes free. Two matching votes still settle the case. If the whole
   community has written in a thread, its case waits for a newcomer, and the post stays up.
 - **When has a juror failed to respond?** After two days, unless the stewards choose another time.
-- **Do stewards sit on juries?** No. They can see how many jurors have voted, which a juror mustn't.
+- **Are stewards called to juries?** No. They can see how many jurors have voted, which a juror mustn't.
 - **Should anyone be able to join?** They can for now, so one person with several addresses could
   hold several seats. To admit people only by invitation, change share/joining.stet.
+- **Should a steward be able to disable members?** They can, which takes those members out of later
+  draws. A steward who disabled most of the community could decide who's left to be called.
 
 ## Rules that always hold
 
@@ -51,7 +53,8 @@
 - A juror isn't replaced while there's nobody to take the seat.
 - A replaced juror isn't called again until they say that they're back. Otherwise people who have
   drifted away would always be first in line. Anyone can take such a break, and keeps their seats.
-- A juror who is disabled or made a steward gives up any seat in which they haven't voted.
+- A juror who is disabled keeps their seat until they're late, and is then replaced as usual. One who
+  is made a steward can still vote, and doesn't see that case on the desk.
 - A steward may replace a late juror in a case about their own post or flag, since they learn no
   name and have no say in who comes next.
 - A case keeps the time to vote that applied when it opened. Each new juror gets all of that time.

@@ -182,9 +182,10 @@ pub data OpenCase {
   has_reserve: Bool,
 }
 
-// The oldest comes first. This takes a `Staff` so that a query for members can't call it.
-pub fn State.open_cases(self, _steward: Staff, now: Moment) -> List<OpenCase> {
-  @cases.all_by(it => it.open_since).to_list().map(((post_id, case)) => {
+// The oldest comes first. A steward who sat on a jury before their promotion doesn't get that case.
+pub fn State.open_cases(self, steward: Staff, now: Moment) -> List<OpenCase> {
+  @cases.all_by(it => it.open_since).to_list().filter_map(((post_id, case)) => {
+    if @holds_seat(steward.id, post_id) { return none }
     held = @seats.all_with_key(it => it.held_for, post_id).values()
     OpenCase {
       post_id,

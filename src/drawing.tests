@@ -3,7 +3,8 @@ import ./account { joined, signed_in }
 import ./jury
 import ./main { play }
 import ./people { id_of, invited }
-import ./town { flag, is_juror, start_thread, town_with_case }
+import ./steward
+import ./town { flag, is_juror, start_thread, town, town_with_case, vote }
 
 with scenarios
 
@@ -44,14 +45,34 @@ test "a seat stays empty until someone uninvolved joins, or accepts an invitatio
   })
 }
 
-test "a juror who is disabled or made a steward gives their seat to someone else" {
+test "disabling or promoting a juror neither unseats them nor shows that they're one" {
   play(() => {
     (cast, una, admin) = (town_with_case(), joined("una"), signed_in("admin"))
-    jo_id = id_of(admin, "jo")
+    (jo_id, desk) = (id_of(admin, "jo"), admin.send(Server.steward.desk()))
     admin.send(
       each(Server.people.set_disabled(jo_id, true), Server.people.set_role(jo_id, :steward))
     )
-    expect is_juror(una, cast.insult)
+    expect admin.send(Server.steward.desk()) == desk and not is_juror(una, cast.insult)
+  })
+}
+
+test "a juror who is made a steward can still vote, but can't see that case on the desk" {
+  play(() => {
+    (cast, admin) = (town_with_case(), signed_in("admin"))
+    admin.send(Server.people.set_role(id_of(admin, "jo"), :steward))
+    expect cast.jo.send(Server.steward.desk()).cases.is_empty()
+    cast.jo.send(vote(cast.insult, :keep))
+  })
+}
+
+test "someone who is disabled isn't called until they're enabled" {
+  play(() => {
+    (cast, admin) = (town(), signed_in("admin"))
+    admin.send(Server.people.set_disabled(id_of(admin, "jo"), true))
+    cast.fay.send(flag(cast.insult))
+    expect admin.send(Server.steward.desk()).cases[0].seats.size == 2
+    admin.send(Server.people.set_disabled(id_of(admin, "jo"), false))
+    expect is_juror(signed_in("jo"), cast.insult)
   })
 }
 

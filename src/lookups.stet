@@ -18,10 +18,6 @@ fn State.own_seat(self, member_id: Str, post_id: Str) -> Seat {
     else fail calls.not_found("You haven't been called to this jury.")
 }
 
-fn State.is_on_roster(self, member_id: Str) -> Bool {
-  @profiles.get(member_id)?.is_on_roster == true
-}
-
 fn State.is_available(self, member_id: Str) -> Bool {
   @profiles.get(member_id) is some(profile) and profile.is_on_roster and not profile.is_away
 }

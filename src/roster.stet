@@ -8,21 +8,17 @@ pub fn State.add_profile(edit self, edit tx: Tx, member_id: Str, name: UserName)
   @follow_account(edit tx, member_id)
 }
 
-// Brings the roster and the juries up to date with someone's account. Call it after any change to
+// Brings the roster up to date with someone's account. Call it after any change to
 // that.
+// Someone who leaves the roster keeps their seats. Otherwise a steward could unseat a juror early
+// by disabling them, and would see from the desk that they had been one.
 pub fn State.follow_account(edit self, edit tx: Tx, member_id: Str) {
   is_on_roster = tx.members.get(member_id) is some(account)
     and account.role < Role.steward.rank()
     and not account.invited
     and not account.disabled
   _ = @profiles.update(member_id, profile => { profile.is_on_roster = is_on_roster })
-  if not is_on_roster {
-    for (post_id, _) in @seats.all_with_key(it => it.held_by, member_id).keys() {
-      @excuse(member_id, post_id)
-    }
-  }
-
-  @fill_all_juries(edit tx)
+  if is_on_roster { @fill_all_juries(edit tx) }
 }
 
 pub fn State.set_away(edit self, edit tx: Tx, is_away: Bool) {

@@ -86,8 +86,7 @@ fn right_person_changes_seat(before: State, after: State, tx: Tx) -> Bool {
     seat = new_seat else return true
     match seat.status {
       :waiting => true
-      :voted(_) => juror_id == tx.user_id
-      :stepped_aside => juror_id == tx.user_id or not after.is_on_roster(juror_id)
+      :voted(_) | :stepped_aside => juror_id == tx.user_id
       :replaced => is_by_steward(tx) and tx.now >= seat.due_at
     }
   })
