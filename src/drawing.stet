@@ -8,6 +8,14 @@ fn State.empty_seats(self, post_id: Str) -> Int {
 }
 
 fn State.can_be_called(self, member_id: Str, post_id: Str) -> Bool {
+  // Nobody judges a conversation that they're part of. This doesn't rely on the index, as the rule
+  // and the code below both do.
+  claim every id: Text {
+    if result and @posts.row(id) is some(written) and written.author_id == member_id {
+      @posts.row(post_id)?.thread_id != written.thread_id
+    }
+  }
+
   post = @posts.get(post_id) else return false
   is_involved = post.author_id == member_id
     or @flags.has((post_id, member_id))
@@ -19,15 +27,17 @@ fn State.candidates(self, post_id: Str) -> List<Text> {
   @profiles.all().keys().filter(id => @can_be_called(id, post_id))
 }
 
+spec fn State.is_next_in_line(self, member_id: Str, post_id: Str) -> Bool {
+  @can_be_called(member_id, post_id) and every other_id: Text {
+    if @can_be_called(other_id, post_id) { @turns_served(member_id) <= @turns_served(other_id) }
+  }
+}
+
 // Returns whoever should take the next seat. `lot` chooses among those who have served least.
 fn State.next_juror(self, post_id: Str, lot: Int) -> Text? {
-  claim if result is some(juror_id) { @can_be_called(juror_id, post_id) }
-
-  // Nobody is passed over for someone who has served more, or for an empty seat.
-  claim every id: Text {
-    if @can_be_called(id, post_id) {
-      result is some(chosen_id) and @turns_served(chosen_id) <= @turns_served(id)
-    }
+  claim if result is some(juror_id) { @is_next_in_line(juror_id, post_id) }
+  claim if result is none {
+    every id: Text { not @can_be_called(id, post_id) }
   }
 
   candidates = @candidates(post_id)
@@ -44,6 +54,13 @@ fn draw_lot(edit tx: Tx) -> Int {
 
 // Calls one juror, if the case is open, has an empty seat, and there's someone to take it.
 fn State.call_juror(edit self, edit tx: Tx, post_id: Str) {
+  // Whoever gets the seat had served no more than anyone else who could have taken it.
+  claim every juror_id: Text {
+    if @seats.has((post_id, juror_id)) and not (old self).seats.has((post_id, juror_id)) {
+      (old self).is_next_in_line(juror_id, post_id)
+    }
+  }
+
   case = @cases.get(post_id) else return
   if case.outcome is not none or @empty_seats(post_id) <= 0 { return }
   juror_id = @next_juror(post_id, draw_lot(edit tx)) else return
@@ -56,7 +73,42 @@ fn State.fill_jury(edit self, edit tx: Tx, post_id: Str) {
   for _ in 0..jury_size { @call_juror(edit tx, post_id) }
 }
 
-// The case that has waited longest goes first.
-fn State.fill_all_juries(edit self, edit tx: Tx) {
-  for post_id in @cases.all_by(it => it.open_since).keys() { @fill_jury(edit tx, post_id) }
+// Call this when a member becomes available. A seat is only empty because nobody else could take
+// it, so each case gains one juror at most.
+fn State.offer_empty_seats(edit self, edit tx: Tx) {
+  claim @has_only_gained_jurors(old self)
+
+  for post_id in @cases.all_by(it => it.open_since).keys() {
+    invariant @has_only_gained_jurors(old self)
+
+    spec previous = self
+    @call_juror(edit tx, post_id)
+    prove every id: Text {
+      @seats.rows_with(it => it.held_for, id).size()
+        <= max(3, previous.seats.rows_with(it => it.held_for, id).size())
+    }
+
+    prove every key: PostAndMember {
+      identical(@seats.row(key), previous.seats.row(key)) or @is_fair_new_seat(old self, key)
+    }
+  }
+}
+
+// This is what the proofs of `State.rules` need to know about that loop.
+spec fn State.has_only_gained_jurors(self, earlier: State) -> Bool {
+  identical(self, State { ..earlier, seats: @seats }) and every key: PostAndMember {
+    identical(@seats.row(key), earlier.seats.row(key)) or @is_fair_new_seat(earlier, key)
+  }
+}
+
+spec fn State.is_fair_new_seat(self, earlier: State, key: PostAndMember) -> Bool {
+  (post_id, juror_id) = key
+  @seats.row(key)?.status is some(:waiting)
+    and earlier.seats.row(key) is none
+    and earlier.flags.row(key) is none
+    and earlier.cases.row(post_id)?.outcome is none
+    and earlier.posts.row(post_id) is some(post)
+    and post.author_id != juror_id
+    and earlier.posts.rows_with(it => it.writer, (post.thread_id, juror_id)).size() == 0
+    and @seats.rows_with(it => it.held_for, post_id).size() <= 3
 }

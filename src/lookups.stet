@@ -26,10 +26,22 @@ fn State.is_available(self, member_id: Str) -> Bool {
 fn State.verdict_on(self, post_id: Str) -> Verdict? { @cases.get(post_id)?.outcome?.verdict }
 
 fn State.votes_for(self, post_id: Str, verdict: Verdict) -> Int {
+  claim if result > 0 {
+    any juror_id: Text { @has_voted(juror_id, post_id, verdict) }
+  }
+
+  spec keepers = @seats.rows_with(it => it.to_keep, post_id).keys()
+  spec hiders = @seats.rows_with(it => it.to_hide, post_id).keys()
+  prove if keepers.size > 0 { @has_voted(keepers[0].1, post_id, :keep) }
+  prove if hiders.size > 0 { @has_voted(hiders[0].1, post_id, :hide) }
   match verdict {
     :keep => @seats.count_by(it => it.to_keep, post_id)
     :hide => @seats.count_by(it => it.to_hide, post_id)
   }
+}
+
+spec fn State.has_voted(self, juror_id: Str, post_id: Str, verdict: Verdict) -> Bool {
+  @seats.row((post_id, juror_id))?.status == some(:voted(verdict))
 }
 
 fn State.holds_seat(self, member_id: Str, post_id: Str) -> Bool {
@@ -38,6 +50,16 @@ fn State.holds_seat(self, member_id: Str, post_id: Str) -> Bool {
 
 // If the member is a juror in an open case in this thread, returns the id of that case's post.
 fn State.case_heard_by(self, member_id: Str, thread_id: Str) -> Text? {
+  // A rule and the code both call this, so only this claim would notice if it missed a case.
+  claim every post_id: Text {
+    if @cases.row(post_id) is some(case)
+        and case.thread_id == thread_id
+        and case.outcome is none
+        and @seats.row((post_id, member_id))?.status is some(:waiting | :voted(_)) {
+      result is not none
+    }
+  }
+
   flagged = @cases.all_with_key(it => it.open_in_thread, thread_id).keys()
   flagged.first_where(post_id => @holds_seat(member_id, post_id))
 }

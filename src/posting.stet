@@ -3,22 +3,19 @@ part of state
 
 // Returns the new thread's id.
 pub fn State.start_thread(edit self, edit tx: Tx, title: Title, body: Body) -> Text {
-  (thread_id, first_post_id) = (tx.new_id(), tx.new_id())
+  thread_id = tx.new_id()
+  first_post_id = @add_post(edit tx, thread_id, body)
   @threads.insert(thread_id, Thread { title, first_post_id, last_post_at: tx.now })
-  @posts.insert(first_post_id, Post {
-    thread_id,
-    number: 1,
-    author_id: tx.user_id,
-    body,
-    written_at: tx.now,
-  })
-
   thread_id
 }
 
 // Returns the new post's id.
 pub fn State.reply(edit self, edit tx: Tx, thread_id: Str, body: Body) -> Text {
-  thread = @thread(thread_id)
+  @threads.put(thread_id, Thread { ..@thread(thread_id), last_post_at: tx.now })
+  @add_post(edit tx, thread_id, body)
+}
+
+fn State.add_post(edit self, edit tx: Tx, thread_id: Str, body: Body) -> Text {
   if @case_heard_by(tx.user_id, thread_id) is not none {
     fail calls.forbidden(
       "You're on a jury for this thread, so you can't write here until it has decided."
@@ -27,7 +24,6 @@ pub fn State.reply(edit self, edit tx: Tx, thread_id: Str, body: Body) -> Text {
 
   (id, number) = (tx.new_id(), @posts.count_by(it => it.thread, thread_id) + 1)
   @posts.insert(id, Post { thread_id, number, author_id: tx.user_id, body, written_at: tx.now })
-  @threads.put(thread_id, Thread { ..thread, last_post_at: tx.now })
   id
 }
 

@@ -18,10 +18,10 @@ pub fn State.follow_account(edit self, edit tx: Tx, member_id: Str) {
     and not account.invited
     and not account.disabled
   _ = @profiles.update(member_id, profile => { profile.is_on_roster = is_on_roster })
-  if is_on_roster { @fill_all_juries(edit tx) }
+  if is_on_roster { @offer_empty_seats(edit tx) }
 }
 
 pub fn State.set_away(edit self, edit tx: Tx, is_away: Bool) {
   _ = @profiles.update(tx.user_id, profile => { profile.is_away = is_away })
-  if not is_away { @fill_all_juries(edit tx) }
+  if not is_away { @offer_empty_seats(edit tx) }
 }

@@ -4,13 +4,19 @@ part of state
 pub fn State.vote(edit self, edit tx: Tx, post_id: Str, verdict: Verdict) {
   // The rules would all hold if every vote were refused, so this says just when one is taken.
   claim succeeds == (old self).awaits_vote(tx.user_id, post_id)
-  claim if succeeds {
-    @seats.row((post_id, tx.user_id))?.status == some(:voted(verdict))
+  claim if succeeds { @has_voted(tx.user_id, post_id, verdict) }
+
+  // Nobody decides a case alone, or with the help of a juror who has left it.
+  claim if succeeds and @verdict_on(post_id) is some(decided) {
+    decided == verdict and any other_id: Text {
+      other_id != tx.user_id and (old self).has_voted(other_id, post_id, verdict)
+    }
   }
 
   (seat, case) = (@waiting_seat(tx.user_id, post_id), @case(post_id))
+  votes = @votes_for(post_id, verdict) + 1
   @seats.put((post_id, tx.user_id), Seat { ..seat, status: :voted(verdict) })
-  if @votes_for(post_id, verdict) >= votes_to_settle {
+  if votes >= votes_to_settle {
     votes_against = @votes_for(post_id, if verdict is :keep { :hide } else { :keep })
     outcome = Outcome { verdict, votes_against, settled_at: tx.now }
     @cases.put(post_id, Case { ..case, outcome })
