@@ -6,6 +6,7 @@ import ./main { play }
 import ./people { invited }
 import ./town { flag, start_thread }
 import ./jury
+import ./posts
 
 // This fails if a user can see or change what's another's, or use what's only for staff. It finds
 // each export by itself, so keep it when you replace the example. If the app is meant to share
@@ -52,6 +53,8 @@ fn set_up_users(name: Str) -> Customer {
   expect signed_out.post("/_calls/sign_out", "").status() == 204
   ((clerk, _), (leaver, leaver_id)) =
     (invited("clerk-{name}", :steward), invited("left-{name}", :steward))
+  own_post = start_thread(user, "Hello from {name}", "This is {name}.")
+  _ = user.send(Server.posts.revise(own_post.id, Edit.of(own_post.body, "This is still {name}.")))
   give_jury_duty(name, user, author: admin, flagger: clerk)
   Customer {
     people: [user],

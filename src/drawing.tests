@@ -56,11 +56,13 @@ test "disabling or promoting a juror neither unseats them nor shows that they're
   })
 }
 
-test "a juror who is made a steward can still vote, but can't see that case on the desk" {
+test "a juror who is made a steward can still vote, but can't be the steward of that case" {
   play(() => {
     (cast, admin) = (town_with_case(), signed_in("admin"))
     admin.send(Server.people.set_role(id_of(admin, "jo"), :steward))
     expect cast.jo.send(Server.steward.desk()).cases.is_empty()
+    replacing = Server.steward.replace_juror(cast.insult.id, 1)
+    expect cast.jo.send(replacing) fails e and e.message.starts_with("You're on this jury")
     cast.jo.send(vote(cast.insult, :keep))
   })
 }

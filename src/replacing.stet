@@ -3,6 +3,11 @@ part of state
 
 // A seat's number is never reused, so a screen that's out of date can't unseat the newcomer.
 pub fn State.replace_juror(edit self, edit tx: Tx, post_id: Str, seat_number: Int) {
+  // The refusals below would tell a juror who has been promoted whether the others have voted.
+  if @holds_seat(tx.user_id, post_id) {
+    fail calls.forbidden("You're on this jury, so another steward has to look after it.")
+  }
+
   juror_id = @juror_in(post_id, seat_number) else fail calls.not_found("There's no such seat.")
   seat = @own_seat(juror_id, post_id)
   if @replacement_refusal(post_id, seat, tx.now) is some(why) { fail calls.forbidden(why) }
