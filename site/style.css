@@ -13,7 +13,9 @@
 }
 
 main.flow:not(.narrow) { max-width: 68rem }
-main.flow > hgroup, .stats { margin-bottom: .75rem }
+main.flow > hgroup, .stats { padding-bottom: .75rem }
+main.flow > form { max-width: none }
+main form > footer { margin: 0; padding: 0; border: 0 }
 h1 { font-size: 2rem; line-height: 1.15; overflow-wrap: anywhere }
 h2 { font: 700 1.35rem / 1.25 var(--font-heading); text-wrap: pretty }
 blockquote { margin: 0; padding-inline-start: .85rem; border-inline-start: 3px solid var(--border) }

@@ -49,7 +49,7 @@ fn summary(db: State, user: User, id: Str) -> Summary {
   Summary {
     id,
     title: db.title_of(id),
-    opening: first.body?.first_bytes(opening_bytes) else "",
+    opening: first.body?.first_bytes(opening_bytes) else "A jury hid the first post.",
     writers,
     replies: posts.size - 1,
     unread: posts.count(post => post.is_unread),

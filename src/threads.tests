@@ -2,7 +2,7 @@ import test_tabs { css }
 import server/scenarios { wait }
 import ./account { joined }
 import ./main { play }
-import ./town { reply, start_thread, town, town_with_case }
+import ./town { flag, reply, start_thread, town, town_with_case, vote }
 
 with scenarios, test_tabs
 
@@ -71,5 +71,16 @@ test "posts are new until they've been read, and the link goes to the first of t
     bo.click("Bike racks")
     expect bo.address().ends_with("#post-3")
     expect cast.fay.open_tab("/").texts(css(".threads .badge")) == ["4 new"]
+  })
+}
+
+test "a thread whose first post was hidden is listed without its words" {
+  play(() => {
+    (ann, fay, jo, kim) = (joined("ann"), joined("fay"), joined("jo"), joined("kim"))
+    offer = start_thread(ann, "Cheap pills")
+    fay.send(flag(offer, :spam))
+    for juror in [jo, kim] { juror.send(vote(offer, :hide)) }
+    shown = fay.open_tab("/").texts(css(".threads a, .opening"))
+    expect shown == ["Title hidden by a jury", "A jury hid the first post."]
   })
 }

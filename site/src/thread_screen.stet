@@ -48,7 +48,7 @@ view ThreadPost(post: VisiblePost) {
     view buttons() {
       if post.may_edit and not @is_editing {
         <button
-          class="ghost small muted"
+          class="ghost small"
           aria-label="Edit post {post.number}"
           on.click={@is_editing = true}
         >
@@ -58,7 +58,7 @@ view ThreadPost(post: VisiblePost) {
       }
       if post.may_flag {
         <button
-          class="ghost small muted"
+          class="ghost small"
           aria-label="Flag post {post.number}"
           on.click={@is_flagging = true}
         >

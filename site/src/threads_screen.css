@@ -4,6 +4,8 @@
 .threads { margin: 0; padding: 0; list-style: none }
 .threads li { position: relative; display: grid; gap: .35rem; margin: 0; padding: 1.1rem 0; border-bottom: 1px solid var(--border); overflow-wrap: anywhere }
 
+.threads h2 { margin: 0 }
+
 /* The title's link covers its whole row. */
 .threads a { color: inherit; text-decoration: none }
 .threads a::after { content: ""; position: absolute; inset: 0 }
