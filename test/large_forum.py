@@ -1,0 +1,75 @@
+#!/usr/bin/env python3
+"""Takes the built server through one case, in a thread of 1,000 posts of the greatest length."""
+import http.client
+import json
+import os
+import re
+import subprocess
+import tempfile
+import time
+from pathlib import Path
+
+POSTS = 1000
+LONGEST_BODY = "café " * 1000
+
+
+def wait_for(log, pattern):
+    for _ in range(600):
+        if found := re.search(pattern, log.read_text()):
+            return found
+        time.sleep(0.05)
+    raise TimeoutError(f"The server never logged {pattern}")
+
+
+class Member:
+    def __init__(self, name, log):
+        self.cookie = ""
+        details = {"name": name, "email": f"{name}@example.com", "password": "a-password"}
+        self.call("account/join", **details)
+        code = wait_for(log, rf'to "{name}@example.com".*\n(?:.*\n)*?.*mail: +([\w-]{{14}})\n')[1]
+        self.call("account/join", code=code, **details)
+
+    def call(self, export, **arguments):
+        connection = http.client.HTTPConnection("127.0.0.1", int(os.environ["PORT"]), timeout=30)
+        headers = {"content-type": "application/json", "cookie": self.cookie}
+        connection.request("POST", f"/_calls/{export}", json.dumps(arguments), headers)
+        response = connection.getresponse()
+        body = response.read()
+        assert response.status == 200, (export, response.status, body)
+        self.cookie = response.getheader("set-cookie", self.cookie).split(";")[0]
+        return json.loads(body)
+
+
+def try_a_case(log):
+    author, flagger, *jurors = [Member(name, log) for name in ["ann", "fay", "jo", "kim", "lu"]]
+    thread_id = author.call("threads/start", title="T" * 120, body=LONGEST_BODY)
+    for _ in range(POSTS - 1):
+        post_id = author.call("posts/reply", thread_id=thread_id, body=LONGEST_BODY)
+
+    flagger.call("posts/flag", post_id=post_id, seen=LONGEST_BODY, reason="spam", note="n" * 500)
+    for juror in jurors[:2]:
+        assert len(juror.call("jury/room", post_id=post_id)["posts"]) == POSTS
+        juror.call("jury/vote", post_id=post_id, verdict="hide")
+
+    [entry] = flagger.call("outcomes/log")
+    assert (entry["post_number"], entry["verdict"]) == (POSTS, "hide")
+    [summary] = flagger.call("threads/list", search="cafe")["threads"]
+    assert summary["replies"] == POSTS - 1
+
+
+with tempfile.TemporaryDirectory() as folder:
+    log = Path(folder, "log")
+    with log.open("w") as output:
+        server = subprocess.Popen(
+            [os.environ["PROGRAM"]],
+            cwd=folder,
+            env={**os.environ, "SMTP": "log"},
+            stdout=output,
+            stderr=output,
+        )
+    try:
+        wait_for(log, r"ready \d+")
+        try_a_case(log)
+    finally:
+        server.terminate()
+        server.wait()
