@@ -92,7 +92,10 @@ test "the duty screen lists what needs a vote, and keeps a record of the rest" {
     expect lu.texts(css("nav .count")) == ["1"]
     expect lu.texts(css(".list small")) == ["Personal attack · Settled without your vote"]
 
+    lu.click("Threads")
+    expect lu.texts(css(".notice small")) == ["Spam · Vote by Mar 3, 9:00 AM"]
     lu.click("Read and vote")
+    expect lu.texts(css(".complaint b")) == ["Spam"]
     expect lu.texts(css(".flagged .body")) == ["Buy my pills."]
     vote_in(lu, "Keep it")
     lu.click("Your jury duty")

@@ -1,4 +1,4 @@
-import test_tabs { open_tab }
+import test_tabs { css, open_tab }
 import server/scenarios { TestClient, anonymous, checkpoint }
 import ./account { joined, mailed_code, signed_in }
 import ./main { play }
@@ -28,6 +28,7 @@ test "an admin invites someone as a steward, demotes them, and disables them"
     office.type("Their email", "ann@example.com")
     office.type("Their role", "steward")
     office.click("Invite")
+    expect office.texts(css("tbody .status")) == ["Active", "Invited"]
     anonymous().send(Server.reset.set_password(mailed_code("ann", since), "a-password"))
 
     ann = signed_in("ann")
@@ -37,6 +38,7 @@ test "an admin invites someone as a steward, demotes them, and disables them"
     expect ann.send(Server.people.list()) fails e and e.kind is :forbidden
     office.click("Change ann@example.com")
     office.click("Disable")
+    expect office.texts(css("tbody .status")) == ["Active", "Disabled"]
     expect ann.send(Server.people.list()) fails e and e.kind is :signed_out
   })
 }
