@@ -54,7 +54,7 @@
 - A replaced juror isn't called again until they say that they're back. Otherwise people who have
   drifted away would always be first in line. Anyone can take such a break, and keeps their seats.
 - A juror who is disabled keeps their seat until they're late, and is then replaced as usual. One who
-  is made a steward can still vote, and doesn't see that case on the desk.
+  is made a steward can still vote, and another steward looks after that case.
 - A steward may replace a late juror in a case about their own post or flag, since they learn no
   name and have no say in who comes next.
 - A case keeps the time to vote that applied when it opened. Each new juror gets all of that time.
