@@ -41,9 +41,9 @@ test "a juror who flags the post gives their seat to someone else" {
 
 test "three people flag a post at once, and it gets one jury with none of them on it" {
   play(() => {
+    cast = town()
+    flaggers = [copy cast.fay, joined("gus"), joined("hal")]
     simulate(only: [], () => {
-      cast = town()
-      flaggers = [copy cast.fay, joined("gus"), joined("hal")]
       replies = tasks.map_index(3, i => flaggers[i].post_call(flag(cast.insult)))
       expect replies.all(it => it.status() == 200)
       for flagger in flaggers { expect not is_juror(flagger, cast.insult) }

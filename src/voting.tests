@@ -98,9 +98,9 @@ test "a late vote counts if nobody has replaced the juror" {
 
 test "when all three vote alike at once, the third is told that it's settled" {
   play(() => {
+    cast = town_with_case()
+    jurors = [copy cast.jo, copy cast.kim, copy cast.lu]
     simulate(only: [], () => {
-      cast = town_with_case()
-      jurors = [copy cast.jo, copy cast.kim, copy cast.lu]
       replies = tasks.map_index(3, i => jurors[i].post_call(vote(cast.insult, :hide)))
       expect replies.count(it => it.status() == 200) == 2
       expect replies.count(it => it.contains("already settled")) == 1
