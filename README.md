@@ -20,7 +20,9 @@ These hold for every change that the server can make, and are also checked each 
 - Only a juror casts their vote, and it never changes. One who was replaced or stepped aside can never vote, or come back to that jury.
 - Only a steward replaces a juror, and only one who is late and hasn't voted.
 - A second matching vote settles a case, and nothing else does. Its outcome and jury then never change.
-- Nobody writes or flags in another's name, no post is deleted, and a flagged post never changes.
+- Nobody writes or flags in another's name, no post is deleted, and a post never changes once it has a case.
+
+Those rules count seats and votes through indexes. That the indexes miss none is only tested.
 
 These are proved of the function that does the job:
 - A seat goes to someone who has held no more seats than anyone else who could take it. Who counts as available, which seats count as turns, and that empty seats get filled are only tested.
