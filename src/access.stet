@@ -170,7 +170,7 @@ fn anonymous_seat(seat: Seat, now: Moment) -> AnonymousSeat {
   AnonymousSeat { number: seat.number, due_at: seat.due_at, progress }
 }
 
-// `has_reserve` is whether there's anyone else who could be called.
+// `has_reserve` is whether there's sure to be someone else who could be called.
 pub data OpenCase {
   key post_id: Text,
   thread_id: Text,
@@ -195,7 +195,7 @@ pub fn State.open_cases(self, steward: Staff, now: Moment) -> List<OpenCase> {
       reason: case.reason,
       opened_at: case.opened_at,
       seats: held.map(seat => anonymous_seat(seat, now)).sorted_by(seat => seat.number),
-      has_reserve: not @candidates(post_id).is_empty(),
+      has_reserve: @has_reserve(post_id),
     }
   })
 }

@@ -27,6 +27,10 @@ fn State.candidates(self, post_id: Str) -> List<Text> {
   @profiles.all().keys().filter(id => @can_be_called(id, post_id))
 }
 
+spec fn State.has_nobody_to_call(self, post_id: Str) -> Bool {
+  every id: Text { not @can_be_called(id, post_id) }
+}
+
 spec fn State.is_next_in_line(self, member_id: Str, post_id: Str) -> Bool {
   @can_be_called(member_id, post_id) and every other_id: Text {
     if @can_be_called(other_id, post_id) { @turns_served(member_id) <= @turns_served(other_id) }

@@ -32,9 +32,10 @@ fn State.replacement_refusal(self, post_id: Str, seat: Seat, now: Moment) -> Lit
   if seat.status is :voted(_) { return "That juror has voted, so they keep their seat." }
   if seat.status is not :waiting { return "That juror has already left the jury." }
   if now < seat.due_at { return "That juror still has time to vote." }
-  if @candidates(post_id).is_empty() {
-    return "Nobody else can take that seat, so the juror keeps it for now."
+  if @has_reserve(post_id) { return none }
+  if @has_roster_shrunk(post_id) {
+    "Too few members are left to be sure of filling that seat, so the juror keeps it for now."
+  } else {
+    "Nobody else can take that seat, so the juror keeps it for now."
   }
-
-  none
 }

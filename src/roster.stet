@@ -17,7 +17,11 @@ pub fn State.follow_account(edit self, edit tx: Tx, member_id: Str) {
     and account.role < Role.steward.rank()
     and not account.invited
     and not account.disabled
-  _ = @profiles.update(member_id, profile => { profile.is_on_roster = is_on_roster })
+  _ = @profiles.update(member_id, profile => {
+    if profile.is_on_roster and not is_on_roster { profile.last_left_roster_at = tx.now }
+    profile.is_on_roster = is_on_roster
+  })
+
   if is_on_roster { @offer_empty_seats(edit tx) }
 }
 

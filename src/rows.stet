@@ -9,7 +9,12 @@ pub type UserName = Text
 
 // A member is on the roster unless they're a steward, disabled, or yet to accept an invitation.
 // While they're away, they stay on it but aren't called.
-pub data Profile { name: UserName, is_on_roster: Bool, is_away: Bool = false }
+pub data Profile {
+  name: UserName,
+  is_on_roster: Bool,
+  is_away: Bool = false,
+  last_left_roster_at: Moment? = none,
+}
 
 // ## The forum
 

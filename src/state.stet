@@ -6,6 +6,7 @@ part flagging
 part lookups
 part posting
 part replacing
+part reserve
 part roster
 part rules
 part voting

@@ -53,7 +53,7 @@ view CaseCard(case: OpenCase) {
     </ul>
     if @is_short and not case.has_reserve {
       <p class="muted">
-        "Nobody else is both uninvolved and available. "
+        "There may be nobody else who is both uninvolved and available. "
         <a href="/people">"Invite someone"</a>
         " to get this case moving."
       </p>

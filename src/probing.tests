@@ -1,0 +1,118 @@
+// A steward decides who is on the roster, and so can ask about one member at a time. Each test here
+// does that with several juries and flaggers, and expects the same answers from them all.
+import calls { ExportCall }
+import server/scenarios { TestClient, wait }
+import ./account { joined, signed_in }
+import ./jury
+import ./main { play }
+import ./people { id_of }
+import ./steward
+import ./town { Town, flag, refusal, town }
+
+with scenarios
+
+// Ann and Bo have written in the thread, so the jury is three of the other six.
+const everyone: [Str] = ["ann", "bo", "fay", "jo", "kim", "lu", "una", "vic"]
+
+type Secret = first_jury | other_jury | flagged_by_a_writer
+
+// Returns the cast and the three jurors.
+fn town_with(secret: Secret) -> (Town, List<TestClient>) {
+  (cast, una, vic) = (town(), joined("una"), joined("vic"))
+  in_line = match secret {
+    :first_jury => [cast.jo, cast.kim, cast.lu, una, vic, cast.fay]
+    :other_jury | :flagged_by_a_writer => [una, vic, cast.fay, cast.kim, cast.lu, cast.jo]
+  }
+
+  flagger = if secret is :flagged_by_a_writer { cast.bo } else { in_line[5] }
+  for absentee in in_line[3..] { absentee.send(Server.jury.set_away(true)) }
+  flagger.send(flag(cast.insult))
+  for absentee in in_line[3..] { absentee.send(Server.jury.set_away(false)) }
+  (cast, in_line[..3])
+}
+
+type Lever = disabling | promoting
+
+fn set_on_roster(id: Str, is_on: Bool, lever: Lever) -> ExportCall<()> {
+  match lever {
+    :disabling => Server.people.set_disabled(id, not is_on)
+    :promoting => Server.people.set_role(id, if is_on { :member } else { :steward })
+  }
+}
+
+// Returns what `look` finds with each member alone on the roster, and then what it finds as they
+// all come back, one after another.
+fn single_out<T: Owned>(admin: TestClient, lever: Lever, look: fn() -> T) -> (List<T>, List<T>) {
+  ids = everyone.map(name => id_of(admin, name))
+  var alone = List<T>(), returning = List<T>()
+  for id in ids { admin.send(set_on_roster(id, false, lever)) }
+  for id in ids {
+    admin.send(set_on_roster(id, true, lever))
+    alone.push(look())
+    admin.send(set_on_roster(id, false, lever))
+  }
+
+  for id in ids {
+    admin.send(set_on_roster(id, true, lever))
+    returning.push(look())
+  }
+
+  (alone, returning)
+}
+
+test "the desk picks out neither the jurors nor the flagger" {
+  (secret, lever) = (each(Secret.all), each(Lever.all))
+  play(() => {
+    (_, admin) = (town_with(secret), signed_in("admin"))
+    (alone, returning) =
+      single_out(admin, lever, () => admin.send(Server.steward.desk()).cases[0].has_reserve)
+    expect alone == List.filled(8, false)
+
+    // Four people have a part in the case, so it takes five who haven't written in the thread.
+    expect returning == [false, false, false, false, false, false, true, true]
+  })
+}
+
+test "nor does trying to replace a late juror" {
+  (secret, lever) = (each(Secret.all), each(Lever.all))
+  play(() => {
+    ((cast, _), admin) = (town_with(secret), signed_in("admin"))
+    wait(49h)
+    replacing = Server.steward.replace_juror(cast.insult.id, 1)
+    (alone, returning) = single_out(admin, lever, () => refusal(admin, replacing))
+    for answer in alone + returning[..6] { expect answer.starts_with("Too few members are left") }
+    expect returning[6..] == ["", "That juror has already left the jury."]
+    expect admin.send(Server.steward.desk()).cases[0].seats.size == 3
+  })
+}
+
+test "the desk doesn't pick out a juror who was replaced or stepped aside" {
+  (secret, is_replaced) = (each(Secret.all), each(true, false))
+  play(() => {
+    ((cast, jurors), admin) = (town_with(secret), signed_in("admin"))
+    wait(49h)
+    if is_replaced {
+      admin.send(Server.steward.replace_juror(cast.insult.id, 1))
+    } else {
+      jurors[0].send(Server.jury.step_aside(cast.insult.id))
+    }
+
+    (alone, returning) =
+      single_out(admin, :disabling, () => admin.send(Server.steward.desk()).cases[0].has_reserve)
+    expect alone == List.filled(8, false)
+    expect returning == [false, false, false, false, false, false, false, true]
+  })
+}
+
+test "one spare member is enough if nobody who has left since the case opened is still out" {
+  play(() => {
+    (cast, admin, _) = (town(), signed_in("admin"), joined("gone"))
+    admin.send(Server.people.set_disabled(id_of(admin, "gone"), true))
+    wait(1s)
+    cast.bo.send(flag(cast.insult))
+    admin.send(Server.people.set_disabled(id_of(admin, "jo"), true))
+    admin.send(Server.people.set_disabled(id_of(admin, "jo"), false))
+    wait(49h)
+    expect refusal(admin, Server.steward.replace_juror(cast.insult.id, 1)) == ""
+  })
+}

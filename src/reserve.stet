@@ -1,0 +1,49 @@
+// Telling a steward whether someone else could be called to a case, without telling them who.
+part of state
+
+// A steward can take everyone but one member off the roster, and the true answer would then say
+// whether that member is a juror or a flagger. So once the roster has shrunk, this goes only by how
+// many people can't be called, and supposes that they're all among those who are left.
+fn State.has_reserve(self, post_id: Str) -> Bool {
+  claim if @has_nobody_to_call(post_id) {
+    not result
+  } else {
+    result or @has_roster_shrunk(post_id)
+  }
+
+  everyone = @profiles.all().keys()
+  if not @has_roster_shrunk(post_id) { return everyone.any(id => @can_be_called(id, post_id)) }
+  prove every id: Text {
+    if @looks_eligible(id, post_id) {
+      @can_be_called(id, post_id) or @is_secretly_ruled_out(id, post_id)
+    }
+  }
+
+  everyone.count(id => @looks_eligible(id, post_id))
+    > everyone.count(id => @is_secretly_ruled_out(id, post_id))
+}
+
+// Whether someone has left the roster since the case opened, and isn't back.
+fn State.has_roster_shrunk(self, post_id: Str) -> Bool {
+  case = @cases.get(post_id) else return false
+  @profiles.all().values().any(profile => has_left_during(profile, case))
+}
+
+fn has_left_during(profile: Profile, case: Case) -> Bool {
+  not profile.is_on_roster and profile.last_left_roster_at is some(left) and left >= case.opened_at
+}
+
+// A steward can see all of this for themselves.
+fn State.looks_eligible(self, member_id: Str, post_id: Str) -> Bool {
+  @profiles.get(member_id)?.is_on_roster == true
+    and @posts.get(post_id) is some(post)
+    and post.author_id != member_id
+    and @posts.count_by(it => it.writer, (post.thread_id, member_id)) == 0
+}
+
+// Being away counts as a secret, since it's what happens to a juror who is replaced.
+fn State.is_secretly_ruled_out(self, member_id: Str, post_id: Str) -> Bool {
+  if @flags.has((post_id, member_id)) or @seats.has((post_id, member_id)) { return true }
+  (some(profile), some(case)) = (@profiles.get(member_id), @cases.get(post_id)) else return false
+  profile.is_away and (profile.is_on_roster or has_left_during(profile, case))
+}
