@@ -34,7 +34,7 @@ These are proved of the function that does the job:
 - **Everything else,** including the page, the log, the mail, the limit on flags and the drawing of lots. Scenes cover races, stale screens, lost replies, crashes and restarts.
 
 ## Limits
-- In a small community, members can sometimes work out a jury from who was eligible. A steward who disables a member can see from the duty chart how many turns they had served. Whoever runs the server can read every vote on its disk.
+- In a small community, members can sometimes work out a jury from who was eligible. Whoever runs the server can read every vote on its disk.
 - A thread is sent whole, and search reads every post. test/large_forum.py tries the server with a thread of 1,000 full-length posts. There's no limit on how much a member posts, so a steward has to disable anyone who floods the forum.
 
 ## Finding your way

@@ -133,20 +133,28 @@ pub fn State.complaints(self, user: User, post_id: Str) -> List<Complaint> {
   flags.map(flag => Complaint { reason: flag.reason, note: flag.note })
 }
 
-// The available members who have served the same number of turns.
+// The members who have served the same number of turns.
 pub data TurnGroup { key turns: Int, members: Int, has_me: Bool }
 
 // Open cases are left out, or anyone who watched these figures could tell when a post is flagged.
 pub fn State.rotation(self, user: User) -> List<TurnGroup> {
-  available = @profiles.all().keys().filter(id => @is_available(id))
-  served = available.map(id => @turns_finished(id)).sorted()
+  charted = @profiles.all().keys().filter(id => @is_charted(id))
+  served = charted.map(id => @turns_finished(id)).sorted()
   var groups = List<TurnGroup>()
   for turns in Set.of(served) {
-    has_me = @is_available(user.id) and @turns_finished(user.id) == turns
+    has_me = @is_charted(user.id) and @turns_finished(user.id) == turns
     groups.push(TurnGroup { turns, members: served.count(it => it == turns), has_me })
   }
 
   groups
+}
+
+// Those who have left the roster still count. Otherwise a steward could read off anyone's turns, and
+// so their juries, by disabling them.
+fn State.is_charted(self, member_id: Str) -> Bool {
+  @profiles.get(member_id) is some(profile)
+    and (profile.is_on_roster or profile.last_left_roster_at is not none)
+    and not profile.is_away
 }
 
 fn State.turns_finished(self, member_id: Str) -> Int {

@@ -7,7 +7,7 @@ import ./jury
 import ./main { play }
 import ./people { id_of }
 import ./steward
-import ./town { Town, flag, refusal, town }
+import ./town { Town, flag, refusal, town, vote }
 
 with scenarios
 
@@ -114,5 +114,17 @@ test "one spare member is enough if nobody who has left since the case opened is
     admin.send(Server.people.set_disabled(id_of(admin, "jo"), false))
     wait(49h)
     expect refusal(admin, Server.steward.replace_juror(cast.insult.id, 1)) == ""
+  })
+}
+
+test "the duty chart doesn't show who sat on a jury" {
+  (secret, lever) = (each(Secret.all), each(Lever.all))
+  play(() => {
+    ((cast, jurors), admin) = (town_with(secret), signed_in("admin"))
+    for juror in jurors[..2] { juror.send(vote(cast.insult, :hide)) }
+    (alone, returning) = single_out(admin, lever, () => admin.send(Server.jury.rotation()))
+    for chart in alone + returning {
+      expect chart.map(group => (group.turns, group.members)) == [(0, 5), (1, 3)]
+    }
   })
 }

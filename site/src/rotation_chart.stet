@@ -20,7 +20,7 @@ pub view RotationChart(rotation: List<TurnGroup>) {
       }
     </ul>
     <small class="muted">
-      "Those with the fewest turns are called first. This counts available members, and cases that are settled."
+      "Those with the fewest turns are called first. This counts settled cases, and members past and present who aren't away."
     </small>
   </div>
 }
