@@ -149,8 +149,8 @@ pub fn State.rotation(self, user: User) -> List<TurnGroup> {
   groups
 }
 
-// Those who have left the roster still count. Otherwise a steward could read off anyone's turns, and
-// so their juries, by disabling them.
+// Those who have left the roster still count. Otherwise a steward could read off anyone's turns,
+// and so their juries, by disabling them.
 fn State.is_charted(self, member_id: Str) -> Bool {
   @profiles.get(member_id) is some(profile)
     and (profile.is_on_roster or profile.last_left_roster_at is not none)

@@ -46,13 +46,18 @@ test "a seat stays empty until someone uninvolved joins, or accepts an invitatio
 }
 
 test "disabling or promoting a juror neither unseats them nor shows that they're one" {
+  (juror_or_spare, has_second_spare) = (each("jo", "una"), each(true, false))
   play(() => {
     (cast, una, admin) = (town_with_case(), joined("una"), signed_in("admin"))
-    (jo_id, desk) = (id_of(admin, "jo"), admin.send(Server.steward.desk()))
-    admin.send(
-      each(Server.people.set_disabled(jo_id, true), Server.people.set_role(jo_id, :steward))
-    )
-    expect admin.send(Server.steward.desk()) == desk and not is_juror(una, cast.insult)
+    if has_second_spare { _ = joined("vic") }
+    id = id_of(admin, juror_or_spare)
+    var desk = admin.send(Server.steward.desk())
+    admin.send(each(Server.people.set_disabled(id, true), Server.people.set_role(id, :steward)))
+
+    // Losing the only spare member ends the reserve, so losing a juror has to look the same.
+    desk.cases[0].has_reserve = has_second_spare
+    expect admin.send(Server.steward.desk()) == desk
+    if juror_or_spare == "jo" { expect not is_juror(una, cast.insult) }
   })
 }
 
