@@ -36,7 +36,7 @@
 8. A case is settled for good. Its outcome and its jury never change, and the post gets no new case.
 
 ### Posts
-9. Nobody writes or flags in someone else's name.
+9. Nobody writes or flags in someone else's name, or takes a name that reads the same as another's.
 10. A post is never deleted, and never changes once it's been flagged.
 
 ### Secrets
@@ -71,4 +71,9 @@
 - An author can edit a post until it's flagged or another post follows it.
 - Jurors are mailed when they're called or replaced, and the author and flaggers when a case is
   settled. No mail quotes a post or a title.
+- Names read the same if they differ only in case, accents, spacing, hidden characters, an l for an
+  i, or Greek and Cyrillic letters that look like Latin ones. A name needs a visible character, and
+  can't override the direction of its text. An invitation holds its name until it's withdrawn.
+- If members already shared a name, the later ones are shown as "Ann #2" and so on. An admin who is
+  added by a new ADMIN_EMAIL is called "Admin 2" if "Admin" is taken.
 - Opening a thread marks all of its posts as read. Nobody else can see what a member has read.

@@ -22,8 +22,20 @@ pub fn add_first_admin() {
     "ADMIN_PASSWORD",
     database,
     Role.admin.rank(),
-    (draft, admin) => { draft.state.add_profile(edit draft.tx, admin.id, "Admin") },
+    (draft, admin) => {
+      draft.state.add_profile(edit draft.tx, admin.id, free_admin_name(draft.state))
+    },
   )
+}
+
+fn free_admin_name(db: State) -> UserName {
+  var name: UserName = "Admin", number = 1
+  while db.members_named(name) > 0 {
+    number += 1
+    name = "Admin {number}"
+  }
+
+  name
 }
 
 pub data Person {

@@ -1,10 +1,28 @@
 // The roster is the members who can be called to a jury.
 part of state
 
-pub fn State.name_of(self, member_id: Str) -> Text { @profiles.get(member_id)?.name else "" }
+pub fn State.name_of(self, member_id: Str) -> Text {
+  profile = @profiles.get(member_id) else return ""
+  oldest_first = @profiles.all_with_key(it => it.name, names.key(profile.name)).keys()
+  names.numbered(profile.name, oldest_first.find(member_id) else 0)
+}
+
+pub fn State.members_named(self, name: Str) -> Int {
+  @profiles.count_by(it => it.name, names.key(name))
+}
 
 pub fn State.add_profile(edit self, edit tx: Tx, member_id: Str, name: UserName) {
+  if not names.is_readable(name) {
+    fail error.with_field(error.bad_request("Enter a name without hidden characters."), "name")
+  }
+
+  // Counting afterward lets someone who is invited again keep their name.
   @profiles.put(member_id, Profile { name, is_on_roster: false })
+  if @members_named(name) > 1 {
+    taken = error.bad_request("Someone already has that name, or one that reads the same.")
+    fail error.with_field(taken, "name")
+  }
+
   @follow_account(edit tx, member_id)
 }
 

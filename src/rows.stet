@@ -1,6 +1,7 @@
 // The rows that the server saves. A form shows the message that follows each `where`.
 import server/store
 import ../share/terms { Reason, TimeToVote, Verdict }
+import ./names
 
 // ## People
 
@@ -14,6 +15,13 @@ pub data Profile {
   is_on_roster: Bool,
   is_away: Bool = false,
   last_left_roster_at: Moment? = none,
+}
+
+pub data ProfileIndexes { name: store.Index<Text> }
+
+// This isn't `add_unique`, or a server that already has two members of one name wouldn't start.
+pub ProfileIndexes is store.Indexes<Text, Profile> {
+  fn add_keys(edit self, _id: Text, profile: Profile) { @name.add(names.key(profile.name)) }
 }
 
 // ## The forum

@@ -19,6 +19,14 @@ fn is_in_own_name(before: State, after: State, tx: Tx) -> Bool {
     })
 }
 
+fn new_names_are_unique(before: State, after: State) -> Bool {
+  after.profiles.all_new_values(
+    before.profiles,
+    profile => profile.name,
+    name => after.profiles.count_by(it => it.name, names.key(name)) <= 1,
+  )
+}
+
 fn only_unflagged_posts_change(before: State, after: State, tx: Tx) -> Bool {
   after.posts.all_changes(before.posts, (id, old_post, new_post) => {
     previous = old_post else return true

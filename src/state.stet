@@ -12,23 +12,26 @@ part rules
 part voting
 
 import calls { Edit, Seen }
+import error
 import server/backend { Staff, User }
 import server/members
 import server/saved_state { Tx }
 import server/store
 import ../share/terms { Reason, TimeToVote, Verdict, jury_size, votes_to_settle }
+import ./names
 import ./notices
 import ./roles { Role }
 import ./rows {
   Body, Case, CaseIndexes, Flag, FlagIndexes, Note, Outcome, Post, PostAndMember, PostIndexes,
-  Profile, Seat, SeatIndexes, SeatStatus, Thread, ThreadIndexes, Title, UserName,
+  Profile, ProfileIndexes, Seat, SeatIndexes, SeatStatus, Thread, ThreadIndexes, Title, UserName,
 }
 
 // Only this module's parts can touch a table that isn't `pub`. That hides its keys and indexes as
 // well as its rows, which matters because a seat's key says who the juror is.
 pub type State {
-  pub time_to_vote: TimeToVote = :two_days,                  // for new cases
-  pub profiles: store.Table<Text, Profile> = store.Table(),  // by account id
+  pub time_to_vote: TimeToVote = :two_days,  // for new cases
+  // by account id
+  pub profiles: store.Table<Text, Profile, store.InMemory, ProfileIndexes> = store.Table(),
   threads: store.Table<Text, Thread, store.InMemory, ThreadIndexes> = store.Table(),
   posts: store.Table<Text, Post, store.InMemory, PostIndexes> = store.Table(),
 
@@ -83,6 +86,12 @@ pub State is saved_state.Stored {
     kept_names =
       tx.keeps_rule("nobody writes or flags in another's name", is_in_own_name(before, after, tx))
     proved require kept_names
+
+    kept_names_apart = tx.keeps_rule(
+      "nobody takes a name that reads as another's",
+      new_names_are_unique(before, after),
+    )
+    proved require kept_names_apart
 
     kept_posts = tx.keeps_rule(
       "only its author edits a post, and never once it's flagged",

@@ -9,7 +9,7 @@ const deadline = opening + 48h
 fn open_case() -> State {
   var db = State {}
   for id in ["ann", "bo", "fay", "jo", "kim", "rex", "una"] {
-    db.profiles.put(id, Profile { name: "Someone", is_on_roster: true })
+    db.profiles.put(id, Profile { name: id, is_on_roster: true })
   }
 
   db.posts.put("p", post_by("ann"))
@@ -79,6 +79,20 @@ test "nobody writes or flags in someone else's name" {
   expect is_allowed("bo", db => add_flag(edit db, "bo"))
   expect not is_allowed("bo", db => add_flag(edit db, "una"))
   expect not is_allowed("bo", db => db.bookmarks.put(("una", "thread"), 1))
+}
+
+test "nobody takes a name that reads as another's" {
+  id = each("bo", "newcomer")
+  expect is_allowed(id, db => db.profiles.put(id, Profile { name: "Anne", is_on_roster: false }))
+  expect not is_allowed(id, db => db.profiles.put(id, Profile { name: "ANN", is_on_roster: false }))
+}
+
+test "members who already shared a name can carry on, and are told apart" {
+  var before = open_case()
+  before.profiles.put("later", Profile { name: "Ann", is_on_roster: true })
+  expect before.name_of("ann") == "ann" and before.name_of("later") == "Ann #2"
+  away = Profile { name: "Ann", is_on_roster: true, is_away: true }
+  expect is_allowed("later", before: before, db => db.profiles.put("later", away))
 }
 
 test "only its author edits a post, and never once it's flagged" {

@@ -1,0 +1,69 @@
+// Readers know an author only by name, so no two members may have names that read the same.
+import text_search
+import unicode
+
+// Two names read the same if they have the same key. It ignores case, accents, spacing, invisible
+// characters and decorative forms, and takes Greek and Cyrillic letters for the Latin ones that
+// they look like.
+pub fn key(name: Str) -> Text {
+  var letters = ""
+  for character in text_search.fold(unicode.nfkd(name)).chars {
+    if is_visible(character) { letters.push_char(latin_twin(character)) }
+  }
+
+  without_number(letters)
+}
+
+// Sets apart those who joined under one name before that was refused. `position` counts from 0.
+pub fn numbered(name: Str, position: Int) -> Text {
+  if position == 0 { name } else { "{name} #{position + 1}" }
+}
+
+fn without_number(name: Str) -> Text {
+  (stem, some(number)) = name.cut_last('#') else return name
+  if stem.is_empty() or number.parse_digits(10) is none { name } else { stem }
+}
+
+// A name that overrides the direction of its text can be stored as "nna" and be read as "ann".
+pub fn is_readable(name: Str) -> Bool {
+  for character in name.chars {
+    if character is '\u{202a}'..='\u{202e}' | '\u{2066}'..='\u{2069}' { return false }
+  }
+
+  not key(name).is_empty()
+}
+
+const blank_braille = '\u{2800}'
+
+fn is_visible(character: Char) -> Bool {
+  unicode.is_printable(character)
+    and not unicode.is_default_ignorable(character)
+    and character != ' '
+    and character != blank_braille
+}
+
+// Each row has the Cyrillic letters and then the Greek ones. Some are only twins as capitals, and a
+// capital I is the twin of an l.
+table latin_twin(character: Char) -> Char {
+  'а' or 'α'               => 'a'
+  'в' or 'β'               => 'b'
+  'с'                      => 'c'
+  'ԁ'                      => 'd'
+  'е' or 'ε'               => 'e'
+  'н' or 'һ' or 'η'        => 'h'
+  'і' or 'ӏ' or 'ι' or 'l' => 'i'
+  'ј' or 'ϳ'               => 'j'
+  'к' or 'κ'               => 'k'
+  'м' or 'μ'               => 'm'
+  'ν'                      => 'n'
+  'о' or 'ο'               => 'o'
+  'р' or 'ρ'               => 'p'
+  'ԛ'                      => 'q'
+  'ѕ'                      => 's'
+  'т' or 'τ'               => 't'
+  'ԝ'                      => 'w'
+  'х' or 'χ'               => 'x'
+  'у' or 'υ'               => 'y'
+  'ζ'                      => 'z'
+  else                     => character
+}

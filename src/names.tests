@@ -1,0 +1,129 @@
+import tasks
+import test_tabs { css, open_tab }
+import server/scenarios { Reply, anonymous, checkpoint, kill, start }
+import ./account { joined, mailed_code, signed_in }
+import ./main { play }
+import ./people { id_of }
+
+test "a name that would be read as another has its key" {
+  imitation = each(
+    "ann lee",
+    " Ann   Lee\n",
+    "Ann\u{a0}Lee",
+    "An\u{200b}n Lee\u{3164}",
+    "Ann Lee\u{2800}",
+    "Ann Le\u{301}e",
+    "Ann Iee",
+    "\u{ff21}nn Lee",             // a wide A
+    "\u{410}nn L\u{435}e",        // a Cyrillic A and e
+    "\u{391}\u{39d}\u{39d} LEE",  // Greek capitals
+    "Ann Lee #2",
+  )
+  expect key(imitation) == key("Ann Lee")
+}
+
+test "names that read differently have different keys, in any script" {
+  different: [Str] = [
+    "Ann", "Anne", "Ann B.", "Ann 2", "Анна", "Άννα", "安娜", "آنا", "राम", "रमा", "C# fan", "#1",
+  ]
+  expect different.all(is_readable)
+  expect Set.of(different.map(key)).size == different.size
+}
+
+test "padding makes no difference to any name" (name: Text) {
+  expect key(" {name}\u{200d}\t") == key(name)
+}
+
+const name_is_taken = "Someone already has that name, or one that reads the same."
+
+fn code_for(login: Str) -> Text {
+  since = checkpoint()
+  _ = join_as(login, "Anyone", none)
+  mailed_code(login, since)
+}
+
+fn join_as(login: Str, name: Str, code: Text?) -> Reply {
+  anonymous().post_call(Server.account.join(name, "{login}@example.com", "a-password", code))
+}
+
+fn everyones_names() -> List<Text> {
+  signed_in("admin").send(Server.people.list()).map(person => person.name).sorted()
+}
+
+test "nobody joins under another's name, or one that can't be read" with scenarios {
+  play(() => {
+    (_, code) = (joined("ann"), code_for("eve"))
+    for name in ["ann", "ANN ", "admin"] {
+      expect join_as("eve", name, code).contains(name_is_taken)
+    }
+
+    for name in ["\u{301}", "\u{202e}nna"] {
+      expect join_as("eve", name, code).contains("Enter a name without hidden characters.")
+    }
+
+    expect everyones_names() == ["Admin", "ann"]
+  })
+}
+
+test "a visitor with no code can't find out which names are taken" with scenarios {
+  play(() => {
+    _ = joined("ann")
+    code: Text? = each(none, some("wrong"))
+    expect join_as("eve", "ann", code).body == join_as("eva", "amy", code).body
+  })
+}
+
+test "someone whose name is taken picks another, with the same code" with scenarios, test_tabs {
+  play(() => {
+    (_, tab, since) = (joined("ann"), open_tab("/"), checkpoint())
+    tab.click("Create an account")
+    tab.type("Email", "second@example.com")
+    tab.type("Name", "Ann")
+    tab.type("Password", "a-password")
+    tab.click("Join")
+    tab.type("Code", mailed_code("second", since))
+    tab.click("Join")
+    expect tab.is_visible(name_is_taken)
+    tab.type("Name", "Ann B.")
+    tab.click("Join")
+    expect tab.texts(css(".own-account .wide-only")) == ["Ann B."]
+  })
+}
+
+test "an invitation needs a free name, and holds it until it's withdrawn" with scenarios {
+  play(() => {
+    (_, admin) = (joined("ann"), signed_in("admin"))
+    expect admin.send(Server.people.invite("Ann", "bo@example.com", :member)) fails e
+      and e.message == name_is_taken
+    for _ in 0..2 {
+      admin.send(Server.people.invite("Bo", "bo@example.com", :member))
+    }
+
+    code = code_for("eve")
+    expect join_as("eve", "bo", code).contains(name_is_taken)
+    admin.send(Server.people.withdraw(id_of(admin, "bo")))
+    _ = join_as("eve", "bo", code)
+    expect everyones_names() == ["Admin", "ann", "bo"]
+  })
+}
+
+test "when two people join under one name at once, one of them gets it" with scenarios {
+  play(() => {
+    logins = ["eve", "eva"]
+    codes = logins.map(login => code_for(login))
+    simulate(only: [], () => {
+      replies = tasks.map_index(2, i => join_as(logins[i], "Eve", codes[i]))
+      expect replies.count(it => it.status() == 200) == 1
+      expect replies.count(it => it.contains(name_is_taken)) == 1
+    })
+  })
+}
+
+test "a new ADMIN_EMAIL adds an admin with a name of their own" with scenarios {
+  play(() => {
+    _ = join_as("eve", "admin 2", code_for("eve"))
+    kill()
+    start(["ADMIN_EMAIL=rescue@example.com"])
+    expect everyones_names() == ["Admin", "Admin 3", "admin 2"]
+  })
+}
