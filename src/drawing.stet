@@ -1,11 +1,7 @@
 // Choosing jurors.
 part of state
 
-fn State.turns_served(self, member_id: Str) -> Int { @seats.count_by(it => it.held_by, member_id) }
-
-fn State.empty_seats(self, post_id: Str) -> Int {
-  jury_size - @seats.count_by(it => it.held_for, post_id)
-}
+fn State.empty_seats(self, post_id: Str) -> Int { jury_size - @jurors_on(post_id) }
 
 fn State.can_be_called(self, member_id: Str, post_id: Str) -> Bool {
   // Nobody judges a conversation that they're part of. This doesn't rely on the index, as the rule
@@ -19,7 +15,7 @@ fn State.can_be_called(self, member_id: Str, post_id: Str) -> Bool {
   post = @posts.get(post_id) else return false
   is_involved = post.author_id == member_id
     or @flags.has((post_id, member_id))
-    or @posts.count_by(it => it.writer, (post.thread_id, member_id)) > 0
+    or @has_written_in(member_id, post.thread_id)
   @is_available(member_id) and not is_involved and not @seats.has((post_id, member_id))
 }
 

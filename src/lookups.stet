@@ -25,21 +25,6 @@ fn State.is_available(self, member_id: Str) -> Bool {
 // Returns none unless the post has a case that's been settled.
 fn State.verdict_on(self, post_id: Str) -> Verdict? { @cases.get(post_id)?.outcome?.verdict }
 
-fn State.votes_for(self, post_id: Str, verdict: Verdict) -> Int {
-  claim if result > 0 {
-    any juror_id: Text { @has_voted(juror_id, post_id, verdict) }
-  }
-
-  spec keepers = @seats.rows_with(it => it.to_keep, post_id).keys()
-  spec hiders = @seats.rows_with(it => it.to_hide, post_id).keys()
-  prove if keepers.size > 0 { @has_voted(keepers[0].1, post_id, :keep) }
-  prove if hiders.size > 0 { @has_voted(hiders[0].1, post_id, :hide) }
-  match verdict {
-    :keep => @seats.count_by(it => it.to_keep, post_id)
-    :hide => @seats.count_by(it => it.to_hide, post_id)
-  }
-}
-
 spec fn State.has_voted(self, juror_id: Str, post_id: Str, verdict: Verdict) -> Bool {
   @seats.row((post_id, juror_id))?.status == some(:voted(verdict))
 }

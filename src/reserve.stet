@@ -38,7 +38,7 @@ fn State.looks_eligible(self, member_id: Str, post_id: Str) -> Bool {
   @profiles.get(member_id)?.is_on_roster == true
     and @posts.get(post_id) is some(post)
     and post.author_id != member_id
-    and @posts.count_by(it => it.writer, (post.thread_id, member_id)) == 0
+    and not @has_written_in(member_id, post.thread_id)
 }
 
 // Being away counts as a secret, since it's what happens to a juror who is replaced.

@@ -7,10 +7,6 @@ pub fn State.name_of(self, member_id: Str) -> Text {
   names.numbered(profile.name, oldest_first.find(member_id) else 0)
 }
 
-pub fn State.members_named(self, name: Str) -> Int {
-  @profiles.count_by(it => it.name, names.key(name))
-}
-
 pub fn State.add_profile(edit self, edit tx: Tx, member_id: Str, name: UserName) {
   if not names.is_readable(name) {
     fail error.with_field(error.bad_request("Enter a name without hidden characters."), "name")

@@ -23,7 +23,7 @@ fn new_names_are_unique(before: State, after: State) -> Bool {
   after.profiles.all_new_values(
     before.profiles,
     profile => profile.name,
-    name => after.profiles.count_by(it => it.name, names.key(name)) <= 1,
+    name => after.members_named(name) <= 1,
   )
 }
 
@@ -46,7 +46,7 @@ fn only_uninvolved_are_called(before: State, after: State) -> Bool {
     after.posts.get(post_id) is some(post)
       and post.author_id != juror_id
       and not after.flags.has((post_id, juror_id))
-      and after.posts.count_by(it => it.writer, (post.thread_id, juror_id)) == 0
+      and not after.has_written_in(juror_id, post.thread_id)
   })
 }
 
@@ -76,7 +76,7 @@ fn cases_stay_in_thread(before: State, after: State) -> Bool {
 
 fn juries_have_at_most_three(before: State, after: State) -> Bool {
   after.seats.all_changes(before.seats, ((post_id, _), old_seat, _) => {
-    old_seat is not none or after.seats.count_by(it => it.held_for, post_id) <= 3
+    old_seat is not none or after.jurors_on(post_id) <= 3
   })
 }
 
