@@ -12,6 +12,8 @@ fn State.can_be_called(self, member_id: Str, post_id: Str) -> Bool {
     }
   }
 
+  claim result == @is_eligible(member_id, post_id)
+
   post = @posts.get(post_id) else return false
   is_involved = post.author_id == member_id
     or @flags.has((post_id, member_id))
@@ -20,25 +22,15 @@ fn State.can_be_called(self, member_id: Str, post_id: Str) -> Bool {
 }
 
 fn State.candidates(self, post_id: Str) -> List<Text> {
+  claim every id: Text { result.has(id) == @is_eligible(id, post_id) }
+
   @profiles.all().keys().filter(id => @can_be_called(id, post_id))
-}
-
-spec fn State.has_nobody_to_call(self, post_id: Str) -> Bool {
-  every id: Text { not @can_be_called(id, post_id) }
-}
-
-spec fn State.is_next_in_line(self, member_id: Str, post_id: Str) -> Bool {
-  @can_be_called(member_id, post_id) and every other_id: Text {
-    if @can_be_called(other_id, post_id) { @turns_served(member_id) <= @turns_served(other_id) }
-  }
 }
 
 // Returns whoever should take the next seat. `lot` chooses among those who have served least.
 fn State.next_juror(self, post_id: Str, lot: Int) -> Text? {
   claim if result is some(juror_id) { @is_next_in_line(juror_id, post_id) }
-  claim if result is none {
-    every id: Text { not @can_be_called(id, post_id) }
-  }
+  claim if result is none { @has_nobody_to_call(post_id) }
 
   candidates = @candidates(post_id)
   fewest_turns = try candidates.map(id => @turns_served(id)).min()
@@ -61,6 +53,8 @@ fn State.call_juror(edit self, edit tx: Tx, post_id: Str) {
     }
   }
 
+  claim @has_only_gained_jurors(old self)
+
   case = @cases.get(post_id) else return
   if case.outcome is not none or @empty_seats(post_id) <= 0 { return }
   juror_id = @next_juror(post_id, draw_lot(edit tx)) else return
@@ -70,7 +64,15 @@ fn State.call_juror(edit self, edit tx: Tx, post_id: Str) {
 }
 
 fn State.fill_jury(edit self, edit tx: Tx, post_id: Str) {
-  for _ in 0..jury_size { @call_juror(edit tx, post_id) }
+  claim @has_only_gained_jurors(old self) and @has_same_other_juries(old self, post_id)
+
+  for _ in 0..jury_size {
+    invariant @has_only_gained_jurors(old self) and @has_same_other_juries(old self, post_id)
+
+    spec previous = self
+    @call_juror(edit tx, post_id)
+    proof gains_add_up(old self, previous, self)
+  }
 }
 
 // Call this when a member becomes available. A seat is only empty because nobody else could take
@@ -83,32 +85,16 @@ fn State.offer_empty_seats(edit self, edit tx: Tx) {
 
     spec previous = self
     @call_juror(edit tx, post_id)
-    prove every id: Text {
-      @seats.rows_with(it => it.held_for, id).size()
-        <= max(3, previous.seats.rows_with(it => it.held_for, id).size())
-    }
-
-    prove every key: PostAndMember {
-      identical(@seats.row(key), previous.seats.row(key)) or @is_fair_new_seat(old self, key)
-    }
+    proof gains_add_up(old self, previous, self)
   }
 }
 
-// This is what the proofs of `State.rules` need to know about that loop.
-spec fn State.has_only_gained_jurors(self, earlier: State) -> Bool {
-  identical(self, State { ..earlier, seats: @seats }) and every key: PostAndMember {
-    identical(@seats.row(key), earlier.seats.row(key)) or @is_fair_new_seat(earlier, key)
-  }
-}
+// Takes a juror off a jury. The caller then has to offer the seat to someone else.
+fn State.vacate(edit self, post_id: Str, juror_id: Str, seat: Seat, status: SeatStatus) {
+  claim identical(self, State { ..old self, seats: @seats })
+  claim @seats.differs_only_at((old self).seats, (post_id, juror_id))
+  claim identical(@seats.row((post_id, juror_id)), some(Seat { ..seat, status }))
+  claim every id: Text { id == juror_id or @turns(id) == (old self).turns(id) }
 
-spec fn State.is_fair_new_seat(self, earlier: State, key: PostAndMember) -> Bool {
-  (post_id, juror_id) = key
-  @seats.row(key)?.status is some(:waiting)
-    and earlier.seats.row(key) is none
-    and earlier.flags.row(key) is none
-    and earlier.cases.row(post_id)?.outcome is none
-    and earlier.posts.row(post_id) is some(post)
-    and post.author_id != juror_id
-    and earlier.posts.rows_with(it => it.writer, (post.thread_id, juror_id)).size() == 0
-    and @seats.rows_with(it => it.held_for, post_id).size() <= 3
+  @seats.put((post_id, juror_id), Seat { ..seat, status })
 }

@@ -11,6 +11,12 @@ pub fn State.flag(
   reason: Reason,
   note: Note,
 ) {
+  claim every key: PostAndMember {
+    if (old self).seats.row(key) is none and @seats.row(key) is not none {
+      @is_fair_new_seat(old self, key)
+    }
+  }
+
   post = @post(post_id)
   if @flag_refusal(tx.user_id, post_id, post) is some(why) { fail calls.forbidden(why) }
 
@@ -39,6 +45,7 @@ pub fn State.flag(
   }
 
   @excuse(tx.user_id, post_id)
+  prove every id: Text { id == tx.user_id or @turns(id) == (old self).turns(id) }
   @fill_jury(edit tx, post_id)
 }
 
@@ -65,6 +72,6 @@ fn State.flags_since(self, member_id: Str, since: Moment) -> Int {
 fn State.excuse(edit self, member_id: Str, post_id: Str) {
   seat = @seats.get((post_id, member_id)) else return
   if seat.status is :waiting and @verdict_on(post_id) is none {
-    @seats.put((post_id, member_id), Seat { ..seat, status: :stepped_aside })
+    @vacate(post_id, member_id, seat, :stepped_aside)
   }
 }

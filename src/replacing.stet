@@ -11,7 +11,7 @@ pub fn State.replace_juror(edit self, edit tx: Tx, post_id: Str, seat_number: In
   juror_id = @juror_in(post_id, seat_number) else fail calls.not_found("There's no such seat.")
   seat = @own_seat(juror_id, post_id)
   if @replacement_refusal(post_id, seat, tx.now) is some(why) { fail calls.forbidden(why) }
-  @seats.put((post_id, juror_id), Seat { ..seat, status: :replaced })
+  @vacate(post_id, juror_id, seat, :replaced)
 
   // This turn no longer counts, so they would otherwise be first in line for the next case too.
   _ = @profiles.update(juror_id, profile => { profile.is_away = true })

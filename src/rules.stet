@@ -80,6 +80,22 @@ fn juries_have_at_most_three(before: State, after: State) -> Bool {
   })
 }
 
+// One change may fill several seats, so this compares each new juror with those who are left over.
+fn least_served_are_called(before: State, after: State) -> Bool {
+  after.seats.all_changes(before.seats, ((post_id, juror_id), old_seat, _) => {
+    if old_seat is not none { return true }
+    after.is_available(juror_id) and after.all_have_served(post_id, before.turns_served(juror_id))
+  })
+}
+
+fn State.all_have_served(self, post_id: Str, turns: Int) -> Bool {
+  claim result == every id: Text {
+    if @is_eligible(id, post_id) { @turns(id) >= turns }
+  }
+
+  @candidates(post_id).all(id => @turns_served(id) >= turns)
+}
+
 // This is why a vote is final, and why a juror who was replaced can never cast one.
 fn only_waiting_seats_change(before: State, after: State) -> Bool {
   after.seats.all_changes(before.seats, (_, old_seat, new_seat) => {

@@ -3,6 +3,7 @@
 part access
 part counting
 part drawing
+part fairness
 part flagging
 part lookups
 part posting
@@ -118,6 +119,12 @@ pub State is saved_state.Stored {
     kept_size =
       tx.keeps_rule("a jury has at most three members", juries_have_at_most_three(before, after))
     proved require kept_size
+
+    kept_turns = tx.keeps_rule(
+      "those who have served least are called first",
+      least_served_are_called(before, after),
+    )
+    proved require kept_turns
 
     kept_seats =
       tx.keeps_rule("only a waiting seat changes", only_waiting_seats_change(before, after))

@@ -5,10 +5,10 @@ const opening = Moment.epoch()
 const deadline = opening + 48h
 
 // Ann wrote the post "p", Bo replied, and Fay flagged it. Jo has voted to hide it, Kim is waiting,
-// and Rex was replaced, which leaves one seat empty. Una has had no part in it.
+// and Rex was replaced, which leaves one seat empty. Una and Vic have had no part in it.
 fn open_case() -> State {
   var db = State {}
-  for id in ["ann", "bo", "fay", "jo", "kim", "rex", "una"] {
+  for id in ["ann", "bo", "fay", "jo", "kim", "rex", "una", "vic"] {
     db.profiles.put(id, Profile { name: id, is_on_roster: true })
   }
 
@@ -131,6 +131,27 @@ test "a jury has no fourth member" {
     set_seat(edit db, "una", :waiting)
     set_seat(edit db, "vic", :waiting)
   })
+}
+
+test "only someone who is available is called" {
+  var before = open_case()
+  (is_on_roster, is_away) = each((false, false), (true, true))
+  before.profiles.put("una", Profile { name: "una", is_on_roster, is_away })
+  expect not is_allowed("steward", before: before, db => set_seat(edit db, "una", :waiting))
+}
+
+test "nobody is called ahead of someone who has served less" {
+  (status, is_a_turn) = each(
+    (SeatStatus.waiting, true),
+    (SeatStatus.voted(:keep), true),
+    (SeatStatus.replaced, false),
+    (SeatStatus.stepped_aside, false),
+  )
+  var before = open_case()
+  before.seats.put(("earlier", "una"), Seat { number: 1, due_at: deadline, status })
+  expect is_allowed("steward", before: before, db => set_seat(edit db, "vic", :waiting))
+  expect is_allowed("steward", before: before, db => set_seat(edit db, "una", :waiting))
+    != is_a_turn
 }
 
 test "a vote is its juror's own, and is final" {

@@ -40,7 +40,7 @@ spec fn State.awaits_vote(self, member_id: Str, post_id: Str) -> Bool {
 
 pub fn State.step_aside(edit self, edit tx: Tx, post_id: Str) {
   seat = @waiting_seat(tx.user_id, post_id)
-  @seats.put((post_id, tx.user_id), Seat { ..seat, status: :stepped_aside })
+  @vacate(post_id, tx.user_id, seat, :stepped_aside)
   @call_juror(edit tx, post_id)
 }
 

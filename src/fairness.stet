@@ -1,0 +1,65 @@
+// What it means for jurors to be drawn fairly. These are words for claims, and none of them runs.
+part of state
+
+spec fn State.is_eligible(self, member_id: Str, post_id: Str) -> Bool {
+  @profiles.row(member_id) is some(profile)
+    and profile.is_on_roster
+    and not profile.is_away
+    and @posts.row(post_id) is some(post)
+    and post.author_id != member_id
+    and @posts.rows_with(it => it.writer, (post.thread_id, member_id)).size() == 0
+    and @flags.row((post_id, member_id)) is none
+    and @seats.row((post_id, member_id)) is none
+}
+
+spec fn State.has_nobody_to_call(self, post_id: Str) -> Bool {
+  every id: Text { not @is_eligible(id, post_id) }
+}
+
+spec fn State.turns(self, member_id: Str) -> Int {
+  min(@seats.rows_with(it => it.held_by, member_id).size(), max_count)
+}
+
+spec fn State.seats_taken(self, post_id: Str) -> Int {
+  @seats.rows_with(it => it.held_for, post_id).size()
+}
+
+spec fn State.is_next_in_line(self, member_id: Str, post_id: Str) -> Bool {
+  @is_eligible(member_id, post_id) and every other_id: Text {
+    if @is_eligible(other_id, post_id) { @turns(member_id) <= @turns(other_id) }
+  }
+}
+
+// This is what the proofs of `State.rules` need to know about any number of draws.
+spec fn State.has_only_gained_jurors(self, earlier: State) -> Bool {
+  identical(self, State { ..earlier, seats: @seats })
+    and (every id: Text { @turns(id) >= earlier.turns(id) })
+    and (every id: Text {
+      earlier.seats_taken(id) <= @seats_taken(id) <= max(3, earlier.seats_taken(id))
+    })
+    and every key: PostAndMember {
+      identical(@seats.row(key), earlier.seats.row(key)) or @is_fair_new_seat(earlier, key)
+    }
+}
+
+spec fn State.is_fair_new_seat(self, earlier: State, key: PostAndMember) -> Bool {
+  (post_id, juror_id) = key
+  @seats.row(key)?.status is some(:waiting)
+    and earlier.cases.row(post_id)?.outcome is none
+    and earlier.is_eligible(juror_id, post_id)
+    and @seats_taken(post_id) <= 3
+    and every other_id: Text {
+      if @is_eligible(other_id, post_id) { earlier.turns(juror_id) <= @turns(other_id) }
+    }
+}
+
+spec fn State.has_same_other_juries(self, earlier: State, post_id: Str) -> Bool {
+  every key: PostAndMember {
+    key.0 == post_id or identical(@seats.row(key), earlier.seats.row(key))
+  }
+}
+
+proof fn gains_add_up(first: State, second: State, third: State) {
+  require second.has_only_gained_jurors(first), third.has_only_gained_jurors(second)
+  claim third.has_only_gained_jurors(first)
+}
