@@ -27,7 +27,8 @@
 ### Juries
 1. The author, anyone who flagged the post and anyone who has written in the thread never sit on its
    jury. So a juror can't write in that thread while their case is open.
-2. A jury never has more than three members, and nobody is called to the same case twice.
+2. A jury never has more than three members, and nobody is called to the same case twice. While its
+   case is open, it has fewer only if nobody else can be called.
 3. Each seat goes to someone who has served least, among those who could take it.
 4. Only a juror can cast their vote, and it can't be changed or taken away.
 5. Only a steward replaces a juror, and only one whose time has run out with no vote.

@@ -44,8 +44,9 @@ fn draw_lot(edit tx: Tx) -> Int {
   id[id.size - 12..].parse_digits(16) else panic("an id is made of hex digits")
 }
 
-// Calls one juror, if the case is open, has an empty seat, and there's someone to take it.
-fn State.call_juror(edit self, edit tx: Tx, post_id: Str) {
+// Calls one juror, if the case is open, has an empty seat, and there's someone to take it. Returns
+// whether it did.
+fn State.call_juror(edit self, edit tx: Tx, post_id: Str) -> Bool {
   // Whoever gets the seat had served no more than anyone else who could have taken it.
   claim every juror_id: Text {
     if @seats.has((post_id, juror_id)) and not (old self).seats.has((post_id, juror_id)) {
@@ -54,37 +55,43 @@ fn State.call_juror(edit self, edit tx: Tx, post_id: Str) {
   }
 
   claim @has_only_gained_jurors(old self)
+  claim result or @has_full_jury(post_id)
 
-  case = @cases.get(post_id) else return
-  if case.outcome is not none or @empty_seats(post_id) <= 0 { return }
-  juror_id = @next_juror(post_id, draw_lot(edit tx)) else return
+  case = @cases.get(post_id) else return false
+  if case.outcome is not none or @empty_seats(post_id) <= 0 { return false }
+  juror_id = @next_juror(post_id, draw_lot(edit tx)) else return false
   number = @seats.count_under(post_id) + 1
   @seats.insert((post_id, juror_id), Seat { number, due_at: tx.now + case.time_to_vote.duration })
   notices.queue(edit tx, juror_id, :called, post_id)
+  true
 }
 
 fn State.fill_jury(edit self, edit tx: Tx, post_id: Str) {
   claim @has_only_gained_jurors(old self) and @has_same_other_juries(old self, post_id)
+  claim @has_full_jury(post_id)
 
-  for _ in 0..jury_size {
+  loop {
     invariant @has_only_gained_jurors(old self) and @has_same_other_juries(old self, post_id)
 
     spec previous = self
-    @call_juror(edit tx, post_id)
+    has_called = @call_juror(edit tx, post_id)
     proof gains_add_up(old self, previous, self)
+    if not has_called { return }
   }
 }
 
-// Call this when a member becomes available. A seat is only empty because nobody else could take
-// it, so each case gains one juror at most.
+// Call this when a member becomes available.
 fn State.offer_empty_seats(edit self, edit tx: Tx) {
   claim @has_only_gained_jurors(old self)
+  claim every post_id: Text { @has_full_jury(post_id) }
 
-  for post_id in @cases.all_by(it => it.open_since).keys() {
+  open = @cases.all_by(it => it.open_since).keys()
+  for done, post_id in open {
     invariant @has_only_gained_jurors(old self)
+    invariant every i in 0..done { @has_full_jury(open[i]) }
 
     spec previous = self
-    @call_juror(edit tx, post_id)
+    @fill_jury(edit tx, post_id)
     proof gains_add_up(old self, previous, self)
   }
 }

@@ -30,6 +30,13 @@ spec fn State.is_next_in_line(self, member_id: Str, post_id: Str) -> Bool {
   }
 }
 
+// An open case has three jurors, or else everyone who could sit on it.
+spec fn State.has_full_jury(self, post_id: Str) -> Bool {
+  if @cases.row(post_id) is some(case) and case.outcome is none {
+    @seats_taken(post_id) >= 3 or @has_nobody_to_call(post_id)
+  }
+}
+
 // This is what the proofs of `State.rules` need to know about any number of draws.
 spec fn State.has_only_gained_jurors(self, earlier: State) -> Bool {
   identical(self, State { ..earlier, seats: @seats })
@@ -51,6 +58,17 @@ spec fn State.is_fair_new_seat(self, earlier: State, key: PostAndMember) -> Bool
     and every other_id: Text {
       if @is_eligible(other_id, post_id) { earlier.turns(juror_id) <= @turns(other_id) }
     }
+}
+
+// Unlike `has_only_gained_jurors`, this also suits a change that does more than draw.
+spec fn State.has_drawn_least_served(self, earlier: State) -> Bool {
+  every key: PostAndMember {
+    if earlier.seats.row(key) is none and @seats.row(key) is not none {
+      every other_id: Text {
+        if @is_eligible(other_id, key.0) { earlier.turns(key.1) <= @turns(other_id) }
+      }
+    }
+  }
 }
 
 spec fn State.has_same_other_juries(self, earlier: State, post_id: Str) -> Bool {

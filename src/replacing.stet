@@ -16,7 +16,7 @@ pub fn State.replace_juror(edit self, edit tx: Tx, post_id: Str, seat_number: In
   // This turn no longer counts, so they would otherwise be first in line for the next case too.
   _ = @profiles.update(juror_id, profile => { profile.is_away = true })
   notices.queue(edit tx, juror_id, :replaced, post_id)
-  @call_juror(edit tx, post_id)
+  @fill_jury(edit tx, post_id)
 }
 
 fn State.juror_in(self, post_id: Str, seat_number: Int) -> Text? {

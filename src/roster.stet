@@ -27,6 +27,8 @@ pub fn State.add_profile(edit self, edit tx: Tx, member_id: Str, name: UserName)
 // Someone who leaves the roster keeps their seats. Otherwise a steward could unseat a juror early
 // by disabling them, and would see from the desk that they had been one.
 pub fn State.follow_account(edit self, edit tx: Tx, member_id: Str) {
+  claim @has_drawn_least_served(old self)
+
   is_on_roster = tx.members.get(member_id) is some(account)
     and account.role < Role.steward.rank()
     and not account.invited

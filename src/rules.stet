@@ -80,6 +80,33 @@ fn juries_have_at_most_three(before: State, after: State) -> Bool {
   })
 }
 
+// A server that called nobody would keep every other rule. There are three ways for an empty seat
+// and a free member to meet: a case opens, a seat is given up, or a member becomes available.
+fn empty_seats_are_filled(before: State, after: State) -> Bool {
+  after.cases.all_changes(before.cases, (post_id, old_case, _) => {
+    old_case is not none or after.is_jury_filled(post_id)
+  })
+    and after.seats.all_changes(before.seats, ((post_id, _), _, seat) => {
+      seat?.status is some(:waiting | :voted(_)) or after.is_jury_filled(post_id)
+    })
+    and after.profiles.all_changes(before.profiles, (id, _, _) => {
+      before.is_available(id) or not after.is_available(id) or after.are_juries_filled()
+    })
+}
+
+fn State.is_jury_filled(self, post_id: Str) -> Bool {
+  claim result == @has_full_jury(post_id)
+
+  case = @cases.get(post_id) else return true
+  case.outcome is not none or @jurors_on(post_id) >= 3 or @candidates(post_id).is_empty()
+}
+
+fn State.are_juries_filled(self) -> Bool {
+  claim result == every post_id: Text { @has_full_jury(post_id) }
+
+  @cases.all_by(it => it.open_since).keys().all(post_id => @is_jury_filled(post_id))
+}
+
 // One change may fill several seats, so this compares each new juror with those who are left over.
 fn least_served_are_called(before: State, after: State) -> Bool {
   after.seats.all_changes(before.seats, ((post_id, juror_id), old_seat, _) => {

@@ -120,6 +120,12 @@ pub State is saved_state.Stored {
       tx.keeps_rule("a jury has at most three members", juries_have_at_most_three(before, after))
     proved require kept_size
 
+    kept_full = tx.keeps_rule(
+      "no seat is left empty while someone could take it",
+      empty_seats_are_filled(before, after),
+    )
+    proved require kept_full
+
     kept_turns = tx.keeps_rule(
       "those who have served least are called first",
       least_served_are_called(before, after),

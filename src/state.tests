@@ -38,6 +38,11 @@ fn set_seat(edit db: State, member_id: Str, status: SeatStatus) {
   db.seats.put(("p", member_id), Seat { number: 1, due_at: deadline, status })
 }
 
+fn pass_seat_on(edit db: State, member_id: Str, status: SeatStatus) {
+  set_seat(edit db, member_id, status)
+  for newcomer in ["una", "vic"] { set_seat(edit db, newcomer, :waiting) }
+}
+
 fn set_outcome(edit db: State, verdict: Verdict) {
   outcome = Outcome { verdict, votes_against: 0, settled_at: opening }
   db.cases.put("p", Case { ..case_in("thread"), outcome })
@@ -133,6 +138,36 @@ test "a jury has no fourth member" {
   })
 }
 
+test "a seat that's given up isn't left empty while someone could take it" {
+  expect is_allowed("kim", db => pass_seat_on(edit db, "kim", :stepped_aside))
+  expect not is_allowed("kim", db => {
+    set_seat(edit db, "kim", :stepped_aside)
+    set_seat(edit db, "una", :waiting)
+  })
+}
+
+test "someone who becomes available is given an empty seat" {
+  profile = Profile { name: "Wes", is_on_roster: true }
+  is_seated = each(true, false)
+  expect is_seated == is_allowed("wes", db => {
+    db.profiles.put("wes", profile)
+    if is_seated { set_seat(edit db, "wes", :waiting) }
+  })
+}
+
+fn flag_reply(edit db: State, jurors: [Str] = ["rex", "una", "vic"]) {
+  db.flags.put(("reply", "fay"), Flag { reason: :spam, note: "", flagged_at: opening })
+  db.cases.put("reply", case_in("thread"))
+  for id in jurors {
+    db.seats.put(("reply", id), Seat { number: 1, due_at: deadline })
+  }
+}
+
+test "a new case gets three jurors" {
+  expect is_allowed("fay", db => flag_reply(edit db))
+  expect not is_allowed("fay", db => flag_reply(edit db, jurors: ["una", "vic"]))
+}
+
 test "only someone who is available is called" {
   var before = open_case()
   (is_on_roster, is_away) = each((false, false), (true, true))
@@ -159,14 +194,18 @@ test "a vote is its juror's own, and is final" {
   expect not is_allowed("steward", db => set_seat(edit db, "kim", :voted(:keep)))
   expect not is_allowed("una", db => set_seat(edit db, "una", :voted(:keep)))
   expect not is_allowed("jo", db => set_seat(edit db, "jo", :voted(:keep)))
-  expect not is_allowed("steward", now: deadline, db => set_seat(edit db, "jo", :replaced))
+  expect not is_allowed("steward", now: deadline, db => pass_seat_on(edit db, "jo", :replaced))
 }
 
 test "a juror is only replaced by a steward, once they're late" {
-  expect is_allowed("steward", now: deadline, db => set_seat(edit db, "kim", :replaced))
-  expect not is_allowed("steward", now: deadline - 1ms, db => set_seat(edit db, "kim", :replaced))
-  expect not is_allowed("ann", now: deadline, db => set_seat(edit db, "kim", :replaced))
-  expect not is_allowed("steward", db => set_seat(edit db, "kim", :stepped_aside))
+  expect is_allowed("steward", now: deadline, db => pass_seat_on(edit db, "kim", :replaced))
+  expect not is_allowed(
+    "steward",
+    now: deadline - 1ms,
+    db => pass_seat_on(edit db, "kim", :replaced),
+  )
+  expect not is_allowed("ann", now: deadline, db => pass_seat_on(edit db, "kim", :replaced))
+  expect not is_allowed("steward", db => pass_seat_on(edit db, "kim", :stepped_aside))
   expect not is_allowed("steward", db => db.seats.put(("p", "kim"), Seat {
     number: 1,
     due_at: opening,

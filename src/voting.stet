@@ -41,7 +41,7 @@ spec fn State.awaits_vote(self, member_id: Str, post_id: Str) -> Bool {
 pub fn State.step_aside(edit self, edit tx: Tx, post_id: Str) {
   seat = @waiting_seat(tx.user_id, post_id)
   @vacate(post_id, tx.user_id, seat, :stepped_aside)
-  @call_juror(edit tx, post_id)
+  @fill_jury(edit tx, post_id)
 }
 
 // Returns the member's seat if the case is waiting for their vote, and otherwise says why it isn't.
