@@ -38,7 +38,8 @@
 
 ### Posts
 9. Nobody writes or flags in someone else's name, or takes a name that reads the same as another's.
-10. A post is never deleted, and never changes once it's been flagged.
+10. A post is never deleted, and never changes once it's been flagged. Its author's name and its
+    thread's title never change.
 
 ### Secrets
 11. Nobody is told who else is on a jury, how another juror voted, or who flagged a post. That goes

@@ -54,7 +54,7 @@ fn State.call_juror(edit self, edit tx: Tx, post_id: Str) -> Bool {
     }
   }
 
-  claim @has_only_gained_jurors(old self)
+  claim @has_only_gained_jurors(old self, tx.now)
   claim result or @has_full_jury(post_id)
 
   case = @cases.get(post_id) else return false
@@ -67,32 +67,33 @@ fn State.call_juror(edit self, edit tx: Tx, post_id: Str) -> Bool {
 }
 
 fn State.fill_jury(edit self, edit tx: Tx, post_id: Str) {
-  claim @has_only_gained_jurors(old self) and @has_same_other_juries(old self, post_id)
+  claim @has_only_gained_jurors(old self, tx.now) and @has_same_other_juries(old self, post_id)
   claim @has_full_jury(post_id)
 
   loop {
-    invariant @has_only_gained_jurors(old self) and @has_same_other_juries(old self, post_id)
+    invariant @has_only_gained_jurors(old self, tx.now)
+      and @has_same_other_juries(old self, post_id)
 
     spec previous = self
     has_called = @call_juror(edit tx, post_id)
-    proof gains_add_up(old self, previous, self)
+    proof gains_add_up(old self, previous, self, tx.now)
     if not has_called { return }
   }
 }
 
 // Call this when a member becomes available.
 fn State.offer_empty_seats(edit self, edit tx: Tx) {
-  claim @has_only_gained_jurors(old self)
+  claim @has_only_gained_jurors(old self, tx.now)
   claim every post_id: Text { @has_full_jury(post_id) }
 
   open = @cases.all_by(it => it.open_since).keys()
   for done, post_id in open {
-    invariant @has_only_gained_jurors(old self)
+    invariant @has_only_gained_jurors(old self, tx.now)
     invariant every i in 0..done { @has_full_jury(open[i]) }
 
     spec previous = self
     @fill_jury(edit tx, post_id)
-    proof gains_add_up(old self, previous, self)
+    proof gains_add_up(old self, previous, self, tx.now)
   }
 }
 

@@ -38,21 +38,24 @@ spec fn State.has_full_jury(self, post_id: Str) -> Bool {
 }
 
 // This is what the proofs of `State.rules` need to know about any number of draws.
-spec fn State.has_only_gained_jurors(self, earlier: State) -> Bool {
+spec fn State.has_only_gained_jurors(self, earlier: State, now: Moment) -> Bool {
   identical(self, State { ..earlier, seats: @seats })
     and (every id: Text { @turns(id) >= earlier.turns(id) })
     and (every id: Text {
       earlier.seats_taken(id) <= @seats_taken(id) <= max(3, earlier.seats_taken(id))
     })
     and every key: PostAndMember {
-      identical(@seats.row(key), earlier.seats.row(key)) or @is_fair_new_seat(earlier, key)
+      identical(@seats.row(key), earlier.seats.row(key)) or @is_fair_new_seat(earlier, key, now)
     }
 }
 
-spec fn State.is_fair_new_seat(self, earlier: State, key: PostAndMember) -> Bool {
+spec fn State.is_fair_new_seat(self, earlier: State, key: PostAndMember, now: Moment) -> Bool {
   (post_id, juror_id) = key
-  @seats.row(key)?.status is some(:waiting)
-    and earlier.cases.row(post_id)?.outcome is none
+  @seats.row(key) is some(seat)
+    and seat.status is :waiting
+    and earlier.cases.row(post_id) is some(case)
+    and case.outcome is none
+    and seat.due_at == now + case.time_to_vote.duration
     and earlier.is_eligible(juror_id, post_id)
     and @seats_taken(post_id) <= 3
     and every other_id: Text {
@@ -77,7 +80,7 @@ spec fn State.has_same_other_juries(self, earlier: State, post_id: Str) -> Bool 
   }
 }
 
-proof fn gains_add_up(first: State, second: State, third: State) {
-  require second.has_only_gained_jurors(first), third.has_only_gained_jurors(second)
-  claim third.has_only_gained_jurors(first)
+proof fn gains_add_up(first: State, second: State, third: State, now: Moment) {
+  require second.has_only_gained_jurors(first, now), third.has_only_gained_jurors(second, now)
+  claim third.has_only_gained_jurors(first, now)
 }

@@ -11,11 +11,7 @@ pub fn State.flag(
   reason: Reason,
   note: Note,
 ) {
-  claim every key: PostAndMember {
-    if (old self).seats.row(key) is none and @seats.row(key) is not none {
-      @is_fair_new_seat(old self, key)
-    }
-  }
+  claim @has_drawn_least_served(old self)
 
   post = @post(post_id)
   if @flag_refusal(tx.user_id, post_id, post) is some(why) { fail calls.forbidden(why) }

@@ -51,11 +51,16 @@ pub data Post {
   is_edited: Bool = false,
 }
 
-pub data PostIndexes { thread: store.Index<Text>, writer: store.Index<(Text, Text)> }
+pub data PostIndexes {
+  thread: store.Index<Text>,
+  author: store.Index<Text>,
+  writer: store.Index<(Text, Text)>,
+}
 
 pub PostIndexes is store.Indexes<Text, Post> {
   fn add_keys(edit self, _id: Text, post: Post) {
     @thread.add(post.thread_id)
+    @author.add(post.author_id)
     @writer.add((post.thread_id, post.author_id))
   }
 }

@@ -37,6 +37,30 @@ fn only_unflagged_posts_change(before: State, after: State, tx: Tx) -> Bool {
   })
 }
 
+// Otherwise old posts could come to bear someone else's name.
+fn authors_keep_their_names(before: State, after: State) -> Bool {
+  after.profiles.all_changes(before.profiles, (id, old_profile, new_profile) => {
+    old_profile?.name == new_profile?.name or after.posts.count_by(it => it.author, id) == 0
+  })
+}
+
+// A title is judged and hidden along with its thread's first post.
+fn threads_keep_their_openings(before: State, after: State) -> Bool {
+  after.threads.all_changes(before.threads, (id, old_thread, new_thread) => {
+    thread = new_thread else return false
+    previous = old_thread else return after.posts.get(thread.first_post_id)?.thread_id == id
+    thread.title == previous.title and thread.first_post_id == previous.first_post_id
+  })
+}
+
+// It's the case that keeps a flagged post from being edited.
+fn flags_and_cases_go_together(before: State, after: State, tx: Tx) -> Bool {
+  after.flags.all_changes(before.flags, ((post_id, _), _, _) => after.cases.has(post_id))
+    and after.cases.all_changes(before.cases, (post_id, old_case, _) => {
+      old_case is not none or after.flags.has((post_id, tx.user_id))
+    })
+}
+
 // ## Impartiality
 // Someone could come to be both involved and a juror in either order, so each order has a rule.
 
@@ -141,6 +165,17 @@ fn right_person_changes_seat(before: State, after: State, tx: Tx) -> Bool {
       :replaced => is_by_steward(tx) and tx.now >= seat.due_at
     }
   })
+}
+
+// The rule above goes by a seat's deadline, so that has to be a fair one.
+fn jurors_get_their_time(before: State, after: State, tx: Tx) -> Bool {
+  after.cases.all_changes(before.cases, (_, old_case, new_case) => {
+    new_case?.time_to_vote == (old_case?.time_to_vote else before.time_to_vote)
+  })
+    and after.seats.all_changes(before.seats, ((post_id, _), old_seat, new_seat) => {
+      (none, some(seat)) = (old_seat, new_seat) else return true
+      after.cases.get(post_id) is some(case) and seat.due_at >= tx.now + case.time_to_vote.duration
+    })
 }
 
 // ## Verdicts

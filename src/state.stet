@@ -101,6 +101,21 @@ pub State is saved_state.Stored {
     )
     proved require kept_posts
 
+    // This one is only guarded, since a proof doesn't know that an invitee has yet to write.
+    tx.guard_rule("a name that's on a post never changes", authors_keep_their_names(before, after))
+
+    kept_openings = tx.keeps_rule(
+      "a thread keeps its title and its first post",
+      threads_keep_their_openings(before, after),
+    )
+    proved require kept_openings
+
+    kept_flags = tx.keeps_rule(
+      "a flag opens a case, and nothing else does",
+      flags_and_cases_go_together(before, after, tx),
+    )
+    proved require kept_flags
+
     kept_draw =
       tx.keeps_rule("nobody who is involved is called", only_uninvolved_are_called(before, after))
     proved require kept_draw
@@ -141,6 +156,12 @@ pub State is saved_state.Stored {
       right_person_changes_seat(before, after, tx),
     )
     proved require kept_roles
+
+    kept_time = tx.keeps_rule(
+      "each juror gets all of the time to vote",
+      jurors_get_their_time(before, after, tx),
+    )
+    proved require kept_time
 
     kept_majority =
       tx.keeps_rule("a verdict needs two matching votes", verdicts_have_two_votes(before, after))

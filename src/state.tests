@@ -40,7 +40,9 @@ fn set_seat(edit db: State, member_id: Str, status: SeatStatus) {
 
 fn pass_seat_on(edit db: State, member_id: Str, status: SeatStatus) {
   set_seat(edit db, member_id, status)
-  for newcomer in ["una", "vic"] { set_seat(edit db, newcomer, :waiting) }
+  for id in ["una", "vic"] {
+    db.seats.put(("p", id), Seat { number: 1, due_at: deadline + 48h })
+  }
 }
 
 fn set_outcome(edit db: State, verdict: Verdict) {
@@ -68,7 +70,7 @@ fn is_allowed(
 }
 
 test "only a steward changes someone else's profile" {
-  profile = Profile { name: "Ann", is_on_roster: false }
+  profile = Profile { name: "ann", is_on_roster: false }
   expect is_allowed(each("ann", "steward"), db => db.profiles.put("ann", profile))
   expect not is_allowed("bo", db => db.profiles.put("ann", profile))
 }
@@ -87,7 +89,7 @@ test "nobody writes or flags in someone else's name" {
 }
 
 test "nobody takes a name that reads as another's" {
-  id = each("bo", "newcomer")
+  id = each("una", "newcomer")
   expect is_allowed(id, db => db.profiles.put(id, Profile { name: "Anne", is_on_roster: false }))
   expect not is_allowed(id, db => db.profiles.put(id, Profile { name: "ANN", is_on_roster: false }))
 }
@@ -106,6 +108,30 @@ test "only its author edits a post, and never once it's flagged" {
   expect not is_allowed("steward", db => db.posts.put("reply", edited))
   expect not is_allowed("bo", db => db.posts.put("reply", Post { ..edited, thread_id: "other" }))
   expect not is_allowed("ann", db => db.posts.put("p", Post { ..edited, author_id: "ann" }))
+}
+
+test "a thread keeps its title and its first post" {
+  thread = Thread { title: "Bikes", first_post_id: "p", last_post_at: opening }
+  expect is_allowed("ann", db => db.threads.put("thread", thread))
+  expect not is_allowed("ann", db => db.threads.put("elsewhere", thread))
+
+  var before = open_case()
+  before.threads.put("thread", thread)
+  expect is_allowed("bo", before: before, db => db.threads.put("thread", Thread {
+    ..thread,
+    last_post_at: deadline,
+  }))
+
+  changed = each(Thread { ..thread, title: "Cars" }, Thread { ..thread, first_post_id: "reply" })
+  expect not is_allowed("ann", before: before, db => db.threads.put("thread", changed))
+  expect not is_allowed("steward", before: before, db => db.threads.remove("thread"))
+}
+
+test "a name that's on a post is neither changed nor freed" {
+  (id, has_posted) = each(("bo", true), ("una", false))
+  renamed = Profile { name: "Zed", is_on_roster: true }
+  expect is_allowed("steward", db => db.profiles.put(id, renamed)) != has_posted
+  expect is_allowed("steward", db => db.profiles.remove(id)) != has_posted
 }
 
 test "no post, flag, case or seat is deleted" {
@@ -166,6 +192,28 @@ fn flag_reply(edit db: State, jurors: [Str] = ["rex", "una", "vic"]) {
 test "a new case gets three jurors" {
   expect is_allowed("fay", db => flag_reply(edit db))
   expect not is_allowed("fay", db => flag_reply(edit db, jurors: ["una", "vic"]))
+}
+
+test "a flag opens a case, and nothing else does" {
+  expect not is_allowed("fay", db => {
+    flag_reply(edit db, jurors: [])
+    db.cases.remove("reply")
+  })
+
+  expect not is_allowed("fay", db => {
+    flag_reply(edit db)
+    db.flags.remove(("reply", "fay"))
+  })
+}
+
+test "nobody cuts a juror's time short" {
+  expect not is_allowed("steward", now: opening + 1ms, db => set_seat(edit db, "una", :waiting))
+  hurried = Case { ..case_in("thread"), time_to_vote: :hour }
+  expect not is_allowed("steward", db => db.cases.put("p", hurried))
+
+  var before = open_case()
+  before.time_to_vote = :week
+  expect not is_allowed("fay", before: before, db => flag_reply(edit db))
 }
 
 test "only someone who is available is called" {
