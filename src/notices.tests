@@ -55,3 +55,20 @@ test "a replaced juror is told, and so is the newcomer" {
     expect mail_to(told[0], since).contains("Your time to vote ran out.")
   })
 }
+
+// The tests in secrets.tests don't compare mail.
+test "no mail has anything but its fixed words and a link" {
+  play(() => {
+    (cast, since) = (town(), checkpoint())
+    cast.fay.send(flag(cast.insult, note: "This is aimed at Bo."))
+    cast.settle(:hide)
+    wait(20s)
+    for (name, occasion, path) in [
+      ("jo", Occasion.called, "jury/{cast.insult.id}"),
+      ("ann", Occasion.post_hidden, "outcomes"),
+      ("fay", Occasion.flag_settled, "outcomes"),
+    ] {
+      expect mail_to(name, since).lines() == [occasion.message, "", "https://app.example/{path}"]
+    }
+  })
+}

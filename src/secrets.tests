@@ -1,11 +1,12 @@
 // Each of these plays a scene twice, changing only a secret. The outsiders then make every call
 // that the server has, and the test fails if any reply differs.
-import server/scenarios { Reply, TestClient, anonymous }
+import server/scenarios { Reply, TestClient, anonymous, wait }
 import server/two_worlds
 import ./account { joined, signed_in }
 import ./jury
 import ./main { play }
-import ./town { Town, flag, reply, town, town_with_case, vote }
+import ./steward
+import ./town { Town, flag, reply, start_thread, town, town_with_case, vote }
 
 with scenarios
 
@@ -101,4 +102,113 @@ fn post_and_hide(cast: Town, body: Str) -> Reply {
   cast.fay.send(flag(post, :privacy))
   cast.jo.send(vote(post, :hide))
   cast.kim.post_call(vote(post, :hide))
+}
+
+test "nobody can tell what a hidden first post's title was" {
+  set_time_limit(5m)
+  two_worlds.run(play, worlds => {
+    cast = town()
+    cast.bo.send(Server.jury.set_away(true))  // so that the jury is the same either way
+    _ = worlds.secretly_either(
+      owner: cast.ann,
+      outsiders: [cast.fay, cast.lu, signed_in("admin")],
+      () => start_and_hide(cast, "Twelve Elm Street"),
+      () => start_and_hide(cast, "Beside the station"),
+    )
+  })
+}
+
+// A reply's case is left open, so that the thread is on the desk as well as in the log.
+fn start_and_hide(cast: Town, title: Str) -> Reply {
+  post = start_thread(cast.ann, title, "Bo lives at this address: {title}")
+  cast.fay.send(flag(post, :privacy))
+  cast.fay.send(flag(reply(cast.ann, post.thread_id, "Go and see.")))
+  cast.jo.send(vote(post, :hide))
+  cast.kim.post_call(vote(post, :hide))
+}
+
+test "only those on the jury can tell what a flag's note says" {
+  set_time_limit(10m)
+  is_settled = each(false, true)
+  two_worlds.run(play, worlds => {
+    (cast, replaced, stepped_aside) = town_with_former_jurors()
+    _ = worlds.secretly_either(
+      owner: cast.jo,
+      outsiders: [cast.ann, cast.fay, replaced, stepped_aside, signed_in("admin")],
+      () => cast.bo.post_call(flag(cast.insult, note: "She hounds me at work.")),
+      () => cast.bo.post_call(flag(cast.insult, note: "She is my landlady.")),
+    )
+
+    if is_settled { cast.settle(:keep) }
+  })
+}
+
+// ## Jurors who have left a jury
+
+// Rex is replaced and Sid steps aside, which leaves Jo, Kim and Lu. Returns the cast, Rex and Sid.
+fn town_with_former_jurors() -> (Town, TestClient, TestClient) {
+  cast = town()
+  for member in [cast.jo, cast.kim, cast.lu] { member.send(Server.jury.set_away(true)) }
+  cast.fay.send(flag(cast.insult))
+  (rex, sid) = (joined("rex"), joined("sid"))
+  for member in [cast.jo, cast.kim, cast.lu] { member.send(Server.jury.set_away(false)) }
+  wait(49h)
+  signed_in("admin").send(Server.steward.replace_juror(cast.insult.id, 1))
+  sid.send(Server.jury.step_aside(cast.insult.id))
+  (cast, rex, sid)
+}
+
+test "a former juror can't tell whether anyone has voted" {
+  set_time_limit(5m)
+  two_worlds.run(play, worlds => {
+    (cast, replaced, stepped_aside) = town_with_former_jurors()
+    _ = worlds.secretly(
+      owner: cast.jo,
+      outsiders: [replaced, stepped_aside],
+      () => cast.jo.post_call(vote(cast.insult, :hide)),
+    )
+  })
+}
+
+test "nobody can tell which juror stepped aside" {
+  set_time_limit(5m)
+  two_worlds.run(play, worlds => {
+    (cast, una) = (town(), joined("una"))
+    _ = worlds.secretly_either(
+      owner: una,
+      outsiders: [cast.ann, cast.jo, signed_in("admin")],
+      () => lose_first_seat(cast, una, successor: cast.lu, is_replaced: false),
+      () => lose_first_seat(cast, cast.lu, successor: una, is_replaced: false),
+    )
+  })
+}
+
+test "nobody can tell which juror was replaced" {
+  set_time_limit(5m)
+  two_worlds.run(play, worlds => {
+    (cast, una) = (town(), joined("una"))
+    _ = worlds.secretly_either(
+      owner: una,
+      outsiders: [cast.ann, cast.jo, signed_in("admin")],
+      () => lose_first_seat(cast, una, successor: cast.lu, is_replaced: true),
+      () => lose_first_seat(cast, cast.lu, successor: una, is_replaced: true),
+    )
+  })
+}
+
+fn lose_first_seat(
+  cast: Town,
+  leaver: TestClient,
+  successor: TestClient,
+  is_replaced: Bool,
+) -> Reply {
+  for member in [cast.jo, cast.kim, successor] { member.send(Server.jury.set_away(true)) }
+  cast.fay.send(flag(cast.insult))
+  for member in [cast.jo, cast.kim, successor] { member.send(Server.jury.set_away(false)) }
+  if not is_replaced {
+    return leaver.post_call(Server.jury.step_aside(cast.insult.id))
+  }
+
+  wait(49h)
+  signed_in("admin").post_call(Server.steward.replace_juror(cast.insult.id, 1))
 }
