@@ -19,6 +19,11 @@ pub fn State.thread_ids(
 
 // The title was written with the first post, and may be what a jury objected to.
 pub fn State.title_of(self, thread_id: Str) -> Text {
+  claim if succeeds and @threads.row(thread_id) is some(saved) {
+    is_hidden = @cases.row(saved.first_post_id)?.outcome?.verdict is some(:hide)
+    if is_hidden { result == "Title hidden by a jury" } else { result == saved.title }
+  }
+
   thread = @thread(thread_id)
   if @verdict_on(thread.first_post_id) is some(:hide) {
     "Title hidden by a jury"
@@ -128,9 +133,15 @@ pub data Complaint { reason: Reason, note: Text }
 // Only those who hold a seat get any. They're in the order of their times, since the order of their
 // keys would hint at who made them.
 pub fn State.complaints(self, user: User, post_id: Str) -> List<Complaint> {
-  if not @holds_seat(user.id, post_id) { return [] }
-  flags = @flags.all().under(post_id).values().sorted_by(flag => flag.flagged_at)
-  flags.map(flag => Complaint { reason: flag.reason, note: flag.note })
+  if @holds_seat(user.id, post_id) { complaints_about(post_id, @flags) } else { [] }
+}
+
+fn complaints_about(
+  post_id: Str,
+  flags: store.Table<PostAndMember, Flag, store.InMemory, FlagIndexes>,
+) -> List<Complaint> {
+  oldest_first = flags.all().under(post_id).values().sorted_by(flag => flag.flagged_at)
+  oldest_first.map(flag => Complaint { reason: flag.reason, note: flag.note })
 }
 
 // The members who have served the same number of turns.

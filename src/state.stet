@@ -11,6 +11,7 @@ part replacing
 part reserve
 part roster
 part rules
+part secrecy
 part voting
 
 import calls { Edit, Seen }

@@ -1,0 +1,75 @@
+// Proofs that a query gives no secret away. Each asks it, changes a secret, and asks it again.
+// Nothing calls them. secrets.tests also tries the calls that have no proof here.
+part of state
+
+import ./jury
+import ./outcomes
+import ./posts
+
+// A member's part in a case. It has no row if they have no such part.
+pub type Part = seat(Seat?) | flag(Flag?)
+
+fn State.set_part(edit self, key: PostAndMember, secret: Part) {
+  match secret {
+    :seat(some(seat)) => @seats.put(key, seat)
+    :seat(none) => @seats.remove(key)
+    :flag(some(flag)) => @flags.put(key, flag)
+    :flag(none) => @flags.remove(key)
+  }
+}
+
+// A refusal could give a secret away too.
+type Answer<T, E> = replied(T) | refused(E)
+
+fn answer<T, E>(query: fn() -> T fails E) -> Answer<T, E> {
+  :replied(query() catch refusal { return :refused(refusal) })
+}
+
+pub fn thread_hides_others_parts(
+  edit db: State,
+  user: User,
+  thread_id: Text,
+  key: PostAndMember,
+  secret: Part,
+) -> ProofOnly<Bool> fails nothing {
+  claim result
+
+  if key.1 == user.id { return proof_only(true) }
+  before = answer(() => posts.in_thread(user, db, thread_id))
+  db.set_part(key, secret)
+  after = answer(() => posts.in_thread(user, db, thread_id))
+  proof_only(identical(before, after))
+}
+
+pub fn log_hides_all_parts(
+  edit db: State,
+  user: User,
+  key: PostAndMember,
+  secret: Part,
+) -> ProofOnly<Bool> fails nothing {
+  claim result
+
+  before = answer(() => outcomes.log(user, db))
+  db.set_part(key, secret)
+  after = answer(() => outcomes.log(user, db))
+  proof_only(identical(before, after))
+}
+
+// These two are what the jury room adds to the thread's posts.
+pub fn summons_hides_others_parts(
+  edit db: State,
+  user: User,
+  post_id: Text,
+  key: PostAndMember,
+  secret: Part,
+) -> ProofOnly<Bool> fails nothing {
+  claim result
+
+  // Those who still sit on this jury are meant to read its flags.
+  is_juror = db.seats.get((post_id, user.id))?.status is some(:waiting | :voted(_))
+  if key.1 == user.id or (is_juror and secret is :flag(_)) { return proof_only(true) }
+  before = (answer(() => db.summons(user, post_id)), db.complaints(user, post_id))
+  db.set_part(key, secret)
+  after = (answer(() => db.summons(user, post_id)), db.complaints(user, post_id))
+  proof_only(identical(before, after))
+}
