@@ -3,6 +3,7 @@ part of state
 
 pub fn State.name_of(self, member_id: Str) -> Text {
   profile = @profiles.get(member_id) else return ""
+  if not profile.may_share_name { return profile.name }
   oldest_first = @profiles.all_with_key(it => it.name, names.key(profile.name)).keys()
   names.numbered(profile.name, oldest_first.find(member_id) else 0)
 }
@@ -13,7 +14,7 @@ pub fn State.add_profile(edit self, edit tx: Tx, member_id: Str, name: UserName)
   }
 
   // Counting afterward lets someone who is invited again keep their name.
-  @profiles.put(member_id, Profile { name, is_on_roster: false })
+  @profiles.put(member_id, Profile { name, is_on_roster: false, may_share_name: false })
   if @members_named(name) > 1 {
     taken = error.bad_request("Someone already has that name, or one that reads the same.")
     fail error.with_field(taken, "name")

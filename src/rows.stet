@@ -15,6 +15,7 @@ pub data Profile {
   is_on_roster: Bool,
   is_away: Bool = false,
   last_left_roster_at: Moment? = none,
+  may_share_name: Bool = true,  // Only those who joined before names had to differ may.
 }
 
 pub data ProfileIndexes { name: store.Index<Text> }
