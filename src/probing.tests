@@ -104,6 +104,18 @@ test "the desk doesn't pick out a juror who was replaced or stepped aside" {
   })
 }
 
+test "the desk doesn't pick out who is away, as a juror replaced in another case would be" {
+  absentee = each("una", "vic")
+  play(() => {
+    (_, admin) = (town_with(:first_jury), signed_in("admin"))
+    signed_in(absentee).send(Server.jury.set_away(true))
+    (alone, returning) =
+      single_out(admin, :disabling, () => admin.send(Server.steward.desk()).cases[0].has_reserve)
+    expect alone == List.filled(8, false)
+    expect returning == [false, false, false, false, false, false, false, true]
+  })
+}
+
 test "one spare member is enough if nobody who has left since the case opened is still out" {
   play(() => {
     (cast, admin, _) = (town(), signed_in("admin"), joined("gone"))
