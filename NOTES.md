@@ -11,7 +11,11 @@
 - **Should anyone be able to join?** They can for now, so one person with several addresses could
   hold several seats. To admit people only by invitation, change share/joining.stet.
 - **Should a steward be able to disable members?** They can, which takes those members out of later
-  draws. A steward who disabled most of the community could decide who's left to be called.
+  draws. A steward who disabled most of the community could decide who's left to be called, and
+  so know who they are. That gets round rule 11 for the seats that are drawn meanwhile. To stop it,
+  disabled members would have to stay in the draw, where each would hold up a case until replaced.
+- **May a former steward sit on a case that was on their desk?** They may, though they could have
+  seen how many had voted before they were demoted.
 
 ## Rules that always hold
 

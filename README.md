@@ -14,34 +14,46 @@ Open http://127.0.0.1:8081. Mail is printed in the terminal, including each code
     stet accept             # records the saved types, after they change
 
 ## What's proved
+The proofs take the store's word for what its tables do. They say nothing of a call that panics, or of rows that an earlier release saved.
+
 These hold for every change that the server can make, and are also checked each time that it saves:
-- The author, a flagger and anyone who has written in the thread are never called to its jury. A juror can't write in the thread while the case is open, or flag the post and keep their seat.
-- A jury has at most three members.
+- The author, a flagger and anyone who has written in the thread are never called to its jury, and nor is anyone who is away or off the roster. A juror can't write in the thread while the case is open, or flag the post and keep their seat.
+- A jury has at most three members. When a case opens, a seat is given up or a member becomes available, no seat is left empty that someone could take.
+- Nobody is called while someone who has served less, and could take the seat, is passed over. If one change gives a member seats on several juries, this goes by their turns before it.
 - Only a juror casts their vote, and it never changes. One who was replaced or stepped aside can never vote, or come back to that jury.
-- Only a steward replaces a juror, and only one who is late and hasn't voted.
-- A second matching vote settles a case, and nothing else does. Its outcome and jury then never change.
-- Nobody writes or flags in another's name, no post is deleted, and a post never changes once it has a case.
+- Only a steward replaces a juror, and only one who hasn't voted and has had all the time that applied when the case opened.
+- A flagged post has a case, and no other post does. A second matching vote settles it, and nothing else does. Its outcome and jury then never change.
+- Nobody writes or flags from another's account, or takes a name that the app reads as another's. Which names read the same is only tested.
+- No post is deleted, a flagged post never changes, and nor does a thread's title.
 
-Those rules count seats and votes through indexes. That the indexes miss none is only tested.
+Those rules count jurors, turns, votes, writers and names through indexes. Each of those counts is proved to be what the rows themselves would give.
 
-These are proved of the function that does the job:
-- A seat goes to someone who has held no more seats than anyone else who could take it. Who counts as available, which seats count as turns, and that empty seats get filled are only tested.
+These are proved of the function or query that does the job:
+- Each single draw picks someone with the fewest turns at that moment.
 - A waiting juror's vote in an open case is never refused, and is saved as they cast it.
-- The function that shows a post gives a hidden one's words only to its author. That no other call gives them away is only tested.
+- The desk's test for a spare member never finds one when there's none. It finds any that there is, unless someone who was disabled or promoted during the case is still off the roster.
+- A thread reads the same, refusals included, whatever seats, votes and flags other people have. So does the log, given the cases' reasons and outcomes. So do a member's summons and the flags that come with it, except that a sitting juror reads those flags.
+- The function that shows a post gives a hidden one's words only to its author, and the one that shows a title gives a hidden one to nobody.
 
-## What's only tested
-- **The secrets.** src/secrets.tests plays each scene twice, with a different juror, vote, flagger or hidden post, and compares what outsiders are sent.
-- **Everything else,** including the page, the log, the mail, the limit on flags and the drawing of lots. Scenes cover races, stale screens, lost replies, crashes and restarts.
+## What's only checked or tested
+- **That an author's name never changes** is checked each time that the server saves.
+- **The secrets, in every other call.** That includes the desk, the duty chart, the lists, the jury room as a whole, and each mutation's refusals. src/secrets.tests plays each scene twice, with a different juror, former juror, vote, flagger, note, hidden post or hidden title, and compares what outsiders are sent. It doesn't reach the call that sets a password, or time the replies. src/probing.tests has an admin single members out by disabling or promoting the rest.
+- **That the roster follows people's accounts,** which is what keeps stewards and disabled members from being called.
+- **That a valid reply, flag, replacement or stepping aside is accepted.** src/fairness.tests compares long random histories with a plain model.
+- **Everything else,** including the page, what the log shows, the mail, the limit on flags and the drawing of lots. Scenes cover races, stale screens, lost replies, crashes and restarts.
 
 ## Limits
-- In a small community, members can sometimes work out a jury from who was eligible. Whoever runs the server can read every vote on its disk.
+- In a small community, members can sometimes work out a jury from who was eligible. A steward can make it small, by disabling members before a seat is drawn, and sees an empty seat fill when someone joins or is enabled. Whoever runs the server can read every vote on its disk.
+- Names that are only similar, such as "Ann" and "Anne" or "Bo" and "B0", are allowed.
 - A thread is sent whole, and search reads every post. test/large_forum.py tries the server with a thread of 1,000 full-length posts. There's no limit on how much a member posts, so a steward has to disable anyone who floods the forum.
 
 ## Finding your way
 | In | Is |
 |-|-|
 | src/rows, state and rules | What's saved, and the rules that every change keeps. Start here |
-| src/access | Who may see what |
+| src/counting and fairness | The counts and the words that those rules are proved with |
+| src/access, reserve and secrecy | Who may see what, and the proofs of that |
+| src/names | Which names read the same |
 | src/posting, flagging, drawing, voting, replacing and roster | The changes that can be made |
 | src/threads, posts, jury, steward and outcomes | The calls that the page makes |
 | site/src | The page, which starts in app.stet |
