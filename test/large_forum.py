@@ -1,5 +1,5 @@
 #!/usr/bin/env python3
-"""Takes the built server through one case, in a thread of 1,000 posts of the greatest length."""
+"""Takes the built server through one case, in a thread that's too large for one request's memory."""
 import http.client
 import json
 import os
@@ -7,10 +7,11 @@ import re
 import subprocess
 import tempfile
 import time
+from concurrent.futures import ThreadPoolExecutor
 from pathlib import Path
 
-POSTS = 1000
-LONGEST_BODY = "café " * 1000
+POSTS = 15_000
+LONGEST_BODY = "café " + "🪑" * 4995
 
 
 def wait_for(log, pattern):
@@ -43,18 +44,28 @@ class Member:
 def try_a_case(log):
     author, flagger, *jurors = [Member(name, log) for name in ["ann", "fay", "jo", "kim", "lu"]]
     thread_id = author.call("threads/start", title="T" * 120, body=LONGEST_BODY)
-    for _ in range(POSTS - 1):
-        post_id = author.call("posts/reply", thread_id=thread_id, body=LONGEST_BODY)
+
+    def reply(_=None):
+        return author.call("posts/reply", thread_id=thread_id, body=LONGEST_BODY)
+
+    with ThreadPoolExecutor(8) as pool:
+        list(pool.map(reply, range(POSTS - 2)))
+    post_id = reply()
 
     flagger.call("posts/flag", post_id=post_id, seen=LONGEST_BODY, reason="spam", note="n" * 500)
     for juror in jurors[:2]:
-        assert len(juror.call("jury/room", post_id=post_id)["posts"]) == POSTS
+        room = juror.call("jury/room", post_id=post_id)
+        shown = {post["number"]: post["body"] for post in room["posts"]}
+        assert shown[1] == shown[POSTS - 1] == shown[POSTS] == LONGEST_BODY
         juror.call("jury/vote", post_id=post_id, verdict="hide")
 
     [entry] = flagger.call("outcomes/log")
     assert (entry["post_number"], entry["verdict"]) == (POSTS, "hide")
-    [summary] = flagger.call("threads/list", search="cafe")["threads"]
-    assert summary["replies"] == POSTS - 1
+    for search in ["", "cafe"]:
+        [summary] = flagger.call("threads/list", search=search)["threads"]
+        assert (summary["replies"], summary["unread"]) == (POSTS - 1, POSTS)
+    assert flagger.call("threads/list", search="tea")["threads"] == []
+    assert flagger.call("posts/in_thread", thread_id=thread_id)["posts"][0]["body"] == LONGEST_BODY
 
 
 with tempfile.TemporaryDirectory() as folder:
