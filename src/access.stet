@@ -78,6 +78,9 @@ pub fn State.visible_post(self, user: User, id: Str) -> VisiblePost {
 
 // A thread's posts, in the order that they were written.
 pub fn State.visible_posts(self, user: User, thread_id: Str) -> List<VisiblePost> {
+  // A thread has no limit, but a request's memory does.
+  claim if succeeds { result.size <= 100 }
+
   @posts.all_with_key(it => it.thread, thread_id).keys().map(id => @visible_post(user, id))
 }
 
