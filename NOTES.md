@@ -82,4 +82,7 @@
   can't override the direction of its text. An invitation holds its name until it's withdrawn.
 - If members already shared a name, the later ones are shown as "Ann #2" and so on. An admin who is
   added by a new ADMIN_EMAIL is called "Admin 2" if "Admin" is taken.
-- Opening a thread marks all of its posts as read. Nobody else can see what a member has read.
+- A thread has 50 posts to a page. A juror's room has the first post and 50 around the flagged one,
+  and links to the rest.
+- Opening a page marks its posts as read, and all earlier ones. Nobody else can see what a member
+  has read.

@@ -45,7 +45,7 @@ These are proved of the function or query that does the job:
 ## Limits
 - In a small community, members can sometimes work out a jury from who was eligible. A steward can make it small, by disabling members before a seat is drawn, and sees an empty seat fill when someone joins or is enabled. Whoever runs the server can read every vote on its disk.
 - Names that are only similar, such as "Ann" and "Anne" or "Bo" and "B0", are allowed.
-- A thread is sent whole, and search reads every post. test/large_forum.py tries the server with a thread of 1,000 full-length posts. There's no limit on how much a member posts, so a steward has to disable anyone who floods the forum.
+- Search reads every post. test/large_forum.py tries the server with a thread of 15,000 full-length posts, or 300 MB. There's no limit on how much a member posts, so a steward has to disable anyone who floods the forum before its memory fills.
 
 ## Finding your way
 | In | Is |
@@ -60,7 +60,7 @@ These are proved of the function or query that does the job:
 
 Posts, flags and seats are private fields of `State`. They aren't `Private` rows, which leave their keys readable, since a seat's key names its juror.
 
-The page uses Stet's look, data table, dialogs, menus, toasts, avatars, relative times and icons. It leaves out relative times for deadlines, since they round 47 hours down to "1 day". The duty chart is drawn by hand, as there's no part for charts.
+The page uses Stet's look, data table, pagination, dialogs, menus, toasts, avatars, relative times and icons. It leaves out relative times for deadlines, since they round 47 hours down to "1 day". The duty chart is drawn by hand, as there's no part for charts.
 
 ## Putting it online
 Stet's pages are experimental, and `stet doc KNOWN.pages` lists their known bugs.

@@ -76,12 +76,32 @@ pub fn State.visible_post(self, user: User, id: Str) -> VisiblePost {
   }
 }
 
-// A thread's posts, in the order that they were written.
-pub fn State.visible_posts(self, user: User, thread_id: Str) -> List<VisiblePost> {
+// Up to a page of a thread's posts, in order, starting with the one whose number is `first`.
+pub fn State.visible_posts(self, user: User, thread_id: Str, first: Int) -> List<VisiblePost> {
   // A thread has no limit, but a request's memory does.
   claim if succeeds { result.size <= 100 }
 
-  @posts.all_with_key(it => it.thread, thread_id).keys().map(id => @visible_post(user, id))
+  onward = @posts.all_by(it => it.place).under(thread_id).from((thread_id, first))
+  onward.limit(posts_per_page).keys().map(id => @visible_post(user, id))
+}
+
+pub fn State.visible_post_at(self, user: User, thread_id: Str, number: Int) -> VisiblePost {
+  [id] = @posts.all_with_key(it => it.place, (thread_id, number)).keys()
+    else panic("a thread has one post for each number up to its count")
+  @visible_post(user, id)
+}
+
+pub fn State.post_count(self, thread_id: Str) -> Int { @posts.count_by(it => it.thread, thread_id) }
+
+// Returns how many of other people's posts the user has yet to read, and the first one's number.
+pub fn State.unread_in(self, user: User, thread_id: Str) -> (Int, Int?) {
+  last_read = @bookmarks.get((user.id, thread_id)) else 0
+  own = @posts.all_by(it => it.writer_and_place).under((thread_id, user.id))
+  count = @post_count(thread_id) - last_read - own.after((thread_id, user.id, last_read)).count()
+  if count == 0 { return (0, none) }
+  var first = last_read + 1
+  while @posts.count_by(it => it.writer_and_place, (thread_id, user.id, first)) > 0 { first += 1 }
+  (count, first)
 }
 
 fn State.review(self, post_id: Str, is_party: Bool) -> Review {

@@ -1,5 +1,6 @@
 // What a member sees and does as a juror.
 import server/backend { Tx, User }
+import ../share/paging { posts_per_page }
 import ../share/terms { Verdict }
 import ./state { Complaint, State, Summons, TurnGroup, VisiblePost }
 
@@ -11,12 +12,24 @@ export mutation set_away(edit db: State, edit tx: Tx, is_away: Bool) {
   db.set_away(edit tx, is_away)
 }
 
-pub data Room { summons: Summons, complaints: List<Complaint>, posts: List<VisiblePost> }
+// `posts` has the thread's first post, and a page of those around the flagged one.
+pub data Room {
+  summons: Summons,
+  complaints: List<Complaint>,
+  posts: List<VisiblePost>,
+  post_count: Int,
+}
 
 export query room(user: User, db: State, post_id: Text) -> Room {
   summons = db.summons(user, post_id)
-  posts = db.visible_posts(user, summons.thread_id)
-  Room { summons, complaints: db.complaints(user, post_id), posts }
+  opening = db.visible_post_at(user, summons.thread_id, 1)
+  first_nearby = max(2, db.visible_post(user, post_id).number - posts_per_page / 2)
+  Room {
+    summons,
+    complaints: db.complaints(user, post_id),
+    posts: [opening] + db.visible_posts(user, summons.thread_id, first_nearby),
+    post_count: db.post_count(summons.thread_id),
+  }
 }
 
 // A flagged post can't change, so this needs no record of what the juror saw.

@@ -22,7 +22,7 @@ fn State.add_post(edit self, edit tx: Tx, thread_id: Str, body: Body) -> Text {
     )
   }
 
-  (id, number) = (tx.new_id(), @posts.count_by(it => it.thread, thread_id) + 1)
+  (id, number) = (tx.new_id(), @post_count(thread_id) + 1)
   @posts.insert(id, Post { thread_id, number, author_id: tx.user_id, body, written_at: tx.now })
   id
 }
@@ -42,7 +42,7 @@ fn State.edit_refusal(self, member_id: Str, post_id: Str, post: Post) -> Literal
     return "This post has been flagged, so it can no longer be edited."
   }
 
-  if post.number < @posts.count_by(it => it.thread, post.thread_id) {
+  if post.number < @post_count(post.thread_id) {
     return "Another post has followed this one, so it can no longer be edited."
   }
 

@@ -1,17 +1,22 @@
 // Reading a thread, and writing in it.
 import calls { Edit, Seen }
 import server/backend { Tx, User }
+import ../share/paging
 import ../share/terms { Reason }
 import ./rows { Body, Note }
 import ./state { State, VisiblePost }
 
-// `my_case` is a post here that the user is a juror for, which keeps them from replying.
-pub data Conversation { title: Text, posts: List<VisiblePost>, my_case: Text? }
+// `posts` is one page of the thread. `my_case` is a post in it that the user is a juror for, which
+// keeps them from replying.
+pub data Conversation { title: Text, posts: List<VisiblePost>, post_count: Int, my_case: Text? }
 
-export query in_thread(user: User, db: State, thread_id: Text) -> Conversation {
+export query in_thread(user: User, db: State, thread_id: Text, page: Int = 1) -> Conversation {
+  (title, post_count) = (db.title_of(thread_id), db.post_count(thread_id))
+  if not 1 <= page <= paging.page_of(post_count) { fail calls.not_found("There's no such page.") }
   Conversation {
-    title: db.title_of(thread_id),
-    posts: db.visible_posts(user, thread_id),
+    title,
+    posts: db.visible_posts(user, thread_id, paging.first_post_on(page)),
+    post_count,
     my_case: db.own_case_in(user, thread_id),
   }
 }

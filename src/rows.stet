@@ -56,6 +56,8 @@ pub data PostIndexes {
   thread: store.Index<Text>,
   author: store.Index<Text>,
   writer: store.Index<(Text, Text)>,
+  place: store.Index<(Text, Int)>,
+  writer_and_place: store.Index<(Text, Text, Int)>,
 }
 
 pub PostIndexes is store.Indexes<Text, Post> {
@@ -63,6 +65,8 @@ pub PostIndexes is store.Indexes<Text, Post> {
     @thread.add(post.thread_id)
     @author.add(post.author_id)
     @writer.add((post.thread_id, post.author_id))
+    @place.add((post.thread_id, post.number))
+    @writer_and_place.add((post.thread_id, post.author_id, post.number))
   }
 }
 

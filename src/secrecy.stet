@@ -29,15 +29,16 @@ pub fn thread_hides_others_parts(
   edit db: State,
   user: User,
   thread_id: Text,
+  page: Int,
   key: PostAndMember,
   secret: Part,
 ) -> ProofOnly<Bool> fails nothing {
   claim result
 
   if key.1 == user.id { return proof_only(true) }
-  before = answer(() => posts.in_thread(user, db, thread_id))
+  before = answer(() => posts.in_thread(user, db, thread_id, page))
   db.set_part(key, secret)
-  after = answer(() => posts.in_thread(user, db, thread_id))
+  after = answer(() => posts.in_thread(user, db, thread_id, page))
   proof_only(identical(before, after))
 }
 

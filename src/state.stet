@@ -20,6 +20,7 @@ import server/backend { Staff, User }
 import server/members
 import server/saved_state { Tx }
 import server/store
+import ../share/paging { posts_per_page }
 import ../share/terms { Reason, TimeToVote, Verdict, jury_size, votes_to_settle }
 import ./names
 import ./notices

@@ -1,10 +1,11 @@
 // The list of threads, and starting a new one.
 import text_search
 import server/backend { Tx, User }
+import ../share/paging
 import ./rows { Body, Title }
 import ./state { State }
 
-// `writers` has the names of the first few, beginning with whoever started the thread.
+// `writers` has a few names from the first page, beginning with whoever started the thread.
 pub data Summary {
   key id: Text,
   title: Text,
@@ -32,15 +33,25 @@ export query list(user: User, db: State, search: Text = "", before: Text = "") -
 }
 
 fn has_words(db: State, user: User, id: Str, words: [Text]) -> Bool {
-  bodies = db.visible_posts(user, id).map(post => Text(post.body else ""))
-  text = text_search.fold("{db.title_of(id)} {bodies.join(" ")}")
-  words.all(word => text.contains(word))
+  var missing = missing_from(db.title_of(id), words)
+  for page in 1..=paging.page_of(db.post_count(id)) {
+    if missing.is_empty() { break }
+    posts = db.visible_posts(user, id, paging.first_post_on(page))
+    missing = missing_from(posts.map(post => Text(post.body else "")).join(" "), missing)
+  }
+
+  missing.is_empty()
+}
+
+fn missing_from(text: Str, words: [Text]) -> List<Text> {
+  folded = text_search.fold(text)
+  words.filter(word => not folded.contains(word))
 }
 
 fn summary(db: State, user: User, id: Str) -> Summary {
-  posts = db.visible_posts(user, id)
-  (some(first), some(last)) =
-    (posts.first(), posts.last()) else panic("a thread starts with a post")
+  posts = db.visible_posts(user, id, 1)
+  (first, last) = (posts[0], db.visible_post_at(user, id, db.post_count(id)))
+  (unread, first_unread) = db.unread_in(user, id)
   var writers = List<Text>()
   for post in posts {
     if writers.size < writers_shown and not writers.has(post.author) { writers.push(post.author) }
@@ -51,9 +62,9 @@ fn summary(db: State, user: User, id: Str) -> Summary {
     title: db.title_of(id),
     opening: first.body?.first_bytes(opening_bytes) else "A jury hid the first post.",
     writers,
-    replies: posts.size - 1,
-    unread: posts.count(post => post.is_unread),
-    first_unread: posts.first_where(post => post.is_unread)?.number,
+    replies: last.number - 1,
+    unread,
+    first_unread,
     last_writer: last.author,
     last_post_at: last.written_at,
   }

@@ -1,7 +1,8 @@
 // Where a juror reads the flagged post in its thread, beside the reasons for the flag and a ballot.
 import icons { Icon }
-import ../../src/jury
-import ../../src/state { Complaint, VisiblePost }
+import ../../share/paging { post_link }
+import ../../src/jury { Room }
+import ../../src/state { Complaint }
 import ./ballot { Ballot }
 import ./layout { MemberLayout }
 import ./post_card { PostBody, PostCard }
@@ -18,7 +19,7 @@ view JuryRoomScreen(post_id: Text) at "/jury/{post_id}" in MemberLayout {
     </hgroup>
   </div>
   <div class="with-aside">
-    <Context posts={@room.posts} flagged_id={post_id}/>
+    <Context room={@room}/>
     <aside class="stack">
       if not @room.complaints.is_empty() { <Complaints complaints={@room.complaints}/> }
       <Ballot summons={@room.summons}/>
@@ -29,36 +30,50 @@ view JuryRoomScreen(post_id: Text) at "/jury/{post_id}" in MemberLayout {
 // A juror starts with the thread's first post, and this many on each side of the flagged one.
 const nearby_posts = 2
 
-view Context(posts: List<VisiblePost>, flagged_id: Text) {
-  var is_whole_thread = false
-  live flagged_number = posts.first_where(post => post.id == flagged_id)?.number else 1
-  live shown = posts.filter(post => {
-    @is_whole_thread or post.number == 1 or (post.number - @flagged_number).abs() <= nearby_posts
+view Context(room: Room) {
+  var is_expanded = false
+  live flagged_id = room.summons.post_id
+  live flagged_number = room.posts.first_where(post => post.id == @flagged_id)?.number else 1
+  live shown = room.posts.filter(post => {
+    @is_expanded or post.number == 1 or (post.number - @flagged_number).abs() <= nearby_posts
   })
 
   <div class="stack">
     for i, post in @shown {
-      skipped = if i == 0 { 0 } else { post.number - @shown[i - 1].number - 1 }
-      <Gap size={skipped} on.open={@is_whole_thread = true}/>
-      <PostCard post={post} class.flagged={post.id == flagged_id}>
+      previous = if i == 0 { 0 } else { @shown[i - 1].number }
+      <Gap room={room} after={previous} before={post.number} on.open={@is_expanded = true}/>
+      <PostCard post={post} class.flagged={post.id == @flagged_id}>
         view buttons() {
-          if post.id == flagged_id {
+          if post.id == @flagged_id {
             <span class="badge warning"><Icon name={icons.flag}/>"Flagged"</span>
           }
         }
         <PostBody post={post}/>
       </PostCard>
     }
-    <Gap size={posts.size - (@shown.last()?.number else 0)} on.open={@is_whole_thread = true}/>
+    <Gap
+      room={room}
+      after={@shown.last()?.number else 0}
+      before={room.post_count + 1}
+      on.open={@is_expanded = true}
+    />
   </div>
 }
 
-view Gap(size: Int, on.open) {
-  if size > 0 {
+// Stands for the posts between two numbers. Those that the room wasn't sent are read in the thread.
+view Gap(room: Room, after: Int, before: Int, on.open) {
+  size = before - after - 1
+  in_room = room.posts.count(post => after < post.number < before)
+
+  if in_room > 0 {
     <button class="ghost" on.click={on.open()}>
       <Icon name={icons.unfold_vertical}/>
-      "Show {size.with_noun("more post", "more posts")}"
+      "Show {in_room.with_noun("more post", "more posts")}"
     </button>
+  } else if size > 0 {
+    <a class="button ghost" href={post_link(room.summons.thread_id, after + 1)}>
+      "Read {size.with_noun("more post", "more posts")} in the thread"
+    </a>
   }
 }
 

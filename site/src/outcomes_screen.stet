@@ -1,5 +1,6 @@
 // The log of outcomes, which every member can read.
 import extra/data_table { DataTable }
+import ../../share/paging { post_link }
 import ../../share/terms { Reason, votes_to_settle }
 import ../../src/outcomes
 import ../../src/state { LogEntry, OwnCase }
@@ -48,7 +49,7 @@ view LogTable(log: List<LogEntry>) {
   <DataTable table={@table} label="Outcomes" empty="No case has been settled yet.">
     view cell(entry, field) {
       match field {
-        "title" => <a href="/threads/{entry.thread_id}#post-{entry.post_number}">
+        "title" => <a href={post_link(entry.thread_id, entry.post_number)}>
           "#{entry.post_number} in “{entry.title}”"
         </a>
         "verdict" => <VerdictBadge verdict={entry.verdict}/>
@@ -66,7 +67,7 @@ fn option(value: Str, label: Str) -> data_table.FilterOption {
 view OwnCaseRow(case: OwnCase) {
   <li>
     <div>
-      <a href="/threads/{case.thread_id}#post-{case.post_number}">
+      <a href={post_link(case.thread_id, case.post_number)}>
         "#{case.post_number} in “{case.title}”"
       </a>
       <small>

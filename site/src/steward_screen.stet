@@ -3,6 +3,7 @@ import icons { Icon }
 import widgets/dialog
 import widgets/relative_time { RelativeTime }
 import widgets/toasts
+import ../../share/paging { post_link }
 import ../../share/terms { TimeToVote, jury_size }
 import ../../src/state { AnonymousSeat, OpenCase }
 import ../../src/steward
@@ -35,7 +36,7 @@ view CaseCard(case: OpenCase) {
 
   <article class="card stack">
     <hgroup>
-      <h2><a href="/threads/{case.thread_id}#post-{case.post_number}">{case.title}</a></h2>
+      <h2><a href={post_link(case.thread_id, case.post_number)}>{case.title}</a></h2>
       <p>
         "Post #{case.post_number} · {case.reason.label} · flagged "
         <RelativeTime at={case.opened_at} is_past={true}/>

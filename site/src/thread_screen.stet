@@ -1,5 +1,8 @@
-// One thread, with a form to reply.
+// One page of a thread, with a form to reply.
 import icons { Icon }
+import router
+import extra/data_table/pagination { Pagination }
+import ../../share/paging { page_of, post_link }
 import ../../src/posts
 import ../../src/state { VisiblePost }
 import ./flag_dialog { FlagDialog }
@@ -7,8 +10,8 @@ import ./layout { MemberLayout }
 import ./post_card { PostBody, PostCard }
 import ./post_editor { PostEditor }
 
-view ThreadScreen(id: Text) at "/threads/{id}" in MemberLayout {
-  live thread = await Server.posts.in_thread(id)
+view ThreadScreen(id: Text, page: Size = 1) at "/threads/{id}" in MemberLayout {
+  live thread = await Server.posts.in_thread(id, page)
   live last_unread = @thread.posts.last_where(post => post.is_unread)?.id
 
   // If this fails, the posts just stay new, which isn't worth interrupting a reader for.
@@ -20,6 +23,10 @@ view ThreadScreen(id: Text) at "/threads/{id}" in MemberLayout {
     }
   }
 
+  fn show_last_post() {
+    if page != page_of(@thread.post_count) { router.push(post_link(id, @thread.post_count)) }
+  }
+
   <title>{@thread.title}</title>
   <div class="reading stack">
     <a class="back" href="/"><Icon name={icons.arrow_left}/>"All threads"</a>
@@ -27,6 +34,13 @@ view ThreadScreen(id: Text) at "/threads/{id}" in MemberLayout {
     <div class="stack">
       for post in @thread.posts { <ThreadPost post={post}/> }
     </div>
+    if page_of(@thread.post_count) > 1 {
+      <Pagination
+        page={page}
+        page_count={page_of(@thread.post_count)}
+        on.change={router.push("/threads/{id}?page={value}")}
+      />
+    }
     if @thread.my_case is some(post_id) {
       <p class="notice">
         <Icon name={icons.armchair}/>
@@ -36,7 +50,7 @@ view ThreadScreen(id: Text) at "/threads/{id}" in MemberLayout {
         <a class="button" href="/jury/{post_id}">"Go to the case"</a>
       </p>
     }
-    <ReplyForm thread_id={id} is_barred={@thread.my_case is not none}/>
+    <ReplyForm thread_id={id} is_barred={@thread.my_case is not none} on.reply={show_last_post()}/>
   </div>
 }
 
@@ -80,11 +94,12 @@ view ThreadPost(post: VisiblePost) {
 
 // Someone can be called to a jury while they're typing, so the field stays, and only the button is
 // turned off.
-view ReplyForm(thread_id: Text, is_barred: Bool) {
+view ReplyForm(thread_id: Text, is_barred: Bool, on.reply) {
   <form
     on.submit={
       _ = await Server.posts.reply(thread_id, form)
       form.reset()
+      on.reply()
     }
   >
     <div><label>"Your reply" <textarea name="body" required></textarea></label></div>

@@ -3,6 +3,7 @@ import avatar { Avatar }
 import icons { Icon }
 import router
 import widgets/relative_time { RelativeTime }
+import ../../share/paging { post_link }
 import ../../src/jury
 import ../../src/threads { Summary }
 import ./calls_to_serve { CallsToServe }
@@ -67,7 +68,7 @@ view ThreadRow(thread: Summary) {
   <li>
     <h2>
       if thread.first_unread is some(number) and number > 1 {
-        <a href="/threads/{thread.id}#post-{number}">{thread.title}</a>
+        <a href={post_link(thread.id, number)}>{thread.title}</a>
       } else {
         <a href="/threads/{thread.id}">{thread.title}</a>
       }

@@ -1,0 +1,115 @@
+// Threads that have more than one page.
+import random
+import test_tabs { css }
+import server/scenarios
+import ./account { joined, signed_in }
+import ./main { play }
+import ./posts
+import ./threads
+import ./town { Town, Written, flag, reply, start_thread, town, vote }
+
+with scenarios
+
+// Ann brings the thread up to `count` posts, each of which says its number. Returns the last.
+fn lengthen(cast: Town, count: Int) -> Written {
+  thread_id = cast.insult.thread_id
+  for number in cast.ann.send(Server.posts.in_thread(thread_id)).post_count + 1..count {
+    _ = reply(cast.ann, thread_id, "{number}")
+  }
+
+  reply(cast.ann, thread_id, "{count}")
+}
+
+test "each post is on one page, and there are no other pages" {
+  (count, pages) = each((50, 1), (51, 2), (100, 2))
+  play(() => {
+    cast = town()
+    id = lengthen(cast, count).thread_id
+    _ = start_thread(cast.jo, "Seed swap")
+    var numbers = List<Int>()
+    for page in 1..=pages {
+      numbers += cast.bo.send(Server.posts.in_thread(id, page)).posts.map(post => post.number)
+    }
+
+    expect numbers == List.filled_by(count, i => i + 1)
+    for page in [Int.min_value(), 0, pages + 1, Int.max_value()] {
+      expect cast.bo.send(Server.posts.in_thread(id, page)) fails e and e.kind is :not_found
+    }
+  })
+}
+
+test "the list counts what's unread as the posts themselves would" {
+  seed = each(1, 2, 3)
+  play(() => {
+    var rng = random.new(seed)
+    (ann, bo) = (joined("ann"), joined("bo"))
+    opening = start_thread(ann, "Bike racks")
+    _ = start_thread(bo, "Seed swap")
+    var ids: List<Text> = [opening.id], unread: List<Int> = [1]
+    for number in 2..=60 {
+      is_own = rng.below(2) == 0
+      ids.push(reply(if is_own { bo } else { ann }, opening.thread_id, "Hi").id)
+      if not is_own { unread.push(number) }
+      if rng.below(4) == 0 {
+        last_read = max(1, number - rng.below(4))
+        bo.send(Server.posts.mark_read(ids[last_read - 1]))
+        unread.retain(it => it > last_read)
+      }
+
+      summary = copy bo.send(Server.threads.list("racks")).threads[0]
+      expect summary.unread == unread.size and summary.first_unread == unread.first()
+      expect summary.replies == number - 1 and (summary.last_writer == "bo") == is_own
+    }
+  })
+}
+
+test "search finds words that are on different pages" {
+  play(() => {
+    cast = town()
+    _ = lengthen(cast, 101)
+    expect cast.bo.send(Server.threads.list("racks fools 77 101")).threads.size == 1
+    expect cast.bo.send(Server.threads.list("racks fools 102")).threads.is_empty()
+  })
+}
+
+test "a reader picks up on the next page, turns back, and is taken to their reply" with test_tabs {
+  play(() => {
+    cast = town()
+    _ = lengthen(cast, 52)
+    bo = cast.bo.open_tab("/threads/{cast.insult.thread_id}")
+    expect bo.count(css(".post")) == 50
+    bo.click("All threads")
+    expect bo.texts(css(".threads .badge")) == ["2 new"]
+    bo.click("Bike racks")
+    expect bo.texts(css(".post .body")) == ["51", "52"]
+    bo.click("Previous page")
+    expect bo.count(css(".post")) == 50
+    bo.type("Your reply", "Enough.")
+    bo.click("Post reply")
+    expect bo.texts(css(".post .body")) == ["51", "52", "Enough."]
+  })
+}
+
+test "a juror, the desk and the log all reach a post in the middle" with test_tabs {
+  play(() => {
+    cast = town()
+    (flagged, _) = (lengthen(cast, 60), lengthen(cast, 110))
+    cast.fay.send(flag(flagged))
+    jo = cast.jo.open_tab("/jury/{flagged.id}")
+    expect jo.texts(css(".post .body")) == ["Where should they go?", "58", "59", "60", "61", "62"]
+    expect jo.is_visible("Show 22 more posts")
+    jo.click("Show 23 more posts")
+    expect jo.count(css(".post")) == 51 and jo.is_visible("Read 33 more posts in the thread")
+    jo.click("Read 26 more posts in the thread")
+    expect jo.address().ends_with("#post-85") and jo.texts(css("#post-85 .body")) == ["85"]
+
+    desk = signed_in("admin").open_tab("/steward")
+    desk.click("Bike racks")
+    expect desk.texts(css("#post-60 .body")) == ["60"]
+
+    for juror in [cast.jo, cast.kim] { juror.send(vote(flagged, :keep)) }
+    log = cast.bo.open_tab("/outcomes")
+    log.click("#60 in “Bike racks”")
+    expect log.texts(css("#post-60 .review")) == ["A jury kept this post."]
+  })
+}
