@@ -40,6 +40,15 @@ test "search looks in titles and posts, but not in a hidden post" {
   })
 }
 
+test "a search can have 100 words, and no more" {
+  play(() => {
+    bo = town().bo
+    expect bo.send(Server.threads.list("racks ".repeat(100))).threads.size == 1
+    expect bo.send(Server.threads.list("racks ".repeat(101))) fails e
+      and e.message == "Search for 100 words or fewer."
+  })
+}
+
 test "the second page starts where the first one ends" {
   play(() => {
     ann = joined("ann")
