@@ -24,6 +24,10 @@ pub data ThreadPage { threads: List<Summary>, next: Text? }
 const page_size = 20
 const opening_bytes = 300
 const writers_shown = 4
+const max_search_words = 100
+
+// Each word may be looked for in every post.
+type SearchWords = List<Text> where it.size <= max_search_words
 
 // Lists the threads that have every word of `search`, with the most recently active first.
 export query list(user: User, db: State, search: Text = "", before: Text = "") -> ThreadPage {
@@ -32,7 +36,7 @@ export query list(user: User, db: State, search: Text = "", before: Text = "") -
   ThreadPage { threads: page.items.map(id => summary(db, user, id)), next: page.next }
 }
 
-fn has_words(db: State, user: User, id: Str, words: [Text]) -> Bool {
+fn has_words(db: State, user: User, id: Str, words: SearchWords) -> Bool {
   var missing = missing_from(db.title_of(id), words)
   for page in 1..=paging.page_of(db.post_count(id)) {
     if missing.is_empty() { break }
