@@ -86,3 +86,4 @@
   and links to the rest.
 - Opening a page marks its posts as read, and all earlier ones. Nobody else can see what a member
   has read.
+- A search has at most 100 words.

@@ -1,4 +1,5 @@
 // The list of threads, and starting a new one.
+import calls
 import text_search
 import server/backend { Tx, User }
 import ../share/paging
@@ -31,7 +32,8 @@ type SearchWords = List<Text> where it.size <= max_search_words
 
 // Lists the threads that have every word of `search`, with the most recently active first.
 export query list(user: User, db: State, search: Text = "", before: Text = "") -> ThreadPage {
-  words = text_search.fold(search).words().list().map(word => Text(word))
+  words = SearchWords.of(text_search.fold(search).words().list().map(word => Text(word)))
+    else fail calls.invalid("Search for {max_search_words} words or fewer.")
   page = db.thread_ids(before, page_size, id => words.is_empty() or has_words(db, user, id, words))
   ThreadPage { threads: page.items.map(id => summary(db, user, id)), next: page.next }
 }
