@@ -7,7 +7,7 @@ import ./jury
 import ./main { play }
 import ./people { id_of }
 import ./steward
-import ./town { Town, flag, refusal, town, vote }
+import ./town { Town, flag, refusal, reply, town, vote }
 
 with scenarios
 
@@ -138,5 +138,18 @@ test "the duty chart doesn't show who sat on a jury" {
     for chart in alone + returning {
       expect chart.map(group => (group.turns, group.members)) == [(0, 5), (1, 3)]
     }
+  })
+}
+
+test "the duty chart doesn't show how many turns a replaced juror had served" {
+  play(() => {
+    ((cast, jurors), admin) = (town_with(:first_jury), signed_in("admin"))
+    for juror in jurors[..2] { juror.send(vote(cast.insult, :hide)) }
+    post = reply(cast.ann, cast.insult.thread_id, "I meant it.")
+    cast.fay.send(flag(post))
+    wait(49h)
+    chart = admin.send(Server.jury.rotation())
+    admin.send(Server.steward.replace_juror(post.id, 1))
+    expect admin.send(Server.jury.rotation()) == chart
   })
 }
