@@ -196,6 +196,20 @@ test "nobody can tell which juror was replaced" {
   })
 }
 
+// Being away is what marks a juror who was replaced.
+test "nobody can tell that a member is away" {
+  set_time_limit(5m)
+  two_worlds.run(play, worlds => {
+    (cast, _, _) = (town_with_case(), joined("una"), joined("vic"))
+    cast.settle(:hide)
+    _ = worlds.secretly(
+      owner: cast.lu,
+      outsiders: [cast.jo, signed_in("admin")],
+      () => cast.lu.post_call(Server.jury.set_away(true)),
+    )
+  })
+}
+
 fn lose_first_seat(
   cast: Town,
   leaver: TestClient,
