@@ -55,7 +55,8 @@
 - Ties between members who have served equally are broken by lot.
 - A turn counts from the moment that someone is called, even if the other two settle the case first.
   It stops counting if they step aside or are replaced.
-- The duty chart goes on counting a member who is disabled or promoted, or it would show their turns.
+- The duty chart goes on counting a member who is away, disabled or promoted, or it would show their
+  turns.
 - A juror who is late can still vote until a steward replaces them.
 - A juror isn't replaced while there's nobody to take the seat. While anyone who was disabled or
   promoted during the case is off the roster, there has to be someone whoever the jurors, the

@@ -183,12 +183,11 @@ pub fn State.rotation(self, user: User) -> List<TurnGroup> {
   groups
 }
 
-// Those who have left the roster still count. Otherwise a steward could read off anyone's turns,
-// and so their juries, by disabling them.
+// Those who are away or have left the roster still count. Otherwise a steward could read off a
+// member's turns by disabling them, and a juror's by replacing them.
 fn State.is_charted(self, member_id: Str) -> Bool {
   @profiles.get(member_id) is some(profile)
     and (profile.is_on_roster or profile.last_left_roster_at is not none)
-    and not profile.is_away
 }
 
 fn State.turns_finished(self, member_id: Str) -> Int {

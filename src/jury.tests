@@ -105,7 +105,7 @@ test "the duty screen lists what needs a vote, and keeps a record of the rest" {
   })
 }
 
-test "the chart counts the settled turns of those who are available" {
+test "the chart counts the settled turns of every member" {
   play(() => {
     cast = town_with_case()
     cast.lu.send(Server.jury.step_aside(cast.insult.id))
@@ -114,11 +114,11 @@ test "the chart counts the settled turns of those who are available" {
     _ = joined("una")
     cast.fay.send(flag(start_thread(cast.ann, "Offer")))
 
-    // Jo and Kim have served. Ann, Fay, Lu and Una haven't, and Bo is away.
+    // Jo and Kim have served. Ann, Fay, Lu and Una haven't, and nor has Bo, who is away.
     jo = cast.jo.open_tab("/jury")
     expect jo.texts(css("aside li b")) == ["0 turns", "1 turn"]
-    expect jo.texts(css("aside li span")) == ["4 members", "2 members, including you"]
-    expect jo.attribute(css(".mine .bar"), "style")?.contains("width: 50%") == true
+    expect jo.texts(css("aside li span")) == ["5 members", "2 members, including you"]
+    expect jo.attribute(css(".mine .bar"), "style")?.contains("width: 40%") == true
   })
 }
 
