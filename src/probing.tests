@@ -129,6 +129,17 @@ test "one spare member is enough if nobody who has left since the case opened is
   })
 }
 
+test "one spare member is enough if those who have left had written in the thread" {
+  (writer, lever) = (each("ann", "bo"), each(Lever.all))
+  play(() => {
+    (cast, admin) = (town(), signed_in("admin"))
+    cast.bo.send(flag(cast.insult))
+    admin.send(set_on_roster(id_of(admin, writer), false, lever))
+    wait(49h)
+    expect refusal(admin, Server.steward.replace_juror(cast.insult.id, 1)) == ""
+  })
+}
+
 test "the duty chart doesn't show who sat on a jury" {
   (secret, lever) = (each(Secret.all), each(Lever.all))
   play(() => {
