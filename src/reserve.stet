@@ -8,7 +8,7 @@ fn State.has_reserve(self, post_id: Str) -> Bool {
   claim if @has_nobody_to_call(post_id) {
     not result
   } else {
-    result or @has_roster_shrunk(post_id)
+    result or any id: Text { @is_missing_outsider(id, post_id) }
   }
 
   everyone = @profiles.all().keys()
@@ -21,6 +21,16 @@ fn State.has_reserve(self, post_id: Str) -> Bool {
 
   everyone.count(id => @looks_eligible(id, post_id))
     > everyone.count(id => @is_secretly_ruled_out(id, post_id))
+}
+
+// Someone who hasn't written in the thread, and who was taken out of the draw during the case.
+spec fn State.is_missing_outsider(self, member_id: Str, post_id: Str) -> Bool {
+  @profiles.row(member_id) is some(profile)
+    and @cases.row(post_id) is some(case)
+    and not @has_written_in(member_id, case.thread_id)
+    and profile.last_left_roster_at is some(left)
+    and left >= case.opened_at
+    and not profile.is_on_roster
 }
 
 // Whether someone has left the roster since the case opened, and isn't back.
