@@ -58,9 +58,10 @@
 - The duty chart goes on counting a member who is away, disabled or promoted, or it would show their
   turns.
 - A juror who is late can still vote until a steward replaces them.
-- A juror isn't replaced while there's nobody to take the seat. While anyone who was disabled or
-  promoted during the case is off the roster, there has to be someone whoever the jurors, the
-  flaggers and the absentees are. So a small community may need one more member for each who left.
+- A juror isn't replaced while there's nobody to take the seat. While anyone outside the thread who
+  was disabled or promoted during the case can't be called, there has to be someone whoever the
+  jurors, the flaggers and the absentees are. So a small community may need one more member for each
+  who left.
 - A replaced juror isn't called again until they say that they're back. Otherwise people who have
   drifted away would always be first in line. Anyone can take such a break, and keeps their seats.
 - A juror who is disabled keeps their seat until they're late, and is then replaced as usual. One who

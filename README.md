@@ -31,7 +31,7 @@ Those rules count jurors, turns, votes, writers and names through indexes. Each 
 These are proved of the function or query that does the job:
 - Each single draw picks someone with the fewest turns at that moment.
 - A waiting juror's vote in an open case is never refused, and is saved as they cast it.
-- The desk's test for a spare member never finds one when there's none. It finds any that there is, unless someone who was disabled or promoted during the case is still off the roster.
+- The desk's test for a spare member never finds one when there's none. It finds any that there is, unless someone outside the thread was disabled or promoted during the case, and is still out of its draw.
 - A thread reads the same, refusals included, whatever seats, votes and flags other people have. So does the log, given the cases' reasons and outcomes. So do a member's summons and the flags that come with it, except that a sitting juror reads those flags.
 - The function that shows a post gives a hidden one's words only to its author, and the one that shows a title gives a hidden one to nobody.
 

@@ -33,10 +33,15 @@ spec fn State.is_missing_outsider(self, member_id: Str, post_id: Str) -> Bool {
     and not profile.is_on_roster
 }
 
-// Whether someone has left the roster since the case opened, and isn't back.
+// Whether someone has left the roster since the case opened, and isn't back. Those who have written
+// in the thread don't count, since everyone knows that they can't be called.
 fn State.has_roster_shrunk(self, post_id: Str) -> Bool {
   case = @cases.get(post_id) else return false
-  @profiles.all().values().any(profile => has_left_during(profile, case))
+  @profiles.all().keys().any(id => {
+    @profiles.get(id) is some(profile)
+      and has_left_during(profile, case)
+      and not @has_written_in(id, case.thread_id)
+  })
 }
 
 fn has_left_during(profile: Profile, case: Case) -> Bool {
