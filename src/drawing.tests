@@ -1,4 +1,4 @@
-import server/scenarios
+import server/scenarios { wait }
 import ./account { joined, signed_in }
 import ./jury
 import ./main { play }
@@ -69,6 +69,23 @@ test "a juror who is made a steward can still vote, but can't be the steward of 
     replacing = Server.steward.replace_juror(cast.insult.id, 1)
     expect cast.jo.send(replacing) fails e and e.message.starts_with("You're on this jury")
     cast.jo.send(vote(cast.insult, :keep))
+  })
+}
+
+// Two votes in an open case have to differ, so the desk has told Sam what they are.
+test "a former steward isn't called to a case that was on their desk, but is to later ones" {
+  play(() => {
+    (cast, admin, (sam, sam_id)) = (town_with_case(), signed_in("admin"), invited("sam", :steward))
+    cast.jo.send(vote(cast.insult, :hide))
+    cast.kim.send(vote(cast.insult, :keep))
+    cast.lu.send(Server.jury.step_aside(cast.insult.id))
+    admin.send(Server.people.set_role(sam_id, :member))
+    expect not is_juror(sam, cast.insult)
+
+    wait(1s)
+    offer = start_thread(cast.ann, "Offer")
+    cast.fay.send(flag(offer))
+    expect is_juror(sam, offer)
   })
 }
 
