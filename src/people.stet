@@ -90,6 +90,7 @@ export mutation withdraw(staff: Staff, edit db: State, edit tx: Tx, id: Text) {
 
 export mutation set_role(staff: Staff, edit db: State, edit tx: Tx, id: Text, role: Role) {
   roles.check_at_least(staff.role, :admin)
+  db.record_stewardship(tx, id)
   members.set_role(edit tx, id, role.rank(), members.as_staff(staff), database)
   db.follow_account(edit tx, id)
 }

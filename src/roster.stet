@@ -42,6 +42,14 @@ pub fn State.follow_account(edit self, edit tx: Tx, member_id: Str) {
   if is_on_roster { @offer_empty_seats(edit tx) }
 }
 
+// Call this before changing someone's role. A steward has seen how the open cases stand, and so
+// can never be called to those.
+pub fn State.record_stewardship(edit self, tx: Tx, member_id: Str) {
+  if tx.members.get(member_id) is some(account) and account.role >= Role.steward.rank() {
+    _ = @profiles.update(member_id, profile => { profile.last_steward_at = tx.now })
+  }
+}
+
 pub fn State.set_away(edit self, edit tx: Tx, is_away: Bool) {
   _ = @profiles.update(tx.user_id, profile => { profile.is_away = is_away })
   if not is_away { @offer_empty_seats(edit tx) }

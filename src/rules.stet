@@ -96,6 +96,18 @@ fn cases_stay_in_thread(before: State, after: State) -> Bool {
   })
 }
 
+// The desk shows how many jurors have voted. This goes by when the case opened, so that's fixed.
+fn former_stewards_are_not_called(before: State, after: State, tx: Tx) -> Bool {
+  after.cases.all_changes(before.cases, (_, old_case, new_case) => {
+    new_case?.opened_at == (old_case?.opened_at else tx.now)
+  })
+    and after.seats.all_changes(before.seats, ((post_id, juror_id), old_seat, _) => {
+      if old_seat is not none { return true }
+      last_steward_at = after.profiles.get(juror_id)?.last_steward_at else return true
+      after.cases.get(post_id) is some(case) and last_steward_at < case.opened_at
+    })
+}
+
 // ## Seats
 
 fn juries_have_at_most_three(before: State, after: State) -> Bool {

@@ -122,6 +122,12 @@ pub State is saved_state.Stored {
       tx.keeps_rule("nobody who is involved is called", only_uninvolved_are_called(before, after))
     proved require kept_draw
 
+    kept_desk = tx.keeps_rule(
+      "nobody is called to a case that was on their desk",
+      former_stewards_are_not_called(before, after, tx),
+    )
+    proved require kept_desk
+
     kept_silence =
       tx.keeps_rule("a juror stays out of the thread", jurors_keep_out_of_thread(before, after))
     proved require kept_silence

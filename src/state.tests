@@ -148,6 +148,16 @@ test "the author, a flagger and a writer in the thread aren't called" {
   expect not is_allowed("steward", db => set_seat(edit db, involved, :waiting))
 }
 
+test "nobody is called to a case that was on their desk" {
+  var before = open_case()
+  (last_steward_at, has_seen_it) = each((opening - 1ms, false), (opening, true), (deadline, true))
+  before.profiles.put("una", Profile { name: "una", is_on_roster: true, last_steward_at })
+  expect is_allowed("steward", before: before, db => set_seat(edit db, "una", :waiting))
+    != has_seen_it
+  postdated = Case { ..case_in("thread"), opened_at: deadline }
+  expect not is_allowed("steward", db => db.cases.put("p", postdated))
+}
+
 test "a juror can't become involved" {
   juror = each("jo", "kim")
   expect not is_allowed(juror, db => db.posts.put("new", post_by(juror)))
