@@ -14,8 +14,6 @@
   draws. A steward who disabled most of the community could decide who's left to be called, and
   so know who they are. That gets round rule 11 for the seats that are drawn meanwhile. To stop it,
   disabled members would have to stay in the draw, where each would hold up a case until replaced.
-- **May a former steward sit on a case that was on their desk?** They may, though they could have
-  seen how many had voted before they were demoted.
 
 ## Rules that always hold
 
@@ -48,7 +46,8 @@
 ### Secrets
 11. Nobody is told who else is on a jury, how another juror voted, or who flagged a post. That goes
     for stewards and admins too.
-12. A juror can't tell whether the others have voted until the case is settled.
+12. A juror can't tell whether the others have voted until the case is settled. So nobody is called
+    to a case that was open while they were a steward.
 13. Only its author can read a hidden post.
 
 ## Other rules

@@ -17,7 +17,7 @@ Open http://127.0.0.1:8081. Mail is printed in the terminal, including each code
 The proofs take the store's word for what its tables do. They say nothing of a call that panics, or of rows that an earlier release saved.
 
 These hold for every change that the server can make, and are also checked each time that it saves:
-- The author, a flagger and anyone who has written in the thread are never called to its jury, and nor is anyone who is away or off the roster. A juror can't write in the thread while the case is open, or flag the post and keep their seat.
+- The author, a flagger and anyone who has written in the thread are never called to its jury, and nor is anyone who is away, off the roster, or on record as a steward since the case opened. A juror can't write in the thread while the case is open, or flag the post and keep their seat.
 - A jury has at most three members. When a case opens, a seat is given up or a member becomes available, no seat is left empty that someone could take.
 - Nobody is called while someone who has served less, and could take the seat, is passed over. If one change gives a member seats on several juries, this goes by their turns before it.
 - Only a juror casts their vote, and it never changes. One who was replaced or stepped aside can never vote, or come back to that jury.
@@ -38,7 +38,7 @@ These are proved of the function or query that does the job:
 ## What's only checked or tested
 - **That an author's name never changes** is checked each time that the server saves.
 - **The secrets, in every other call.** That includes the desk, the duty chart, the lists, the jury room as a whole, and each mutation's refusals. src/secrets.tests plays each scene twice, with a different juror, former juror, vote, flagger, note, hidden post or hidden title, and compares what outsiders are sent. It doesn't reach the call that sets a password, or time the replies. src/probing.tests has an admin single members out by disabling or promoting the rest.
-- **That the roster follows people's accounts,** which is what keeps stewards and disabled members from being called.
+- **That the roster follows people's accounts,** which is what keeps stewards and disabled members from being called, and that a steward's time is recorded when they're demoted.
 - **That a valid reply, flag, replacement or stepping aside is accepted.** src/fairness.tests compares long random histories with a plain model.
 - **Everything else,** including the page, what the log shows, the mail, the limit on flags and the drawing of lots. Scenes cover races, stale screens, lost replies, crashes and restarts.
 

@@ -18,6 +18,7 @@ fn State.can_be_called(self, member_id: Str, post_id: Str) -> Bool {
   is_involved = post.author_id == member_id
     or @flags.has((post_id, member_id))
     or @has_written_in(member_id, post.thread_id)
+    or @was_steward_of(member_id, post_id)
   @is_available(member_id) and not is_involved and not @seats.has((post_id, member_id))
 }
 

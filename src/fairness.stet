@@ -10,6 +10,9 @@ spec fn State.is_eligible(self, member_id: Str, post_id: Str) -> Bool {
     and @posts.rows_with(it => it.writer, (post.thread_id, member_id)).size() == 0
     and @flags.row((post_id, member_id)) is none
     and @seats.row((post_id, member_id)) is none
+    and if profile.last_steward_at is some(last) and @cases.row(post_id) is some(case) {
+      last < case.opened_at
+    }
 }
 
 spec fn State.has_nobody_to_call(self, post_id: Str) -> Bool {

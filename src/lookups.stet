@@ -22,6 +22,11 @@ fn State.is_available(self, member_id: Str) -> Bool {
   @profiles.get(member_id) is some(profile) and profile.is_on_roster and not profile.is_away
 }
 
+fn State.was_steward_of(self, member_id: Str, post_id: Str) -> Bool {
+  last_steward_at = @profiles.get(member_id)?.last_steward_at else return false
+  @cases.get(post_id) is some(case) and last_steward_at >= case.opened_at
+}
+
 // Returns none unless the post has a case that's been settled.
 fn State.verdict_on(self, post_id: Str) -> Verdict? { @cases.get(post_id)?.outcome?.verdict }
 

@@ -33,6 +33,9 @@ fn town_with(secret: Secret) -> (Town, List<TestClient>) {
 
 type Lever = disabling | promoting
 
+// Someone who has been a steward can't be called to the cases that were open meanwhile.
+fn Lever.can_be_undone(self) -> Bool { self is :disabling }
+
 fn set_on_roster(id: Str, is_on: Bool, lever: Lever) -> ExportCall<()> {
   match lever {
     :disabling => Server.people.set_disabled(id, not is_on)
@@ -69,7 +72,8 @@ test "the desk picks out neither the jurors nor the flagger" {
     expect alone == List.filled(8, false)
 
     // Four people have a part in the case, so it takes five who haven't written in the thread.
-    expect returning == [false, false, false, false, false, false, true, true]
+    is_back = lever.can_be_undone()
+    expect returning == [false, false, false, false, false, false, is_back, is_back]
   })
 }
 
@@ -81,8 +85,31 @@ test "nor does trying to replace a late juror" {
     replacing = Server.steward.replace_juror(cast.insult.id, 1)
     (alone, returning) = single_out(admin, lever, () => refusal(admin, replacing))
     for answer in alone + returning[..6] { expect answer.starts_with("Too few members are left") }
-    expect returning[6..] == ["", "That juror has already left the jury."]
+    if lever.can_be_undone() {
+      expect returning[6..] == ["", "That juror has already left the jury."]
+    } else {
+      expect returning == alone
+    }
+
     expect admin.send(Server.steward.desk()).cases[0].seats.size == 3
+  })
+}
+
+test "nor does promoting all but one member, even if they're demoted again" {
+  (left_out, is_demoted) = (each("jo", "fay", "una"), each(true, false))  // juror, flagger, spare
+  play(() => {
+    ((cast, _), admin) = (town_with(:first_jury), signed_in("admin"))
+    wait(49h)
+    for name in everyone.filter(it => it != left_out) {
+      admin.send(Server.people.set_role(id_of(admin, name), :steward))
+      if is_demoted {
+        admin.send(Server.people.set_role(id_of(admin, name), :member))
+      }
+    }
+
+    expect not admin.send(Server.steward.desk()).cases[0].has_reserve
+    replacing = Server.steward.replace_juror(cast.insult.id, 1)
+    expect refusal(admin, replacing).starts_with("Too few members are left")
   })
 }
 

@@ -30,22 +30,25 @@ spec fn State.is_missing_outsider(self, member_id: Str, post_id: Str) -> Bool {
     and not @has_written_in(member_id, case.thread_id)
     and profile.last_left_roster_at is some(left)
     and left >= case.opened_at
-    and not profile.is_on_roster
+    and (not profile.is_on_roster
+      or (profile.last_steward_at is some(last) and last >= case.opened_at))
 }
 
-// Whether someone has left the roster since the case opened, and isn't back. Those who have written
-// in the thread don't count, since everyone knows that they can't be called.
+// Whether someone has been taken out of the draw since the case opened. Those who have written in
+// the thread don't count, since everyone knows that they can't be called.
 fn State.has_roster_shrunk(self, post_id: Str) -> Bool {
   case = @cases.get(post_id) else return false
-  @profiles.all().keys().any(id => {
-    @profiles.get(id) is some(profile)
-      and has_left_during(profile, case)
-      and not @has_written_in(id, case.thread_id)
-  })
+  @profiles.all()
+    .keys()
+    .any(id => @has_left_during(id, post_id) and not @has_written_in(id, case.thread_id))
 }
 
-fn has_left_during(profile: Profile, case: Case) -> Bool {
-  not profile.is_on_roster and profile.last_left_roster_at is some(left) and left >= case.opened_at
+// Enabling someone puts them back in the draw, but demoting them doesn't.
+fn State.has_left_during(self, member_id: Str, post_id: Str) -> Bool {
+  (some(profile), some(case)) = (@profiles.get(member_id), @cases.get(post_id)) else return false
+  profile.last_left_roster_at is some(left)
+    and left >= case.opened_at
+    and (not profile.is_on_roster or @was_steward_of(member_id, post_id))
 }
 
 // A steward can see all of this for themselves.
@@ -54,11 +57,12 @@ fn State.looks_eligible(self, member_id: Str, post_id: Str) -> Bool {
     and @posts.get(post_id) is some(post)
     and post.author_id != member_id
     and not @has_written_in(member_id, post.thread_id)
+    and not @was_steward_of(member_id, post_id)
 }
 
 // Being away counts as a secret, since it's what happens to a juror who is replaced.
 fn State.is_secretly_ruled_out(self, member_id: Str, post_id: Str) -> Bool {
   if @flags.has((post_id, member_id)) or @seats.has((post_id, member_id)) { return true }
-  (some(profile), some(case)) = (@profiles.get(member_id), @cases.get(post_id)) else return false
-  profile.is_away and (profile.is_on_roster or has_left_during(profile, case))
+  profile = @profiles.get(member_id) else return false
+  profile.is_away and (profile.is_on_roster or @has_left_during(member_id, post_id))
 }
