@@ -65,6 +65,21 @@ test "nobody joins under another's name, or one that can't be read" with scenari
   })
 }
 
+test "nobody passes for a member by borrowing one letter" with scenarios {
+  (name, imitation) = each(
+    ("cy", "\u{3f9}y"),    // a Greek lunate sigma
+    ("yan", "\u{4ae}an"),  // a Cyrillic straight U
+    ("ava", "a\u{3bd}a"),  // a Greek nu
+    ("bo", "b\u{585}"),    // an Armenian oh
+    ("meg", "me\u{261}"),  // a phonetic g
+  )
+  play(() => {
+    _ = joined(name)
+    _ = join_as("eve", imitation, code_for("eve"))
+    expect everyones_names() == ["Admin", name]
+  })
+}
+
 test "a visitor with no code can't find out which names are taken" with scenarios {
   play(() => {
     _ = joined("ann")
