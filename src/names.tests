@@ -25,6 +25,7 @@ test "a name that would be read as another has its key" {
 test "names that read differently have different keys, in any script" {
   different: [Str] = [
     "Ann", "Anne", "Ann B.", "Ann 2", "Анна", "Άννα", "安娜", "آنا", "राम", "रमा", "C# fan", "#1",
+    "Anna (Анна)", "Tom王", "Kɔfi", "Əli", "Keʻala", "Nguyễn",
   ]
   expect different.all(is_readable)
   expect Set.of(different.map(key)).size == different.size
@@ -32,6 +33,20 @@ test "names that read differently have different keys, in any script" {
 
 test "padding makes no difference to any name" (name: Text) {
   expect key(" {name}\u{200d}\t") == key(name)
+}
+
+// No table of twins is complete, so this tries every letter of the alphabets that have many.
+test "no letter of another alphabet can hide in a Latin word" {
+  for code in 0..0x20000 {
+    letter = Char.of(code) else continue
+    is_foreign =
+      unicode.script(letter) is :greek | :cyrillic | :armenian | :cherokee | :coptic | :lisu
+    if is_foreign and unicode.is_letter(letter) {
+      for name in ["{letter}va", "Ann E{letter}a", "Ev\u{200a}{letter}"] {
+        expect not is_readable(name)
+      }
+    }
+  }
 }
 
 const name_is_taken = "Someone already has that name, or one that reads the same."
