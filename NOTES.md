@@ -79,8 +79,9 @@
 - Jurors are mailed when they're called or replaced, and the author and flaggers when a case is
   settled. No mail quotes a post or a title.
 - Names read the same if they differ only in case, accents, spacing, hidden characters, an l for an
-  i, or Greek and Cyrillic letters that look like Latin ones. A name needs a visible character, and
-  can't override the direction of its text. An invitation holds its name until it's withdrawn.
+  i, or the usual Greek and Cyrillic twins of Latin letters. A name needs a visible character, and
+  can't override the direction of its text. No word in it may mix Latin letters with another script,
+  except Chinese, Japanese or Korean. An invitation holds its name until it's withdrawn.
 - If members already shared a name, the later ones are shown as "Ann #2" and so on. An admin who is
   added by a new ADMIN_EMAIL is called "Admin 2" if "Admin" is taken.
 - A thread has 50 posts to a page. A juror's room has the first post and 50 around the flagged one,

@@ -30,7 +30,23 @@ pub fn is_readable(name: Str) -> Bool {
     if character is '\u{202a}'..='\u{202e}' | '\u{2066}'..='\u{2069}' { return false }
   }
 
-  not key(name).is_empty()
+  not key(name).is_empty() and not name.split(' ').list().any(mixes_alphabets)
+}
+
+// Too many letters look like Latin ones for `latin_twin` to list them all. Chinese, Japanese and
+// Korean are often written next to Latin letters, so they're allowed.
+fn mixes_alphabets(word: Str) -> Bool {
+  var has_latin = false, has_other = false
+  both_forms: Text = "{word}{unicode.nfkd(word)}"  // Some letters only have a script in one.
+  for character in both_forms.chars {
+    match unicode.script(character) {
+      :latin => has_latin = true
+      :common | :inherited | :han | :hiragana | :katakana | :hangul => {}
+      else => has_other = true
+    }
+  }
+
+  has_latin and has_other
 }
 
 const blank_braille = '\u{2800}'
@@ -42,14 +58,15 @@ fn is_visible(character: Char) -> Bool {
     and character != blank_braille
 }
 
-// Each row has the Cyrillic letters and then the Greek ones. Some are only twins as capitals, and a
-// capital I is the twin of an l.
+// Each row has the Cyrillic letters, and then the Greek and phonetic ones. Some are only twins as
+// capitals, and a capital I is the twin of an l.
 table latin_twin(character: Char) -> Char {
-  'а' or 'α'               => 'a'
+  'а' or 'α' or 'ɑ'        => 'a'
   'в' or 'β'               => 'b'
   'с'                      => 'c'
   'ԁ'                      => 'd'
   'е' or 'ε'               => 'e'
+  'ɡ'                      => 'g'
   'н' or 'һ' or 'η'        => 'h'
   'і' or 'ӏ' or 'ι' or 'l' => 'i'
   'ј' or 'ϳ'               => 'j'
@@ -61,9 +78,10 @@ table latin_twin(character: Char) -> Char {
   'ԛ'                      => 'q'
   'ѕ'                      => 's'
   'т' or 'τ'               => 't'
+  'ѵ'                      => 'v'
   'ԝ'                      => 'w'
   'х' or 'χ'               => 'x'
-  'у' or 'υ'               => 'y'
+  'у' or 'ү' or 'υ'        => 'y'
   'ζ'                      => 'z'
   else                     => character
 }

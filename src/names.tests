@@ -73,7 +73,8 @@ test "nobody joins under another's name, or one that can't be read" with scenari
     }
 
     for name in ["\u{301}", "\u{202e}nna"] {
-      expect join_as("eve", name, code).contains("Enter a name without hidden characters.")
+      expect join_as("eve", name, code)
+        .contains("Enter a name without hidden characters, or words that mix alphabets.")
     }
 
     expect everyones_names() == ["Admin", "ann"]
