@@ -1,10 +1,11 @@
 // Each of these plays a scene twice, changing only a secret. The outsiders then make every call
 // that the server has, and the test fails if any reply differs.
-import server/scenarios { Reply, TestClient, anonymous, wait }
+import server/scenarios { Reply, TestClient, anonymous, checkpoint, wait }
 import server/two_worlds
-import ./account { joined, signed_in }
+import ./account { joined, mailed_code, signed_in }
 import ./jury
 import ./main { play }
+import ./reset
 import ./steward
 import ./town { Town, flag, reply, start_thread, town, town_with_case, vote }
 
@@ -49,6 +50,24 @@ test "nobody can tell who sat on a jury, even once it's in the log" {
     )
 
     if is_settled { cast.settle(:hide) }
+  })
+}
+
+// The other scenes can't reach this call, which needs a mailed code.
+test "setting a password doesn't tell who is on a jury" {
+  set_time_limit(5m)
+  two_worlds.run(play, worlds => {
+    (cast, una, visitor, since) = (town(), joined("una"), anonymous(), checkpoint())
+    visitor.send(Server.reset.send_link("ann@example.com"))
+    code = mailed_code("ann", since)
+    _ = worlds.secretly_either(
+      owner: una,
+      outsiders: [visitor],
+      () => flag_while_away(cast, una),
+      () => flag_while_away(cast, cast.lu),
+    )
+
+    visitor.send(Server.reset.set_password(code, "a-password"))
   })
 }
 
