@@ -1,6 +1,16 @@
 # Notes
 
 ## Open questions
+The first two let someone pick a jury, so answer them before the forum opens.
+- **Should anyone be able to join?** They can for now, and newcomers have served least, so they're
+  called first. An author can join three more times, as ann+a@… and so on, flag their own post, and
+  vote to keep it for good. They can hide anyone's post in the same way. To admit people only by
+  invitation, change share/joining.stet. Or newcomers could wait for approval before they're called.
+- **Should a steward be able to disable members?** They can, which takes those members out of later
+  draws. So a steward can disable all but three friends, flag a post, and enable the rest again. An
+  admin can do the same by promoting people. They then know the jury too, despite rule 11. A steward
+  can also keep jurors disabled until they're late, and replace them. To stop this, disabling could
+  only keep someone from writing and flagging, or members could be shown who has been disabled.
 - **Does "everyone" who reads the log include visitors?** Here it means every member. The log names
   threads, and those are only for people who have signed in.
 - **What if fewer than three members are uninvolved?** Those who are take their seats, and the rest
@@ -8,12 +18,12 @@
   community has written in a thread, its case waits for a newcomer, and the post stays up.
 - **When has a juror failed to respond?** After two days, unless the stewards choose another time.
 - **Are stewards called to juries?** No. They can see how many jurors have voted, which a juror mustn't.
-- **Should anyone be able to join?** They can for now, so one person with several addresses could
-  hold several seats. To admit people only by invitation, change share/joining.stet.
-- **Should a steward be able to disable members?** They can, which takes those members out of later
-  draws. A steward who disabled most of the community could decide who's left to be called, and
-  so know who they are. That gets round rule 11 for the seats that are drawn meanwhile. To stop it,
-  disabled members would have to stay in the draw, where each would hold up a case until replaced.
+- **How much may one member post?** There's no limit, and no post is deleted. A script can add 10 MB
+  a second until the server's memory is full, and every 150 MB adds about a second to a search. The
+  alternative is a daily limit, as there is for flags.
+- **How alike may two names be?** "B0" is allowed beside "Bo", and the all-Greek "Ενα" beside "Eva".
+  "Lan" is refused beside "Ian", since "lan" looks the same. Catching more would refuse more real
+  names. The alternative is to show something beside each name, such as the day that they joined.
 
 ## Rules that always hold
 
@@ -23,7 +33,8 @@
 - A **juror** is a member who was called to a case. They read the post in its thread, with the
   flags' reasons and notes, and then vote or step aside.
 - A **steward** also sees which seats are waiting, replaces jurors who are late, sets the time to
-  vote, and invites or disables members. A steward can't choose a juror, vote, or hide a post.
+  vote, and invites or disables members. A steward can't vote or hide a post, and has no say in a
+  draw except through who is on the roster.
 - An **admin** is a steward who also gives out roles.
 
 ### Juries
@@ -65,8 +76,7 @@
   drifted away would always be first in line. Anyone can take such a break, and keeps their seats.
 - A juror who is disabled keeps their seat until they're late, and is then replaced as usual. One who
   is made a steward can still vote, and another steward looks after that case.
-- A steward may replace a late juror in a case about their own post or flag, since they learn no
-  name and have no say in who comes next.
+- A steward may replace a late juror in a case about their own post or flag.
 - A case keeps the time to vote that applied when it opened. Each new juror gets all of that time.
 - A flagged post stays up, unmarked. Only its author, its flaggers, its jurors and the stewards are
   told of an open case. Only jurors read a flag's note.

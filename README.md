@@ -21,7 +21,7 @@ These hold for every change that the server can make, and are also checked each 
 - A jury has at most three members. When a case opens, a seat is given up or a member becomes available, no seat is left empty that someone could take.
 - Nobody is called while someone who has served less, and could take the seat, is passed over. If one change gives a member seats on several juries, this goes by their turns before it.
 - Only a juror casts their vote, and it never changes. One who was replaced or stepped aside can never vote, or come back to that jury.
-- Only a steward replaces a juror, and only one who hasn't voted and has had all the time that applied when the case opened.
+- Only a steward replaces a juror, and only one who hasn't voted and whose time has run out. That's the time that applied when the case opened, and it runs even while they're disabled.
 - A flagged post has a case, and no other post does. A second matching vote settles it, and nothing else does. Its outcome and jury then never change.
 - Nobody writes or flags from another's account, or takes a name that the app reads as another's. Which names read the same is only tested.
 - No post is deleted, a flagged post never changes, and nor does a thread's title.
@@ -32,18 +32,20 @@ These are proved of the function or query that does the job:
 - Each single draw picks someone with the fewest turns at that moment.
 - A waiting juror's vote in an open case is never refused, and is saved as they cast it.
 - The desk's test for a spare member never finds one when there's none. It finds any that there is, unless someone outside the thread was disabled or promoted during the case, and is still out of its draw.
-- A thread reads the same, refusals included, whatever seats, votes and flags other people have. So does the log, given the cases' reasons and outcomes. So do a member's summons and the flags that come with it, except that a sitting juror reads those flags.
+- Given the same cases and outcomes, each page of a thread reads the same, refusals included, whatever seats, votes and flags other people have. So does the log. So do a member's summons and the flags that come with it, except that a sitting juror reads those flags.
 - The function that shows a post gives a hidden one's words only to its author, and the one that shows a title gives a hidden one to nobody.
+- The function that lists a thread's posts gives at most 100 at a time.
 
 ## What's only checked or tested
 - **That an author's name never changes** is checked each time that the server saves.
-- **The secrets, in every other call.** That includes the desk, the duty chart, the lists, the jury room as a whole, and each mutation's refusals. src/secrets.tests plays each scene twice, with a different juror, former juror, vote, flagger, note, hidden post or hidden title, and compares what outsiders are sent. It doesn't reach the call that sets a password, or time the replies. src/probing.tests has an admin single members out by disabling or promoting the rest.
+- **The secrets, in every other call.** That includes whether a post has an open case, the desk, the duty chart, the lists, the jury room as a whole, and each mutation's refusals. src/secrets.tests plays each scene twice, with a different juror, former juror, vote, flagger, note, absence, hidden post or hidden title, and compares what outsiders are sent. It doesn't reach the call that sets a password, or time the replies. src/probing.tests has an admin single members out by disabling or promoting the rest.
 - **That the roster follows people's accounts,** which is what keeps stewards and disabled members from being called, and that a steward's time is recorded when they're demoted.
 - **That a valid reply, flag, replacement or stepping aside is accepted.** src/fairness.tests compares long random histories with a plain model.
-- **Everything else,** including the page, what the log shows, the mail, the limit on flags and the drawing of lots. Scenes cover races, stale screens, lost replies, crashes and restarts.
+- **Everything else,** including the page, which posts are on each page, what the log shows, the mail, the limit on flags and the drawing of lots. Scenes cover races, stale screens, lost replies, crashes and restarts.
 
 ## Limits
-- In a small community, members can sometimes work out a jury from who was eligible. A steward can make it small, by disabling members before a seat is drawn, and sees an empty seat fill when someone joins or is enabled. Whoever runs the server can read every vote on its disk.
+- The proofs are about accounts, and take the roster as it is. Someone with several accounts, or a steward who disables members, can pick a jury. See the first two questions in NOTES.md.
+- In a small community, members can sometimes work out a jury from who was eligible. A steward also sees an empty seat fill when someone joins or is enabled. Whoever runs the server can read every vote on its disk.
 - Names that are only similar, such as "Ann" and "Anne" or "Bo" and "B0", are allowed.
 - Search reads every post. test/large_forum.py tries the server with a thread of 15,000 full-length posts, or 300 MB. There's no limit on how much a member posts, so a steward has to disable anyone who floods the forum before its memory fills.
 
