@@ -6,7 +6,7 @@ import ../share/terms { Reason }
 import ./rows { Body, Note }
 import ./state { State, VisiblePost }
 
-// `posts` is one page of the thread. `my_case` is a post in it that the user is a juror for, which
+// `posts` is one page. `my_case` is a post in the thread that the user is a juror for, which
 // keeps them from replying.
 pub data Conversation { title: Text, posts: List<VisiblePost>, post_count: Int, my_case: Text? }
 

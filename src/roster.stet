@@ -10,7 +10,8 @@ pub fn State.name_of(self, member_id: Str) -> Text {
 
 pub fn State.add_profile(edit self, edit tx: Tx, member_id: Str, name: UserName) {
   if not names.is_readable(name) {
-    unreadable = error.bad_request("Enter a name without hidden characters, or words that mix alphabets.")
+    unreadable =
+      error.bad_request("Enter a name without hidden characters, or words that mix alphabets.")
     fail error.with_field(unreadable, "name")
   }
 

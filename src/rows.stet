@@ -16,7 +16,7 @@ pub data Profile {
   is_away: Bool = false,
   last_left_roster_at: Moment? = none,
   last_steward_at: Moment? = none,  // This is set when a steward's role changes.
-  may_share_name: Bool = true,  // Only those who joined before names had to differ may.
+  may_share_name: Bool = true,      // Only those who joined before names had to differ may.
 }
 
 pub data ProfileIndexes { name: store.Index<Text> }
