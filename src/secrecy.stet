@@ -37,7 +37,15 @@ pub fn thread_hides_others_parts(
 
   if key.1 == user.id { return proof_only(true) }
   before = answer(() => posts.in_thread(user, db, thread_id, page))
+  spec earlier = db
   db.set_part(key, secret)
+  prove identical(db, State { ..earlier, seats: db.seats, flags: db.flags })
+  prove every id: Text {
+    identical(db.seats.row((id, user.id)), earlier.seats.row((id, user.id)))
+      and identical(db.flags.row((id, user.id)), earlier.flags.row((id, user.id)))
+  }
+
+  prove identical(db.own_case_in(user, thread_id), earlier.own_case_in(user, thread_id))
   after = answer(() => posts.in_thread(user, db, thread_id, page))
   proof_only(identical(before, after))
 }
