@@ -11,19 +11,9 @@ The first two let someone pick a jury, so answer them before the forum opens.
   admin can do the same by promoting people. They then know the jury too, despite rule 11. A steward
   can also keep jurors disabled until they're late, and replace them. To stop this, disabling could
   only keep someone from writing and flagging, or members could be shown who has been disabled.
-- **Does "everyone" who reads the log include visitors?** Here it means every member. The log names
-  threads, and those are only for people who have signed in.
-- **What if fewer than three members are uninvolved?** Those who are take their seats, and the rest
-  are filled as soon as someone becomes free. Two matching votes still settle the case. If the whole
-  community has written in a thread, its case waits for a newcomer, and the post stays up.
-- **When has a juror failed to respond?** After two days, unless the stewards choose another time.
-- **Are stewards called to juries?** No. They can see how many jurors have voted, which a juror mustn't.
 - **How much may one member post?** There's no limit, and no post is deleted. A script can add 10 MB
   a second until the server's memory is full, and every 150 MB adds about a second to a search. The
   alternative is a daily limit, as there is for flags.
-- **How alike may two names be?** "B0" is allowed beside "Bo", and the all-Greek "Ενα" beside "Eva".
-  "Lan" is refused beside "Ian", since "lan" looks the same. Catching more would refuse more real
-  names. The alternative is to show something beside each name, such as the day that they joined.
 
 ## Rules that always hold
 
@@ -62,16 +52,23 @@ The first two let someone pick a jury, so answer them before the forum opens.
 13. Only its author can read a hidden post.
 
 ## Other rules
+- The log is for members, and not for visitors, since it names threads.
+- If fewer than three can serve, they take their seats, and the rest wait until someone becomes
+  free. Two matching votes still settle the case, and the post stays up meanwhile.
+- The time to vote is two days, until a steward chooses another.
+- Stewards and admins aren't called, since they can see how many jurors have voted.
 - Ties between members who have served equally are broken by lot.
 - A turn counts from the moment that someone is called, even if the other two settle the case first.
   It stops counting if they step aside or are replaced.
 - The duty chart goes on counting a member who is away, disabled or promoted, or it would show their
   turns.
 - A juror who is late can still vote until a steward replaces them.
-- A juror isn't replaced while there's nobody to take the seat. While anyone outside the thread who
-  was disabled or promoted during the case can't be called, there has to be someone whoever the
-  jurors, the flaggers and the absentees are. So a small community may need one more member for each
-  who left.
+- A juror isn't replaced while there's nobody to take the seat. One spare member is usually enough.
+- It can take more while someone outside the thread, who was disabled or promoted off the roster
+  during the case, is still out of its draw. There then has to be a spare whoever the flaggers, the
+  jurors and the absentees are. That takes one more spare for each flagger, juror (past or present)
+  or absent member who is also ruled out in plain view, as by having written in the thread or being
+  off the roster. So with five flaggers in the thread, disabling one outsider raises it to six.
 - A replaced juror isn't called again until they say that they're back. Otherwise people who have
   drifted away would always be first in line. Anyone can take such a break, and keeps their seats.
 - A juror who is disabled keeps their seat until they're late, and is then replaced as usual. One who
@@ -92,6 +89,7 @@ The first two let someone pick a jury, so answer them before the forum opens.
   i, or the usual Greek and Cyrillic twins of Latin letters. A name needs a visible character, and
   can't override the direction of its text. No word in it may mix Latin letters with another script,
   except Chinese, Japanese or Korean. An invitation holds its name until it's withdrawn.
+- So "B0" is allowed beside "Bo", and the all-Greek "Ενα" beside "Eva", but not "Lan" beside "Ian".
 - If members already shared a name, the later ones are shown as "Ann #2" and so on. An admin who is
   added by a new ADMIN_EMAIL is called "Admin 2" if "Admin" is taken.
 - A thread has 50 posts to a page. A juror's room has the first post and 50 around the flagged one,

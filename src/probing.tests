@@ -167,6 +167,31 @@ test "one spare member is enough if those who have left had written in the threa
   })
 }
 
+test "with five flaggers in the thread and an outsider disabled, it takes six spare members" {
+  play(() => {
+    (cast, admin) = (town_with_case_from_five_writers(), signed_in("admin"))
+    _ = joined("gone")
+    admin.send(Server.people.set_disabled(id_of(admin, "gone"), true))
+    wait(49h)
+    replacing = Server.steward.replace_juror(cast.insult.id, 1)
+    for number in 1..=6 {
+      expect refusal(admin, replacing).starts_with("Too few members are left")
+      _ = joined("spare-{number}")
+    }
+
+    expect refusal(admin, replacing) == ""
+  })
+}
+
+// Jo, Kim and Lu are the jury, and there's no spare member.
+fn town_with_case_from_five_writers() -> Town {
+  cast = town()
+  writers = [cast.bo, cast.fay, joined("gus"), joined("hal"), joined("ivy")]
+  for writer in writers { _ = reply(writer, cast.insult.thread_id, "That's unkind.") }
+  for writer in writers { writer.send(flag(cast.insult)) }
+  cast
+}
+
 test "the duty chart doesn't show who sat on a jury" {
   (secret, lever) = (each(Secret.all), each(Lever.all))
   play(() => {
