@@ -8,6 +8,9 @@ import ./names
 pub type UserName = Text
   where not it.is_blank() and it.char_count() <= 100, "Enter a name of up to 100 characters."
 
+// Someone who is `invited` is admitted when they accept, in the name of whoever invited them last.
+pub type Admission = awaited | invited(inviter_id: Text) | granted
+
 // A member is on the roster unless they're a steward, disabled, or yet to accept an invitation.
 // While they're away, they stay on it but aren't called.
 pub data Profile {
@@ -17,6 +20,7 @@ pub data Profile {
   last_left_roster_at: Moment? = none,
   last_steward_at: Moment? = none,  // This is set when a steward's role changes.
   may_share_name: Bool = true,      // Only those who joined before names had to differ may.
+  admission: Admission = :granted,  // Those who were here before admissions count as admitted.
 }
 
 pub data ProfileIndexes { name: store.Index<Text> }

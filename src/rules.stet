@@ -61,6 +61,28 @@ fn flags_and_cases_go_together(before: State, after: State, tx: Tx) -> Bool {
     })
 }
 
+// ## Admission
+
+fn only_admitted_are_called(before: State, after: State) -> Bool {
+  after.seats.all_changes(before.seats, ((_, juror_id), old_seat, _) => {
+    old_seat is not none or after.profiles.get(juror_id)?.admission is some(:granted)
+  })
+}
+
+fn only_stewards_admit(before: State, after: State, tx: Tx) -> Bool {
+  after.profiles.all_changes(before.profiles, (id, old_profile, new_profile) => {
+    profile = new_profile else return true
+    if old_profile?.admission == profile.admission { return true }
+    match (old_profile?.admission, profile.admission) {
+      (previous, :awaited) => previous is none
+      (_, :invited(inviter_id)) => is_by_steward(tx) and inviter_id == tx.user_id
+      (some(:awaited), :granted) => is_by_steward(tx) and id != tx.user_id
+      (some(:invited(_)), :granted) => id == tx.user_id
+      (_, :granted) => false
+    }
+  })
+}
+
 // ## Impartiality
 // Someone could come to be both involved and a juror in either order, so each order has a rule.
 

@@ -26,8 +26,9 @@ import ./names
 import ./notices
 import ./roles { Role }
 import ./rows {
-  Body, Case, CaseIndexes, Flag, FlagIndexes, Note, Outcome, Post, PostAndMember, PostIndexes,
-  Profile, ProfileIndexes, Seat, SeatIndexes, SeatStatus, Thread, ThreadIndexes, Title, UserName,
+  Admission, Body, Case, CaseIndexes, Flag, FlagIndexes, Note, Outcome, Post, PostAndMember,
+  PostIndexes, Profile, ProfileIndexes, Seat, SeatIndexes, SeatStatus, Thread, ThreadIndexes, Title,
+  UserName,
 }
 
 // Only this module's parts can touch a table that isn't `pub`. That hides its keys and indexes as
@@ -121,6 +122,18 @@ pub State is saved_state.Stored {
     kept_draw =
       tx.keeps_rule("nobody who is involved is called", only_uninvolved_are_called(before, after))
     proved require kept_draw
+
+    kept_door = tx.keeps_rule(
+      "nobody is called before they've been admitted",
+      only_admitted_are_called(before, after),
+    )
+    proved require kept_door
+
+    kept_admissions = tx.keeps_rule(
+      "only a steward admits someone, in person or by an invitation",
+      only_stewards_admit(before, after, tx),
+    )
+    proved require kept_admissions
 
     kept_desk = tx.keeps_rule(
       "nobody is called to a case that was on their desk",

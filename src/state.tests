@@ -22,6 +22,10 @@ fn open_case() -> State {
   db
 }
 
+fn newcomer(admission: Admission, name: UserName = "Wes") -> Profile {
+  Profile { name, is_on_roster: false, admission }
+}
+
 fn post_by(author_id: Str, thread_id: Str = "thread") -> Post {
   Post { thread_id, number: 1, author_id, body: "Hello", written_at: opening }
 }
@@ -89,9 +93,9 @@ test "nobody writes or flags in someone else's name" {
 }
 
 test "nobody takes a name that reads as another's" {
-  id = each("una", "newcomer")
-  expect is_allowed(id, db => db.profiles.put(id, Profile { name: "Anne", is_on_roster: false }))
-  expect not is_allowed(id, db => db.profiles.put(id, Profile { name: "ANN", is_on_roster: false }))
+  (id, admission) = each(("una", Admission.granted), ("newcomer", Admission.awaited))
+  expect is_allowed(id, db => db.profiles.put(id, newcomer(admission, name: "Anne")))
+  expect not is_allowed(id, db => db.profiles.put(id, newcomer(admission, name: "ANN")))
 }
 
 test "members who already shared a name can carry on, and are told apart" {
@@ -142,6 +146,27 @@ test "no post, flag, case or seat is deleted" {
   expect not is_allowed(user_id, db => db.seats.remove(("p", "kim")))
 }
 
+test "nobody is called before they've been admitted" {
+  var before = open_case()
+  before.profiles.put("wes", newcomer(each(Admission.awaited, Admission.invited("steward"))))
+  expect not is_allowed("steward", before: before, db => set_seat(edit db, "wes", :waiting))
+}
+
+test "nobody admits or invites themselves, and no other member does it for them" {
+  var before = open_case()
+  before.profiles.put("wes", newcomer(:awaited))
+  user_id = each("wes", "ann")
+  changed = newcomer(each(Admission.granted, Admission.invited(user_id)))
+  expect not is_allowed(user_id, before: before, db => db.profiles.put("wes", changed))
+}
+
+test "nobody starts out admitted, or is invited in another steward's name" {
+  expect is_allowed("wes", db => db.profiles.put("wes", newcomer(:awaited)))
+  expect not is_allowed(each("wes", "steward"), db => db.profiles.put("wes", newcomer(:granted)))
+  expect is_allowed("steward", db => db.profiles.put("wes", newcomer(:invited("steward"))))
+  expect not is_allowed("steward", db => db.profiles.put("wes", newcomer(:invited("ann"))))
+}
+
 test "the author, a flagger and a writer in the thread aren't called" {
   expect is_allowed("steward", db => set_seat(edit db, "una", :waiting))
   involved = each("ann", "bo", "fay")
@@ -184,8 +209,10 @@ test "a seat that's given up isn't left empty while someone could take it" {
 
 test "someone who becomes available is given an empty seat" {
   profile = Profile { name: "Wes", is_on_roster: true }
+  var before = open_case()
+  before.profiles.put("wes", Profile { ..profile, is_away: true })
   is_seated = each(true, false)
-  expect is_seated == is_allowed("wes", db => {
+  expect is_seated == is_allowed("wes", before: before, db => {
     db.profiles.put("wes", profile)
     if is_seated { set_seat(edit db, "wes", :waiting) }
   })
