@@ -3,7 +3,7 @@ import server/scenarios { TestClient, anonymous }
 import server/two_worlds
 import ./account { joined, signed_in }
 import ./main { play }
-import ./people { invited }
+import ./people { admitted, invited }
 import ./town { flag, start_thread }
 import ./jury
 import ./posts
@@ -42,13 +42,13 @@ test "only stewards can tell what a member's email address is" with scenarios {
 // List what a lower role may use after `except`, so that a route that's added later is refused too.
 const only_for_admins = """
   /_calls/people/* except /_calls/people/list /_calls/people/invite /_calls/people/withdraw
-  /_calls/people/set_disabled
+  /_calls/people/set_disabled /_calls/people/admit
   """
 
 // This is called for each of two users, on one server. If the test can't make an export work, it
 // prints a line to add here, and a release waits for that.
 fn set_up_users(name: Str) -> Customer {
-  (user, signed_out, admin) = (joined(name), joined("old-{name}"), signed_in("admin"))
+  (user, signed_out, admin) = (admitted(name), joined("old-{name}"), signed_in("admin"))
   signed_out.send(Server.jury.set_away(true))
   expect signed_out.post("/_calls/sign_out", "").status() == 204
   ((clerk, _), (leaver, leaver_id)) =
@@ -68,7 +68,7 @@ fn set_up_users(name: Str) -> Customer {
 // Seats the user on a full jury. Its members then go away, so that the other user's jury is
 // separate.
 fn give_jury_duty(name: Str, user: TestClient, author: TestClient, flagger: TestClient) {
-  jurors = [copy user, joined("second-{name}"), joined("third-{name}")]
+  jurors = [copy user, admitted("second-{name}"), admitted("third-{name}")]
   flagger.send(flag(start_thread(author, "Offer"), note: "Only for {name} to read"))
   for juror in jurors { juror.send(Server.jury.set_away(true)) }
 }

@@ -1,9 +1,14 @@
 // Nobody is called until a steward has admitted them.
-import server/scenarios
-import ./account { joined, signed_in }
+import tasks
+import test_tabs { css }
+import server/scenarios { anonymous, checkpoint, wait }
+import ./account { joined, mailed_code, signed_in }
 import ./main { play }
-import ./people { invited }
-import ./town { flag, is_juror, start_thread }
+import ./people { admitted, id_of, invited }
+import ./reset
+import ./steward
+import ./town { flag, is_juror, refusal, reply, start_thread, town }
+import ./jury
 
 with scenarios
 
@@ -21,5 +26,121 @@ test "an author's spare accounts aren't called, though they've served least" {
     spares[0].send(flag(post))
     expect spares.count(spare => is_juror(spare, post)) == 0
     expect others.count(member => is_juror(member, post)) == 3
+  })
+}
+
+test "a seat stays empty until an admission, which fills it at once" {
+  play(() => {
+    (sam, ann, fay, jo) =
+      (invited("sam", :steward).0, admitted("ann"), admitted("fay"), admitted("jo"))
+    (_, lu, kim_id) = (joined("kim"), joined("lu"), id_of(sam, "kim"))
+    post = start_thread(ann, "Offer")
+    fay.send(flag(post))
+    for is_disabled in [true, false] { sam.send(Server.people.set_disabled(kim_id, is_disabled)) }
+    kim = signed_in("kim")
+    expect is_juror(jo, post) and not is_juror(kim, post)
+
+    wait(24h)
+    admitted_at = Clock.now().ms()  // A change is timed in whole milliseconds.
+    sam.send(Server.people.admit(kim_id))
+    time_to_vote = Duration.from_ms(kim.send(Server.jury.my_duty())[0].due_at.ms() - admitted_at)
+    expect 48h <= time_to_vote < 48h + 1s
+    expect sam.send(Server.steward.desk()).cases[0].seats.size == 2
+
+    since = checkpoint()
+    sam.send(Server.people.invite("mo", "mo@example.com", :member))
+    expect refusal(sam, Server.people.admit(id_of(sam, "mo")))
+      == "They'll be admitted when they accept their invitation."
+    expect sam.send(Server.steward.desk()).cases[0].seats.size == 2
+    anonymous().send(Server.reset.set_password(mailed_code("mo", since), "a-password"))
+    expect is_juror(signed_in("mo"), post) and not is_juror(lu, post)
+  })
+}
+
+test "a new password, a break or a spell as a steward admits nobody" {
+  play(() => {
+    (pat, admin, since) = (joined("pat"), signed_in("admin"), checkpoint())
+    for is_away in [true, false] { pat.send(Server.jury.set_away(is_away)) }
+    admin.send(Server.people.set_role(id_of(admin, "pat"), :steward))
+    admin.send(Server.people.set_role(id_of(admin, "pat"), :member))
+    anonymous().send(Server.reset.send_link("pat@example.com"))
+    anonymous().send(Server.reset.set_password(mailed_code("pat", since), "a-password"))
+    expect admin.send(Server.people.invite("pat", "pat@example.com", :member)) fails _
+
+    wait(1s)
+    post = start_thread(admitted("ann"), "Offer")
+    admin.send(flag(post))
+    expect not is_juror(signed_in("pat"), post)
+  })
+}
+
+test "only someone who may change an account admits its owner" {
+  play(() => {
+    (jo, pat, sam, admin) =
+      (admitted("jo"), joined("pat"), invited("sam", :steward).0, signed_in("admin"))
+    admitting = Server.people.admit(id_of(admin, "pat"))
+    for member in [jo, pat] {
+      expect member.send(admitting) fails e and e.kind is :forbidden
+    }
+
+    admin.send(Server.people.set_role(id_of(admin, "pat"), :steward))
+    for steward in [sam, pat] {
+      expect steward.send(admitting) fails e and e.kind is :forbidden
+    }
+
+    expect admin.send(Server.people.admit(id_of(admin, "admin"))) fails e and e.kind is :forbidden
+    expect admin.send(Server.people.admit("nobody")) fails e and e.kind is :not_found
+  })
+}
+
+test "disabling people who were never admitted doesn't hold up a replacement" {
+  play(() => {
+    sam = invited("sam", :steward).0
+    writers = ["ann", "bo", "cy", "di", "ed"].map(name => admitted(name))
+    others = ["jo", "kim", "lu", "mo"].map(name => admitted(name))
+    thread_id = start_thread(writers[0], "Bike racks").thread_id
+    for writer in writers[1..] { _ = reply(writer, thread_id, "Yes, please.") }
+    (spam, _) = (reply(joined("spammer"), thread_id, "Buy my pills."), joined("lurker"))
+    for writer in writers { writer.send(flag(spam)) }
+    expect others.count(member => is_juror(member, spam)) == 3
+    ninth = others.first_where(member => not is_juror(member, spam)) else panic("three are jurors")
+
+    for name in ["spammer", "lurker"] {
+      sam.send(Server.people.set_disabled(id_of(sam, name), true))
+    }
+
+    wait(48h)
+    sam.send(Server.steward.replace_juror(spam.id, 1))
+    expect is_juror(ninth, spam)
+  })
+}
+
+test "when two people are admitted at once, one of them gets the last seat" {
+  play(() => {
+    (cast, admin, sam) = (town(), signed_in("admin"), invited("sam", :steward).0)
+    cast.lu.send(Server.jury.set_away(true))
+    cast.fay.send(flag(cast.insult))
+    newcomers = [joined("pat"), joined("quin")]
+    racers = [(sam, id_of(sam, "pat")), (admin, id_of(admin, "quin"))]
+    simulate(only: [], () => {
+      _ = tasks.map_index(2, i => racers[i].0.post_call(Server.people.admit(racers[i].1)))
+      expect newcomers.count(member => is_juror(member, cast.insult)) == 1
+    })
+  })
+}
+
+// ## Through the page
+
+test "a steward admits someone on the People screen" with test_tabs {
+  play(() => {
+    (pat, sam) = (joined("pat"), invited("sam", :steward).0.open_tab("/people"))
+    expect sam.texts(css("tbody .status")) == ["Active", "Awaits admission", "Active"]
+    sam.click("Admit pat@example.com")
+    sam.click("Cancel")
+    expect not pat.send(Server.account.me()).is_on_roster
+    sam.click("Admit pat@example.com")
+    sam.click("Admit them")
+    expect sam.texts(css("tbody .status")) == ["Active", "Active", "Active"]
+    expect pat.send(Server.account.me()).is_on_roster
   })
 }

@@ -1,8 +1,8 @@
 import server/scenarios { wait }
-import ./account { joined, signed_in }
+import ./account { signed_in }
 import ./jury
 import ./main { play }
-import ./people { id_of, invited }
+import ./people { admitted, id_of, invited }
 import ./steward
 import ./town { flag, is_juror, start_thread, town, town_with_case, vote }
 
@@ -20,8 +20,8 @@ test "the jury leaves out the author, the flagger, the thread's writers and the 
 
 test "duty goes round, so that nobody is ever two turns ahead" {
   play(() => {
-    (ann, fay) = (joined("ann"), joined("fay"))
-    pool = ["jo", "kim", "lu", "mo", "nat"].map(name => joined(name))
+    (ann, fay) = (admitted("ann"), admitted("fay"))
+    pool = ["jo", "kim", "lu", "mo", "nat"].map(name => admitted(name))
     for number in 1..=5 {
       fay.send(flag(start_thread(ann, "Offer {number}")))
       turns = pool.map(member => Int(member.send(Server.jury.my_duty()).size)).sorted()
@@ -30,26 +30,26 @@ test "duty goes round, so that nobody is ever two turns ahead" {
   })
 }
 
-test "a seat stays empty until someone uninvolved joins, or accepts an invitation" {
+test "a seat stays empty until someone uninvolved is admitted, or accepts an invitation" {
   play(() => {
-    (ann, fay) = (joined("ann"), joined("fay"))
+    (ann, fay) = (admitted("ann"), admitted("fay"))
     signed_in("admin").send(Server.people.invite("Never came", "never@example.com", :member))
     offer = start_thread(ann, "Offer")
     fay.send(flag(offer))
     expect not is_juror(ann, offer) and not is_juror(fay, offer)
-    expect is_juror(joined("jo"), offer)
+    expect is_juror(admitted("jo"), offer)
     expect is_juror(invited("kim").0, offer)
     expect not is_juror(invited("sam", :steward).0, offer)
-    expect is_juror(joined("lu"), offer)
-    expect not is_juror(joined("mo"), offer)
+    expect is_juror(admitted("lu"), offer)
+    expect not is_juror(admitted("mo"), offer)
   })
 }
 
 test "disabling or promoting a juror neither unseats them nor shows that they're one" {
   (juror_or_spare, has_second_spare) = (each("jo", "una"), each(true, false))
   play(() => {
-    (cast, una, admin) = (town_with_case(), joined("una"), signed_in("admin"))
-    if has_second_spare { _ = joined("vic") }
+    (cast, una, admin) = (town_with_case(), admitted("una"), signed_in("admin"))
+    if has_second_spare { _ = admitted("vic") }
     id = id_of(admin, juror_or_spare)
     var desk = admin.send(Server.steward.desk())
     admin.send(each(Server.people.set_disabled(id, true), Server.people.set_role(id, :steward)))

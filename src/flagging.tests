@@ -1,8 +1,8 @@
 import tasks
 import test_tabs { css }
 import server/scenarios { becomes_true, wait }
-import ./account { joined }
 import ./main { play }
+import ./people { admitted }
 import ./posts
 import ./town { flag, is_juror, refusal, reply, start_thread, town, town_with_case }
 
@@ -20,7 +20,7 @@ test "a flag is refused in words that say why" {
 
 test "a member can flag five posts in 24 hours" {
   play(() => {
-    (ann, fay) = (joined("ann"), joined("fay"))
+    (ann, fay) = (admitted("ann"), admitted("fay"))
     for number in 1..=5 { fay.send(flag(start_thread(ann, "Offer {number}"))) }
     sixth = flag(start_thread(ann, "Offer 6"))
     wait(23h)
@@ -32,7 +32,7 @@ test "a member can flag five posts in 24 hours" {
 
 test "a juror who flags the post gives their seat to someone else" {
   play(() => {
-    (cast, una) = (town_with_case(), joined("una"))
+    (cast, una) = (town_with_case(), admitted("una"))
     expect not is_juror(una, cast.insult)
     cast.jo.send(flag(cast.insult))
     expect not is_juror(cast.jo, cast.insult) and is_juror(una, cast.insult)
@@ -42,7 +42,7 @@ test "a juror who flags the post gives their seat to someone else" {
 test "three people flag a post at once, and it gets one jury with none of them on it" {
   play(() => {
     cast = town()
-    flaggers = [copy cast.fay, joined("gus"), joined("hal")]
+    flaggers = [copy cast.fay, admitted("gus"), admitted("hal")]
     simulate(only: [], () => {
       replies = tasks.map_index(3, i => flaggers[i].post_call(flag(cast.insult)))
       expect replies.all(it => it.status() == 200)

@@ -1,8 +1,8 @@
 // A juror's screens.
 import test_tabs { BrowserTab, css }
 import server/scenarios { becomes_true, wait }
-import ./account { joined }
 import ./main { play }
+import ./people { admitted }
 import ./town { as_seen_by, flag, is_juror, reply, start_thread, town, town_with_case, vote }
 
 with scenarios, test_tabs
@@ -111,7 +111,7 @@ test "the chart counts the settled turns of every member" {
     cast.lu.send(Server.jury.step_aside(cast.insult.id))
     cast.settle(:keep)
     cast.bo.send(Server.jury.set_away(true))
-    _ = joined("una")
+    _ = admitted("una")
     cast.fay.send(flag(start_thread(cast.ann, "Offer")))
 
     // Jo and Kim have served. Ann, Fay, Lu and Una haven't, and nor has Bo, who is away.

@@ -1,7 +1,8 @@
 import server/scenarios { Checkpoint, checkpoint, last_as_reply, wait }
 import ../share/terms { Verdict }
-import ./account { joined, signed_in }
+import ./account { signed_in }
 import ./main { play }
+import ./people { admitted }
 import ./steward
 import ./town { flag, town, town_with_case }
 
@@ -46,7 +47,7 @@ test "the author and the flagger are told of the outcome" {
 
 test "a replaced juror is told, and so is the newcomer" {
   play(() => {
-    (cast, _) = (town_with_case(), joined("una"))
+    (cast, _) = (town_with_case(), admitted("una"))
     wait(49h)
     since = checkpoint()
     signed_in("admin").send(Server.steward.replace_juror(cast.insult.id, 1))

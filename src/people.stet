@@ -4,6 +4,7 @@
 //
 // Nothing here sets a password or an address, since whoever can do that can sign in as anyone, and
 // read what's private to them. People choose their own passwords, by a link that's mailed to them.
+import calls
 import fields
 import server/backend { After, Staff, Tx }
 import server/members
@@ -23,7 +24,7 @@ pub fn add_first_admin() {
     database,
     Role.admin.rank(),
     (draft, admin) => {
-      draft.state.add_profile(edit draft.tx, admin.id, free_admin_name(draft.state))
+      draft.state.add_profile(admin.id, free_admin_name(draft.state), :awaited)
     },
   )
 }
@@ -45,6 +46,7 @@ pub data Person {
   role: Role,
   is_invited: Bool,
   is_disabled: Bool,
+  awaits_admission: Bool,
   may_change: Bool,
 }
 
@@ -58,9 +60,23 @@ export query list(staff: Staff) -> List<Person> {
     role: roles.with_rank(member.role),
     is_invited: member.invited,
     is_disabled: member.disabled,
-    may_change: member.role < staff.role
-      or (member.role == staff.role and staff.role >= Role.admin.rank() and member.id != staff.id),
+    awaits_admission: database.state().awaits_admission(member),
+    may_change: may_change(staff, member),
   })
+}
+
+fn may_change(staff: Staff, member: members.Member) -> Bool {
+  member.role < staff.role
+    or (member.role == staff.role and staff.role >= Role.admin.rank() and member.id != staff.id)
+}
+
+// Lets someone who has joined be called to juries. This can't be undone.
+export mutation admit(staff: Staff, edit db: State, edit tx: Tx, id: Text) {
+  if tx.members.get(id) is some(member) and not may_change(staff, member) {
+    fail calls.forbidden("You aren't allowed to do that.")
+  }
+
+  db.admit(edit tx, id)
 }
 
 // Adds a member, and mails them a link. Until they've used it, inviting them again sends a new one.
@@ -78,7 +94,8 @@ Invitation is backend.Change {
     if @role is not :member { roles.check_at_least(staff.role, :admin) }
     member = password_reset.invite(edit tx, @email, members.as_staff(staff), database)
     members.set_role(edit tx, member.id, @role.rank(), members.as_staff(staff), database)
-    db.add_profile(edit tx, member.id, @name)
+    db.profiles.remove(member.id)  // They may have been invited before.
+    db.add_profile(member.id, @name, :invited(tx.user_id))
   }
 }
 

@@ -14,6 +14,13 @@ pub fn invited(name: Str, role: Role = :member) -> (TestClient, Text) {
   (signed_in(name), id_of(admin, name))
 }
 
+// Returns someone who has joined, and whom the admin has then admitted.
+pub fn admitted(name: Str) -> TestClient {
+  (member, admin) = (joined(name), signed_in("admin"))
+  admin.send(Server.people.admit(id_of(admin, name)))
+  member
+}
+
 pub fn id_of(staff: TestClient, name: Str) -> Text {
   everyone = staff.send(Server.people.list())
   copy (everyone.first_where(it => it.email == "{name}@example.com") else panic("not listed")).id
@@ -63,10 +70,11 @@ test "an admin can disable another, even the first, but not themselves" with sce
   })
 }
 
-test "members are on the roster however they joined, and stewards aren't" with scenarios {
+test "members are on the roster however they were admitted, and stewards aren't" with scenarios {
   play(() => {
     (admin, (bo, bo_id)) = (signed_in("admin"), invited("bo"))
-    expect joined("ann").send(Server.account.me()).is_on_roster
+    expect admitted("ann").send(Server.account.me()).is_on_roster
+    expect not joined("cy").send(Server.account.me()).is_on_roster
     expect bo.send(Server.account.me()).is_on_roster
     expect not admin.send(Server.account.me()).is_on_roster
     admin.send(Server.people.set_role(bo_id, :steward))

@@ -2,10 +2,10 @@
 // does that with several juries and flaggers, and expects the same answers from them all.
 import calls { ExportCall }
 import server/scenarios { TestClient, wait }
-import ./account { joined, signed_in }
+import ./account { signed_in }
 import ./jury
 import ./main { play }
-import ./people { id_of }
+import ./people { admitted, id_of }
 import ./steward
 import ./town { Town, flag, refusal, reply, town, vote }
 
@@ -18,7 +18,7 @@ type Secret = first_jury | other_jury | flagged_by_a_writer
 
 // Returns the cast and the three jurors.
 fn town_with(secret: Secret) -> (Town, List<TestClient>) {
-  (cast, una, vic) = (town(), joined("una"), joined("vic"))
+  (cast, una, vic) = (town(), admitted("una"), admitted("vic"))
   in_line = match secret {
     :first_jury => [cast.jo, cast.kim, cast.lu, una, vic, cast.fay]
     :other_jury | :flagged_by_a_writer => [una, vic, cast.fay, cast.kim, cast.lu, cast.jo]
@@ -145,7 +145,7 @@ test "the desk doesn't pick out who is away, as a juror replaced in another case
 
 test "one spare member is enough if nobody who has left since the case opened is still out" {
   play(() => {
-    (cast, admin, _) = (town(), signed_in("admin"), joined("gone"))
+    (cast, admin, _) = (town(), signed_in("admin"), admitted("gone"))
     admin.send(Server.people.set_disabled(id_of(admin, "gone"), true))
     wait(1s)
     cast.bo.send(flag(cast.insult))
@@ -170,13 +170,13 @@ test "one spare member is enough if those who have left had written in the threa
 test "with five flaggers in the thread and an outsider disabled, it takes six spare members" {
   play(() => {
     (cast, admin) = (town_with_case_from_five_writers(), signed_in("admin"))
-    _ = joined("gone")
+    _ = admitted("gone")
     admin.send(Server.people.set_disabled(id_of(admin, "gone"), true))
     wait(49h)
     replacing = Server.steward.replace_juror(cast.insult.id, 1)
     for number in 1..=6 {
       expect refusal(admin, replacing).starts_with("Too few members are left")
-      _ = joined("spare-{number}")
+      _ = admitted("spare-{number}")
     }
 
     expect refusal(admin, replacing) == ""
@@ -186,7 +186,7 @@ test "with five flaggers in the thread and an outsider disabled, it takes six sp
 // Jo, Kim and Lu are the jury, and there's no spare member.
 fn town_with_case_from_five_writers() -> Town {
   cast = town()
-  writers = [cast.bo, cast.fay, joined("gus"), joined("hal"), joined("ivy")]
+  writers = [cast.bo, cast.fay, admitted("gus"), admitted("hal"), admitted("ivy")]
   for writer in writers { _ = reply(writer, cast.insult.thread_id, "That's unkind.") }
   for writer in writers { writer.send(flag(cast.insult)) }
   cast

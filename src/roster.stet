@@ -8,18 +8,38 @@ pub fn State.name_of(self, member_id: Str) -> Text {
   names.numbered(profile.name, oldest_first.find(member_id) else 0)
 }
 
-pub fn State.add_profile(edit self, edit tx: Tx, member_id: Str, name: UserName) {
+pub fn State.add_profile(edit self, member_id: Str, name: UserName, admission: Admission) {
   if not names.is_readable(name) {
     unreadable =
       error.bad_request("Enter a name without hidden characters, or words that mix alphabets.")
     fail error.with_field(unreadable, "name")
   }
 
-  // Counting afterward lets someone who is invited again keep their name.
-  @profiles.put(member_id, Profile { name, is_on_roster: false, may_share_name: false })
+  profile = Profile { name, is_on_roster: false, may_share_name: false, admission }
+  @profiles.insert(member_id, profile)
   if @members_named(name) > 1 {
     taken = error.bad_request("Someone already has that name, or one that reads the same.")
     fail error.with_field(taken, "name")
+  }
+}
+
+// Admitting someone a second time does nothing.
+pub fn State.admit(edit self, edit tx: Tx, member_id: Str) {
+  profile = @profiles.get(member_id) else fail calls.not_found("There's no such person.")
+  if member_id == tx.user_id { fail calls.forbidden("You can't admit yourself.") }
+  if profile.admission is :invited(_) {
+    fail calls.forbidden("They'll be admitted when they accept their invitation.")
+  }
+
+  if profile.admission is :granted { return }
+  @profiles.put(member_id, Profile { ..profile, admission: :granted })
+  @follow_account(edit tx, member_id)
+}
+
+// Call this when someone has chosen a password, which is how an invitation is accepted.
+pub fn State.accept_any_invitation(edit self, edit tx: Tx, member_id: Str) {
+  if @profiles.get(member_id) is some(profile) and profile.admission is :invited(_) {
+    @profiles.put(member_id, Profile { ..profile, admission: :granted })
   }
 
   @follow_account(edit tx, member_id)
@@ -32,16 +52,24 @@ pub fn State.add_profile(edit self, edit tx: Tx, member_id: Str, name: UserName)
 pub fn State.follow_account(edit self, edit tx: Tx, member_id: Str) {
   claim @has_drawn_least_served(old self)
 
-  is_on_roster = tx.members.get(member_id) is some(account)
-    and account.role < Role.steward.rank()
-    and not account.invited
-    and not account.disabled
+  is_on_roster = @profiles.get(member_id)?.admission is some(:granted)
+    and tx.members.get(member_id) is some(account)
+    and could_serve(account)
   _ = @profiles.update(member_id, profile => {
     if profile.is_on_roster and not is_on_roster { profile.last_left_roster_at = tx.now }
     profile.is_on_roster = is_on_roster
   })
 
   if is_on_roster { @offer_empty_seats(edit tx) }
+}
+
+fn could_serve(account: members.Member) -> Bool {
+  account.role < Role.steward.rank() and not account.invited and not account.disabled
+}
+
+// Whether an admission is all that keeps someone off the roster.
+pub fn State.awaits_admission(self, account: members.Member) -> Bool {
+  @profiles.get(account.id)?.admission is some(:awaited) and could_serve(account)
 }
 
 // Call this before changing someone's role. A steward has seen how the open cases stand, and so

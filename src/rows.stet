@@ -11,8 +11,8 @@ pub type UserName = Text
 // Someone who is `invited` is admitted when they accept, in the name of whoever invited them last.
 pub type Admission = awaited | invited(inviter_id: Text) | granted
 
-// A member is on the roster unless they're a steward, disabled, or yet to accept an invitation.
-// While they're away, they stay on it but aren't called.
+// Someone who has been admitted is on the roster, unless they're a steward or disabled. While
+// they're away, they stay on it but aren't called.
 pub data Profile {
   name: UserName,
   is_on_roster: Bool,
@@ -21,7 +21,7 @@ pub data Profile {
   last_steward_at: Moment? = none,  // This is set when a steward's role changes.
   may_share_name: Bool = true,      // Only those who joined before names had to differ may.
   admission: Admission = :granted,  // Those who were here before admissions count as admitted.
-}
+} where admission is :granted or not is_on_roster
 
 pub data ProfileIndexes { name: store.Index<Text> }
 

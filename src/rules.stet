@@ -83,6 +83,15 @@ fn only_stewards_admit(before: State, after: State, tx: Tx) -> Bool {
   })
 }
 
+// An invitation from before admissions counts as one, until it's withdrawn or sent again.
+fn admissions_are_final(before: State, after: State, tx: Tx) -> Bool {
+  after.profiles.all_changes(before.profiles, (id, old_profile, new_profile) => {
+    old_profile?.admission is not some(:granted)
+      or new_profile?.admission is some(:granted)
+      or (old_profile?.is_on_roster == false and tx.members.get(id)?.invited != false)
+  })
+}
+
 // ## Impartiality
 // Someone could come to be both involved and a juror in either order, so each order has a rule.
 

@@ -2,9 +2,10 @@
 // that the server has, and the test fails if any reply differs.
 import server/scenarios { Reply, TestClient, anonymous, checkpoint, wait }
 import server/two_worlds
-import ./account { joined, mailed_code, signed_in }
+import ./account { mailed_code, signed_in }
 import ./jury
 import ./main { play }
+import ./people { admitted }
 import ./reset
 import ./steward
 import ./town { Town, flag, reply, start_thread, town, town_with_case, vote }
@@ -41,7 +42,7 @@ test "nobody can tell who sat on a jury, even once it's in the log" {
   set_time_limit(5m)
   is_settled = each(false, true)
   two_worlds.run(play, worlds => {
-    (cast, una) = (town(), joined("una"))
+    (cast, una) = (town(), admitted("una"))
     _ = worlds.secretly_either(
       owner: una,
       outsiders: [cast.ann, cast.jo, signed_in("admin")],
@@ -57,7 +58,7 @@ test "nobody can tell who sat on a jury, even once it's in the log" {
 test "setting a password doesn't tell who is on a jury" {
   set_time_limit(5m)
   two_worlds.run(play, worlds => {
-    (cast, una, visitor, since) = (town(), joined("una"), anonymous(), checkpoint())
+    (cast, una, visitor, since) = (town(), admitted("una"), anonymous(), checkpoint())
     visitor.send(Server.reset.send_link("ann@example.com"))
     code = mailed_code("ann", since)
     _ = worlds.secretly_either(
@@ -169,7 +170,7 @@ fn town_with_former_jurors() -> (Town, TestClient, TestClient) {
   cast = town()
   for member in [cast.jo, cast.kim, cast.lu] { member.send(Server.jury.set_away(true)) }
   cast.fay.send(flag(cast.insult))
-  (rex, sid) = (joined("rex"), joined("sid"))
+  (rex, sid) = (admitted("rex"), admitted("sid"))
   for member in [cast.jo, cast.kim, cast.lu] { member.send(Server.jury.set_away(false)) }
   wait(49h)
   signed_in("admin").send(Server.steward.replace_juror(cast.insult.id, 1))
@@ -192,7 +193,7 @@ test "a former juror can't tell whether anyone has voted" {
 test "nobody can tell which juror stepped aside" {
   set_time_limit(5m)
   two_worlds.run(play, worlds => {
-    (cast, una) = (town(), joined("una"))
+    (cast, una) = (town(), admitted("una"))
     _ = worlds.secretly_either(
       owner: una,
       outsiders: [cast.ann, cast.jo, signed_in("admin")],
@@ -205,7 +206,7 @@ test "nobody can tell which juror stepped aside" {
 test "nobody can tell which juror was replaced" {
   set_time_limit(5m)
   two_worlds.run(play, worlds => {
-    (cast, una) = (town(), joined("una"))
+    (cast, una) = (town(), admitted("una"))
     _ = worlds.secretly_either(
       owner: una,
       outsiders: [cast.ann, cast.jo, signed_in("admin")],
@@ -219,7 +220,7 @@ test "nobody can tell which juror was replaced" {
 test "nobody can tell that a member is away" {
   set_time_limit(5m)
   two_worlds.run(play, worlds => {
-    (cast, _, _) = (town_with_case(), joined("una"), joined("vic"))
+    (cast, _, _) = (town_with_case(), admitted("una"), admitted("vic"))
     cast.settle(:hide)
     _ = worlds.secretly(
       owner: cast.lu,

@@ -135,6 +135,9 @@ pub State is saved_state.Stored {
     )
     proved require kept_admissions
 
+    // This one is only guarded, since a proof doesn't know who has yet to accept an invitation.
+    tx.guard_rule("an admission isn't undone", admissions_are_final(before, after, tx))
+
     kept_desk = tx.keeps_rule(
       "nobody is called to a case that was on their desk",
       former_stewards_are_not_called(before, after, tx),

@@ -133,9 +133,11 @@ test "a thread keeps its title and its first post" {
 
 test "a name that's on a post is neither changed nor freed" {
   (id, has_posted) = each(("bo", true), ("una", false))
-  renamed = Profile { name: "Zed", is_on_roster: true }
-  expect is_allowed("steward", db => db.profiles.put(id, renamed)) != has_posted
-  expect is_allowed("steward", db => db.profiles.remove(id)) != has_posted
+  var before = open_case()
+  before.profiles.put(id, newcomer(:awaited, name: id))
+  renamed = newcomer(:awaited, name: "Zed")
+  expect is_allowed("steward", before: before, db => db.profiles.put(id, renamed)) != has_posted
+  expect is_allowed("steward", before: before, db => db.profiles.remove(id)) != has_posted
 }
 
 test "no post, flag, case or seat is deleted" {
@@ -165,6 +167,11 @@ test "nobody starts out admitted, or is invited in another steward's name" {
   expect not is_allowed(each("wes", "steward"), db => db.profiles.put("wes", newcomer(:granted)))
   expect is_allowed("steward", db => db.profiles.put("wes", newcomer(:invited("steward"))))
   expect not is_allowed("steward", db => db.profiles.put("wes", newcomer(:invited("ann"))))
+}
+
+test "an admission isn't undone" {
+  undone = newcomer(each(Admission.awaited, Admission.invited("steward")), name: "una")
+  expect not is_allowed("steward", db => db.profiles.put("una", undone))
 }
 
 test "the author, a flagger and a writer in the thread aren't called" {

@@ -2,9 +2,9 @@ import calls { ExportCall }
 import tasks
 import test_tabs { css }
 import server/scenarios { kill, start, wait }
-import ./account { joined, signed_in }
+import ./account { signed_in }
 import ./main { play }
-import ./people { invited }
+import ./people { admitted, invited }
 import ./town { Town, as_seen_by, flag, is_juror, refusal, start_thread, town_with_case, vote }
 
 with scenarios
@@ -22,7 +22,7 @@ const seat_is_gone = "A steward has given your seat to someone else, so your vot
 
 test "a late juror is replaced, and it's the newcomer's vote that counts, even after a restart" {
   play(() => {
-    (cast, una, (sam, _)) = (town_with_case(), joined("una"), invited("sam", :steward))
+    (cast, una, (sam, _)) = (town_with_case(), admitted("una"), invited("sam", :steward))
     replacing = split_jury(cast)
     wait(47h)
     expect refusal(sam, replacing) == "That juror still has time to vote."
@@ -59,7 +59,7 @@ test "a juror keeps their seat if they've voted, or if nobody could take it" {
 
 test "a member can't use the desk" {
   play(() => {
-    (cast, _) = (town_with_case(), joined("una"))
+    (cast, _) = (town_with_case(), admitted("una"))
     replacing = split_jury(cast)
     wait(49h)
     expect cast.ann.send(replacing) fails e and e.kind is :forbidden
@@ -70,7 +70,7 @@ test "a member can't use the desk" {
 
 test "when a vote races with a replacement, exactly one of them happens" {
   play(() => {
-    (cast, una, admin) = (town_with_case(), joined("una"), signed_in("admin"))
+    (cast, una, admin) = (town_with_case(), admitted("una"), signed_in("admin"))
     racers = [(copy cast.lu, vote(cast.insult, :hide)), (admin, split_jury(cast))]
     wait(49h)
     simulate(only: [], () => {
@@ -87,7 +87,7 @@ test "when a vote races with a replacement, exactly one of them happens" {
 test "a vote from a screen that was left open doesn't count, and the juror is told why"
     with test_tabs {
   play(() => {
-    (cast, _, admin) = (town_with_case(), joined("una"), signed_in("admin"))
+    (cast, _, admin) = (town_with_case(), admitted("una"), signed_in("admin"))
     replacing = split_jury(cast)
     wait(49h)
 
@@ -115,7 +115,7 @@ test "the desk shows each seat without a name, and replaces the late one" with t
     expect desk.texts(css("article hgroup p")) == ["Post #2 · Personal attack · flagged 2 days ago"]
     expect desk.count(css(".seats button")) == 0 and desk.is_visible("Invite someone")
 
-    _ = joined("una")
+    _ = admitted("una")
     wait(5s)
     desk.click(css(".seats button"))
     desk.click("Replace them")
@@ -126,14 +126,14 @@ test "the desk shows each seat without a name, and replaces the late one" with t
 
 test "a new time to vote applies only to new cases" with test_tabs {
   play(() => {
-    (ann, fay, _, admin) = (joined("ann"), joined("fay"), joined("jo"), signed_in("admin"))
+    (ann, fay, _, admin) = (admitted("ann"), admitted("fay"), admitted("jo"), signed_in("admin"))
     desk = admin.open_tab("/steward")
     expect desk.is_visible("No cases are open.")
     fay.send(flag(start_thread(ann, "Earlier")))
     wait(3s)
     desk.click("1 hour")
     fay.send(flag(start_thread(ann, "Later")))
-    _ = joined("kim")
+    _ = admitted("kim")
     wait(3s)
     expect desk.texts(css("article h2")) == ["Earlier", "Later"]
     expect desk.texts(css(".seats small")) == [

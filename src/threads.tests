@@ -2,6 +2,7 @@ import test_tabs { css }
 import server/scenarios { wait }
 import ./account { joined }
 import ./main { play }
+import ./people { admitted }
 import ./town { flag, reply, start_thread, town, town_with_case, vote }
 
 with scenarios, test_tabs
@@ -85,7 +86,7 @@ test "posts are new until they've been read, and the link goes to the first of t
 
 test "a thread whose first post was hidden is listed without its words" {
   play(() => {
-    (ann, fay, jo, kim) = (joined("ann"), joined("fay"), joined("jo"), joined("kim"))
+    (ann, fay, jo, kim) = (admitted("ann"), admitted("fay"), admitted("jo"), admitted("kim"))
     offer = start_thread(ann, "Cheap pills")
     fay.send(flag(offer, :spam))
     for juror in [jo, kim] { juror.send(vote(offer, :hide)) }

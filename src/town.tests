@@ -2,8 +2,8 @@
 import calls { ExportCall, Seen }
 import server/scenarios { TestClient }
 import ../share/terms { Reason, Verdict }
-import ./account { joined }
 import ./jury
+import ./people { admitted }
 import ./posts
 import ./rows { Body }
 import ./state { VisiblePost }
@@ -24,16 +24,16 @@ pub data Town {
 
 // Bo starts a thread, and Ann replies with an insult.
 pub fn town() -> Town {
-  (ann, bo) = (joined("ann"), joined("bo"))
+  (ann, bo) = (admitted("ann"), admitted("bo"))
   question = start_thread(bo, "Bike racks", "Where should they go?")
   insult = reply(ann, question.thread_id, "Only fools ride bikes.")
   Town {
     ann,
     bo,
-    fay: joined("fay"),
-    jo: joined("jo"),
-    kim: joined("kim"),
-    lu: joined("lu"),
+    fay: admitted("fay"),
+    jo: admitted("jo"),
+    kim: admitted("kim"),
+    lu: admitted("lu"),
     insult,
   }
 }

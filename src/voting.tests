@@ -1,8 +1,9 @@
 import tasks
 import server/scenarios { anonymous, kill, start, wait }
-import ./account { joined, signed_in }
+import ./account { signed_in }
 import ./jury
 import ./main { play }
+import ./people { admitted }
 import ./posts
 import ./town { as_seen_by, flag, is_juror, refusal, reply, start_thread, town_with_case, vote }
 
@@ -35,7 +36,7 @@ test "only a juror can vote, and only once" {
       copy cast.ann,
       copy cast.bo,
       copy cast.fay,
-      joined("una"),
+      admitted("una"),
       signed_in("admin"),
     ] {
       expect refusal(outsider, hiding) == "You haven't been called to this jury."
@@ -64,7 +65,7 @@ test "a settled post can't be flagged again, even after a restart, and its juror
 
 test "only its author can read a hidden first post, and its title goes too" {
   play(() => {
-    (ann, fay, jo, kim) = (joined("ann"), joined("fay"), joined("jo"), joined("kim"))
+    (ann, fay, jo, kim) = (admitted("ann"), admitted("fay"), admitted("jo"), admitted("kim"))
     offer = start_thread(ann, "Cheap pills")
     fay.send(flag(offer, :spam))
     jo.send(vote(offer, :hide))
@@ -79,7 +80,7 @@ test "only its author can read a hidden first post, and its title goes too" {
 
 test "a juror who steps aside loses their vote, and someone else is called" {
   play(() => {
-    (cast, una) = (town_with_case(), joined("una"))
+    (cast, una) = (town_with_case(), admitted("una"))
     cast.jo.send(Server.jury.step_aside(cast.insult.id))
     expect refusal(cast.jo, vote(cast.insult, :hide))
       == "You've left this jury, so you no longer have a vote."

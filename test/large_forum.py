@@ -12,6 +12,7 @@ from pathlib import Path
 
 POSTS = 15_000
 LONGEST_BODY = "café " + "🪑" * 4995
+SETTINGS = {"SMTP": "log", "ADMIN_EMAIL": "admin@example.com", "ADMIN_PASSWORD": "a-password"}
 
 
 def wait_for(log, pattern):
@@ -23,12 +24,18 @@ def wait_for(log, pattern):
 
 
 class Member:
-    def __init__(self, name, log):
-        self.cookie = ""
+    cookie = ""
+
+    def sign_in(self, name):
+        self.call("account/sign_in", email=f"{name}@example.com", password="a-password")
+        return self
+
+    def join(self, name, log):
         details = {"name": name, "email": f"{name}@example.com", "password": "a-password"}
         self.call("account/join", **details)
         code = wait_for(log, rf'to "{name}@example.com".*\n(?:.*\n)*?.*mail: +([\w-]{{14}})\n')[1]
         self.call("account/join", code=code, **details)
+        return self
 
     def call(self, export, **arguments):
         connection = http.client.HTTPConnection("127.0.0.1", int(os.environ["PORT"]), timeout=30)
@@ -42,7 +49,12 @@ class Member:
 
 
 def try_a_case(log):
-    author, flagger, *jurors = [Member(name, log) for name in ["ann", "fay", "jo", "kim", "lu"]]
+    author, flagger, *jurors = [Member().join(name, log) for name in ["ann", "fay", "jo", "kim", "lu"]]
+    admin = Member().sign_in("admin")
+    for person in admin.call("people/list"):
+        if person["awaits_admission"]:
+            admin.call("people/admit", id=person["id"])
+
     thread_id = author.call("threads/start", title="T" * 120, body=LONGEST_BODY)
 
     def reply(_=None):
@@ -74,7 +86,7 @@ with tempfile.TemporaryDirectory() as folder:
         server = subprocess.Popen(
             [os.environ["PROGRAM"]],
             cwd=folder,
-            env={**os.environ, "SMTP": "log"},
+            env={**os.environ, **SETTINGS},
             stdout=output,
             stderr=output,
         )

@@ -2,6 +2,7 @@
 // page.
 import icons { Icon }
 import extra/data_table { DataTable }
+import widgets/dialog
 import widgets/menus
 import widgets/toasts
 import ../../src/account
@@ -25,7 +26,9 @@ view PeopleScreen() at "/people" in MemberLayout {
   <title>"People"</title>
   <hgroup>
     <h1>"People"</h1>
-    <p>"Members take turns on juries. Stewards and admins are never called."</p>
+    <p>
+      "Members take turns on juries once they're admitted. Stewards and admins are never called."
+    </p>
   </hgroup>
   <DataTable table={@table} label="People">
     view cell(person, field) {
@@ -44,9 +47,25 @@ view AccountStatus(person: Person) {
     <span class="status danger">"Disabled"</span>
   } else if person.is_invited {
     <span class="status warning">"Invited"</span>
+  } else if person.awaits_admission {
+    <div class="row">
+      <span class="status warning">"Awaits admission"</span>
+      <AdmitButton person={person}/>
+    </div>
   } else {
     <span class="status success">"Active"</span>
   }
+}
+
+view AdmitButton(person: Person) {
+  fn admit() {
+    detail = "{person.email} can then be called to juries. This can't be undone."
+    if await dialog.confirm("Admit {person.name}?", detail: detail, accept: "Admit them") {
+      await Server.people.admit(person.id)
+    }
+  }
+
+  <button class="small" aria-label="Admit {person.email}" on.click={await admit()}>"Admit"</button>
 }
 
 view PersonMenu(person: Person, is_admin: Bool) {
