@@ -9,13 +9,14 @@ import ./state { database, State }
 
 pub type UserName = rows.UserName
 
-pub data Me { name: Text, role: Role, is_on_roster: Bool, is_away: Bool }
+pub data Me { name: Text, role: Role, is_admitted: Bool, is_on_roster: Bool, is_away: Bool }
 
 export query me(user: User, db: State) -> Me {
   profile = db.profiles.get(user.id) else panic("every account is added with a profile")
   Me {
     name: profile.name,
     role: roles.with_rank(user.role),
+    is_admitted: profile.admission is :granted,
     is_on_roster: profile.is_on_roster,
     is_away: profile.is_away,
   }

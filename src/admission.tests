@@ -1,13 +1,13 @@
 // Nobody is called until a steward has admitted them.
 import tasks
 import test_tabs { css }
-import server/scenarios { anonymous, checkpoint, wait }
+import server/scenarios { anonymous, becomes_true, checkpoint, wait }
 import ./account { joined, mailed_code, signed_in }
 import ./main { play }
 import ./people { admitted, id_of, invited }
 import ./reset
 import ./steward
-import ./town { flag, is_juror, refusal, reply, start_thread, town }
+import ./town { flag, is_juror, refusal, reply, start_thread, town, vote }
 import ./jury
 
 with scenarios
@@ -142,5 +142,50 @@ test "a steward admits someone on the People screen" with test_tabs {
     sam.click("Admit them")
     expect sam.texts(css("tbody .status")) == ["Active", "Active", "Active"]
     expect pat.send(Server.account.me()).is_on_roster
+  })
+}
+
+test "the desk counts those who wait, and the chart and the jury leave them out" with test_tabs {
+  play(() => {
+    (sam, ann) = (invited("sam", :steward).0, admitted("ann"))
+    jurors = ["jo", "kim", "lu"].map(name => admitted(name))
+    earlier = start_thread(ann, "Earlier")
+    sam.send(flag(earlier))
+    for juror in jurors[..2] { juror.send(vote(earlier, :keep)) }
+
+    post = start_thread(ann, "Offer")
+    newcomers = ["pat", "quin", "rex"].map(name => joined(name))
+    newcomers[0].send(flag(post))
+    for juror in jurors { expect is_juror(juror, post) }
+    expect sam.open_tab("/steward").is_visible("3 people await admission.")
+    expect ann.open_tab("/jury").texts(css("aside li span"))
+      == ["1 member, including you", "3 members"]
+  })
+}
+
+// The admin, who came from ADMIN_EMAIL, hasn't been admitted either.
+test "the desk doesn't count stewards, invitees or the disabled" with test_tabs {
+  play(() => {
+    (_, _, admin) = (joined("pat"), joined("quin"), signed_in("admin"))
+    admin.send(Server.people.invite("mo", "mo@example.com", :member))
+    admin.send(Server.people.set_disabled(id_of(admin, "pat"), true))
+    desk = admin.open_tab("/steward")
+    expect desk.is_visible("1 person awaits admission.")
+    admin.send(Server.people.set_role(id_of(admin, "quin"), :steward))
+    expect becomes_true(5s, () => desk.is_visible("Nobody awaits admission."))
+    _ = joined("rex")
+    expect becomes_true(5s, () => desk.is_visible("1 person awaits admission."))
+  })
+}
+
+test "someone who waits is told so, until they're admitted" with test_tabs {
+  play(() => {
+    (pat, admin) = (joined("pat").open_tab("/jury"), signed_in("admin"))
+    waiting = "You're waiting for a steward to admit you."
+    expect pat.is_visible(waiting) and not pat.screen().contains("Stewards look after")
+    expect not admin.open_tab("/jury").is_visible(waiting)
+    admin.send(Server.people.admit(id_of(admin, "pat")))
+    expect becomes_true(5s, () => not pat.is_visible(waiting))
+    expect pat.is_checked("I'm available to serve")
   })
 }

@@ -65,6 +65,10 @@ export query list(staff: Staff) -> List<Person> {
   })
 }
 
+export query count_waiting(_: Staff) -> Int {
+  database.members().list().items.count(member => database.state().awaits_admission(member))
+}
+
 fn may_change(staff: Staff, member: members.Member) -> Bool {
   member.role < staff.role
     or (member.role == staff.role and staff.role >= Role.admin.rank() and member.id != staff.id)

@@ -2,7 +2,7 @@
 // does that with several juries and flaggers, and expects the same answers from them all.
 import calls { ExportCall }
 import server/scenarios { TestClient, wait }
-import ./account { signed_in }
+import ./account { joined, signed_in }
 import ./jury
 import ./main { play }
 import ./people { admitted, id_of }
@@ -190,6 +190,25 @@ fn town_with_case_from_five_writers() -> Town {
   for writer in writers { _ = reply(writer, cast.insult.thread_id, "That's unkind.") }
   for writer in writers { writer.send(flag(cast.insult)) }
   cast
+}
+
+test "admitting newcomers one by one, with the roster shrunk, doesn't pick out the flagger" {
+  flagger = each("pat", "quin", "bo")
+  play(() => {
+    (cast, admin, _, _) = (town(), signed_in("admin"), joined("pat"), joined("quin"))
+    cast.fay.send(Server.jury.set_away(true))  // so that the jury is the same either way
+    signed_in(flagger).send(flag(cast.insult))
+    admin.send(Server.people.set_disabled(id_of(admin, "jo"), true))
+    _ = joined("rex")
+    var answers = List<(Int, Bool)>()
+    for name in ["pat", "quin", "rex"] {
+      admin.send(Server.people.admit(id_of(admin, name)))
+      waiting = admin.send(Server.people.count_waiting())
+      answers.push((waiting, admin.send(Server.steward.desk()).cases[0].has_reserve))
+    }
+
+    expect answers == [(2, false), (1, false), (0, true)]
+  })
 }
 
 test "the duty chart doesn't show who sat on a jury" {

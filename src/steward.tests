@@ -113,7 +113,7 @@ test "the desk shows each seat without a name, and replaces the late one" with t
       == ["Has voted", "Has voted", "Was due 3 hours ago"]
     expect desk.texts(css("nav .count")) == ["1"]
     expect desk.texts(css("article hgroup p")) == ["Post #2 · Personal attack · flagged 2 days ago"]
-    expect desk.count(css(".seats button")) == 0 and desk.is_visible("Invite someone")
+    expect desk.count(css(".seats button")) == 0 and desk.is_visible("Admit or invite someone")
 
     _ = admitted("una")
     wait(5s)

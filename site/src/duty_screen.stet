@@ -21,6 +21,7 @@ view DutyScreen() at "/jury" in MemberLayout {
   </hgroup>
   <div class="with-aside">
     <div class="stack">
+      if @me.role is :member and not @me.is_admitted { <WaitingNotice/> }
       <CallsToServe duty={@duty}/>
       if @past.size == @duty.size {
         <p class="empty"><Icon name={icons.armchair}/>"Nothing is waiting for your vote."</p>
@@ -34,9 +35,19 @@ view DutyScreen() at "/jury" in MemberLayout {
     </div>
     <aside class="stack">
       <RotationChart rotation={@rotation}/>
-      <Availability me={@me}/>
+      if @me.is_admitted or @me.role is not :member { <Availability me={@me}/> }
     </aside>
   </div>
+}
+
+view WaitingNotice() {
+  <p class="notice">
+    <Icon name={icons.hourglass}/>
+    <span>
+      <b>"You're waiting for a steward to admit you."</b>
+      <small>"You won't be called to a jury until then. You can already read, write and flag."</small>
+    </span>
+  </p>
 }
 
 view PastCase(summons: Summons) {

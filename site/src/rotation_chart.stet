@@ -6,7 +6,7 @@ pub view RotationChart(rotation: List<TurnGroup>) {
 
   <div class="card stack">
     <h2>"How duty is shared"</h2>
-    if rotation.is_empty() { <p>"There are no members yet."</p> }
+    if rotation.is_empty() { <p>"No members have been admitted yet."</p> }
     <ul aria-label="Members by turns served">
       for group in rotation {
         <li class.mine={group.has_me}>
@@ -20,7 +20,7 @@ pub view RotationChart(rotation: List<TurnGroup>) {
       }
     </ul>
     <small class="muted">
-      "Those with the fewest turns are called first. This counts settled cases, and all members, past and present."
+      "Those with the fewest turns are called first. This counts settled cases, and admitted members, past and present."
     </small>
   </div>
 }

@@ -5,6 +5,7 @@ import widgets/relative_time { RelativeTime }
 import widgets/toasts
 import ../../share/paging { post_link }
 import ../../share/terms { TimeToVote, jury_size }
+import ../../src/people
 import ../../src/state { AnonymousSeat, OpenCase }
 import ../../src/steward
 import ./layout { MemberLayout }
@@ -12,6 +13,7 @@ import ./times { deadline }
 
 view StewardScreen() at "/steward" in MemberLayout {
   live desk = await Server.steward.desk()
+  live waiting = await Server.people.count_waiting()
 
   <title>"Steward's desk"</title>
   <hgroup>
@@ -27,7 +29,22 @@ view StewardScreen() at "/steward" in MemberLayout {
       }
       for case in @desk.cases { <CaseCard case={case}/> }
     </div>
-    <aside class="stack"><TimeToVoteForm saved={@desk.time_to_vote}/></aside>
+    <aside class="stack">
+      <Admissions waiting={@waiting}/>
+      <TimeToVoteForm saved={@desk.time_to_vote}/>
+    </aside>
+  </div>
+}
+
+view Admissions(waiting: Int) {
+  <div class="card stack">
+    <h2>"Admissions"</h2>
+    if waiting == 0 {
+      <p class="muted">"Nobody awaits admission."</p>
+    } else {
+      <p>"{waiting.with_noun("person awaits", "people await")} admission."</p>
+      <a href="/people">"See who is waiting"</a>
+    }
   </div>
 }
 
@@ -55,7 +72,7 @@ view CaseCard(case: OpenCase) {
     if @is_short and not case.has_reserve {
       <p class="muted">
         "There may be nobody else who is both uninvolved and available. "
-        <a href="/people">"Invite someone"</a>
+        <a href="/people">"Admit or invite someone"</a>
         " to get this case moving."
       </p>
     }
