@@ -2,6 +2,7 @@
 import server/store
 import ../share/terms { Reason, TimeToVote, Verdict }
 import ./names
+import ./roles { Role }
 
 // ## People
 
@@ -29,6 +30,14 @@ pub data ProfileIndexes { name: store.Index<Text> }
 pub ProfileIndexes is store.Indexes<Text, Profile> {
   fn add_keys(edit self, _id: Text, profile: Profile) { @name.add(names.key(profile.name)) }
 }
+
+pub type Act = admitted | disabled | enabled | given_role(Role)
+
+// The name is saved too, since an invitee's can change, or go with their invitation.
+pub data Named { id: Text, name: Text }
+
+// A line of the membership record. Every member can read these.
+pub data RecordLine { at: Moment, actor: Named, act: Act, member: Named }
 
 // ## The forum
 

@@ -92,6 +92,46 @@ fn admissions_are_final(before: State, after: State, tx: Tx) -> Bool {
   })
 }
 
+// ## The membership record
+
+fn record_only_grows(before: State, after: State, tx: Tx) -> Bool {
+  after.record.all_changes(before.record, (_, old_line, new_line) => {
+    (none, some(line)) = (old_line, new_line) else return false
+    is_acceptance = line.act is :admitted
+      and line.member.id == tx.user_id
+      and before.profiles.get(tx.user_id)?.admission == some(:invited(line.actor.id))
+    line.at == tx.now and (is_acceptance or (is_by_steward(tx) and line.actor.id == tx.user_id))
+  })
+}
+
+// A rule can't see an account as it was, so this misses a change that leaves the roster alone.
+fn membership_changes_are_recorded(before: State, after: State, tx: Tx) -> Bool {
+  after.profiles.all_changes(before.profiles, (id, old_profile, new_profile) => {
+    (some(previous), some(profile)) = (old_profile, new_profile) else return true
+    if profile.admission is not :granted { return true }
+    match previous.admission {
+      :awaited => has_new_line(before, after, tx.user_id, id, act => act is :admitted)
+      :invited(inviter_id) => has_new_line(before, after, inviter_id, id, act => act is :admitted)
+      :granted => previous.is_on_roster == profile.is_on_roster
+        or id == tx.user_id  // They've accepted an invitation from before admissions.
+        or has_new_line(before, after, tx.user_id, id, act => act is not :admitted)
+    }
+  })
+}
+
+fn has_new_line(
+  before: State,
+  after: State,
+  actor_id: Str,
+  member_id: Str,
+  fits: fn(Act) -> Bool,
+) -> Bool {
+  not after.record.all_changes(before.record, (_, _, new_line) => {
+    line = new_line else return true
+    not (line.actor.id == actor_id and line.member.id == member_id and fits(line.act))
+  })
+}
+
 // ## Impartiality
 // Someone could come to be both involved and a juror in either order, so each order has a rule.
 

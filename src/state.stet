@@ -26,9 +26,9 @@ import ./names
 import ./notices
 import ./roles { Role }
 import ./rows {
-  Admission, Body, Case, CaseIndexes, Flag, FlagIndexes, Note, Outcome, Post, PostAndMember,
-  PostIndexes, Profile, ProfileIndexes, Seat, SeatIndexes, SeatStatus, Thread, ThreadIndexes, Title,
-  UserName,
+  Act, Admission, Body, Named, RecordLine, Case, CaseIndexes, Flag, FlagIndexes, Note, Outcome,
+  Post, PostAndMember, PostIndexes, Profile, ProfileIndexes, Seat, SeatIndexes, SeatStatus, Thread,
+  ThreadIndexes, Title, UserName,
 }
 
 // Only this module's parts can touch a table that isn't `pub`. That hides its keys and indexes as
@@ -37,6 +37,7 @@ pub type State {
   pub time_to_vote: TimeToVote = :two_days,  // for new cases
   // by account id
   pub profiles: store.Table<Text, Profile, store.InMemory, ProfileIndexes> = store.Table(),
+  record: store.Table<Int, RecordLine> = store.Table(),  // numbered from 1
   threads: store.Table<Text, Thread, store.InMemory, ThreadIndexes> = store.Table(),
   posts: store.Table<Text, Post, store.InMemory, PostIndexes> = store.Table(),
 
@@ -74,6 +75,7 @@ pub State is saved_state.Stored {
     State {
       time_to_vote: _,
       profiles: _,
+      record: _,
       threads: _,
       posts: _,
       bookmarks: _,
@@ -137,6 +139,18 @@ pub State is saved_state.Stored {
 
     // This one is only guarded, since a proof doesn't know who has yet to accept an invitation.
     tx.guard_rule("an admission isn't undone", admissions_are_final(before, after, tx))
+
+    kept_record = tx.keeps_rule(
+      "the record only gains lines, which say who acted and when",
+      record_only_grows(before, after, tx),
+    )
+    proved require kept_record
+
+    kept_in_view = tx.keeps_rule(
+      "nobody is admitted, or moved on or off the roster, unseen",
+      membership_changes_are_recorded(before, after, tx),
+    )
+    proved require kept_in_view
 
     kept_desk = tx.keeps_rule(
       "nobody is called to a case that was on their desk",

@@ -74,7 +74,7 @@ fn is_allowed(
 }
 
 test "only a steward changes someone else's profile" {
-  profile = Profile { name: "ann", is_on_roster: false }
+  profile = Profile { name: "ann", is_on_roster: true, is_away: true }
   expect is_allowed(each("ann", "steward"), db => db.profiles.put("ann", profile))
   expect not is_allowed("bo", db => db.profiles.put("ann", profile))
 }
@@ -172,6 +172,51 @@ test "nobody starts out admitted, or is invited in another steward's name" {
 test "an admission isn't undone" {
   undone = newcomer(each(Admission.awaited, Admission.invited("steward")), name: "una")
   expect not is_allowed("steward", db => db.profiles.put("una", undone))
+}
+
+fn line(actor_id: Str, act: Act, member_id: Str) -> RecordLine {
+  (actor, member) =
+    (Named { id: actor_id, name: actor_id }, Named { id: member_id, name: member_id })
+  RecordLine { at: opening, actor, act, member }
+}
+
+test "an admission is recorded, under the steward who gave it or sent the invitation" {
+  (admission, user_id) = each((Admission.awaited, "steward"), (Admission.invited("steward"), "wes"))
+  var before = open_case()
+  before.profiles.put("wes", newcomer(admission))
+  (added, is_right) = each<(RecordLine?, Bool)>(
+    (line("steward", :admitted, "wes"), true),
+    (line("wes", :admitted, "wes"), false),
+    (line("steward", :enabled, "wes"), false),
+    (line("steward", :admitted, "una"), false),
+    (none, false),
+  )
+  expect is_right == is_allowed(user_id, before: before, db => {
+    db.profiles.put("wes", newcomer(:granted))
+    if added is some(new_line) { db.record.put(1, new_line) }
+  })
+}
+
+test "nobody is taken off the roster unseen" {
+  (member_id, is_right) = each(("una", true), ("vic", false))
+  expect is_right == is_allowed("steward", db => {
+    db.profiles.put("una", Profile { name: "una", is_on_roster: false })
+    db.record.put(1, line("steward", :disabled, member_id))
+  })
+}
+
+test "no line of the record is changed, removed, backdated or put in another's name" {
+  var before = open_case()
+  before.record.put(1, line("steward", :disabled, "una"))
+  added = line("steward", :enabled, "una")
+  expect is_allowed("steward", before: before, db => db.record.put(2, added))
+  expect not is_allowed("steward", before: before, db => db.record.put(1, added))
+  expect not is_allowed("steward", before: before, db => db.record.remove(1))
+  expect not is_allowed("steward", now: deadline, db => db.record.put(1, added))
+  expect not is_allowed(
+    each("steward", "ann"),
+    db => db.record.put(1, line("ann", :enabled, "una")),
+  )
 }
 
 test "the author, a flagger and a writer in the thread aren't called" {

@@ -45,7 +45,9 @@ view WaitingNotice() {
     <Icon name={icons.hourglass}/>
     <span>
       <b>"You're waiting for a steward to admit you."</b>
-      <small>"You won't be called to a jury until then. You can already read, write and flag."</small>
+      <small>
+        "You won't be called to a jury until then. You can already read, write and flag."
+      </small>
     </span>
   </p>
 }
