@@ -1,6 +1,7 @@
-// A thread is read a page at a time. Pages and posts both count from 1.
+// Threads and the membership record are read a page at a time. Pages and posts both count from 1.
 
 pub const posts_per_page = 50
+pub const lines_per_page = 50
 
 pub fn page_of(post_number: Int) -> Int { post_number.ceil_div(posts_per_page) }
 

@@ -19,7 +19,9 @@ test "each route keeps users apart" with scenarios {
     :shared(
       "/_calls/threads/list /_calls/posts/in_thread /_calls/posts/reply /_calls/posts/mark_read"
     ),
-    :shared("/_calls/posts/flag /_calls/jury/rotation /_calls/outcomes/log"),
+    :shared(
+      "/_calls/posts/flag /_calls/jury/rotation /_calls/outcomes/log /_calls/outcomes/membership"
+    ),
     :shared("/_calls/jury/set_away"),  // Coming back takes an empty seat in anyone's case.
   ])
 }

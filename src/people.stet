@@ -97,8 +97,8 @@ Invitation is backend.Change {
   fn save(self, staff: Staff, edit db: State, edit tx: Tx) {
     if @role is not :member { roles.check_at_least(staff.role, :admin) }
     member = password_reset.invite(edit tx, @email, members.as_staff(staff), database)
-    members.set_role(edit tx, member.id, @role.rank(), members.as_staff(staff), database)
-    db.profiles.remove(member.id)  // They may have been invited before.
+    _ = db.set_role(edit tx, staff, member.id, @role)  // No role puts an invitee on the roster.
+    db.profiles.remove(member.id)                      // They may have been invited before.
     db.add_profile(member.id, @name, :invited(tx.user_id))
   }
 }
@@ -112,8 +112,7 @@ export mutation withdraw(staff: Staff, edit db: State, edit tx: Tx, id: Text) {
 export mutation set_role(staff: Staff, edit db: State, edit tx: Tx, id: Text, role: Role) {
   roles.check_at_least(staff.role, :admin)
   db.record_stewardship(tx, id)
-  members.set_role(edit tx, id, role.rank(), members.as_staff(staff), database)
-  db.follow_account(edit tx, id)
+  if db.set_role(edit tx, staff, id, role) { db.follow_account(edit tx, id) }
 }
 
 // For someone who has left. They're signed out and can't sign in, and their rows stay.
@@ -124,11 +123,5 @@ export mutation set_disabled(
   id: Text,
   is_disabled: Bool,
 ) {
-  if is_disabled {
-    members.disable(edit tx, id, members.as_staff(staff), database)
-  } else {
-    members.enable(edit tx, id, members.as_staff(staff), database)
-  }
-
-  db.follow_account(edit tx, id)
+  if db.set_disabled(edit tx, staff, id, is_disabled) { db.follow_account(edit tx, id) }
 }

@@ -33,13 +33,15 @@ pub fn State.admit(edit self, edit tx: Tx, member_id: Str) {
 
   if profile.admission is :granted { return }
   @profiles.put(member_id, Profile { ..profile, admission: :granted })
+  @add_line(tx, tx.user_id, :admitted, member_id)
   @follow_account(edit tx, member_id)
 }
 
 // Call this when someone has chosen a password, which is how an invitation is accepted.
 pub fn State.accept_any_invitation(edit self, edit tx: Tx, member_id: Str) {
-  if @profiles.get(member_id) is some(profile) and profile.admission is :invited(_) {
+  if @profiles.get(member_id) is some(profile) and profile.admission is :invited(inviter_id) {
     @profiles.put(member_id, Profile { ..profile, admission: :granted })
+    @add_line(tx, inviter_id, :admitted, member_id)
   }
 
   @follow_account(edit tx, member_id)

@@ -104,7 +104,7 @@ fn record_only_grows(before: State, after: State, tx: Tx) -> Bool {
   })
 }
 
-// A rule can't see an account as it was, so this misses a change that leaves the roster alone.
+// A rule can't see an account as it was, so membership.stet's claims cover the other acts.
 fn membership_changes_are_recorded(before: State, after: State, tx: Tx) -> Bool {
   after.profiles.all_changes(before.profiles, (id, old_profile, new_profile) => {
     (some(previous), some(profile)) = (old_profile, new_profile) else return true

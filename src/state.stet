@@ -6,6 +6,7 @@ part drawing
 part fairness
 part flagging
 part lookups
+part membership
 part posting
 part replacing
 part reserve
@@ -20,7 +21,7 @@ import server/backend { Staff, User }
 import server/members
 import server/saved_state { Tx }
 import server/store
-import ../share/paging { posts_per_page }
+import ../share/paging { lines_per_page, posts_per_page }
 import ../share/terms { Reason, TimeToVote, Verdict, jury_size, votes_to_settle }
 import ./names
 import ./notices

@@ -6,6 +6,7 @@ import ./layout { Layout }
 import ./account_screen
 import ./duty_screen
 import ./jury_room_screen
+import ./membership_screen
 import ./new_thread_screen
 import ./outcomes_screen
 import ./people_screen

@@ -12,10 +12,13 @@ view OutcomesScreen() at "/outcomes" in MemberLayout {
   live mine = await Server.outcomes.mine()
 
   <title>"Outcomes"</title>
-  <hgroup>
-    <h1>"Outcomes"</h1>
-    <p>"Every case that a jury has settled. Jurors and flaggers are never named."</p>
-  </hgroup>
+  <header>
+    <hgroup>
+      <h1>"Outcomes"</h1>
+      <p>"Every case that a jury has settled. Jurors and flaggers are never named."</p>
+    </hgroup>
+    <a class="button" href="/outcomes/membership">"Membership record"</a>
+  </header>
   <dl class="stats">
     <div><dt>"Cases settled"</dt><dd>"{@log.size}"</dd></div>
     <div><dt>"Posts kept"</dt><dd>"{@log.count(entry => entry.verdict is :keep)}"</dd></div>

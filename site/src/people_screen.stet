@@ -27,7 +27,10 @@ view PeopleScreen() at "/people" in MemberLayout {
   <hgroup>
     <h1>"People"</h1>
     <p>
-      "Members take turns on juries once they're admitted. Stewards and admins are never called."
+      "Members take turns on juries once they're admitted. Stewards and admins are never called. "
+      "Every member can see whom you admit, disable or enable, in the "
+      <a href="/outcomes/membership">"membership record"</a>
+      "."
     </p>
   </hgroup>
   <DataTable table={@table} label="People">
