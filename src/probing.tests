@@ -2,10 +2,12 @@
 // does that with several juries and flaggers, and expects the same answers from them all.
 import calls { ExportCall }
 import server/scenarios { TestClient, wait }
+import ../share/terms { Verdict }
 import ./account { joined, signed_in }
 import ./jury
 import ./main { play }
 import ./people { admitted, id_of }
+import ./record { read_record }
 import ./steward
 import ./town { Town, flag, refusal, reply, town, vote }
 
@@ -208,6 +210,22 @@ test "admitting newcomers one by one, with the roster shrunk, doesn't pick out t
     }
 
     expect answers == [(2, false), (1, false), (0, true)]
+  })
+}
+
+test "the record reads the same whoever the jurors and flaggers are, and however they vote" {
+  (secret, verdict) = (each(Secret.all), each(Verdict.all))
+  play(() => {
+    ((cast, jurors), admin) = (town_with(secret), signed_in("admin"))
+    jurors[0].send(Server.jury.step_aside(cast.insult.id))
+    for juror in jurors[1..] { juror.send(vote(cast.insult, verdict)) }
+    for lever in Lever.all {
+      for is_on in [false, true] { admin.send(set_on_roster(id_of(admin, "jo"), is_on, lever)) }
+    }
+
+    changes = ["made jo member", "made jo steward", "enabled jo", "disabled jo"].map(it => Text(it))
+    admissions = everyone.reversed().map(name => "admitted {name}")
+    expect read_record(admin) == (changes + admissions).map(act => "Admin {act}")
   })
 }
 

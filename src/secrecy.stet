@@ -64,6 +64,21 @@ pub fn log_hides_all_parts(
   proof_only(identical(before, after))
 }
 
+pub fn record_hides_all_parts(
+  edit db: State,
+  user: User,
+  page: Int,
+  key: PostAndMember,
+  secret: Part,
+) -> ProofOnly<Bool> fails nothing {
+  claim result
+
+  before = answer(() => outcomes.membership(user, db, page))
+  db.set_part(key, secret)
+  after = answer(() => outcomes.membership(user, db, page))
+  proof_only(identical(before, after))
+}
+
 // These two are what the jury room adds to the thread's posts.
 pub fn summons_hides_others_parts(
   edit db: State,
