@@ -57,6 +57,16 @@ fn State.has_written_in(self, member_id: Str, thread_id: Str) -> Bool {
   @posts.count_by(it => it.writer, (thread_id, member_id)) > 0
 }
 
+fn State.posts_since(self, member_id: Str, since: Moment) -> List<Text> {
+  claim every id: Text {
+    if @posts.row(id) is some(post) and post.author_id == member_id and post.written_at > since {
+      result.has(id)
+    }
+  }
+
+  @posts.all_by(it => it.author_and_time).under(member_id).after((member_id, since.micros())).keys()
+}
+
 pub fn State.members_named(self, name: Str) -> Int {
   spec namesakes =
     @profiles.contents().filter((_, profile) => names.key(profile.name) == names.key(name))

@@ -69,6 +69,7 @@ pub data Post {
 pub data PostIndexes {
   thread: store.Index<Text>,
   author: store.Index<Text>,
+  author_and_time: store.Index<(Text, Int)>,  // in microseconds, which a proof can follow
   writer: store.Index<(Text, Text)>,
   place: store.Index<(Text, Int)>,
   writer_and_place: store.Index<(Text, Text, Int)>,
@@ -78,6 +79,7 @@ pub PostIndexes is store.Indexes<Text, Post> {
   fn add_keys(edit self, _id: Text, post: Post) {
     @thread.add(post.thread_id)
     @author.add(post.author_id)
+    @author_and_time.add((post.author_id, post.written_at.micros()))
     @writer.add((post.thread_id, post.author_id))
     @place.add((post.thread_id, post.number))
     @writer_and_place.add((post.thread_id, post.author_id, post.number))

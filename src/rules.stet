@@ -37,6 +37,13 @@ fn only_unflagged_posts_change(before: State, after: State, tx: Tx) -> Bool {
   })
 }
 
+fn nobody_floods(before: State, after: State, tx: Tx) -> Bool {
+  after.posts.all_changes(before.posts, (_, old_post, new_post) => {
+    (none, some(post)) = (old_post, new_post) else return true
+    post.written_at == tx.now and after.posts_since(post.author_id, tx.now - 24h).size <= 200
+  })
+}
+
 // Otherwise old posts could come to bear someone else's name.
 fn authors_keep_their_names(before: State, after: State) -> Bool {
   after.profiles.all_changes(before.profiles, (id, old_profile, new_profile) => {

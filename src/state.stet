@@ -107,6 +107,12 @@ pub State is saved_state.Stored {
     )
     proved require kept_posts
 
+    kept_pace = tx.keeps_rule(
+      "nobody writes more than 200 posts in 24 hours",
+      nobody_floods(before, after, tx),
+    )
+    proved require kept_pace
+
     // This one is only guarded, since a proof doesn't know that an invitee has yet to write.
     tx.guard_rule("a name that's on a post never changes", authors_keep_their_names(before, after))
 

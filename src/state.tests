@@ -114,6 +114,17 @@ test "only its author edits a post, and never once it's flagged" {
   expect not is_allowed("ann", db => db.posts.put("p", Post { ..edited, author_id: "ann" }))
 }
 
+test "nobody writes more than 200 posts in 24 hours, or backdates one" {
+  var before = open_case()
+  for number in 2..=200 { before.posts.put("{number}", post_by("bo", "elsewhere")) }
+  (author_id, now, is_within_limit) =
+    each(("bo", opening + 24h - 1ms, false), ("bo", opening + 24h, true), ("ann", opening, true))
+  post = Post { ..post_by(author_id), written_at: now }
+  expect is_within_limit
+    == is_allowed(author_id, before: before, now: now, db => db.posts.put("new", post))
+  expect not is_allowed("bo", now: deadline, db => db.posts.put("new", post_by("bo")))
+}
+
 test "a thread keeps its title and its first post" {
   thread = Thread { title: "Bikes", first_post_id: "p", last_post_at: opening }
   expect is_allowed("ann", db => db.threads.put("thread", thread))
