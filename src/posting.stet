@@ -1,6 +1,8 @@
 // Writing in the forum, and keeping one's place in it.
 part of state
 
+const max_posts_per_day = 200
+
 // Returns the new thread's id.
 pub fn State.start_thread(edit self, edit tx: Tx, title: Title, body: Body) -> Text {
   thread_id = tx.new_id()
@@ -24,6 +26,14 @@ fn State.add_post(edit self, edit tx: Tx, thread_id: Str, body: Body) -> Text {
 
   (id, number) = (tx.new_id(), @post_count(thread_id) + 1)
   @posts.insert(id, Post { thread_id, number, author_id: tx.user_id, body, written_at: tx.now })
+
+  // This counts the new post too, which a refusal takes back.
+  if @posts_since(tx.user_id, tx.now - 24h).size > max_posts_per_day {
+    fail calls.forbidden(
+      "You've written {max_posts_per_day} posts in the last 24 hours, which is the limit."
+    )
+  }
+
   id
 }
 

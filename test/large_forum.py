@@ -11,6 +11,7 @@ from concurrent.futures import ThreadPoolExecutor
 from pathlib import Path
 
 POSTS = 15_000
+POSTS_PER_DAY = 200
 LONGEST_BODY = "café " + "🪑" * 4995
 SETTINGS = {"SMTP": "log", "ADMIN_EMAIL": "admin@example.com", "ADMIN_PASSWORD": "a-password"}
 
@@ -57,12 +58,13 @@ def try_a_case(log):
 
     thread_id = author.call("threads/start", title="T" * 120, body=LONGEST_BODY)
 
-    def reply(_=None):
-        return author.call("posts/reply", thread_id=thread_id, body=LONGEST_BODY)
+    def reply(writer):
+        return writer.call("posts/reply", thread_id=thread_id, body=LONGEST_BODY)
 
+    writers = [Member().join(f"writer-{number}", log) for number in range(POSTS // POSTS_PER_DAY)]
     with ThreadPoolExecutor(8) as pool:
-        list(pool.map(reply, range(POSTS - 2)))
-    post_id = reply()
+        list(pool.map(reply, (writers * POSTS_PER_DAY)[: POSTS - 2]))
+    post_id = reply(author)
 
     flagger.call("posts/flag", post_id=post_id, seen=LONGEST_BODY, reason="spam", note="n" * 500)
     for juror in jurors[:2]:
