@@ -1,52 +1,13 @@
 #!/usr/bin/env python3
 """Takes the built server through one case, in a thread that's too large for one request's memory."""
-import http.client
-import json
-import os
-import re
-import subprocess
 import tempfile
-import time
 from concurrent.futures import ThreadPoolExecutor
-from pathlib import Path
+
+from served import Member, server_in
 
 POSTS = 15_000
 POSTS_PER_DAY = 200
 LONGEST_BODY = "café " + "🪑" * 4995
-SETTINGS = {"SMTP": "log", "ADMIN_EMAIL": "admin@example.com", "ADMIN_PASSWORD": "a-password"}
-
-
-def wait_for(log, pattern):
-    for _ in range(600):
-        if found := re.search(pattern, log.read_text()):
-            return found
-        time.sleep(0.05)
-    raise TimeoutError(f"The server never logged {pattern}")
-
-
-class Member:
-    cookie = ""
-
-    def sign_in(self, name):
-        self.call("account/sign_in", email=f"{name}@example.com", password="a-password")
-        return self
-
-    def join(self, name, log):
-        details = {"name": name, "email": f"{name}@example.com", "password": "a-password"}
-        self.call("account/join", **details)
-        code = wait_for(log, rf'to "{name}@example.com".*\n(?:.*\n)*?.*mail: +([\w-]{{14}})\n')[1]
-        self.call("account/join", code=code, **details)
-        return self
-
-    def call(self, export, **arguments):
-        connection = http.client.HTTPConnection("127.0.0.1", int(os.environ["PORT"]), timeout=30)
-        headers = {"content-type": "application/json", "cookie": self.cookie}
-        connection.request("POST", f"/_calls/{export}", json.dumps(arguments), headers)
-        response = connection.getresponse()
-        body = response.read()
-        assert response.status == 200, (export, response.status, body)
-        self.cookie = response.getheader("set-cookie", self.cookie).split(";")[0]
-        return json.loads(body)
 
 
 def try_a_case(log):
@@ -82,19 +43,5 @@ def try_a_case(log):
     assert flagger.call("posts/in_thread", thread_id=thread_id)["posts"][0]["body"] == LONGEST_BODY
 
 
-with tempfile.TemporaryDirectory() as folder:
-    log = Path(folder, "log")
-    with log.open("w") as output:
-        server = subprocess.Popen(
-            [os.environ["PROGRAM"]],
-            cwd=folder,
-            env={**os.environ, **SETTINGS},
-            stdout=output,
-            stderr=output,
-        )
-    try:
-        wait_for(log, r"ready \d+")
-        try_a_case(log)
-    finally:
-        server.terminate()
-        server.wait()
+with tempfile.TemporaryDirectory() as folder, server_in(folder) as log:
+    try_a_case(log)
