@@ -57,6 +57,18 @@ test "a seat stays empty until an admission, which fills it at once" {
   })
 }
 
+test "an admission doesn't seat someone who wrote or flagged while they waited" {
+  has_flagged = each(true, false)
+  play(() => {
+    (pat, admin) = (joined("pat"), signed_in("admin"))
+    post = start_thread(admitted("ann"), "Offer")
+    admin.send(flag(post))
+    if has_flagged { pat.send(flag(post)) } else { _ = reply(pat, post.thread_id, "No, thanks.") }
+    admin.send(Server.people.admit(id_of(admin, "pat")))
+    expect admin.send(Server.steward.desk()).cases[0].seats.is_empty()
+  })
+}
+
 test "a new password, a break or a spell as a steward admits nobody" {
   play(() => {
     (pat, admin, since) = (joined("pat"), signed_in("admin"), checkpoint())

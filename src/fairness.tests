@@ -4,6 +4,9 @@ import random
 
 const villagers: [Str] = ["ann", "bo", "cy", "di", "ed", "fay", "gus", "hal"]
 
+// They've joined, but haven't been admitted.
+const newcomers: [Str] = ["pat", "quin"]
+
 type Step = start_thread | reply | flag | vote(Verdict) | step_aside | replace | set_away(Bool)
 
 data ModelSeat { juror: Text, due_at: Moment, status: SeatStatus = :waiting }
@@ -140,10 +143,15 @@ test "State agrees with a plain model on every refusal, seat and verdict" (seed:
     db.profiles.put(id, Profile { name: id, is_on_roster: true })
   }
 
+  for id in newcomers {
+    db.profiles.put(id, Profile { name: id, is_on_roster: false, admission: :awaited })
+  }
+
+  everyone = villagers + newcomers
   var tx = saved_state.fake_tx("ann", now)
   var model = Model { posts: [first_post(edit db, edit tx)] }
-  for _ in 0..400 {
-    (step, member) = (steps[rng.below(steps.size)], villagers[rng.below(villagers.size)])
+  for _ in 0..500 {
+    (step, member) = (steps[rng.below(steps.size)], everyone[rng.below(everyone.size)])
     if step is :start_thread | :reply and model.posts.size == max_model_posts { continue }
     at = rng.below(model.posts.size)
     if rng.below(30) == 0 { now += 24h }

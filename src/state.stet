@@ -27,8 +27,8 @@ import ./names
 import ./notices
 import ./roles { Role }
 import ./rows {
-  Act, Admission, Body, Named, RecordLine, Case, CaseIndexes, Flag, FlagIndexes, Note, Outcome,
-  Post, PostAndMember, PostIndexes, Profile, ProfileIndexes, Seat, SeatIndexes, SeatStatus, Thread,
+  Act, Admission, Body, Case, CaseIndexes, Flag, FlagIndexes, Named, Note, Outcome,
+  Post, PostAndMember, PostIndexes, Profile, ProfileIndexes, RecordLine, Seat, SeatIndexes, SeatStatus, Thread,
   ThreadIndexes, Title, UserName,
 }
 
