@@ -1,30 +1,23 @@
 # Notes
 
 ## Open questions
-The first two let someone pick a jury, so answer them before the forum opens.
-- **Should anyone be able to join?** They can for now, and newcomers have served least, so they're
-  called first. An author can join three more times, as ann+a@… and so on, flag their own post, and
-  vote to keep it for good. They can hide anyone's post in the same way. To admit people only by
-  invitation, change share/joining.stet. Or newcomers could wait for approval before they're called.
-- **Should a steward be able to disable members?** They can, which takes those members out of later
-  draws. So a steward can disable all but three friends, flag a post, and enable the rest again. An
-  admin can do the same by promoting people. They then know the jury too, despite rule 11. A steward
-  can also keep jurors disabled until they're late, and replace them. To stop this, disabling could
-  only keep someone from writing and flagging, or members could be shown who has been disabled.
-- **How much may one member post?** There's no limit, and no post is deleted. A script can add 10 MB
-  a second until the server's memory is full, and every 150 MB adds about a second to a search. The
-  alternative is a daily limit, as there is for flags.
+- **May an admission hint at who flagged a post?** Someone can flag while they wait. If a case has
+  nobody else to call, and a steward admits a newcomer who hasn't written in its thread, the desk
+  shows a seat filled or a spare found. If it doesn't, the steward can infer that the newcomer
+  flagged the post, or is away. That strains rule 11, but rules 1 and 2 require it. The alternatives
+  are to let only admitted people flag, or to keep empty seats and spares off the desk.
 
 ## Rules that always hold
 
 ### Who may see and do what
 - A **visitor** can join, sign in or reset a password, and sees nothing else.
-- A **member** reads the threads and the log, writes in their own name, and flags others' posts.
+- A **member** reads the threads, the log and the membership record, writes in their own name, and
+  flags others' posts. They can do all of that before they've been admitted.
 - A **juror** is a member who was called to a case. They read the post in its thread, with the
   flags' reasons and notes, and then vote or step aside.
 - A **steward** also sees which seats are waiting, replaces jurors who are late, sets the time to
-  vote, and invites or disables members. A steward can't vote or hide a post, and has no say in a
-  draw except through who is on the roster.
+  vote, and invites, admits or disables members. A steward can't vote or hide a post, and has no say
+  in a draw except through who is on the roster.
 - An **admin** is a steward who also gives out roles.
 
 ### Juries
@@ -51,12 +44,34 @@ The first two let someone pick a jury, so answer them before the forum opens.
     to a case that was open while they were a steward.
 13. Only its author can read a hidden post.
 
+### Membership
+14. Nobody is called to a jury before they've been admitted. A seat stays empty instead.
+15. Only a steward admits someone, on the People screen or by an invitation that's accepted. It can't
+    be undone.
+16. Every admission, disabling, enabling and change of role is in the membership record, under the
+    name of whoever did it. No line is ever changed or removed.
+17. The record reads the same whoever the jurors and flaggers are, and however they voted. It gives
+    no addresses, and nothing about cases, replacements or who is away.
+18. Nobody, even a steward, writes more than 200 posts in any 24 hours.
+
 ## Other rules
 - The log is for members, and not for visitors, since it names threads.
 - If fewer than three can serve, they take their seats, and the rest wait until someone becomes
   free. Two matching votes still settle the case, and the post stays up meanwhile.
 - The time to vote is two days, until a steward chooses another.
 - Stewards and admins aren't called, since they can see how many jurors have voted.
+- An admission fills empty seats at once. Someone who waits for one is told so on their jury duty
+  screen, and isn't on the duty chart. Disabling them never holds up a replacement.
+- An accepted invitation is an admission by whoever sent it last. An invitee can't be admitted sooner.
+- The desk counts those who await admission, leaving out stewards, the disabled and invitees.
+- Nobody admits themselves, or someone whose account they couldn't disable.
+- A role admits nobody, so an admin from ADMIN_EMAIL who is made a member has to be admitted.
+- Accounts from before admissions count as admitted. That includes invitations, whose senders
+  weren't saved, so accepting one adds no line unless it has been sent again.
+- The record has 50 lines to a page, newest first, with each name as it was at the time. An act
+  that's refused, or changes nothing, adds no line.
+- The role that an account starts with, by invitation or from ADMIN_EMAIL, isn't a change of role.
+  Inviting someone again with another role is.
 - Ties between members who have served equally are broken by lot.
 - A turn counts from the moment that someone is called, even if the other two settle the case first.
   It stops counting if they step aside or are replaced.
@@ -68,7 +83,8 @@ The first two let someone pick a jury, so answer them before the forum opens.
   during the case, is still out of its draw. There then has to be a spare whoever the flaggers, the
   jurors and the absentees are. That takes one more spare for each flagger, juror (past or present)
   or absent member who is also ruled out in plain view, as by having written in the thread or being
-  off the roster. So with five flaggers in the thread, disabling one outsider raises it to six.
+  off the roster. So with five flaggers in the thread, disabling one admitted outsider raises it to
+  six.
 - A replaced juror isn't called again until they say that they're back. Otherwise people who have
   drifted away would always be first in line. Anyone can take such a break, and keeps their seats.
 - A juror who is disabled keeps their seat until they're late, and is then replaced as usual. One who
@@ -79,6 +95,8 @@ The first two let someone pick a jury, so answer them before the forum opens.
   told of an open case. Only jurors read a flag's note.
 - Further flags on a post join its case, and the log gives the first one's reason. A juror who flags
   the post gives up their seat, and one who has voted can't flag it.
+- New threads and replies count together toward the 200 posts. Edits and refused posts don't. The
+  refusal gives the limit, and leaves what was typed.
 - A member can flag five posts in any 24 hours, since each flag calls on three people.
 - Hiding a thread's first post hides its title too. The replies stay.
 - The log shows whether a vote was 2–0 or 2–1. It leaves out the author's name as well.
