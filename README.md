@@ -21,7 +21,7 @@ The proofs take the store's word for what its tables do. They say nothing of a c
 These hold for every change that the server can make, and are also checked each time that it saves:
 - The author, a flagger and anyone who has written in the thread are never called to its jury, and nor is anyone who is away, off the roster, or on record as a steward since the case opened. A juror can't write in the thread while the case is open, or flag the post and keep their seat.
 - Nobody is called before they've been admitted. Only a steward admits someone, or sends the invitation that does.
-- Each admission adds a line to the membership record, under the account of that steward. So does putting someone else on the roster or taking them off it. A line has the time of its change, and is never changed or removed.
+- Each admission adds a line to the membership record, under the account of that steward. So does moving someone else, who stays admitted, on or off the roster. A line has the time of its change, and is never changed or removed.
 - A jury has at most three members. When a case opens, a seat is given up or a member becomes available, no seat is left empty that someone could take.
 - Nobody is called while someone who has served less, and could take the seat, is passed over. If one change gives a member seats on several juries, this goes by their turns before it.
 - Only a juror casts their vote, and it never changes. One who was replaced or stepped aside can never vote, or come back to that jury.

@@ -27,9 +27,9 @@ import ./names
 import ./notices
 import ./roles { Role }
 import ./rows {
-  Act, Admission, Body, Case, CaseIndexes, Flag, FlagIndexes, Named, Note, Outcome,
-  Post, PostAndMember, PostIndexes, Profile, ProfileIndexes, RecordLine, Seat, SeatIndexes, SeatStatus, Thread,
-  ThreadIndexes, Title, UserName,
+  Act, Admission, Body, Case, CaseIndexes, Flag, FlagIndexes, Named, Note, Outcome, Post,
+  PostAndMember, PostIndexes, Profile, ProfileIndexes, RecordLine, Seat, SeatIndexes, SeatStatus,
+  Thread, ThreadIndexes, Title, UserName,
 }
 
 // Only this module's parts can touch a table that isn't `pub`. That hides its keys and indexes as
