@@ -1,20 +1,19 @@
 # Notes
 
 ## Open questions
-- **May an admission hint at who flagged a post?** Someone can flag while they wait. If a case has
-  nobody else to call, and a steward admits a newcomer who hasn't written in its thread, the desk
-  shows a seat filled or a spare found. If it doesn't, the steward can infer that the newcomer
-  flagged the post, or is away. That strains rule 11, but rules 1 and 2 require it. The alternatives
-  are to let only admitted people flag, or to keep empty seats and spares off the desk.
+- **Should a juror read a withdrawn first post's title?** The ticket takes the title from wherever a
+  hidden one goes, and lets a juror go on reading "the post". A title can provoke as well as the
+  words below it, so for now the jury room shows it with them, and nothing else does.
 
 ## Rules that always hold
 
 ### Who may see and do what
 - A **visitor** can join, sign in or reset a password, and sees nothing else.
 - A **member** reads the threads, the log and the membership record, writes in their own name, and
-  flags others' posts. They can do all of that before they've been admitted.
+  flags others' posts. They answer for their own posts, and withdraw them. They can do all of that
+  before they've been admitted.
 - A **juror** is a member who was called to a case. They read the post in its thread, with the
-  flags' reasons and notes, and then vote or step aside.
+  flags' reasons and notes and the author's answer, and then vote or step aside.
 - A **steward** also sees which seats are waiting, replaces jurors who are late, sets the time to
   vote, and invites, admits or disables members. A steward can't vote or hide a post, and has no say
   in a draw except through who is on the roster.
@@ -29,17 +28,20 @@
 4. Only a juror can cast their vote, and it can't be changed or taken away.
 5. Only a steward replaces a juror, and only one whose time has run out with no vote.
 6. A juror who was replaced, or who stepped aside, has no vote, even from a screen left open.
-7. Two matching votes settle a case, and nothing else does.
-8. A case is settled for good. Its outcome and its jury never change, and the post gets no new case.
+7. Two matching votes settle a case. The only other way for it to end is that its author withdraws
+   the post, which leaves no verdict.
+8. A case ends only once. Its outcome and its jury never change, and the post gets no new case.
 
 ### Posts
 9. Nobody writes or flags in someone else's name, or takes a name that reads the same as another's.
-10. A post is never deleted, and never changes once it's been flagged. Its author's name and its
-    thread's title never change.
+10. A post is never deleted, and its words never change once it's been flagged or withdrawn. Its
+    author's name and its thread's title never change.
 
 ### Secrets
 11. Nobody is told who else is on a jury, how another juror voted, or who flagged a post. That goes
-    for stewards and admins too.
+    for stewards and admins too. The owner accepts one limit: people can flag while they await
+    admission, so if admitting one fills no empty seat and finds no spare, a steward can infer that
+    they flagged the post, or are away.
 12. A juror can't tell whether the others have voted until the case is settled. So nobody is called
     to a case that was open while they were a steward.
 13. Only its author can read a hidden post.
@@ -53,6 +55,13 @@
 17. The record reads the same whoever the jurors and flaggers are, and however they voted. It gives
     no addresses, and nothing about cases, replacements or who is away.
 18. Nobody, even a steward, writes more than 200 posts in any 24 hours.
+
+### Answers and withdrawals
+19. In a case that waits, no vote is taken until the author has answered or their time has run out.
+20. Apart from its author, only that case's jurors read an answer.
+21. Apart from its author, only jurors on an open case in its thread read a withdrawn post, and only
+    in that case's room.
+22. Only its author answers for a post or withdraws it, and neither is ever undone.
 
 ## Other rules
 - The log is for members, and not for visitors, since it names threads.
@@ -73,7 +82,7 @@
 - The role that an account starts with, by invitation or from ADMIN_EMAIL, isn't a change of role.
   Inviting someone again with another role is.
 - Ties between members who have served equally are broken by lot.
-- A turn counts from the moment that someone is called, even if the other two settle the case first.
+- A turn counts from the moment that someone is called, even if the case ends without their vote.
   It stops counting if they step aside or are replaced.
 - The duty chart goes on counting a member who is away, disabled or promoted, or it would show their
   turns.
@@ -93,6 +102,21 @@
 - A case keeps the time to vote that applied when it opened. Each new juror gets all of that time.
 - A flagged post stays up, unmarked. Only its author, its flaggers, its jurors and the stewards are
   told of an open case. Only jurors read a flag's note.
+- When a case opens, its author is mailed a link to the post. It shows them the first flag's reason,
+  and how long the jury will wait. Further flags tell them nothing.
+- While the case is open, even after votes, the author may send one answer of up to 1,000 characters
+  that isn't blank. It isn't a post, and isn't searched. The author and whoever holds a seat can
+  still read it once the case has ended, as those jurors can the flags.
+- Voting opens when the author answers, or a quarter of the case's time to vote after it opened.
+  Until then a juror can read or step aside, and their deadline runs as usual.
+- A case doesn't wait if its first flag is "Spam" or "Private details", or if it opened before there
+  were answers. It does wait for an author who is disabled, though they get no mail.
+- An author can withdraw any post of theirs that a jury hasn't hidden, after confirming. It keeps its
+  place, name and time. Its words, and a first post's title, go from wherever a hidden post's would.
+- A withdrawn post can't be edited or flagged. It still counts toward the 200 posts, and as having
+  written in the thread. If a jury had kept it, that outcome stays.
+- The log gives a case that ended by withdrawal its reason and "Withdrawn", and nothing about votes.
+  It counts among the cases that have ended, and as neither kept nor hidden.
 - Further flags on a post join its case, and the log gives the first one's reason. A juror who flags
   the post gives up their seat, and one who has voted can't flag it.
 - New threads and replies count together toward the 200 posts. Edits and refused posts don't. The
@@ -100,9 +124,10 @@
 - A member can flag five posts in any 24 hours, since each flag calls on three people.
 - Hiding a thread's first post hides its title too. The replies stay.
 - The log shows whether a vote was 2–0 or 2–1. It leaves out the author's name as well.
-- An author can edit a post until it's flagged or another post follows it.
+- An author can edit a post until it's flagged or withdrawn, or another post follows it.
 - Jurors are mailed when they're called or replaced, and the author and flaggers when a case is
-  settled. No mail quotes a post or a title.
+  settled. Those who hold a seat are mailed when a wait ends, and they and the flaggers when a
+  withdrawal ends the case. No mail quotes a post, a title or an answer.
 - Names read the same if they differ only in case, accents, spacing, hidden characters, an l for an
   i, or the usual Greek and Cyrillic twins of Latin letters. A name needs a visible character, and
   can't override the direction of its text. No word in it may mix Latin letters with another script,
@@ -111,7 +136,8 @@
 - If members already shared a name, the later ones are shown as "Ann #2" and so on. An admin who is
   added by a new ADMIN_EMAIL is called "Admin 2" if "Admin" is taken.
 - A thread has 50 posts to a page. A juror's room has the first post and 50 around the flagged one,
-  and links to the rest.
+  and links to the rest. For a juror, a withdrawn post in the thread links back to the room, which
+  then shows that one too.
 - Opening a page marks its posts as read, and all earlier ones. Nobody else can see what a member
   has read.
 - A search has at most 100 words.
