@@ -24,7 +24,7 @@ view DutyScreen() at "/jury" in MemberLayout {
       if @me.role is :member and not @me.is_admitted { <WaitingNotice/> }
       <CallsToServe duty={@duty}/>
       if @past.size == @duty.size {
-        <p class="empty"><Icon name={icons.armchair}/>"Nothing is waiting for your vote."</p>
+        <div class="empty"><Icon name={icons.armchair}/><p>"Nothing is waiting for your vote."</p></div>
       }
       if not @past.is_empty() {
         <h2>"Your record"</h2>

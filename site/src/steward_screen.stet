@@ -25,7 +25,7 @@ view StewardScreen() at "/steward" in MemberLayout {
   <div class="with-aside">
     <div class="stack">
       if @desk.cases.is_empty() {
-        <p class="empty"><Icon name={icons.coffee}/>"No cases are open."</p>
+        <div class="empty"><Icon name={icons.coffee}/><p>"No cases are open."</p></div>
       }
       for case in @desk.cases { <CaseCard case={case}/> }
     </div>

@@ -23,14 +23,16 @@ view ThreadsScreen(search: Text = "", before: Text = "") at "/" in MemberLayout 
       <CallsToServe duty={@duty}/>
       <SearchForm key={search} search={search}/>
       if @page.threads.is_empty() {
-        <p class="empty">
+        <div class="empty">
           <Icon name={icons.messages_square}/>
-          if search.is_blank() {
-            "Nobody has written anything yet. Start the first thread."
-          } else {
-            "No thread has those words."
-          }
-        </p>
+          <p>
+            if search.is_blank() {
+              "Nobody has written anything yet. Start the first thread."
+            } else {
+              "No thread has those words."
+            }
+          </p>
+        </div>
       }
       <ul class="threads">
         for thread in @page.threads { <ThreadRow thread={thread}/> }
