@@ -33,8 +33,9 @@ pub fn State.title_of(self, thread_id: Str) -> Text {
 }
 
 // A post with an open case is `unmarked` to those who have no part in it, so that a flag alone
-// can't cast doubt on it.
-pub type Review = unmarked | with_jury | settled(Verdict, Reason)
+// can't cast doubt on it. Its flaggers are told `with_jury`, and its author `accused`, which gives
+// the first flag's reason.
+pub type Review = unmarked | with_jury | accused(Reason) | settled(Verdict, Reason)
 
 // A post as one member may see it. It has no `body` if that's hidden from them.
 pub data VisiblePost {
@@ -68,7 +69,7 @@ pub fn State.visible_post(self, user: User, id: Str) -> VisiblePost {
     is_mine,
     written_at: post.written_at,
     body: if is_mine or @verdict_on(id) is not some(:hide) { post.body } else { none },
-    review: @review(id, is_party: is_mine or @flags.has((id, user.id))),
+    review: @review(id, is_author: is_mine, is_flagger: @flags.has((id, user.id))),
     is_unread: not is_mine and post.number > (@bookmarks.get((user.id, post.thread_id)) else 0),
     is_edited: post.is_edited,
     may_edit: @edit_refusal(user.id, id, post) is none,
@@ -91,6 +92,12 @@ pub fn State.visible_post_at(self, user: User, thread_id: Str, number: Int) -> V
   @visible_post(user, id)
 }
 
+// Returns the id of the post's thread, and its number there.
+pub fn State.place_of(self, post_id: Str) -> (Text, Int) {
+  post = @posts.get(post_id) else panic("a post is never deleted")
+  (post.thread_id, post.number)
+}
+
 pub fn State.post_count(self, thread_id: Str) -> Int { @posts.count_by(it => it.thread, thread_id) }
 
 // Returns how many of other people's posts the user has yet to read, and the first one's number.
@@ -104,10 +111,11 @@ pub fn State.unread_in(self, user: User, thread_id: Str) -> (Int, Int?) {
   (count, first)
 }
 
-fn State.review(self, post_id: Str, is_party: Bool) -> Review {
+fn State.review(self, post_id: Str, is_author: Bool, is_flagger: Bool) -> Review {
   case = @cases.get(post_id) else return :unmarked
   if case.outcome is some(outcome) { return :settled(outcome.verdict, case.reason) }
-  if is_party { :with_jury } else { :unmarked }
+  if is_author { return :accused(case.reason) }
+  if is_flagger { :with_jury } else { :unmarked }
 }
 
 // ## Jury duty

@@ -38,6 +38,7 @@ pub fn State.flag(
     }
 
     @cases.insert(post_id, case)
+    notices.queue(edit tx, post.author_id, :post_flagged, post_id)
   }
 
   @excuse(tx.user_id, post_id)

@@ -6,6 +6,7 @@ import smtp
 import server/jobs
 import server/mail
 import server/saved_state { Tx }
+import ../share/paging { page_of }
 import ./mail_settings { Mailer }
 import ./state { database }
 
@@ -14,6 +15,7 @@ pub table Occasion | subject: Str                                      | message
   replaced         | "Your seat on a jury has been passed on"          | "Your time to vote ran out. You won't be called again until you say that you're back."
   post_kept        | "A jury has kept your post"                       | "Your post was flagged, and a jury decided that it stays up."
   post_hidden      | "A jury has hidden your post"                     | "Your post was flagged, and a jury decided to hide it. You can still read it."
+  post_flagged     | "Your post has been flagged"                      | "A jury will decide whether it stays up. You can see why it was flagged at this link."
   flag_settled     | "A jury has decided on the post that you flagged" | "Thank you for raising it. The outcome is in the log."
 }
 
@@ -46,10 +48,13 @@ fn send(mailer: Mailer, site_url: Href, job: jobs.Job<Notice>) {
   if member.disabled { return }
   address =
     smtp.Address.parse_international(member.name) else fail jobs.give_up(error.other("bad address"))
-  link: Href = if occasion is :called | :replaced {
-    "{site_url}/jury/{post_id}"
-  } else {
-    "{site_url}/outcomes"
+  link: Href = match occasion {
+    :called | :replaced => "{site_url}/jury/{post_id}"
+    :post_flagged => {
+      (thread_id, number) = database.state().place_of(post_id)
+      "{site_url}/threads/{thread_id}?page={page_of(number)}#post-{number}"
+    }
+    :post_kept | :post_hidden | :flag_settled => "{site_url}/outcomes"
   }
 
   message = smtp.Mail {

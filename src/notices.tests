@@ -3,8 +3,9 @@ import ../share/terms { Verdict }
 import ./account { signed_in }
 import ./main { play }
 import ./people { admitted }
+import ./posts
 import ./steward
-import ./town { flag, town, town_with_case }
+import ./town { flag, reply, town, town_with_case }
 
 with scenarios
 
@@ -27,8 +28,25 @@ test "each juror is mailed a link to the case" {
   play(() => {
     (cast, since) = (town(), checkpoint())
     cast.fay.send(flag(cast.insult))
-    expect recipients(since) == ["jo", "kim", "lu"]
+    expect recipients(since) == ["ann", "jo", "kim", "lu"]
     expect mail_to("jo", since).contains("https://app.example/jury/{cast.insult.id}")
+  })
+}
+
+test "the author is mailed a link to the post, and further flags tell them nothing" {
+  play(() => {
+    cast = town()
+    for number in 3..=50 { _ = reply(cast.bo, cast.insult.thread_id, "{number}") }
+    (post, since) = (reply(cast.ann, cast.insult.thread_id, "I meant it."), checkpoint())
+    cast.fay.send(flag(post, note: "This is aimed at Bo."))
+    expect recipients(since).count(name => name == "ann") == 1
+    link: Text = "https://app.example/threads/{post.thread_id}?page=2#post-51"
+    expect mail_to("ann", since).lines() == [Occasion.post_flagged.message, "", link]
+
+    reading = Server.posts.in_thread(post.thread_id, 2)
+    (before, later) = (cast.ann.send(reading), checkpoint())
+    cast.bo.send(flag(post, :spam))
+    expect recipients(later).is_empty() and cast.ann.send(reading) == before
   })
 }
 

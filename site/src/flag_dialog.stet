@@ -20,7 +20,7 @@ pub view FlagDialog(post_id: Text, body: Body, on.close) {
       <hgroup>
         <h2>"Flag this post"</h2>
         <p>
-          "Three uninvolved members will decide whether to hide it. Nobody is told who flagged it."
+          "Three uninvolved members will decide whether to hide it. Its author may be told your reason, but nobody is told who flagged it."
         </p>
       </hgroup>
       <blockquote dir="auto">{body}</blockquote>

@@ -31,11 +31,11 @@ pub view PostBody(post: VisiblePost) {
     :unmarked => {}
     :with_jury => <p class="review waiting">
       <Icon name={icons.scale}/>
-      if post.is_mine {
-        "Your post was flagged. It stays up while a jury decides."
-      } else {
-        "You flagged this post. It stays up while a jury decides."
-      }
+      "You flagged this post. It stays up while a jury decides."
+    </p>
+    :accused(reason) => <p class="review waiting">
+      <Icon name={icons.scale}/>
+      "Your post was flagged as “{reason.label}”. It stays up while a jury decides."
     </p>
     :settled(:keep, _) => <p class="review"><Icon name={icons.check}/>"A jury kept this post."</p>
     :settled(:hide, reason) => <p class="review hidden-post">
