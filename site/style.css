@@ -19,6 +19,7 @@ main form > footer { margin: 0; padding: 0; border: 0 }
 h1 { font-size: 2rem; line-height: 1.15; overflow-wrap: anywhere }
 h2 { font: 700 1.35rem / 1.25 var(--font-heading); text-wrap: pretty }
 blockquote { margin: 0; padding-inline-start: .85rem; border-inline-start: 3px solid var(--border) }
+.answer blockquote { margin-top: .4rem; white-space: pre-wrap; overflow-wrap: anywhere }
 
 /* A column that's narrow enough for reading. */
 .reading { width: 100%; max-width: 46rem; margin-inline: auto; --gap: 1.25rem }

@@ -47,6 +47,7 @@ pub data VisiblePost {
   written_at: Moment,
   body: Body?,
   review: Review,
+  my_answer: Answer?,
   is_unread: Bool,
   is_edited: Bool,
   may_edit: Bool,
@@ -59,6 +60,8 @@ pub fn State.visible_post(self, user: User, id: Str) -> VisiblePost {
     if is_hidden { result.body is none } else { result.body == saved.body }
   }
 
+  claim if succeeds and result.my_answer is not none { @posts.row(id)?.author_id == user.id }
+
   post = @post(id)
   is_mine = post.author_id == user.id
   VisiblePost {
@@ -70,6 +73,7 @@ pub fn State.visible_post(self, user: User, id: Str) -> VisiblePost {
     written_at: post.written_at,
     body: if is_mine or @verdict_on(id) is not some(:hide) { post.body } else { none },
     review: @review(id, is_author: is_mine, is_flagger: @flags.has((id, user.id))),
+    my_answer: if is_mine { @answers.get(id) } else { none },
     is_unread: not is_mine and post.number > (@bookmarks.get((user.id, post.thread_id)) else 0),
     is_edited: post.is_edited,
     may_edit: @edit_refusal(user.id, id, post) is none,
@@ -173,6 +177,13 @@ fn complaints_about(
 ) -> List<Complaint> {
   oldest_first = flags.all().under(post_id).values().sorted_by(flag => flag.flagged_at)
   oldest_first.map(flag => Complaint { reason: flag.reason, note: flag.note })
+}
+
+pub fn State.answer_for_juror(self, user: User, post_id: Str) -> Answer? {
+  spec is_juror = @seats.row((post_id, user.id)) is some(seat) and is_sitting(seat)
+  claim if is_juror { result == @answers.row(post_id) } else { result is none }
+
+  if @holds_seat(user.id, post_id) { @answers.get(post_id) } else { none }
 }
 
 // The members who have served the same number of turns.

@@ -4,7 +4,7 @@ import server/two_worlds
 import ./account { joined, signed_in }
 import ./main { play }
 import ./people { admitted, invited }
-import ./town { flag, start_thread }
+import ./town { answer, flag, start_thread }
 import ./jury
 import ./posts
 
@@ -58,6 +58,7 @@ fn set_up_users(name: Str) -> Customer {
   own_post = start_thread(user, "Hello from {name}", "This is {name}.")
   _ = user.send(Server.posts.revise(own_post.id, Edit.of(own_post.body, "This is still {name}.")))
   give_jury_duty(name, user, author: admin, flagger: clerk)
+  give_own_cases(name, user, flagger: clerk)
   Customer {
     people: [user],
     staff: [copy admin, copy clerk],  // They may see every user's data.
@@ -72,5 +73,15 @@ fn set_up_users(name: Str) -> Customer {
 fn give_jury_duty(name: Str, user: TestClient, author: TestClient, flagger: TestClient) {
   jurors = [copy user, admitted("second-{name}"), admitted("third-{name}")]
   flagger.send(flag(start_thread(author, "Offer"), note: "Only for {name} to read"))
+  for juror in jurors { juror.send(Server.jury.set_away(true)) }
+}
+
+// Opens two cases about the user's posts, each with a full jury. They've answered the first.
+fn give_own_cases(name: Str, user: TestClient, flagger: TestClient) {
+  jurors = ["fourth", "fifth", "sixth"].map(place => admitted("{place}-{name}"))
+  (answered, unanswered) = (start_thread(user, "First offer"), start_thread(user, "Second offer"))
+  flagger.send(flag(answered))
+  flagger.send(flag(unanswered))
+  user.send(answer(answered, "Only for the jury of {name}"))
   for juror in jurors { juror.send(Server.jury.set_away(true)) }
 }

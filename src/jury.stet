@@ -2,6 +2,7 @@
 import server/backend { Tx, User }
 import ../share/paging { posts_per_page }
 import ../share/terms { Verdict }
+import ./rows { Answer }
 import ./state { Complaint, State, Summons, TurnGroup, VisiblePost }
 
 export query my_duty(user: User, db: State) -> List<Summons> { db.summonses(user) }
@@ -16,6 +17,7 @@ export mutation set_away(edit db: State, edit tx: Tx, is_away: Bool) {
 pub data Room {
   summons: Summons,
   complaints: List<Complaint>,
+  answer: Answer?,
   posts: List<VisiblePost>,
   post_count: Int,
 }
@@ -27,6 +29,7 @@ export query room(user: User, db: State, post_id: Text) -> Room {
   Room {
     summons,
     complaints: db.complaints(user, post_id),
+    answer: db.answer_for_juror(user, post_id),
     posts: [opening] + db.visible_posts(user, summons.thread_id, first_nearby),
     post_count: db.post_count(summons.thread_id),
   }

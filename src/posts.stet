@@ -3,7 +3,7 @@ import calls { Edit, Seen }
 import server/backend { Tx, User }
 import ../share/paging
 import ../share/terms { Reason }
-import ./rows { Body, Note }
+import ./rows { Answer, Body, Note }
 import ./state { State, VisiblePost }
 
 // `posts` is one page. `my_case` is a post in the thread that the user is a juror for, which
@@ -41,4 +41,8 @@ export mutation flag(
   note: Note,
 ) {
   db.flag(edit tx, post_id, seen, reason, note)
+}
+
+export mutation answer(edit db: State, edit tx: Tx, post_id: Text, answer: Answer) {
+  db.answer(tx, post_id, answer)
 }

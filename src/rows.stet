@@ -130,6 +130,11 @@ pub FlagIndexes is store.Indexes<PostAndMember, Flag> {
   fn add_keys(edit self, key: PostAndMember, _flag: Flag) { @flagger.add(key.1) }
 }
 
+// What a flagged post's author tells its jury.
+pub type Answer = Text
+  where not it.is_blank() and it.char_count() <= 1_000,
+    "Write your answer, in up to 1,000 characters."
+
 // A vote is a status, so a seat that was given up can't have one.
 pub type SeatStatus = waiting | voted(Verdict) | replaced | stepped_aside
 

@@ -68,6 +68,17 @@ fn flags_and_cases_go_together(before: State, after: State, tx: Tx) -> Bool {
     })
 }
 
+// ## The author's part
+
+fn only_authors_answer(before: State, after: State, tx: Tx) -> Bool {
+  after.answers.all_changes(before.answers, (post_id, old_answer, _) => {
+    old_answer is none
+      and before.posts.get(post_id)?.author_id == tx.user_id
+      and before.cases.get(post_id) is some(case)
+      and case.outcome is none
+  })
+}
+
 // ## Admission
 
 fn only_admitted_are_called(before: State, after: State) -> Bool {

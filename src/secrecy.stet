@@ -19,9 +19,9 @@ fn State.set_part(edit self, key: PostAndMember, secret: Part) {
 }
 
 // A refusal could give a secret away too.
-type Answer<T, E> = replied(T) | refused(E)
+type Response<T, E> = replied(T) | refused(E)
 
-fn answer<T, E>(query: fn() -> T fails E) -> Answer<T, E> {
+fn ask<T, E>(query: fn() -> T fails E) -> Response<T, E> {
   :replied(query() catch refusal { return :refused(refusal) })
 }
 
@@ -36,7 +36,7 @@ pub fn thread_hides_others_parts(
   claim result
 
   if key.1 == user.id { return proof_only(true) }
-  before = answer(() => posts.in_thread(user, db, thread_id, page))
+  before = ask(() => posts.in_thread(user, db, thread_id, page))
   spec earlier = db
   db.set_part(key, secret)
   prove identical(db, State { ..earlier, seats: db.seats, flags: db.flags })
@@ -46,7 +46,7 @@ pub fn thread_hides_others_parts(
   }
 
   prove identical(db.own_case_in(user, thread_id), earlier.own_case_in(user, thread_id))
-  after = answer(() => posts.in_thread(user, db, thread_id, page))
+  after = ask(() => posts.in_thread(user, db, thread_id, page))
   proof_only(identical(before, after))
 }
 
@@ -58,9 +58,9 @@ pub fn log_hides_all_parts(
 ) -> ProofOnly<Bool> fails nothing {
   claim result
 
-  before = answer(() => outcomes.log(user, db))
+  before = ask(() => outcomes.log(user, db))
   db.set_part(key, secret)
-  after = answer(() => outcomes.log(user, db))
+  after = ask(() => outcomes.log(user, db))
   proof_only(identical(before, after))
 }
 
@@ -73,9 +73,9 @@ pub fn record_hides_all_parts(
 ) -> ProofOnly<Bool> fails nothing {
   claim result
 
-  before = answer(() => outcomes.membership(user, db, page))
+  before = ask(() => outcomes.membership(user, db, page))
   db.set_part(key, secret)
-  after = answer(() => outcomes.membership(user, db, page))
+  after = ask(() => outcomes.membership(user, db, page))
   proof_only(identical(before, after))
 }
 
@@ -92,8 +92,8 @@ pub fn summons_hides_others_parts(
   // Those who still sit on this jury are meant to read its flags.
   is_juror = db.seats.get((post_id, user.id))?.status is some(:waiting | :voted(_))
   if key.1 == user.id or (is_juror and secret is :flag(_)) { return proof_only(true) }
-  before = (answer(() => db.summons(user, post_id)), db.complaints(user, post_id))
+  before = (ask(() => db.summons(user, post_id)), db.complaints(user, post_id))
   db.set_part(key, secret)
-  after = (answer(() => db.summons(user, post_id)), db.complaints(user, post_id))
+  after = (ask(() => db.summons(user, post_id)), db.complaints(user, post_id))
   proof_only(identical(before, after))
 }

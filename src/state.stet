@@ -1,6 +1,7 @@
 // What the server saves, and the rules that it follows. Rows are held in memory, and each change is
 // synced to a log on disk before the reply is sent.
 part access
+part answering
 part counting
 part drawing
 part fairness
@@ -27,7 +28,7 @@ import ./names
 import ./notices
 import ./roles { Role }
 import ./rows {
-  Act, Admission, Body, Case, CaseIndexes, Flag, FlagIndexes, Named, Note, Outcome, Post,
+  Act, Admission, Answer, Body, Case, CaseIndexes, Flag, FlagIndexes, Named, Note, Outcome, Post,
   PostAndMember, PostIndexes, Profile, ProfileIndexes, RecordLine, Seat, SeatIndexes, SeatStatus,
   Thread, ThreadIndexes, Title, UserName,
 }
@@ -48,6 +49,7 @@ pub type State {
   cases: store.Table<Text, Case, store.InMemory, CaseIndexes> = store.Table(),  // by post id
   flags: store.Table<PostAndMember, Flag, store.InMemory, FlagIndexes> = store.Table(),
   seats: store.Table<PostAndMember, Seat, store.InMemory, SeatIndexes> = store.Table(),
+  answers: store.Table<Text, Answer> = store.Table(),  // by post id
 }
 
 pub State is store.Tables
@@ -83,6 +85,7 @@ pub State is saved_state.Stored {
       cases: _,
       flags: _,
       seats: _,
+      answers: _,
     } = after
 
     kept_settings = tx.keeps_rule(
@@ -127,6 +130,12 @@ pub State is saved_state.Stored {
       flags_and_cases_go_together(before, after, tx),
     )
     proved require kept_flags
+
+    kept_answers = tx.keeps_rule(
+      "only its author answers for a post, once, while its case is open",
+      only_authors_answer(before, after, tx),
+    )
+    proved require kept_answers
 
     kept_draw =
       tx.keeps_rule("nobody who is involved is called", only_uninvolved_are_called(before, after))

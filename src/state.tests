@@ -159,6 +159,19 @@ test "no post, flag, case or seat is deleted" {
   expect not is_allowed(user_id, db => db.seats.remove(("p", "kim")))
 }
 
+test "only its author answers for a post, once, while its case is open" {
+  expect is_allowed("ann", db => db.answers.put("p", "Sorry."))
+  expect not is_allowed(each("bo", "jo", "steward"), db => db.answers.put("p", "Sorry."))
+  expect not is_allowed("bo", db => db.answers.put("reply", "Sorry."))
+
+  var answered = open_case(), settled = open_case()
+  answered.answers.put("p", "Sorry.")
+  expect not is_allowed("ann", before: answered, db => db.answers.put("p", "Not sorry."))
+  expect not is_allowed("ann", before: answered, db => db.answers.remove("p"))
+  cast_deciding_vote(edit settled)
+  expect not is_allowed("ann", before: settled, db => db.answers.put("p", "Sorry."))
+}
+
 test "nobody is called before they've been admitted" {
   var before = open_case()
   before.profiles.put("wes", newcomer(each(Admission.awaited, Admission.invited("steward"))))

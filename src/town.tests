@@ -63,6 +63,10 @@ pub fn flag(post: Written, reason: Reason = :attack, note: Str = "") -> ExportCa
   Server.posts.flag(post.id, Seen.of(post.body), reason, note)
 }
 
+pub fn answer(post: Written, words: Str = "I was quoting an old joke.") -> ExportCall<()> {
+  Server.posts.answer(post.id, words)
+}
+
 pub fn vote(post: Written, verdict: Verdict) -> ExportCall<()> {
   Server.jury.vote(post.id, verdict)
 }

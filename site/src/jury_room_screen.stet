@@ -22,6 +22,12 @@ view JuryRoomScreen(post_id: Text) at "/jury/{post_id}" in MemberLayout {
     <Context room={@room}/>
     <aside class="stack">
       if not @room.complaints.is_empty() { <Complaints complaints={@room.complaints}/> }
+      if @room.answer is some(answer) {
+        <div class="card answer">
+          <h2>"The author's answer"</h2>
+          <blockquote dir="auto">{answer}</blockquote>
+        </div>
+      }
       <Ballot summons={@room.summons}/>
     </aside>
   </div>

@@ -7,6 +7,7 @@ import ../../src/posts
 import ../../src/state { VisiblePost }
 import ./flag_dialog { FlagDialog }
 import ./layout { MemberLayout }
+import ./own_answer { OwnAnswer }
 import ./post_card { PostBody, PostCard }
 import ./post_editor { PostEditor }
 
@@ -86,6 +87,7 @@ view ThreadPost(post: VisiblePost) {
     } else {
       <PostBody post={post}/>
     }
+    <OwnAnswer post={post}/>
   </PostCard>
   if @is_flagging and post.body is some(body) {
     <FlagDialog post_id={post.id} body={body} on.close={@is_flagging = false}/>
