@@ -72,7 +72,9 @@ fn set_up_users(name: Str) -> Customer {
 // separate.
 fn give_jury_duty(name: Str, user: TestClient, author: TestClient, flagger: TestClient) {
   jurors = [copy user, admitted("second-{name}"), admitted("third-{name}")]
-  flagger.send(flag(start_thread(author, "Offer"), note: "Only for {name} to read"))
+  offer = start_thread(author, "Offer")
+  flagger.send(flag(offer, note: "Only for {name} to read"))
+  author.send(answer(offer, "Only for {name} to weigh"))
   for juror in jurors { juror.send(Server.jury.set_away(true)) }
 }
 

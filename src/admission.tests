@@ -7,7 +7,7 @@ import ./main { play }
 import ./people { admitted, id_of, invited }
 import ./reset
 import ./steward
-import ./town { flag, is_juror, refusal, reply, start_thread, town, vote }
+import ./town { answer, flag, is_juror, refusal, reply, start_thread, town, vote }
 import ./jury
 
 with scenarios
@@ -163,6 +163,7 @@ test "the desk counts those who wait, and the chart and the jury leave them out"
     jurors = ["jo", "kim", "lu"].map(name => admitted(name))
     earlier = start_thread(ann, "Earlier")
     sam.send(flag(earlier))
+    ann.send(answer(earlier))
     for juror in jurors[..2] { juror.send(vote(earlier, :keep)) }
 
     post = start_thread(ann, "Offer")

@@ -7,7 +7,7 @@ import ./main { play }
 import ./people { admitted, invited }
 import ./posts
 import ./threads
-import ./town { Written, answer, as_seen_by, flag, refusal, town, town_with_case }
+import ./town { Written, answer, as_seen_by, flag, refusal, town, town_with_flag }
 
 with scenarios
 
@@ -39,7 +39,7 @@ test "only its author answers for a post, and only once" {
 
 test "an answer isn't blank, and has up to 1,000 characters" {
   play(() => {
-    cast = town_with_case()
+    cast = town_with_flag()
     for words in [Text(""), Text(" \u{a0}"), "a".repeat(1_001)] {
       arguments: Text = `{"post_id":"` + cast.insult.id + `","answer":"` + words + `"}`
       expect cast.ann.post("/_calls/posts/answer", arguments).contains("up to 1,000 characters")
@@ -53,7 +53,7 @@ test "an answer isn't blank, and has up to 1,000 characters" {
 
 test "whoever holds a seat reads the answer, and it's neither a post nor searched" {
   play(() => {
-    (cast, (sam, _)) = (town_with_case(), invited("sam", :steward))
+    (cast, (sam, _)) = (town_with_flag(), invited("sam", :steward))
     cast.ann.send(answer(cast.insult, joke))
     for reader in [cast.ann, cast.jo, cast.kim, cast.lu] {
       expect can_read(reader, cast.insult, joke)
@@ -71,7 +71,7 @@ test "whoever holds a seat reads the answer, and it's neither a post nor searche
 
 test "when two answers race, one of them is taken" {
   play(() => {
-    (cast, racers) = (town_with_case(), ["First.", "Second."])
+    (cast, racers) = (town_with_flag(), ["First.", "Second."])
     simulate(only: [], () => {
       worked = tasks.map_index(2, i => refusal(cast.ann, answer(cast.insult, racers[i])) == "")
       expect worked[0] != worked[1]
@@ -84,7 +84,7 @@ test "when two answers race, one of them is taken" {
 
 test "an author answers below their post, and a juror sees it arrive" with test_tabs {
   play(() => {
-    cast = town_with_case()
+    cast = town_with_flag()
     address = "/threads/{cast.insult.thread_id}"
     (ann, jo) = (cast.ann.open_tab(address), cast.jo.open_tab("/jury/{cast.insult.id}"))
     expect not ann.screen().contains("This is aimed at Bo.") and jo.count(css(".answer")) == 0

@@ -4,7 +4,7 @@ import server/scenarios { becomes_true, wait }
 import ./main { play }
 import ./people { admitted }
 import ./posts
-import ./town { flag, is_juror, refusal, reply, start_thread, town, town_with_case }
+import ./town { answer, flag, is_juror, refusal, reply, start_thread, town, town_with_case }
 
 with scenarios
 
@@ -111,6 +111,7 @@ test "someone who is called while they type keeps their words, and can post them
     cast.fay.send(flag(cast.insult))
     expect becomes_true(5s, () => lu.is_disabled("Post reply"))
     expect lu.is_visible("Go to the case")
+    cast.ann.send(answer(cast.insult))
     cast.settle(:keep)
     wait(3s)
     lu.click("Post reply")

@@ -6,7 +6,7 @@ import ./account { joined, signed_in }
 import ./main { play }
 import ./posts
 import ./threads
-import ./town { Town, Written, flag, reply, start_thread, town, vote }
+import ./town { Town, Written, answer, flag, reply, start_thread, town, vote }
 
 with scenarios
 
@@ -107,6 +107,7 @@ test "a juror, the desk and the log all reach a post in the middle" with test_ta
     desk.click("Bike racks")
     expect desk.texts(css("#post-60 .body")) == ["60"]
 
+    cast.ann.send(answer(flagged))
     for juror in [cast.jo, cast.kim] { juror.send(vote(flagged, :keep)) }
     log = cast.bo.open_tab("/outcomes")
     log.click("#60 in “Bike racks”")

@@ -1,7 +1,7 @@
 import test_tabs { css }
 import server/scenarios { wait }
 import ./main { play }
-import ./town { Town, flag, reply, start_thread, town_with_case, vote }
+import ./town { Town, answer, flag, reply, start_thread, town_with_case, vote }
 
 with scenarios, test_tabs
 
@@ -13,6 +13,7 @@ fn town_with_history() -> Town {
   wait(24h)
   rumor = reply(cast.ann, cast.insult.thread_id, "Racks cause rust.")
   cast.fay.send(flag(rumor, :misleading))
+  cast.ann.send(answer(rumor))
   cast.jo.send(vote(rumor, :hide))
   for juror in [copy cast.kim, copy cast.lu] { juror.send(vote(rumor, :keep)) }
   wait(24h)

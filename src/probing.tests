@@ -9,7 +9,7 @@ import ./main { play }
 import ./people { admitted, id_of }
 import ./record { read_record }
 import ./steward
-import ./town { Town, flag, refusal, reply, town, vote }
+import ./town { Town, answer, flag, refusal, reply, town, vote }
 
 with scenarios
 
@@ -29,6 +29,7 @@ fn town_with(secret: Secret) -> (Town, List<TestClient>) {
   flagger = if secret is :flagged_by_a_writer { cast.bo } else { in_line[5] }
   for absentee in in_line[3..] { absentee.send(Server.jury.set_away(true)) }
   flagger.send(flag(cast.insult))
+  cast.ann.send(answer(cast.insult))
   for absentee in in_line[3..] { absentee.send(Server.jury.set_away(false)) }
   (cast, in_line[..3])
 }

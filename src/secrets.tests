@@ -8,7 +8,7 @@ import ./main { play }
 import ./people { admitted }
 import ./reset
 import ./steward
-import ./town { Town, flag, reply, start_thread, town, town_with_case, vote }
+import ./town { Town, answer, flag, reply, start_thread, town, town_with_case, vote }
 
 with scenarios
 
@@ -50,6 +50,7 @@ test "nobody can tell who sat on a jury, even once it's in the log" {
       () => flag_while_away(cast, cast.lu),
     )
 
+    cast.ann.send(answer(cast.insult))
     if is_settled { cast.settle(:hide) }
   })
 }

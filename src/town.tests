@@ -39,9 +39,16 @@ pub fn town() -> Town {
 }
 
 // Fay then flags the insult, which leaves just Jo, Kim and Lu to be its jury.
-pub fn town_with_case() -> Town {
+pub fn town_with_flag() -> Town {
   cast = town()
   cast.fay.send(flag(cast.insult, note: "This is aimed at Bo."))
+  cast
+}
+
+// Ann then answers, so the jury can vote.
+pub fn town_with_case() -> Town {
+  cast = town_with_flag()
+  cast.ann.send(answer(cast.insult))
   cast
 }
 
