@@ -14,6 +14,9 @@ pub table Reason | label: Str        | meaning: Str {
   other          | "Something else"  | "It does harm in another way, which the note explains."
 }
 
+// These do harm for as long as they're up, so their juries don't wait for the author.
+pub fn Reason.is_urgent(self) -> Bool { self is :spam | :privacy }
+
 pub table TimeToVote | label: Str | duration: Duration {
   hour               | "1 hour"   | 1h
   day                | "1 day"    | 24h

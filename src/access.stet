@@ -34,8 +34,8 @@ pub fn State.title_of(self, thread_id: Str) -> Text {
 
 // A post with an open case is `unmarked` to those who have no part in it, so that a flag alone
 // can't cast doubt on it. Its flaggers are told `with_jury`, and its author `accused`, which gives
-// the first flag's reason.
-pub type Review = unmarked | with_jury | accused(Reason) | settled(Verdict, Reason)
+// the first flag's reason and the end of any wait.
+pub type Review = unmarked | with_jury | accused(Reason, Moment?) | settled(Verdict, Reason)
 
 // A post as one member may see it. It has no `body` if that's hidden from them.
 pub data VisiblePost {
@@ -118,7 +118,7 @@ pub fn State.unread_in(self, user: User, thread_id: Str) -> (Int, Int?) {
 fn State.review(self, post_id: Str, is_author: Bool, is_flagger: Bool) -> Review {
   case = @cases.get(post_id) else return :unmarked
   if case.outcome is some(outcome) { return :settled(outcome.verdict, case.reason) }
-  if is_author { return :accused(case.reason) }
+  if is_author { return :accused(case.reason, case.waits_until) }
   if is_flagger { :with_jury } else { :unmarked }
 }
 
@@ -133,6 +133,7 @@ pub data Summons {
   due_at: Moment,
   status: SeatStatus,
   needs_vote: Bool,
+  voting_opens_at: Moment?,  // only while the jury waits, and this member's vote is needed
   verdict: Verdict?,
 }
 
@@ -140,6 +141,7 @@ pub data Summons {
 pub fn State.summons(self, user: User, post_id: Str) -> Summons {
   seat = @own_seat(user.id, post_id)
   case = @case(post_id)
+  needs_vote = seat.status is :waiting and case.outcome is none
   Summons {
     post_id,
     thread_id: case.thread_id,
@@ -147,7 +149,8 @@ pub fn State.summons(self, user: User, post_id: Str) -> Summons {
     reason: case.reason,
     due_at: seat.due_at,
     status: seat.status,
-    needs_vote: seat.status is :waiting and case.outcome is none,
+    needs_vote,
+    voting_opens_at: if needs_vote { case.waits_until } else { none },
     verdict: case.outcome?.verdict,
   }
 }

@@ -1,7 +1,7 @@
-// An author's answer to a flag.
+// An author's answer to a flag, and the jury's wait for it.
 part of state
 
-pub fn State.answer(edit self, tx: Tx, post_id: Str, answer: Answer) {
+pub fn State.answer(edit self, edit tx: Tx, post_id: Str, answer: Answer) {
   // The rules would all hold if every answer were refused, so this says just when one is taken.
   claim succeeds == (old self).awaits_answer(tx.user_id, post_id)
   claim if succeeds { @answers.row(post_id) == answer }
@@ -18,6 +18,7 @@ pub fn State.answer(edit self, tx: Tx, post_id: Str, answer: Answer) {
   }
 
   @answers.insert(post_id, answer)
+  @end_wait(edit tx, post_id, case)
 }
 
 spec fn State.awaits_answer(self, member_id: Str, post_id: Str) -> Bool {
@@ -25,4 +26,24 @@ spec fn State.awaits_answer(self, member_id: Str, post_id: Str) -> Bool {
     and @cases.row(post_id) is some(case)
     and case.outcome is none
     and @answers.row(post_id) is none
+}
+
+pub fn State.wait_ends(self) -> store.Times<Text> { @cases.times(it => it.wait_ends) }
+
+// This runs at each of those times. Voting opens on time even if it's late.
+pub fn State.end_overdue_wait(edit self, edit tx: Tx, post_id: Str) {
+  case = @cases.get(post_id) else panic("a case is never deleted")
+  if case.outcome is none and not case.is_waiting(tx.now) { @end_wait(edit tx, post_id, case) }
+}
+
+fn State.end_wait(edit self, edit tx: Tx, post_id: Str, case: Case) {
+  if case.waits_until is none { return }
+  @cases.put(post_id, Case { ..case, waits_until: none })
+  @tell_jurors(edit tx, post_id, :voting_open)
+}
+
+fn State.tell_jurors(self, edit tx: Tx, post_id: Str, occasion: notices.Occasion) {
+  for (_, juror_id) in @seats.all_with_key(it => it.held_for, post_id).keys() {
+    notices.queue(edit tx, juror_id, occasion, post_id)
+  }
 }

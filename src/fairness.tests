@@ -7,7 +7,15 @@ const villagers: [Str] = ["ann", "bo", "cy", "di", "ed", "fay", "gus", "hal"]
 // They've joined, but haven't been admitted.
 const newcomers: [Str] = ["pat", "quin"]
 
-type Step = start_thread | reply | flag | vote(Verdict) | step_aside | replace | set_away(Bool)
+type Step =
+  | start_thread
+  | reply
+  | flag(Reason)
+  | answer
+  | vote(Verdict)
+  | step_aside
+  | replace
+  | set_away(Bool)
 
 data ModelSeat { juror: Text, due_at: Moment, status: SeatStatus = :waiting }
 
@@ -17,6 +25,8 @@ data ModelPost {
   author: Text,
   flags: List<(Text, Moment)> = [],
   seats: List<ModelSeat> = [],
+  first_reason: Reason? = none,
+  is_answered: Bool = false,
 }
 
 data Model { posts: List<ModelPost> = [], away: Set<Text> = Set() }
@@ -28,6 +38,10 @@ fn ModelPost.votes(self, verdict: Verdict) -> Int {
 fn ModelPost.verdict(self) -> Verdict? { Verdict.all.first_where(it => @votes(it) == 2) }
 
 fn ModelPost.is_open(self) -> Bool { not @flags.is_empty() and @verdict() is none }
+
+fn ModelPost.is_voting_open(self, now: Moment) -> Bool {
+  @first_reason is some(:spam | :privacy) or @is_answered or now - @flags[0].1 >= 12h
+}
 
 fn ModelPost.jury(self) -> List<Text> {
   @seats.filter(it => it.status is :waiting | :voted(_)).map(it => it.juror)
@@ -50,12 +64,14 @@ fn Model.accepts(self, step: Step, member: Str, post: ModelPost, now: Moment) ->
     :reply => not @posts.any(
       it => it.thread_id == post.thread_id and it.is_open() and it.jury().has(member)
     )
-    :flag => member != post.author
+    :flag(_) => member != post.author
       and post.verdict() is none
       and not post.flags.any(it => it.0 == member)
       and seat?.status is not some(:voted(_))
       and @posts.flat_map(it => it.flags).count(it => it.0 == member and now - it.1 < 24h) < 5
-    :vote(_) | :step_aside => is_awaited
+    :answer => member == post.author and post.is_open() and not post.is_answered
+    :vote(_) => is_awaited and post.is_voting_open(now)
+    :step_aside => is_awaited
     :replace =>
       is_awaited and seat is some(it) and now >= it.due_at and not @free_for(post).is_empty()
   }
@@ -77,10 +93,15 @@ fn take_step(edit db: State, edit tx: Tx, edit model: Model, step: Step, member:
       thread_id,
       author: member,
     })
-    :flag => {
-      db.flag(edit tx, id, Seen.of(db.post(id).body), :spam, "")
+    :flag(reason) => {
+      db.flag(edit tx, id, Seen.of(db.post(id).body), reason, "")
+      if model.posts[at].flags.is_empty() { model.posts[at].first_reason = reason }
       model.posts[at].flags.push((member, tx.now))
       model.posts[at].end_wait(member, :stepped_aside)
+    }
+    :answer => {
+      db.answer(edit tx, id, "Sorry.")
+      model.posts[at].is_answered = true
     }
     :vote(verdict) => {
       db.vote(edit tx, id, verdict)
@@ -130,9 +151,9 @@ fn expect_same_case(db: State, post: ModelPost) {
 }
 
 const steps: [Step] = [
-  :start_thread, :reply, :flag, :flag, :vote(:keep), :vote(:keep), :vote(:keep), :vote(:hide),
-  :vote(:hide), :vote(:hide), :step_aside, :replace, :replace, :set_away(true), :set_away(false),
-  :set_away(false),
+  :start_thread, :reply, :flag(:spam), :flag(:attack), :answer, :vote(:keep), :vote(:keep),
+  :vote(:keep), :vote(:hide), :vote(:hide), :vote(:hide), :step_aside, :replace, :replace,
+  :set_away(true), :set_away(false), :set_away(false),
 ]
 
 const max_model_posts = 10
@@ -155,6 +176,7 @@ test "State agrees with a plain model on every refusal, seat and verdict" (seed:
     if step is :start_thread | :reply and model.posts.size == max_model_posts { continue }
     at = rng.below(model.posts.size)
     if rng.below(30) == 0 { now += 24h }
+    if rng.below(30) == 0 { now += 6h }
     now += 1ms  // Two fakes with the same time would make the same ids.
     tx = saved_state.fake_tx(if step is :replace { "steward" } else { member }, now)
     if model.accepts(step, member, model.posts[at], now) {

@@ -35,6 +35,7 @@ pub fn State.flag(
       reason,
       opened_at: tx.now,
       time_to_vote: @time_to_vote,
+      waits_until: if reason.is_urgent() { none } else { tx.now + @time_to_vote.duration / 4 },
     }
 
     @cases.insert(post_id, case)

@@ -80,8 +80,9 @@ test "a flag is shown to its flagger and the author, and to nobody else" with te
     expect fay.is_visible("Flag post 1") and not fay.is_visible("Flag post 2")
 
     (ann, bo) = (cast.ann.open_tab(address), cast.bo.open_tab(address))
-    expect ann.texts(css(".review"))
-      == ["Your post was flagged as “Something else”. It stays up while a jury decides."]
+    expect ann.texts(css(".review")) == [
+      "Your post was flagged as “Something else”. It stays up while a jury decides. The jury will wait for your answer until Mar 1, 9:00 PM.",
+    ]
     expect not ann.is_visible("Flag post 2")
     expect bo.count(css(".review")) == 0 and bo.is_visible("Flag post 2")
   })

@@ -12,10 +12,11 @@ import ./state { database }
 
 pub table Occasion | subject: Str                                      | message: Str {
   called           | "You've been called to a jury"                    | "A post has been flagged, and it's your turn. Please read it and vote."
+  voting_open      | "Voting has opened"                               | "The wait for the author's answer is over. Please read the case and vote."
   replaced         | "Your seat on a jury has been passed on"          | "Your time to vote ran out. You won't be called again until you say that you're back."
   post_kept        | "A jury has kept your post"                       | "Your post was flagged, and a jury decided that it stays up."
   post_hidden      | "A jury has hidden your post"                     | "Your post was flagged, and a jury decided to hide it. You can still read it."
-  post_flagged     | "Your post has been flagged"                      | "A jury will decide whether it stays up. You can see why it was flagged at this link."
+  post_flagged     | "Your post has been flagged"                      | "A jury will decide whether it stays up. At this link you can see why, and answer."
   flag_settled     | "A jury has decided on the post that you flagged" | "Thank you for raising it. The outcome is in the log."
 }
 
@@ -49,7 +50,7 @@ fn send(mailer: Mailer, site_url: Href, job: jobs.Job<Notice>) {
   address =
     smtp.Address.parse_international(member.name) else fail jobs.give_up(error.other("bad address"))
   link: Href = match occasion {
-    :called | :replaced => "{site_url}/jury/{post_id}"
+    :called | :voting_open | :replaced => "{site_url}/jury/{post_id}"
     :post_flagged => {
       (thread_id, number) = database.state().place_of(post_id)
       "{site_url}/threads/{thread_id}?page={page_of(number)}#post-{number}"

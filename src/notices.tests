@@ -10,7 +10,7 @@ import ./town { flag, reply, town, town_with_case }
 with scenarios
 
 // Returns those who have been sent a mail, once for each.
-fn recipients(since: Checkpoint) -> List<Text> {
+pub fn recipients(since: Checkpoint) -> List<Text> {
   wait(20s)
   var names = List<Text>()
   for name in ["admin", "ann", "bo", "fay", "jo", "kim", "lu", "una"] {
@@ -20,7 +20,7 @@ fn recipients(since: Checkpoint) -> List<Text> {
   names
 }
 
-fn mail_to(name: Str, since: Checkpoint) -> Text {
+pub fn mail_to(name: Str, since: Checkpoint) -> Text {
   last_as_reply(since.outgoing_calls("MAIL {name}@example.com")).body
 }
 
@@ -79,7 +79,7 @@ test "a replaced juror is told, and so is the newcomer" {
 test "no mail has anything but its fixed words and a link" {
   play(() => {
     (cast, since) = (town(), checkpoint())
-    cast.fay.send(flag(cast.insult, note: "This is aimed at Bo."))
+    cast.fay.send(flag(cast.insult, :spam, note: "This is aimed at Bo."))
     cast.settle(:hide)
     wait(20s)
     for (name, occasion, path) in [

@@ -44,5 +44,5 @@ export mutation flag(
 }
 
 export mutation answer(edit db: State, edit tx: Tx, post_id: Text, answer: Answer) {
-  db.answer(tx, post_id, answer)
+  db.answer(edit tx, post_id, answer)
 }

@@ -1,6 +1,7 @@
 // The server's routes.
 import server/backend
 import server/http
+import server/jobs
 import ./account
 import ./account_mail
 import ./jury
@@ -9,7 +10,7 @@ import ./outcomes
 import ./people
 import ./posts
 import ./reset
-import ./state { database }
+import ./state { State, database }
 import ./steward
 import ./threads
 
@@ -34,6 +35,7 @@ pub fn add(edit router: backend.Router) {
   router.background(() => account_mail.send_codes(database))
   router.background(() => account_mail.send_links(database))
   router.background(() => notices.send_queued())
+  router.background(() => jobs.when_due(database, db => db.wait_ends(), State.end_overdue_wait))
 }
 
 // Says who sent each request.

@@ -96,7 +96,10 @@ pub data Case {
   opened_at: Moment,
   time_to_vote: TimeToVote,
   outcome: Outcome? = none,
+  waits_until: Moment? = none,  // This is cleared when the wait for the author's answer ends.
 }
+
+pub fn Case.is_waiting(self, now: Moment) -> Bool { @waits_until is some(end) and now < end }
 
 pub data Outcome { verdict: Verdict, votes_against: Int, settled_at: Moment }
 
@@ -104,6 +107,7 @@ pub data CaseIndexes {
   open_since: store.Index<Moment>,
   open_in_thread: store.Index<Text>,
   settled: store.Index<Moment>,
+  wait_ends: store.Due,
 }
 
 pub CaseIndexes is store.Indexes<Text, Case> {
@@ -113,6 +117,7 @@ pub CaseIndexes is store.Indexes<Text, Case> {
     } else {
       @open_since.add(case.opened_at)
       @open_in_thread.add(case.thread_id)
+      @wait_ends.add(case.waits_until)
     }
   }
 }

@@ -79,6 +79,28 @@ fn only_authors_answer(before: State, after: State, tx: Tx) -> Bool {
   })
 }
 
+fn authors_get_their_time(before: State, after: State, tx: Tx) -> Bool {
+  after.cases.all_changes(before.cases, (post_id, old_case, new_case) => {
+    case = new_case else return false
+    previous = old_case else return match after.flags.get((post_id, tx.user_id))?.reason {
+      some(:spam | :privacy) => case.waits_until is none
+      else => case.waits_until == tx.now + case.time_to_vote.duration / 4
+    }
+
+    end = previous.waits_until else return case.waits_until is none
+    case.waits_until == end
+      or (case.waits_until is none and (after.answers.has(post_id) or tx.now >= end))
+  })
+}
+
+fn no_early_votes(before: State, after: State, tx: Tx) -> Bool {
+  after.seats.all_changes(before.seats, ((post_id, _), _, seat) => {
+    some(:voted(_)) = seat?.status else return true
+    end = before.cases.get(post_id)?.waits_until else return true
+    tx.now >= end
+  })
+}
+
 // ## Admission
 
 fn only_admitted_are_called(before: State, after: State) -> Bool {

@@ -137,6 +137,16 @@ pub State is saved_state.Stored {
     )
     proved require kept_answers
 
+    kept_wait = tx.keeps_rule(
+      "a case waits until its author has answered, or their time has run out",
+      authors_get_their_time(before, after, tx),
+    )
+    proved require kept_wait
+
+    kept_order =
+      tx.keeps_rule("no vote is taken during the wait", no_early_votes(before, after, tx))
+    proved require kept_order
+
     kept_draw =
       tx.keeps_rule("nobody who is involved is called", only_uninvolved_are_called(before, after))
     proved require kept_draw

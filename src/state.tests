@@ -172,6 +172,37 @@ test "only its author answers for a post, once, while its case is open" {
   expect not is_allowed("ann", before: settled, db => db.answers.put("p", "Sorry."))
 }
 
+const end_of_wait = opening + 12h
+
+fn set_wait(edit db: State, waits_until: Moment?) {
+  db.cases.put("p", Case { ..case_in("thread"), waits_until })
+}
+
+test "a new case waits for a quarter of its time, unless it's about spam or private details" {
+  (reason, waits_until) = (each(Reason.all), each<Moment?>(none, end_of_wait - 1ms, end_of_wait))
+  is_right = waits_until == if reason is :spam | :privacy { none } else { some(end_of_wait) }
+  expect is_right == is_allowed("fay", db => {
+    flag_reply(edit db)
+    db.flags.put(("reply", "fay"), Flag { reason, note: "", flagged_at: opening })
+    db.cases.put("reply", Case { ..case_in("thread"), reason, waits_until })
+  })
+}
+
+test "only an answer or the clock ends a wait, and nobody votes before that" {
+  var before = open_case()
+  set_wait(edit before, end_of_wait)
+  (now, is_over) = each((end_of_wait - 1ms, false), (end_of_wait, true))
+  expect is_over == is_allowed("", before: before, now: now, db => set_wait(edit db, none))
+  expect is_over
+    == is_allowed("kim", before: before, now: now, db => set_seat(edit db, "kim", :voted(:keep)))
+  expect not is_allowed("steward", before: before, now: now, db => set_wait(edit db, opening))
+  expect not is_allowed("ann", db => set_wait(edit db, end_of_wait))
+  expect is_allowed("ann", before: before, db => {
+    db.answers.put("p", "Sorry.")
+    set_wait(edit db, none)
+  })
+}
+
 test "nobody is called before they've been admitted" {
   var before = open_case()
   before.profiles.put("wes", newcomer(each(Admission.awaited, Admission.invited("steward"))))

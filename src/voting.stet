@@ -3,7 +3,7 @@ part of state
 
 pub fn State.vote(edit self, edit tx: Tx, post_id: Str, verdict: Verdict) {
   // The rules would all hold if every vote were refused, so this says just when one is taken.
-  claim succeeds == (old self).awaits_vote(tx.user_id, post_id)
+  claim succeeds == (old self).awaits_vote(tx.user_id, post_id, tx.now)
   claim if succeeds { @has_voted(tx.user_id, post_id, verdict) }
 
   // Nobody decides a case alone, or with the help of a juror who has left it.
@@ -14,6 +14,10 @@ pub fn State.vote(edit self, edit tx: Tx, post_id: Str, verdict: Verdict) {
   }
 
   (seat, case) = (@waiting_seat(tx.user_id, post_id), @case(post_id))
+  if case.is_waiting(tx.now) {
+    fail calls.forbidden("Voting hasn't opened yet, since the author still has time to answer.")
+  }
+
   votes = @votes_for(post_id, verdict) + 1
   @seats.put((post_id, tx.user_id), Seat { ..seat, status: :voted(verdict) })
   if votes >= votes_to_settle {
@@ -32,9 +36,10 @@ fn State.announce(self, edit tx: Tx, post_id: Str, verdict: Verdict) {
   }
 }
 
-spec fn State.awaits_vote(self, member_id: Str, post_id: Str) -> Bool {
+spec fn State.awaits_vote(self, member_id: Str, post_id: Str, now: Moment) -> Bool {
   @cases.row(post_id) is some(case)
     and case.outcome is none
+    and (if case.waits_until is some(end) { now >= end })
     and @seats.row((post_id, member_id))?.status is some(:waiting)
 }
 

@@ -63,11 +63,20 @@ view Choices(summons: Summons) {
     "Ask whether the post does harm, and not whether you agree with it. Your vote is never shown with your name."
   </p>
 
-  // The two buttons look alike, so that neither is the obvious one to press.
-  <div class="choices">
-    <button on.click={await vote(:keep)}><Icon name={icons.eye}/>"Keep it"</button>
-    <button on.click={await vote(:hide)}><Icon name={icons.eye_off}/>"Hide it"</button>
-  </div>
+  if summons.voting_opens_at is some(opening) {
+    <p class="notice">
+      <span>
+        <b>"Voting opens {deadline(opening)}"</b>
+        <small>"It opens sooner if the author answers. You'll get an email either way."</small>
+      </span>
+    </p>
+  } else {
+    // The two buttons look alike, so that neither is the obvious one to press.
+    <div class="choices">
+      <button on.click={await vote(:keep)}><Icon name={icons.eye}/>"Keep it"</button>
+      <button on.click={await vote(:hide)}><Icon name={icons.eye_off}/>"Hide it"</button>
+    </div>
+  }
   <small class="muted">
     "Vote by {deadline(summons.due_at)}. After that, a steward may replace you."
   </small>

@@ -11,7 +11,9 @@ pub view CallsToServe(duty: List<Summons>) {
         <b>"You've been called to a jury in “{summons.title}”"</b>
         <small>"{summons.reason.label} · Vote by {deadline(summons.due_at)}"</small>
       </span>
-      <a class="button primary" href="/jury/{summons.post_id}">"Read and vote"</a>
+      <a class="button primary" href="/jury/{summons.post_id}">
+        if summons.voting_opens_at is none { "Read and vote" } else { "Read the case" }
+      </a>
     </p>
   }
 }

@@ -8,7 +8,7 @@ pub view OwnAnswer(post: VisiblePost) {
       <small class="muted">"Your answer, which only you and the jury can read"</small>
       <blockquote dir="auto">{answer}</blockquote>
     </div>
-  } else if post.review is :accused(_) {
+  } else if post.review is :accused(_, _) {
     <form on.submit={await Server.posts.answer(post.id, form)}>
       <div>
         <label>

@@ -3,6 +3,7 @@ import avatar { Avatar }
 import icons { Icon }
 import widgets/relative_time { RelativeTime }
 import ../../src/state { VisiblePost }
+import ./times { deadline }
 
 // `buttons` goes at the end of the heading, and `children` below it.
 pub view PostCard(post: VisiblePost, buttons: view(), children: view(), ...article) {
@@ -33,9 +34,14 @@ pub view PostBody(post: VisiblePost) {
       <Icon name={icons.scale}/>
       "You flagged this post. It stays up while a jury decides."
     </p>
-    :accused(reason) => <p class="review waiting">
+    :accused(reason, waits_until) => <p class="review waiting">
       <Icon name={icons.scale}/>
-      "Your post was flagged as “{reason.label}”. It stays up while a jury decides."
+      "Your post was flagged as “{reason.label}”. It stays up while a jury decides. "
+      if waits_until is some(end) {
+        "The jury will wait for your answer until {deadline(end)}."
+      } else {
+        "The jury can vote at any time."
+      }
     </p>
     :settled(:keep, _) => <p class="review"><Icon name={icons.check}/>"A jury kept this post."</p>
     :settled(:hide, reason) => <p class="review hidden-post">
