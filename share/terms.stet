@@ -5,6 +5,9 @@ pub const votes_to_settle = 2
 
 pub type Verdict = keep | hide
 
+// How a case ended.
+pub type Ending = kept | hidden | withdrawn
+
 pub table Reason | label: Str        | meaning: Str {
   attack         | "Personal attack" | "It insults, threatens or hounds someone."
   hate           | "Hateful"         | "It demeans people for who they are."

@@ -117,7 +117,11 @@ pub fn State.unread_in(self, user: User, thread_id: Str) -> (Int, Int?) {
 
 fn State.review(self, post_id: Str, is_author: Bool, is_flagger: Bool) -> Review {
   case = @cases.get(post_id) else return :unmarked
-  if case.outcome is some(outcome) { return :settled(outcome.verdict, case.reason) }
+  if case.outcome is some(outcome) {
+    verdict = outcome.verdict else return :unmarked
+    return :settled(verdict, case.reason)
+  }
+
   if is_author { return :accused(case.reason, case.waits_until) }
   if is_flagger { :with_jury } else { :unmarked }
 }
@@ -134,7 +138,7 @@ pub data Summons {
   status: SeatStatus,
   needs_vote: Bool,
   voting_opens_at: Moment?,  // only while the jury waits, and this member's vote is needed
-  verdict: Verdict?,
+  ending: Ending?,
 }
 
 // Someone who wasn't called gets the same refusal whether or not the post has a case.
@@ -151,7 +155,7 @@ pub fn State.summons(self, user: User, post_id: Str) -> Summons {
     status: seat.status,
     needs_vote,
     voting_opens_at: if needs_vote { case.waits_until } else { none },
-    verdict: case.outcome?.verdict,
+    ending: case.outcome?.ending(),
   }
 }
 
@@ -214,7 +218,7 @@ fn State.is_charted(self, member_id: Str) -> Bool {
 
 fn State.turns_finished(self, member_id: Str) -> Int {
   held = @seats.all_with_key(it => it.held_by, member_id).keys()
-  held.count(((post_id, _)) => @verdict_on(post_id) is not none)
+  held.count(((post_id, _)) => @ending_of(post_id) is not none)
 }
 
 // ## The steward's desk
@@ -271,26 +275,26 @@ pub data LogEntry {
   title: Text,
   post_number: Int,
   reason: Reason,
-  verdict: Verdict,
-  votes_against: Int,
+  ending: Ending,
+  votes_against: Int?,  // only if there's a verdict
   settled_at: Moment,
 }
 
 pub LogEntry is fields.Fields
 
-// The settled cases, with the newest first.
+// The cases that have ended, with the newest first.
 pub fn State.log(self) -> List<LogEntry> {
   @cases.all_by(it => it.settled).reversed().to_list().filter_map(((post_id, case)) => {
-    Outcome { verdict, votes_against, settled_at } = try case.outcome
+    outcome = try case.outcome
     LogEntry {
       post_id,
       thread_id: case.thread_id,
       title: @title_of(case.thread_id),
       post_number: @post(post_id).number,
       reason: case.reason,
-      verdict,
-      votes_against,
-      settled_at,
+      ending: outcome.ending(),
+      votes_against: if outcome.verdict is none { none } else { outcome.votes_against },
+      settled_at: outcome.settled_at,
     }
   })
 }
@@ -301,7 +305,7 @@ pub data OwnCase {
   title: Text,
   post_number: Int,
   is_my_post: Bool,
-  verdict: Verdict?,
+  ending: Ending?,
 }
 
 // The cases about posts that the user wrote or flagged, with the newest post first.
@@ -316,7 +320,7 @@ pub fn State.own_cases(self, user: User) -> List<OwnCase> {
       title: @title_of(post.thread_id),
       post_number: post.number,
       is_my_post,
-      verdict: @verdict_on(post_id),
+      ending: @ending_of(post_id),
     }
   })
 }

@@ -69,7 +69,7 @@ fn State.flags_since(self, member_id: Str, since: Moment) -> Int {
 // Takes the member off this post's jury, if it's still waiting for their vote.
 fn State.excuse(edit self, member_id: Str, post_id: Str) {
   seat = @seats.get((post_id, member_id)) else return
-  if seat.status is :waiting and @verdict_on(post_id) is none {
+  if seat.status is :waiting and @ending_of(post_id) is none {
     @vacate(post_id, member_id, seat, :stepped_aside)
   }
 }

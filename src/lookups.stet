@@ -27,7 +27,10 @@ fn State.was_steward_of(self, member_id: Str, post_id: Str) -> Bool {
   @cases.get(post_id) is some(case) and last_steward_at >= case.opened_at
 }
 
-// Returns none unless the post has a case that's been settled.
+// Returns none unless the post has a case that has ended.
+fn State.ending_of(self, post_id: Str) -> Ending? { @cases.get(post_id)?.outcome?.ending() }
+
+// Returns none unless a jury has decided on the post.
 fn State.verdict_on(self, post_id: Str) -> Verdict? { @cases.get(post_id)?.outcome?.verdict }
 
 spec fn State.has_voted(self, juror_id: Str, post_id: Str, verdict: Verdict) -> Bool {

@@ -28,6 +28,10 @@ fn State.juror_in(self, post_id: Str, seat_number: Int) -> Text? {
 }
 
 fn State.replacement_refusal(self, post_id: Str, seat: Seat, now: Moment) -> Literal? {
+  if @ending_of(post_id) is some(:withdrawn) {
+    return "The author withdrew the post, so this case has ended."
+  }
+
   if @verdict_on(post_id) is not none { return "This case has been settled." }
   if seat.status is :voted(_) { return "That juror has voted, so they keep their seat." }
   if seat.status is not :waiting { return "That juror has already left the jury." }

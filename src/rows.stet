@@ -1,6 +1,6 @@
 // The rows that the server saves. A form shows the message that follows each `where`.
 import server/store
-import ../share/terms { Reason, TimeToVote, Verdict }
+import ../share/terms { Ending, Reason, TimeToVote, Verdict }
 import ./names
 import ./roles { Role }
 
@@ -101,7 +101,16 @@ pub data Case {
 
 pub fn Case.is_waiting(self, now: Moment) -> Bool { @waits_until is some(end) and now < end }
 
-pub data Outcome { verdict: Verdict, votes_against: Int, settled_at: Moment }
+// A case that ended because its post was withdrawn has no verdict, and no votes against one.
+pub data Outcome { verdict: Verdict?, votes_against: Int, settled_at: Moment }
+
+pub fn Outcome.ending(self) -> Ending {
+  match @verdict {
+    some(:keep) => :kept
+    some(:hide) => :hidden
+    none => :withdrawn
+  }
+}
 
 pub data CaseIndexes {
   open_since: store.Index<Moment>,

@@ -306,7 +306,7 @@ fn jurors_get_their_time(before: State, after: State, tx: Tx) -> Bool {
 fn verdicts_have_two_votes(before: State, after: State) -> Bool {
   after.cases.all_changes(before.cases, (post_id, _, case) => {
     outcome = case?.outcome else return true
-    after.votes_for(post_id, outcome.verdict) >= 2
+    outcome.verdict is some(verdict) and after.votes_for(post_id, verdict) >= 2
   })
 }
 
@@ -321,6 +321,6 @@ fn settled_is_for_good(before: State, after: State) -> Bool {
   after.cases.all_old_rows(before.cases, case => case.outcome is none)
     and after.seats.all_changes(
       before.seats,
-      ((post_id, _), _, _) => before.verdict_on(post_id) is none,
+      ((post_id, _), _, _) => before.ending_of(post_id) is none,
     )
 }

@@ -23,7 +23,7 @@ import server/members
 import server/saved_state { Tx }
 import server/store
 import ../share/paging { lines_per_page, posts_per_page }
-import ../share/terms { Reason, TimeToVote, Verdict, jury_size, votes_to_settle }
+import ../share/terms { Ending, Reason, TimeToVote, Verdict, jury_size, votes_to_settle }
 import ./names
 import ./notices
 import ./roles { Role }

@@ -49,7 +49,7 @@ fn pass_seat_on(edit db: State, member_id: Str, status: SeatStatus) {
   }
 }
 
-fn set_outcome(edit db: State, verdict: Verdict) {
+fn set_outcome(edit db: State, verdict: Verdict?) {
   outcome = Outcome { verdict, votes_against: 0, settled_at: opening }
   db.cases.put("p", Case { ..case_in("thread"), outcome })
 }
@@ -412,7 +412,7 @@ test "a replaced juror can't vote or come back" {
 test "two matching votes settle a case, and nothing else does" {
   expect is_allowed("kim", cast_deciding_vote)
   expect not is_allowed("kim", db => set_seat(edit db, "kim", :voted(:hide)))
-  verdict = each(Verdict.keep, Verdict.hide)
+  verdict = each<Verdict?>(Verdict.keep, Verdict.hide, none)
   expect not is_allowed("steward", db => set_outcome(edit db, verdict))
   expect not is_allowed("kim", db => {
     set_seat(edit db, "kim", :voted(:keep))

@@ -52,15 +52,15 @@ pub fn State.step_aside(edit self, edit tx: Tx, post_id: Str) {
 // Returns the member's seat if the case is waiting for their vote, and otherwise says why it isn't.
 fn State.waiting_seat(self, member_id: Str, post_id: Str) -> Seat {
   seat = @own_seat(member_id, post_id)
-  is_settled = @verdict_on(post_id) is not none
-  if vote_refusal(seat.status, is_settled) is some(why) { fail calls.forbidden(why) }
+  if vote_refusal(seat.status, @ending_of(post_id)) is some(why) { fail calls.forbidden(why) }
   seat
 }
 
-table vote_refusal(status: SeatStatus, is_settled: Bool) -> Str? {
-  :replaced      | _     => "A steward has given your seat to someone else, so your vote doesn't count."
-  :stepped_aside | _     => "You've left this jury, so you no longer have a vote."
-  :voted(_)      | _     => "You've already voted, and a vote can't be changed."
-  :waiting       | true  => "The other two jurors agreed, so this case is already settled."
-  :waiting       | false => none
+table vote_refusal(status: SeatStatus, ending: Ending?) -> Str? {
+  :replaced      | _                => "A steward has given your seat to someone else, so your vote doesn't count."
+  :stepped_aside | _                => "You've left this jury, so you no longer have a vote."
+  :voted(_)      | _                => "You've already voted, and a vote can't be changed."
+  :waiting       | some(:withdrawn) => "The author withdrew the post, so this case has ended."
+  :waiting       | some(_)          => "The other two jurors agreed, so this case is already settled."
+  :waiting       | none             => none
 }

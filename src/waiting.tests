@@ -62,8 +62,8 @@ test "an answer opens voting, and the jurors are mailed then and not later" {
     if is_settled {
       wait(30m)
       cast.settle(:keep)
-      expect cast.bo.send(Server.outcomes.log()).map(it => (it.verdict, it.votes_against))
-        == [(:keep, 0)]
+      expect cast.bo.send(Server.outcomes.log()).map(it => (it.ending, it.votes_against))
+        == [(:kept, 0)]
     }
 
     wait(1m)

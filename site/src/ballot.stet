@@ -4,13 +4,17 @@ import widgets/dialog
 import ../../share/terms { Verdict }
 import ../../src/jury
 import ../../src/state { Summons }
-import ./verdict_badge { VerdictBadge }
+import ./ending_badge { EndingBadge }
 import ./times { deadline }
 
 pub view Ballot(summons: Summons) {
   <div class="card stack ballot" tabindex="-1">
     match summons.status {
-      :waiting if summons.verdict is none => <Choices summons={summons}/>
+      :waiting if summons.ending is none => <Choices summons={summons}/>
+      :waiting if summons.ending is some(:withdrawn) => {
+        <h2>"Ended without your vote"</h2>
+        <p>"The author withdrew the post. This still counts as your turn."</p>
+      }
       :waiting => {
         <h2>"Settled without your vote"</h2>
         <p>"The other two jurors agreed. This still counts as your turn."</p>
@@ -19,7 +23,7 @@ pub view Ballot(summons: Summons) {
         <h2>"You voted to {vote.name} it"</h2>
         <p>
           "Thank you for serving."
-          if summons.verdict is none { " The outcome will appear here once two votes match." }
+          if summons.ending is none { " The outcome will appear here once two votes match." }
         </p>
       }
       :replaced => {
@@ -33,8 +37,8 @@ pub view Ballot(summons: Summons) {
         <p>"Your seat passes to the next member in line."</p>
       }
     }
-    if summons.verdict is some(verdict) {
-      <p class="row">"The outcome:" <VerdictBadge verdict={verdict}/></p>
+    if summons.ending is some(ending) {
+      <p class="row">"The outcome:" <EndingBadge ending={ending}/></p>
     }
   </div>
 }

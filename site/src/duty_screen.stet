@@ -6,7 +6,7 @@ import ../../src/state { Summons }
 import ./calls_to_serve { CallsToServe }
 import ./layout { MemberLayout }
 import ./rotation_chart { RotationChart }
-import ./verdict_badge { VerdictBadge }
+import ./ending_badge { EndingBadge }
 
 view DutyScreen() at "/jury" in MemberLayout {
   live me = await Server.account.me()
@@ -60,13 +60,14 @@ view PastCase(summons: Summons) {
         "{summons.reason.label} · "
         match summons.status {
           :voted(vote) => "You voted to {vote.name} it"
+          :waiting if summons.ending is some(:withdrawn) => "Ended without your vote"
           :waiting => "Settled without your vote"
           :replaced => "You were replaced"
           :stepped_aside => "You left this jury"
         }
       </small>
     </div>
-    <VerdictBadge verdict={summons.verdict}/>
+    <EndingBadge ending={summons.ending}/>
   </li>
 }
 

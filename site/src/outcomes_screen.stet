@@ -5,7 +5,7 @@ import ../../share/terms { Reason, votes_to_settle }
 import ../../src/outcomes
 import ../../src/state { LogEntry, OwnCase }
 import ./layout { MemberLayout }
-import ./verdict_badge { VerdictBadge }
+import ./ending_badge { EndingBadge }
 
 view OutcomesScreen() at "/outcomes" in MemberLayout {
   live log = await Server.outcomes.log()
@@ -15,15 +15,15 @@ view OutcomesScreen() at "/outcomes" in MemberLayout {
   <header>
     <hgroup>
       <h1>"Outcomes"</h1>
-      <p>"Every case that a jury has settled. Jurors and flaggers are never named."</p>
+      <p>"Every case that has ended. Jurors and flaggers are never named."</p>
     </hgroup>
     <a class="button" href="/outcomes/membership">"Membership record"</a>
   </header>
   <dl class="stats">
-    <div><dt>"Cases settled"</dt><dd>"{@log.size}"</dd></div>
-    <div><dt>"Posts kept"</dt><dd>"{@log.count(entry => entry.verdict is :keep)}"</dd></div>
-    <div><dt>"Posts hidden"</dt><dd>"{@log.count(entry => entry.verdict is :hide)}"</dd></div>
-    <div><dt>"Split votes"</dt><dd>"{@log.count(entry => entry.votes_against > 0)}"</dd></div>
+    <div><dt>"Cases ended"</dt><dd>"{@log.size}"</dd></div>
+    <div><dt>"Posts kept"</dt><dd>"{@log.count(entry => entry.ending is :kept)}"</dd></div>
+    <div><dt>"Posts hidden"</dt><dd>"{@log.count(entry => entry.ending is :hidden)}"</dd></div>
+    <div><dt>"Split votes"</dt><dd>"{@log.count(entry => entry.votes_against is some(1))}"</dd></div>
   </dl>
   <LogTable log={@log}/>
   if not @mine.is_empty() {
@@ -41,11 +41,11 @@ view LogTable(log: List<LogEntry>) {
   live columns = [
     data_table.column("title", "Post", cell_class: "wrap"),
     data_table.column("reason", "Flagged as", options: @reasons),
-    data_table.column("verdict", "Outcome", options: [
-      option("keep", "Kept"), option("hide", "Hidden"),
+    data_table.column("ending", "Outcome", options: [
+      option("kept", "Kept"), option("hidden", "Hidden"), option("withdrawn", "Withdrawn"),
     ]),
     data_table.column("votes_against", "Vote", searchable: false),
-    data_table.column("settled_at", "Settled"),
+    data_table.column("settled_at", "Ended"),
   ]
   live table = data_table.table(log, entry => entry.post_id, @columns, default_sort: "-settled_at")
 
@@ -55,8 +55,10 @@ view LogTable(log: List<LogEntry>) {
         "title" => <a href={post_link(entry.thread_id, entry.post_number)}>
           "#{entry.post_number} in “{entry.title}”"
         </a>
-        "verdict" => <VerdictBadge verdict={entry.verdict}/>
-        "votes_against" => "{votes_to_settle}–{entry.votes_against}"
+        "ending" => <EndingBadge ending={entry.ending}/>
+        "votes_against" => {
+          if entry.votes_against is some(against) { "{votes_to_settle}–{against}" }
+        }
         else => "{@table.cell_text(entry, field)}"
       }
     }
@@ -77,6 +79,6 @@ view OwnCaseRow(case: OwnCase) {
         if case.is_my_post { "Your post was flagged" } else { "You flagged this post" }
       </small>
     </div>
-    <VerdictBadge verdict={case.verdict}/>
+    <EndingBadge ending={case.ending}/>
   </li>
 }

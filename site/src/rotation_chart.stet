@@ -20,7 +20,7 @@ pub view RotationChart(rotation: List<TurnGroup>) {
       }
     </ul>
     <small class="muted">
-      "Those with the fewest turns are called first. This counts settled cases, and admitted members, past and present."
+      "Those with the fewest turns are called first. This counts cases that have ended, and admitted members, past and present."
     </small>
   </div>
 }
