@@ -21,12 +21,20 @@ pub fn State.thread_ids(
 pub fn State.title_of(self, thread_id: Str) -> Text {
   claim if succeeds and @threads.row(thread_id) is some(saved) {
     is_hidden = @cases.row(saved.first_post_id)?.outcome?.verdict is some(:hide)
-    if is_hidden { result == "Title hidden by a jury" } else { result == saved.title }
+    if is_hidden {
+      result == "Title hidden by a jury"
+    } else if @withdrawals.row(saved.first_post_id) is not none {
+      result == "Title withdrawn by its author"
+    } else {
+      result == saved.title
+    }
   }
 
   thread = @thread(thread_id)
   if @verdict_on(thread.first_post_id) is some(:hide) {
     "Title hidden by a jury"
+  } else if @withdrawals.has(thread.first_post_id) {
+    "Title withdrawn by its author"
   } else {
     thread.title
   }
@@ -37,7 +45,7 @@ pub fn State.title_of(self, thread_id: Str) -> Text {
 // the first flag's reason and the end of any wait.
 pub type Review = unmarked | with_jury | accused(Reason, Moment?) | settled(Verdict, Reason)
 
-// A post as one member may see it. It has no `body` if that's hidden from them.
+// A post as one member may see it. It has no `body` if that's hidden or withdrawn from them.
 pub data VisiblePost {
   key id: Text,
   thread_id: Text,
@@ -50,20 +58,27 @@ pub data VisiblePost {
   my_answer: Answer?,
   is_unread: Bool,
   is_edited: Bool,
+  is_withdrawn: Bool,
   may_edit: Bool,
   may_flag: Bool,
+  may_withdraw: Bool,
 }
 
 pub fn State.visible_post(self, user: User, id: Str) -> VisiblePost {
   claim if succeeds and @posts.row(id) is some(saved) {
-    is_hidden = @cases.row(id)?.outcome?.verdict is some(:hide) and saved.author_id != user.id
-    if is_hidden { result.body is none } else { result.body == saved.body }
+    is_down = @cases.row(id)?.outcome?.verdict is some(:hide) or @withdrawals.row(id) is not none
+    if is_down and saved.author_id != user.id {
+      result.body is none
+    } else {
+      result.body == saved.body
+    }
   }
 
   claim if succeeds and result.my_answer is not none { @posts.row(id)?.author_id == user.id }
 
   post = @post(id)
-  is_mine = post.author_id == user.id
+  (is_mine, is_withdrawn) = (post.author_id == user.id, @withdrawals.has(id))
+  is_up = not is_withdrawn and @verdict_on(id) is not some(:hide)
   VisiblePost {
     id,
     thread_id: post.thread_id,
@@ -71,13 +86,15 @@ pub fn State.visible_post(self, user: User, id: Str) -> VisiblePost {
     author: @name_of(post.author_id),
     is_mine,
     written_at: post.written_at,
-    body: if is_mine or @verdict_on(id) is not some(:hide) { post.body } else { none },
+    body: if is_mine or is_up { post.body } else { none },
     review: @review(id, is_author: is_mine, is_flagger: @flags.has((id, user.id))),
     my_answer: if is_mine { @answers.get(id) } else { none },
     is_unread: not is_mine and post.number > (@bookmarks.get((user.id, post.thread_id)) else 0),
     is_edited: post.is_edited,
+    is_withdrawn,
     may_edit: @edit_refusal(user.id, id, post) is none,
     may_flag: @flag_refusal(user.id, id, post) is none,
+    may_withdraw: @withdrawal_refusal(user.id, id, post) is none,
   }
 }
 

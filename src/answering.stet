@@ -41,9 +41,3 @@ fn State.end_wait(edit self, edit tx: Tx, post_id: Str, case: Case) {
   @cases.put(post_id, Case { ..case, waits_until: none })
   @tell_jurors(edit tx, post_id, :voting_open)
 }
-
-fn State.tell_jurors(self, edit tx: Tx, post_id: Str, occasion: notices.Occasion) {
-  for (_, juror_id) in @seats.all_with_key(it => it.held_for, post_id).keys() {
-    notices.queue(edit tx, juror_id, occasion, post_id)
-  }
-}

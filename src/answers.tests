@@ -1,24 +1,17 @@
 // An author's answer to a flag.
 import tasks
 import test_tabs { css }
-import server/scenarios { TestClient, becomes_true, wait }
+import server/scenarios { becomes_true, wait }
 import ./jury
 import ./main { play }
 import ./people { admitted, invited }
 import ./posts
 import ./threads
-import ./town { Written, answer, as_seen_by, flag, refusal, town, town_with_flag }
+import ./town { answer, as_seen_by, can_read, flag, refusal, town, town_with_flag }
 
 with scenarios
 
 const joke = "I was quoting an old joke."
-
-// Whether the words are in the member's thread, jury room or list of cases.
-fn can_read(member: TestClient, post: Written, words: Str) -> Bool {
-  member.post_call(Server.posts.in_thread(post.thread_id)).contains(words)
-    or member.post_call(Server.jury.room(post.id)).contains(words)
-    or member.post_call(Server.jury.my_duty()).contains(words)
-}
 
 test "only its author answers for a post, and only once" {
   play(() => {

@@ -12,6 +12,7 @@ type Step =
   | reply
   | flag(Reason)
   | answer
+  | withdraw
   | vote(Verdict)
   | step_aside
   | replace
@@ -27,6 +28,7 @@ data ModelPost {
   seats: List<ModelSeat> = [],
   first_reason: Reason? = none,
   is_answered: Bool = false,
+  is_withdrawn: Bool = false,
 }
 
 data Model { posts: List<ModelPost> = [], away: Set<Text> = Set() }
@@ -37,7 +39,9 @@ fn ModelPost.votes(self, verdict: Verdict) -> Int {
 
 fn ModelPost.verdict(self) -> Verdict? { Verdict.all.first_where(it => @votes(it) == 2) }
 
-fn ModelPost.is_open(self) -> Bool { not @flags.is_empty() and @verdict() is none }
+fn ModelPost.is_open(self) -> Bool {
+  not @flags.is_empty() and @verdict() is none and not @is_withdrawn
+}
 
 fn ModelPost.is_voting_open(self, now: Moment) -> Bool {
   @first_reason is some(:spam | :privacy) or @is_answered or now - @flags[0].1 >= 12h
@@ -66,10 +70,13 @@ fn Model.accepts(self, step: Step, member: Str, post: ModelPost, now: Moment) ->
     )
     :flag(_) => member != post.author
       and post.verdict() is none
+      and not post.is_withdrawn
       and not post.flags.any(it => it.0 == member)
       and seat?.status is not some(:voted(_))
       and @posts.flat_map(it => it.flags).count(it => it.0 == member and now - it.1 < 24h) < 5
     :answer => member == post.author and post.is_open() and not post.is_answered
+    :withdraw =>
+      member == post.author and not post.is_withdrawn and post.verdict() is not some(:hide)
     :vote(_) => is_awaited and post.is_voting_open(now)
     :step_aside => is_awaited
     :replace =>
@@ -102,6 +109,10 @@ fn take_step(edit db: State, edit tx: Tx, edit model: Model, step: Step, member:
     :answer => {
       db.answer(edit tx, id, "Sorry.")
       model.posts[at].is_answered = true
+    }
+    :withdraw => {
+      db.withdraw(edit tx, id)
+      model.posts[at].is_withdrawn = true
     }
     :vote(verdict) => {
       db.vote(edit tx, id, verdict)
@@ -145,15 +156,16 @@ fn expect_same_case(db: State, post: ModelPost) {
     == seats.map(((key, it)) => ModelSeat { juror: key.1, due_at: it.due_at, status: it.status })
   outcome = db.cases.get(post.id)?.outcome
   expect outcome?.verdict == post.verdict()
-  if outcome is some(it) {
+  expect (outcome is none) == (post.flags.is_empty() or post.is_open())
+  if outcome is some(it) and it.verdict is not none {
     expect it.votes_against == min(post.votes(:keep), post.votes(:hide))
   }
 }
 
 const steps: [Step] = [
-  :start_thread, :reply, :flag(:spam), :flag(:attack), :answer, :vote(:keep), :vote(:keep),
-  :vote(:keep), :vote(:hide), :vote(:hide), :vote(:hide), :step_aside, :replace, :replace,
-  :set_away(true), :set_away(false), :set_away(false),
+  :start_thread, :reply, :flag(:spam), :flag(:attack), :answer, :withdraw, :vote(:keep),
+  :vote(:keep), :vote(:keep), :vote(:hide), :vote(:hide), :vote(:hide), :step_aside, :replace,
+  :replace, :set_away(true), :set_away(false), :set_away(false),
 ]
 
 const max_model_posts = 10
@@ -174,6 +186,9 @@ test "State agrees with a plain model on every refusal, seat and verdict" (seed:
   for _ in 0..500 {
     (step, member) = (steps[rng.below(steps.size)], everyone[rng.below(everyone.size)])
     if step is :start_thread | :reply and model.posts.size == max_model_posts { continue }
+
+    // Otherwise most posts would be withdrawn before a jury had decided on them.
+    if step is :withdraw and rng.below(3) > 0 { continue }
     at = rng.below(model.posts.size)
     if rng.below(30) == 0 { now += 24h }
     if rng.below(30) == 0 { now += 6h }

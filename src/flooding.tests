@@ -7,7 +7,7 @@ import ./account { joined, signed_in }
 import ./main { play }
 import ./posts
 import ./threads
-import ./town { flag, reply, start_thread }
+import ./town { flag, reply, start_thread, withdraw }
 
 with scenarios
 
@@ -55,6 +55,15 @@ test "edits and refused posts don't count, and a restart doesn't clear the count
     start([])
     expect_refusals(ann, thread_id)
     expect ann.send(Server.threads.list()).threads.map(it => it.replies) == [0, 198]
+  })
+}
+
+test "a withdrawn post still counts" {
+  play(() => {
+    ann = joined("ann")
+    thread_id = write_posts(ann, 199)
+    ann.send(withdraw(reply(ann, thread_id, "The 200th")))
+    expect_refusals(ann, thread_id)
   })
 }
 

@@ -1,5 +1,5 @@
-// The mail that tells a member that a case needs them, or has ended. It never quotes a post or a
-// title, since a jury can't hide what's already in an inbox.
+// The mail that tells a member that a case needs them, or has ended. It never quotes a post, a
+// title or an answer, since a jury can't hide what's already in an inbox.
 import error
 import json { Json }
 import smtp
@@ -16,8 +16,9 @@ pub table Occasion | subject: Str                                      | message
   replaced         | "Your seat on a jury has been passed on"          | "Your time to vote ran out. You won't be called again until you say that you're back."
   post_kept        | "A jury has kept your post"                       | "Your post was flagged, and a jury decided that it stays up."
   post_hidden      | "A jury has hidden your post"                     | "Your post was flagged, and a jury decided to hide it. You can still read it."
-  post_flagged     | "Your post has been flagged"                      | "A jury will decide whether it stays up. At this link you can see why, and answer."
+  post_flagged     | "Your post has been flagged"                      | "A jury will decide whether it stays up. At this link you can see why, and answer or withdraw it."
   flag_settled     | "A jury has decided on the post that you flagged" | "Thank you for raising it. The outcome is in the log."
+  withdrawn | "A case has ended" | "The author withdrew the flagged post, so its case has ended with no verdict."
 }
 
 Occasion is Json
@@ -55,7 +56,7 @@ fn send(mailer: Mailer, site_url: Href, job: jobs.Job<Notice>) {
       (thread_id, number) = database.state().place_of(post_id)
       "{site_url}/threads/{thread_id}?page={page_of(number)}#post-{number}"
     }
-    :post_kept | :post_hidden | :flag_settled => "{site_url}/outcomes"
+    :post_kept | :post_hidden | :flag_settled | :withdrawn => "{site_url}/outcomes"
   }
 
   message = smtp.Mail {

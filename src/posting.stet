@@ -48,6 +48,10 @@ pub fn State.revise(edit self, tx: Tx, post_id: Str, change: Edit<Body>) -> Body
 // A jury has to read the words that were flagged, and the words that led up to them.
 fn State.edit_refusal(self, member_id: Str, post_id: Str, post: Post) -> Literal? {
   if post.author_id != member_id { return "That isn't your post." }
+  if @withdrawals.has(post_id) {
+    return "You've withdrawn this post, so it can no longer be edited."
+  }
+
   if @cases.has(post_id) {
     return "This post has been flagged, so it can no longer be edited."
   }

@@ -46,3 +46,5 @@ export mutation flag(
 export mutation answer(edit db: State, edit tx: Tx, post_id: Text, answer: Answer) {
   db.answer(edit tx, post_id, answer)
 }
+
+export mutation withdraw(edit db: State, edit tx: Tx, post_id: Text) { db.withdraw(edit tx, post_id) }

@@ -101,6 +101,26 @@ fn no_early_votes(before: State, after: State, tx: Tx) -> Bool {
   })
 }
 
+fn only_authors_withdraw(before: State, after: State, tx: Tx) -> Bool {
+  after.withdrawals.all_changes(before.withdrawals, (post_id, old_withdrawal, _) => {
+    old_withdrawal is none
+      and before.posts.get(post_id)?.author_id == tx.user_id
+      and after.verdict_on(post_id) is not some(:hide)
+  })
+}
+
+fn withdrawn_posts_are_closed(before: State, after: State) -> Bool {
+  after.withdrawals.all_changes(before.withdrawals, (post_id, _, _) => {
+    not after.cases.has(post_id) or after.ending_of(post_id) is not none
+  })
+    and after.posts.all_changes(before.posts, (id, old_post, _) => {
+      old_post is none or not after.withdrawals.has(id)
+    })
+    and after.flags.all_changes(before.flags, ((post_id, _), _, _) => {
+      not after.withdrawals.has(post_id)
+    })
+}
+
 // ## Admission
 
 fn only_admitted_are_called(before: State, after: State) -> Bool {
@@ -303,10 +323,11 @@ fn jurors_get_their_time(before: State, after: State, tx: Tx) -> Bool {
 
 // ## Verdicts
 
-fn verdicts_have_two_votes(before: State, after: State) -> Bool {
+fn endings_have_a_cause(before: State, after: State) -> Bool {
   after.cases.all_changes(before.cases, (post_id, _, case) => {
     outcome = case?.outcome else return true
-    outcome.verdict is some(verdict) and after.votes_for(post_id, verdict) >= 2
+    verdict = outcome.verdict else return after.withdrawals.has(post_id)
+    after.votes_for(post_id, verdict) >= 2
   })
 }
 

@@ -15,6 +15,7 @@ part roster
 part rules
 part secrecy
 part voting
+part withdrawing
 
 import calls { Edit, Seen }
 import error
@@ -42,6 +43,7 @@ pub type State {
   record: store.Table<Int, RecordLine> = store.Table(),  // numbered from 1
   threads: store.Table<Text, Thread, store.InMemory, ThreadIndexes> = store.Table(),
   posts: store.Table<Text, Post, store.InMemory, PostIndexes> = store.Table(),
+  withdrawals: store.Table<Text, Moment> = store.Table(),  // by post id
 
   // The number of the last post that each member has read, by their id and the thread's.
   bookmarks: store.Table<(Text, Text), Int> = store.Table(),
@@ -81,6 +83,7 @@ pub State is saved_state.Stored {
       record: _,
       threads: _,
       posts: _,
+      withdrawals: _,
       bookmarks: _,
       cases: _,
       flags: _,
@@ -146,6 +149,18 @@ pub State is saved_state.Stored {
     kept_order =
       tx.keeps_rule("no vote is taken during the wait", no_early_votes(before, after, tx))
     proved require kept_order
+
+    kept_withdrawals = tx.keeps_rule(
+      "only its author withdraws a post, for good, and never a hidden one",
+      only_authors_withdraw(before, after, tx),
+    )
+    proved require kept_withdrawals
+
+    kept_withdrawn = tx.keeps_rule(
+      "a withdrawn post has no open case, and isn't edited or flagged",
+      withdrawn_posts_are_closed(before, after),
+    )
+    proved require kept_withdrawn
 
     kept_draw =
       tx.keeps_rule("nobody who is involved is called", only_uninvolved_are_called(before, after))
@@ -227,8 +242,10 @@ pub State is saved_state.Stored {
     )
     proved require kept_time
 
-    kept_majority =
-      tx.keeps_rule("a verdict needs two matching votes", verdicts_have_two_votes(before, after))
+    kept_majority = tx.keeps_rule(
+      "a case ends only by two matching votes, or by withdrawal",
+      endings_have_a_cause(before, after),
+    )
     proved require kept_majority
 
     kept_settling =

@@ -203,6 +203,37 @@ test "only an answer or the clock ends a wait, and nobody votes before that" {
   })
 }
 
+fn withdraw_post(edit db: State) {
+  db.withdrawals.put("p", opening)
+  set_outcome(edit db, none)
+}
+
+test "only its author withdraws a post, which ends its case, unless a jury has hidden it" {
+  expect is_allowed("ann", withdraw_post)
+  expect not is_allowed(each("bo", "kim", "steward"), withdraw_post)
+  expect not is_allowed("ann", db => db.withdrawals.put("p", opening))
+  expect not is_allowed("ann", db => set_outcome(edit db, none))
+
+  var settled = open_case()
+  verdict = each(Verdict.all)
+  set_outcome(edit settled, verdict)
+  expect is_allowed("ann", before: settled, db => db.withdrawals.put("p", opening))
+    == (verdict is :keep)
+  expect not is_allowed("ann", before: settled, withdraw_post)
+}
+
+test "a withdrawn post isn't restored, edited, flagged or voted on" {
+  var before = open_case()
+  withdraw_post(edit before)
+  before.withdrawals.put("reply", opening)
+  edited = Post { ..post_by("bo"), body: "Sorry", is_edited: true }
+  expect not is_allowed("bo", before: before, db => db.withdrawals.remove("reply"))
+  expect not is_allowed("bo", before: before, db => db.posts.put("reply", edited))
+  expect not is_allowed("fay", before: before, db => flag_reply(edit db))
+  expect not is_allowed("kim", before: before, db => set_seat(edit db, "kim", :voted(:keep)))
+  expect not is_allowed("ann", before: before, db => db.cases.put("p", case_in("thread")))
+}
+
 test "nobody is called before they've been admitted" {
   var before = open_case()
   before.profiles.put("wes", newcomer(each(Admission.awaited, Admission.invited("steward"))))

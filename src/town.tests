@@ -74,6 +74,8 @@ pub fn answer(post: Written, words: Str = "I was quoting an old joke.") -> Expor
   Server.posts.answer(post.id, words)
 }
 
+pub fn withdraw(post: Written) -> ExportCall<()> { Server.posts.withdraw(post.id) }
+
 pub fn vote(post: Written, verdict: Verdict) -> ExportCall<()> {
   Server.jury.vote(post.id, verdict)
 }
@@ -86,6 +88,13 @@ pub fn as_seen_by(member: TestClient, post: Written) -> VisiblePost {
 pub fn is_juror(member: TestClient, post: Written) -> Bool {
   duty = member.send(Server.jury.my_duty())
   duty.any(summons => summons.post_id == post.id and summons.status is :waiting | :voted(_))
+}
+
+// Whether the words are in the member's thread, jury room or list of cases.
+pub fn can_read(member: TestClient, post: Written, words: Str) -> Bool {
+  member.post_call(Server.posts.in_thread(post.thread_id)).contains(words)
+    or member.post_call(Server.jury.room(post.id)).contains(words)
+    or member.post_call(Server.jury.my_duty()).contains(words)
 }
 
 // Returns what the member is told if the call is refused, or "" if it works.

@@ -31,8 +31,18 @@ pub fn State.vote(edit self, edit tx: Tx, post_id: Str, verdict: Verdict) {
 fn State.announce(self, edit tx: Tx, post_id: Str, verdict: Verdict) {
   occasion: notices.Occasion = if verdict is :keep { :post_kept } else { :post_hidden }
   if @posts.get(post_id) is some(post) { notices.queue(edit tx, post.author_id, occasion, post_id) }
+  @tell_flaggers(edit tx, post_id, :flag_settled)
+}
+
+fn State.tell_flaggers(self, edit tx: Tx, post_id: Str, occasion: notices.Occasion) {
   for (_, flagger_id) in @flags.all().under(post_id).keys() {
-    notices.queue(edit tx, flagger_id, :flag_settled, post_id)
+    notices.queue(edit tx, flagger_id, occasion, post_id)
+  }
+}
+
+fn State.tell_jurors(self, edit tx: Tx, post_id: Str, occasion: notices.Occasion) {
+  for (_, juror_id) in @seats.all_with_key(it => it.held_for, post_id).keys() {
+    notices.queue(edit tx, juror_id, occasion, post_id)
   }
 }
 

@@ -19,4 +19,4 @@ header > div { display: flex; flex: 1; flex-wrap: wrap; align-items: baseline; g
 .review { display: flex; align-items: center; gap: .5rem; font-size: .875rem; color: var(--muted-foreground) }
 .review :global(svg) { flex: none }
 .waiting { padding: .5rem .75rem; border-radius: 6px; background: var(--summons-soft); color: var(--foreground) }
-.post:has(.hidden-post) { border-style: dashed; background: none }
+.post:has(.hidden-post, .withdrawn) { border-style: dashed; background: none }

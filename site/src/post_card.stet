@@ -28,6 +28,15 @@ pub view PostBody(post: VisiblePost) {
   if post.body is some(body) {
     <p class="body" dir="auto">{body}</p>
   }
+  if post.is_withdrawn {
+    <p class="review withdrawn">
+      <Icon name={icons.undo_2}/>
+      <span>"Withdrawn by its author"</span>
+    </p>
+    if post.is_mine {
+      <small class="muted">"Only you, and jurors on an open case in this thread, can read it."</small>
+    }
+  }
   match post.review {
     :unmarked => {}
     :with_jury => <p class="review waiting">

@@ -1,6 +1,7 @@
 // One page of a thread, with a form to reply.
 import icons { Icon }
 import router
+import widgets/dialog
 import extra/data_table/pagination { Pagination }
 import ../../share/paging { page_of, post_link }
 import ../../src/posts
@@ -59,6 +60,17 @@ view ThreadPost(post: VisiblePost) {
   var is_editing = false
   var is_flagging = false
 
+  // Everyone gets the same warning, since it mustn't say whether the thread has an open case.
+  fn withdraw() {
+    loss = if post.number == 1 { "Its words and the thread's title" } else { "Its words" }
+    detail: Text =
+      "{loss} will be taken down for good. A juror on an open case in this thread, now or later, can still read it in their jury room."
+    if await dialog.confirm("Withdraw this post?", detail: detail, accept: "Withdraw it", is_destructive: true) {
+      await Server.posts.withdraw(post.id)
+      @is_editing = false
+    }
+  }
+
   <PostCard post={post}>
     view buttons() {
       if post.may_edit and not @is_editing {
@@ -69,6 +81,12 @@ view ThreadPost(post: VisiblePost) {
         >
           <Icon name={icons.pencil}/>
           "Edit"
+        </button>
+      }
+      if post.may_withdraw {
+        <button class="ghost small" aria-label="Withdraw post {post.number}" on.click={await withdraw()}>
+          <Icon name={icons.undo_2}/>
+          "Withdraw"
         </button>
       }
       if post.may_flag {
