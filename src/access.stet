@@ -210,6 +210,35 @@ pub fn State.answer_for_juror(self, user: User, post_id: Str) -> Answer? {
   if @holds_seat(user.id, post_id) { @answers.get(post_id) } else { none }
 }
 
+// Gives a withdrawn post its words back, for the room of the case about `flagged_id`. Otherwise one
+// could provoke someone, and then erase the evidence.
+pub fn State.as_evidence(self, user: User, flagged_id: Str, shown: VisiblePost) -> VisiblePost {
+  claim if succeeds and @posts.row(shown.id) is some(saved) {
+    is_evidence =
+      @withdrawals.row(shown.id) is not none and @sits_in(user.id, flagged_id, saved.thread_id)
+    if is_evidence { result.body == saved.body } else { result.body == shown.body }
+  }
+
+  if not @withdrawals.has(shown.id) { return shown }
+  post = @post(shown.id)
+  if @thread_heard_by(user.id, flagged_id) != post.thread_id { return shown }
+  VisiblePost { ..shown, body: post.body }
+}
+
+// A title can provoke too, so it's evidence along with the first post.
+pub fn State.withdrawn_title(self, user: User, flagged_id: Str) -> Title? {
+  claim if succeeds and result is some(title) {
+    @cases.row(flagged_id) is some(case)
+      and @sits_in(user.id, flagged_id, case.thread_id)
+      and @threads.row(case.thread_id) is some(saved)
+      and @withdrawals.row(saved.first_post_id) is not none
+      and title == saved.title
+  }
+
+  thread = @thread(try @thread_heard_by(user.id, flagged_id))
+  if @withdrawals.has(thread.first_post_id) { thread.title } else { none }
+}
+
 // The members who have served the same number of turns.
 pub data TurnGroup { key turns: Int, members: Int, has_me: Bool }
 

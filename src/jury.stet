@@ -1,8 +1,9 @@
 // What a member sees and does as a juror.
+import calls
 import server/backend { Tx, User }
 import ../share/paging { posts_per_page }
 import ../share/terms { Verdict }
-import ./rows { Answer }
+import ./rows { Answer, Title }
 import ./state { Complaint, State, Summons, TurnGroup, VisiblePost }
 
 export query my_duty(user: User, db: State) -> List<Summons> { db.summonses(user) }
@@ -20,18 +21,30 @@ pub data Room {
   answer: Answer?,
   posts: List<VisiblePost>,
   post_count: Int,
+  withdrawn_title: Title?,
 }
 
-export query room(user: User, db: State, post_id: Text) -> Room {
+// `also` is the number of one more post to send, since a juror can't read a withdrawn one
+// elsewhere.
+export query room(user: User, db: State, post_id: Text, also: Int = 1) -> Room {
   summons = db.summons(user, post_id)
-  opening = db.visible_post_at(user, summons.thread_id, 1)
+  post_count = db.post_count(summons.thread_id)
+  if not 1 <= also <= post_count { fail calls.not_found("There's no such post.") }
   first_nearby = max(2, db.visible_post(user, post_id).number - posts_per_page / 2)
+  var posts = db.visible_posts(user, summons.thread_id, first_nearby)
+  for number in [1, also] {
+    if posts.any(post => post.number == number) { continue }
+    posts.push(db.visible_post_at(user, summons.thread_id, number))
+  }
+
+  posts.sort_by(post => post.number)
   Room {
     summons,
     complaints: db.complaints(user, post_id),
     answer: db.answer_for_juror(user, post_id),
-    posts: [opening] + db.visible_posts(user, summons.thread_id, first_nearby),
-    post_count: db.post_count(summons.thread_id),
+    posts: posts.map(post => db.as_evidence(user, post_id, post)),
+    post_count,
+    withdrawn_title: db.withdrawn_title(user, post_id),
   }
 }
 

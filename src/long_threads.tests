@@ -3,10 +3,11 @@ import random
 import test_tabs { css }
 import server/scenarios
 import ./account { joined, signed_in }
+import ./jury
 import ./main { play }
 import ./posts
 import ./threads
-import ./town { Town, Written, answer, flag, reply, start_thread, town, vote }
+import ./town { Town, Written, answer, flag, reply, start_thread, town, vote, withdraw }
 
 with scenarios
 
@@ -112,5 +113,24 @@ test "a juror, the desk and the log all reach a post in the middle" with test_ta
     log = cast.bo.open_tab("/outcomes")
     log.click("#60 in “Bike racks”")
     expect log.texts(css("#post-60 .review")) == ["A jury kept this post."]
+  })
+}
+
+test "a juror reaches a withdrawn post that's far from the flagged one" with test_tabs {
+  play(() => {
+    cast = town()
+    (flagged, last) = (lengthen(cast, 40), lengthen(cast, 70))
+    for post in [cast.insult, last] { cast.ann.send(withdraw(post)) }
+    cast.fay.send(flag(flagged))
+    jo = cast.jo.open_tab("/threads/{flagged.thread_id}")
+    jo.click("Read it in your jury room")
+    expect jo.texts(css(".post .body"))
+      == ["Where should they go?", "Only fools ride bikes.", "38", "39", "40", "41", "42"]
+    jo.visit("/threads/{flagged.thread_id}?page=2")
+    jo.click("Read it in your jury room")
+    expect jo.texts(css("#post-70 .body, #post-70 .review")) == ["70", "Withdrawn by its author"]
+    for number in [Int.min_value(), 0, 71, Int.max_value()] {
+      expect cast.jo.send(Server.jury.room(flagged.id, number)) fails e and e.kind is :not_found
+    }
   })
 }

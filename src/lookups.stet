@@ -56,3 +56,16 @@ fn State.case_heard_by(self, member_id: Str, thread_id: Str) -> Text? {
   flagged = @cases.all_with_key(it => it.open_in_thread, thread_id).keys()
   flagged.first_where(post_id => @holds_seat(member_id, post_id))
 }
+
+// If the member is a juror in this post's case, and that's open, returns the id of its thread.
+fn State.thread_heard_by(self, member_id: Str, post_id: Str) -> Text? {
+  case = try @cases.get(post_id)
+  if case.outcome is none and @holds_seat(member_id, post_id) { case.thread_id } else { none }
+}
+
+spec fn State.sits_in(self, member_id: Str, post_id: Str, thread_id: Str) -> Bool {
+  @cases.row(post_id) is some(case)
+    and case.thread_id == thread_id
+    and case.outcome is none
+    and @seats.row((post_id, member_id))?.status is some(:waiting | :voted(_))
+}

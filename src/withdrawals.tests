@@ -15,8 +15,8 @@ import ./state { VisiblePost }
 import ./steward
 import ./threads
 import ./town {
-  Town, Written, answer, as_seen_by, can_read, flag, refusal, reply, town, town_with_flag, vote,
-  withdraw,
+  Town, Written, answer, as_seen_by, can_read, flag, is_juror, refusal, reply, start_thread, town,
+  town_with_flag, vote, withdraw,
 }
 
 with scenarios
@@ -151,6 +151,27 @@ test "a post that was kept can be withdrawn, and one that was hidden can't" {
   })
 }
 
+test "a withdrawn post is only read from a seat on an open case in its own thread" {
+  play(() => {
+    cast = town()
+    (post, elsewhere) = (question(cast), start_thread(cast.bo, "Offer"))
+    cast.ann.send(Server.jury.set_away(true))
+    cast.bo.send(withdraw(post))
+    for flagged in [elsewhere, cast.insult] { cast.fay.send(flag(flagged, :spam)) }
+    expect not can_read(cast.jo, elsewhere, "Where") and not can_read(cast.jo, elsewhere, "racks")
+
+    una = admitted("una")
+    expect not can_read(una, cast.insult, "Where")
+    cast.lu.send(Server.jury.step_aside(cast.insult.id))
+    cast.jo.send(vote(cast.insult, :keep))
+    for words in ["Where", "racks"] {
+      expect can_read(una, cast.insult, words) and can_read(cast.jo, cast.insult, words)
+      expect not can_read(cast.lu, cast.insult, words)
+      expect una.send(Server.threads.list(words)).threads.is_empty()
+    }
+  })
+}
+
 // ## Through the page
 
 test "an author confirms a withdrawal, and others see the post marked in its place" with test_tabs {
@@ -174,5 +195,25 @@ test "an author confirms a withdrawal, and others see the post marked in its pla
     fay.click("All threads")
     expect fay.texts(css(".threads a, .opening"))
       == ["Title withdrawn by its author", "Withdrawn by its author."]
+  })
+}
+
+test "a juror reads a withdrawn post in the room and not in the thread, until the case is settled"
+    with test_tabs {
+  play(() => {
+    cast = town()
+    cast.bo.send(withdraw(question(cast)))
+    cast.fay.send(flag(cast.insult, :spam))
+    for juror in [cast.jo, cast.kim, cast.lu] { expect is_juror(juror, cast.insult) }
+    expect not is_juror(cast.bo, cast.insult)
+
+    jo = cast.jo.open_tab("/threads/{cast.insult.thread_id}")
+    expect jo.texts(css(".post .body")) == ["Only fools ride bikes."]
+    jo.click("Read it in your jury room")
+    expect jo.texts(css("#post-1 .title, #post-1 .body, #post-1 .review"))
+      == ["Bike racks", "Where should they go?", "Withdrawn by its author"]
+    cast.settle(:keep)
+    expect becomes_true(5s, () => jo.texts(css(".post .body")) == ["Only fools ride bikes."])
+    expect not can_read(cast.jo, cast.insult, "Where") and not jo.screen().contains("racks")
   })
 }

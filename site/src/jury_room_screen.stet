@@ -7,8 +7,8 @@ import ./ballot { Ballot }
 import ./layout { MemberLayout }
 import ./post_card { PostBody, PostCard }
 
-view JuryRoomScreen(post_id: Text) at "/jury/{post_id}" in MemberLayout {
-  live room = await Server.jury.room(post_id)
+view JuryRoomScreen(post_id: Text, also: Int = 1) at "/jury/{post_id}" in MemberLayout {
+  live room = await Server.jury.room(post_id, also)
 
   <title>"Jury duty: {@room.summons.title}"</title>
   <div class="stack">
@@ -19,7 +19,7 @@ view JuryRoomScreen(post_id: Text) at "/jury/{post_id}" in MemberLayout {
     </hgroup>
   </div>
   <div class="with-aside">
-    <Context room={@room}/>
+    <Context room={@room} also={also}/>
     <aside class="stack">
       if not @room.complaints.is_empty() { <Complaints complaints={@room.complaints}/> }
       if @room.answer is some(answer) {
@@ -36,12 +36,12 @@ view JuryRoomScreen(post_id: Text) at "/jury/{post_id}" in MemberLayout {
 // A juror starts with the thread's first post, and this many on each side of the flagged one.
 const nearby_posts = 2
 
-view Context(room: Room) {
+view Context(room: Room, also: Int) {
   var is_expanded = false
   live flagged_id = room.summons.post_id
   live flagged_number = room.posts.first_where(post => post.id == @flagged_id)?.number else 1
   live shown = room.posts.filter(post => {
-    @is_expanded or post.number == 1 or (post.number - @flagged_number).abs() <= nearby_posts
+    @is_expanded or [1, also].has(post.number) or (post.number - @flagged_number).abs() <= nearby_posts
   })
 
   <div class="stack">
@@ -53,6 +53,9 @@ view Context(room: Room) {
           if post.id == @flagged_id {
             <span class="badge warning"><Icon name={icons.flag}/>"Flagged"</span>
           }
+        }
+        if post.number == 1 and room.withdrawn_title is some(title) {
+          <b class="title" dir="auto">{title}</b>
         }
         <PostBody post={post}/>
       </PostCard>

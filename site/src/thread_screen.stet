@@ -34,7 +34,7 @@ view ThreadScreen(id: Text, page: Size = 1) at "/threads/{id}" in MemberLayout {
     <a class="back" href="/"><Icon name={icons.arrow_left}/>"All threads"</a>
     <h1>{@thread.title}</h1>
     <div class="stack">
-      for post in @thread.posts { <ThreadPost post={post}/> }
+      for post in @thread.posts { <ThreadPost post={post} my_case={@thread.my_case}/> }
     </div>
     if page_of(@thread.post_count) > 1 {
       <Pagination
@@ -56,7 +56,7 @@ view ThreadScreen(id: Text, page: Size = 1) at "/threads/{id}" in MemberLayout {
   </div>
 }
 
-view ThreadPost(post: VisiblePost) {
+view ThreadPost(post: VisiblePost, my_case: Text?) {
   var is_editing = false
   var is_flagging = false
 
@@ -106,6 +106,11 @@ view ThreadPost(post: VisiblePost) {
       <PostBody post={post}/>
     }
     <OwnAnswer post={post}/>
+    if post.is_withdrawn and my_case is some(flagged_id) {
+      <p>
+        <a href="/jury/{flagged_id}?also={post.number}#post-{post.number}">"Read it in your jury room"</a>
+      </p>
+    }
   </PostCard>
   if @is_flagging and post.body is some(body) {
     <FlagDialog post_id={post.id} body={body} on.close={@is_flagging = false}/>
