@@ -18,7 +18,7 @@ pub table Occasion | subject: Str                                      | message
   post_hidden      | "A jury has hidden your post"                     | "Your post was flagged, and a jury decided to hide it. You can still read it."
   post_flagged     | "Your post has been flagged"                      | "A jury will decide whether it stays up. At this link you can see why, and answer or withdraw it."
   flag_settled     | "A jury has decided on the post that you flagged" | "Thank you for raising it. The outcome is in the log."
-  withdrawn | "A case has ended" | "The author withdrew the flagged post, so its case has ended with no verdict."
+  withdrawn        | "A case has ended"                                | "The author withdrew the flagged post, so its case has ended with no verdict."
 }
 
 Occasion is Json

@@ -47,4 +47,6 @@ export mutation answer(edit db: State, edit tx: Tx, post_id: Text, answer: Answe
   db.answer(edit tx, post_id, answer)
 }
 
-export mutation withdraw(edit db: State, edit tx: Tx, post_id: Text) { db.withdraw(edit tx, post_id) }
+export mutation withdraw(edit db: State, edit tx: Tx, post_id: Text) {
+  db.withdraw(edit tx, post_id)
+}

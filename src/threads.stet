@@ -63,7 +63,12 @@ fn summary(db: State, user: User, id: Str) -> Summary {
     if writers.size < writers_shown and not writers.has(post.author) { writers.push(post.author) }
   }
 
-  absence = if first.is_withdrawn { "Withdrawn by its author." } else { "A jury hid the first post." }
+  absence = if first.is_withdrawn {
+    "Withdrawn by its author."
+  } else {
+    "A jury hid the first post."
+  }
+
   Summary {
     id,
     title: db.title_of(id),

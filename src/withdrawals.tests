@@ -198,6 +198,24 @@ test "an author confirms a withdrawal, and others see the post marked in its pla
   })
 }
 
+test "a withdrawal from a screen that was left open is refused once the post is hidden"
+    with test_tabs {
+  play(() => {
+    cast = town()
+    cast.fay.send(flag(cast.insult, :privacy))
+    ann = cast.ann.open_tab("/threads/{cast.insult.thread_id}")
+    ann.click("Withdraw post 2")
+    expect ann.has_text(css("dialog"), "Its own case will end with no verdict.")
+
+    // Her page would drop the question as soon as it heard, so the jury overtakes a slow request.
+    ann.set_network(:late_request(3s))
+    ann.click("Withdraw it")
+    cast.settle(:hide)
+    wait(5s)
+    expect ann.is_visible("A jury has hidden this post, so it can't be withdrawn.")
+  })
+}
+
 test "a juror reads a withdrawn post in the room and not in the thread, until the case is settled"
     with test_tabs {
   play(() => {

@@ -24,7 +24,9 @@ view DutyScreen() at "/jury" in MemberLayout {
       if @me.role is :member and not @me.is_admitted { <WaitingNotice/> }
       <CallsToServe duty={@duty}/>
       if @past.size == @duty.size {
-        <div class="empty"><Icon name={icons.armchair}/><p>"Nothing is waiting for your vote."</p></div>
+        <div class="empty">
+          <Icon name={icons.armchair}/><p>"Nothing is waiting for your vote."</p>
+        </div>
       }
       if not @past.is_empty() {
         <h2>"Your record"</h2>

@@ -41,7 +41,9 @@ view Context(room: Room, also: Int) {
   live flagged_id = room.summons.post_id
   live flagged_number = room.posts.first_where(post => post.id == @flagged_id)?.number else 1
   live shown = room.posts.filter(post => {
-    @is_expanded or [1, also].has(post.number) or (post.number - @flagged_number).abs() <= nearby_posts
+    @is_expanded
+      or [1, also].has(post.number)
+      or (post.number - @flagged_number).abs() <= nearby_posts
   })
 
   <div class="stack">

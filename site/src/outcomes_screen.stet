@@ -23,7 +23,9 @@ view OutcomesScreen() at "/outcomes" in MemberLayout {
     <div><dt>"Cases ended"</dt><dd>"{@log.size}"</dd></div>
     <div><dt>"Posts kept"</dt><dd>"{@log.count(entry => entry.ending is :kept)}"</dd></div>
     <div><dt>"Posts hidden"</dt><dd>"{@log.count(entry => entry.ending is :hidden)}"</dd></div>
-    <div><dt>"Split votes"</dt><dd>"{@log.count(entry => entry.votes_against is some(1))}"</dd></div>
+    <div>
+      <dt>"Split votes"</dt><dd>"{@log.count(entry => entry.votes_against is some(1))}"</dd>
+    </div>
   </dl>
   <LogTable log={@log}/>
   if not @mine.is_empty() {

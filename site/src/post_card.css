@@ -10,7 +10,7 @@
 .post > :global(*) { max-width: none; margin: 0 }
 .post:target { border-color: var(--primary) }
 
-.post header :global(button) { color: var(--muted-foreground) }
+.post header :global(button) { flex: none; color: var(--muted-foreground) }
 header { display: flex; align-items: center; gap: .65rem }
 header > div { display: flex; flex: 1; flex-wrap: wrap; align-items: baseline; gap: 0 .6rem; overflow-wrap: anywhere }
 

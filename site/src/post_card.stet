@@ -34,7 +34,9 @@ pub view PostBody(post: VisiblePost) {
       <span>"Withdrawn by its author"</span>
     </p>
     if post.is_mine {
-      <small class="muted">"Only you, and jurors on an open case in this thread, can read it."</small>
+      <small class="muted">
+        "Only you, and jurors on an open case in this thread, can read it."
+      </small>
     }
   }
   match post.review {

@@ -1,8 +1,8 @@
 // One page of a thread, with a form to reply.
 import icons { Icon }
 import router
-import widgets/dialog
 import extra/data_table/pagination { Pagination }
+import widgets/dialog
 import ../../share/paging { page_of, post_link }
 import ../../src/posts
 import ../../src/state { VisiblePost }
@@ -60,12 +60,17 @@ view ThreadPost(post: VisiblePost, my_case: Text?) {
   var is_editing = false
   var is_flagging = false
 
-  // Everyone gets the same warning, since it mustn't say whether the thread has an open case.
+  // The warning is always given, since it mustn't tell whether another post here has a case.
   fn withdraw() {
     loss = if post.number == 1 { "Its words and the thread's title" } else { "Its words" }
-    detail: Text =
-      "{loss} will be taken down for good. A juror on an open case in this thread, now or later, can still read it in their jury room."
-    if await dialog.confirm("Withdraw this post?", detail: detail, accept: "Withdraw it", is_destructive: true) {
+    var detail: Text = "{loss} will be taken down for good. A juror on an open case in this thread, now or later, can still read it in their jury room."
+    if post.review is :accused(_, _) { detail.add(" Its own case will end with no verdict.") }
+    if await dialog.confirm(
+      "Withdraw this post?",
+      detail: detail,
+      accept: "Withdraw it",
+      is_destructive: true,
+    ) {
       await Server.posts.withdraw(post.id)
       @is_editing = false
     }
@@ -80,11 +85,15 @@ view ThreadPost(post: VisiblePost, my_case: Text?) {
           on.click={@is_editing = true}
         >
           <Icon name={icons.pencil}/>
-          "Edit"
+          <span class="wide-only">"Edit"</span>
         </button>
       }
       if post.may_withdraw {
-        <button class="ghost small" aria-label="Withdraw post {post.number}" on.click={await withdraw()}>
+        <button
+          class="ghost small"
+          aria-label="Withdraw post {post.number}"
+          on.click={await withdraw()}
+        >
           <Icon name={icons.undo_2}/>
           "Withdraw"
         </button>
@@ -108,7 +117,9 @@ view ThreadPost(post: VisiblePost, my_case: Text?) {
     <OwnAnswer post={post}/>
     if post.is_withdrawn and my_case is some(flagged_id) {
       <p>
-        <a href="/jury/{flagged_id}?also={post.number}#post-{post.number}">"Read it in your jury room"</a>
+        <a href="/jury/{flagged_id}?also={post.number}#post-{post.number}">
+          "Read it in your jury room"
+        </a>
       </p>
     }
   </PostCard>
