@@ -4,7 +4,9 @@ part of state
 pub fn State.answer(edit self, edit tx: Tx, post_id: Str, answer: Answer) {
   // The rules would all hold if every answer were refused, so this says just when one is taken.
   claim succeeds == (old self).awaits_answer(tx.user_id, post_id)
-  claim if succeeds { @answers.row(post_id) == answer }
+  claim if succeeds {
+    @answers.row(post_id) == answer and @cases.row(post_id)?.waits_until is none
+  }
 
   // This comes first, since the other refusals say whether the post has been flagged.
   if @post(post_id).author_id != tx.user_id { fail calls.forbidden("That isn't your post.") }

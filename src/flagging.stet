@@ -51,7 +51,7 @@ pub fn State.flag(
 fn State.flag_refusal(self, member_id: Str, post_id: Str, post: Post) -> Literal? {
   if post.author_id == member_id { return "You can't flag your own post." }
   if @withdrawals.has(post_id) { return "Its author has withdrawn this post." }
-  if @verdict_on(post_id) is not none {
+  if @ending_of(post_id) is not none {
     return "A jury has already decided on this post, and that's final."
   }
 
