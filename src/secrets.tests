@@ -8,7 +8,9 @@ import ./main { play }
 import ./people { admitted }
 import ./reset
 import ./steward
-import ./town { Town, answer, flag, reply, start_thread, town, town_with_case, vote }
+import ./town {
+  Town, answer, flag, reply, start_thread, town, town_with_case, town_with_flag, vote, withdraw,
+}
 
 with scenarios
 
@@ -161,6 +163,68 @@ test "only those on the jury can tell what a flag's note says" {
     )
 
     if is_settled { cast.settle(:keep) }
+  })
+}
+
+// ## Answers and withdrawals
+
+test "an author can't tell that there are further flags" {
+  set_time_limit(5m)
+  two_worlds.run(play, worlds => {
+    cast = town_with_flag()
+    _ = worlds.secretly(
+      owner: cast.bo,
+      outsiders: [cast.ann],
+      () => cast.bo.post_call(flag(cast.insult, :spam)),
+    )
+  })
+}
+
+test "only its author and those on the jury can tell what an answer says" {
+  set_time_limit(10m)
+  two_worlds.run(play, worlds => {
+    (cast, replaced, stepped_aside) = town_with_former_jurors()
+    _ = worlds.secretly_either(
+      owner: cast.jo,
+      outsiders: [cast.fay, replaced, stepped_aside, signed_in("admin")],
+      () => cast.ann.post_call(answer(cast.insult, "It was a joke.")),
+      () => cast.ann.post_call(answer(cast.insult, "I was provoked.")),
+    )
+  })
+}
+
+// Jo sat on its case, and sits on an open one in another thread.
+test "once its case has ended, nobody else can tell what a withdrawn post or its title said" {
+  set_time_limit(5m)
+  two_worlds.run(play, worlds => {
+    cast = town_with_case()
+    cast.bo.send(Server.jury.set_away(true))  // so that the jury is the same either way
+    _ = worlds.secretly_either(
+      owner: cast.ann,
+      outsiders: [cast.fay, cast.jo, signed_in("admin")],
+      () => start_and_withdraw(cast, "Twelve Elm Street"),
+      () => start_and_withdraw(cast, "Beside the station"),
+    )
+  })
+}
+
+fn start_and_withdraw(cast: Town, title: Str) -> Reply {
+  post = start_thread(cast.ann, title, "Bo lives at this address: {title}")
+  cast.fay.send(flag(post, :privacy))
+  cast.ann.post_call(withdraw(post))
+}
+
+test "a case that ended by withdrawal doesn't tell whether anyone had voted" {
+  set_time_limit(5m)
+  two_worlds.run(play, worlds => {
+    cast = town_with_case()
+    _ = worlds.secretly(
+      owner: cast.jo,
+      outsiders: [cast.ann, cast.kim, signed_in("admin")],
+      () => cast.jo.post_call(vote(cast.insult, :hide)),
+    )
+
+    cast.ann.send(withdraw(cast.insult))
   })
 }
 
