@@ -1,6 +1,6 @@
 # Three Chairs
 
-A community forum in which each flagged post goes to a jury of three uninvolved members. Those who have served least are called first, each votes alone to keep or hide the post, and two matching votes settle it. Stewards replace jurors who don't respond, without learning who they are, and every member can read the log of outcomes. Nobody is called until a steward has admitted them, and every member can read a record of whom the stewards admit, disable, enable or give a role. [NOTES.md](NOTES.md) has the rules and the open questions.
+A community forum in which each flagged post goes to a jury of three uninvolved members. Those who have served least are called first, each votes alone to keep or hide the post, and two matching votes settle it. The author is told of the flag, and has time to answer it before voting opens. They can also withdraw a post, which ends its case. Stewards replace jurors who don't respond, without learning who they are, and every member can read the log of outcomes. Nobody is called until a steward has admitted them, and every member can read a record of whom the stewards admit, disable, enable or give a role. [NOTES.md](NOTES.md) has the rules and the open questions.
 
 ## Starting it
 You need Stet, and Node 22.15 or later.
@@ -26,7 +26,10 @@ These hold for every change that the server can make, and are also checked each 
 - Nobody is called while someone who has served less, and could take the seat, is passed over. If one change gives a member seats on several juries, this goes by their turns before it.
 - Only a juror casts their vote, and it never changes. One who was replaced or stepped aside can never vote, or come back to that jury.
 - Only a steward replaces a juror, and only one who hasn't voted and whose time has run out. That's the time that applied when the case opened, and it runs even while they're disabled.
-- A flagged post has a case, and no other post does. A second matching vote settles it, and nothing else does. Its outcome and jury then never change.
+- A flagged post has a case, and no other post does. A second matching vote settles it, withdrawing the post ends it with no verdict, and nothing else ends it. Its outcome and jury then never change.
+- A new case waits for a quarter of its time to vote, unless its first flag is for spam or private details. Only an answer cuts the wait short, and no vote is taken during it.
+- Only its author answers for a post, once, while its case is open. An answer is never changed or removed.
+- Only its author withdraws a post, and never one that a jury has hidden. That isn't undone, and the post isn't edited or flagged afterward.
 - Nobody writes or flags from another's account, or takes a name that the app reads as another's. Which names read the same is only tested.
 - No post is deleted, a flagged post never changes, and nor does a thread's title.
 - No post is saved that would be its author's 201st in 24 hours.
@@ -36,25 +39,29 @@ Those rules count jurors, turns, votes, writers and names through indexes. Each 
 These are proved of the function or query that does the job:
 - Each single draw picks someone with the fewest turns at that moment.
 - Only two functions call the library to disable, enable or give a role. Each adds one line to the record if it changed that person's account, and none otherwise. An invitee's first role adds none.
-- A waiting juror's vote in an open case is never refused, and is saved as they cast it.
+- Once voting has opened, a waiting juror's vote in an open case is never refused, and is saved as they cast it.
+- An author's first answer in an open case is never refused, is saved as they wrote it, and ends any wait.
+- An author is never refused the withdrawal of a post, unless it's hidden or already withdrawn. It changes no post, flag or seat.
 - The desk's test for a spare member never finds one when there's none. It finds any that there is, unless someone outside the thread was disabled or promoted during the case, and is still out of its draw.
 - Given the same cases and outcomes, each page of a thread reads the same, refusals included, whatever seats, votes and flags other people have. So do the log and, given the same lines, each page of the membership record. So do a member's summons and the flags that come with it, except that a sitting juror reads those flags.
-- The function that shows a post gives a hidden one's words only to its author, and the one that shows a title gives a hidden one to nobody.
+- The function that shows a post gives a hidden or withdrawn one's words, and any answer, only to its author. The one that shows a title gives a hidden or withdrawn one to nobody.
+- The functions that add to those for a jury room give an answer only to someone who holds a seat on its case. They give a withdrawn post's words or title only to someone who holds a seat on that room's case, while it's open, and only from its thread. That no other call gives them away is only tested.
 - The function that lists a thread's posts gives at most 100 at a time.
 
 ## What's only checked or tested
 - **That an author's name never changes, and that an admission isn't undone,** are checked each time that the server saves.
-- **The secrets, in every other call.** That includes whether a post has an open case, the desk, the duty chart, the lists, the jury room as a whole, and each mutation's refusals. src/secrets.tests plays each scene twice, with a different juror, former juror, vote, flagger, note, absence, hidden post or hidden title, and compares what outsiders are sent. It doesn't reach the call that sets a password, or time the replies. src/probing.tests has an admin single members out by disabling or promoting the rest.
+- **The secrets, in every other call.** That includes whether a post has an open case, the desk, the duty chart, the lists, the jury room as a whole, and each mutation's refusals. src/secrets.tests plays each scene twice, with a different juror, former juror, vote, flagger, note, absence, further flag, answer, or hidden or withdrawn post or title, and compares what outsiders are sent. It doesn't reach the call that sets a password, or time the replies. src/probing.tests has an admin single members out by disabling or promoting the rest.
 - **That the roster follows people's accounts,** which is what keeps stewards and disabled members from being called, and that a steward's time is recorded when they're demoted.
 - **The names that the record shows, its pages, and that nothing else adds a line,** such as a vote or a replacement.
 - **That a valid reply, flag, replacement or stepping aside is accepted.** src/fairness.tests compares long random histories with a plain model. Scenes check that an admission and a 200th post are.
-- **That data from before admissions still opens.** test/old_data.py starts the server on some.
-- **Everything else,** including the page, which posts are on each page, what the log shows, the mail, the limit on flags and the drawing of lots. Scenes cover races, stale screens, lost replies, crashes and restarts.
+- **That data from before admissions, or before answers, still opens.** test/old_data.py and test/old_case.py start the server on some.
+- **Everything else,** including the page, which posts are on each page, what the log shows, the mail and the timer that sends it when a wait ends, the limit on flags and the drawing of lots. Scenes cover races, stale screens, lost replies, crashes and restarts.
 
 ## Limits
 - The app can't tell that two accounts are one person. If a steward admits both, both can be called.
 - A steward can still sway a draw, by choosing whom to admit or disable, and an admin by giving roles. They do it in plain view, since it's all in the membership record, but the app doesn't stop them.
-- An admission hints at who is called next, since a newcomer has served least. Where a case has nobody else to call, it can also hint to a steward that the newcomer flagged the post. See the question in NOTES.md.
+- An admission hints at who is called next, since a newcomer has served least. Where a case has nobody else to call, it can also hint to a steward that the newcomer flagged the post. That's an accepted limit of rule 11 in NOTES.md.
+- A withdrawn post isn't erased. The jurors of any later case in its thread read it, even if it gave private details, which a hidden post would keep from them.
 - In a small community, members can sometimes work out a jury from who was eligible. A steward also sees an empty seat fill when someone is admitted or enabled. Whoever runs the server can read every vote on its disk.
 - Names that are only similar, such as "Ann" and "Anne" or "Bo" and "B0", are allowed.
 - Search reads every post. test/large_forum.py tries the server with a thread of 15,000 full-length posts, or 300 MB. The limit of 200 posts in 24 hours, or about 4 MB, is for each account. Anyone can join, so a steward still has to disable someone who floods the forum from many.
@@ -66,11 +73,11 @@ These are proved of the function or query that does the job:
 | src/counting and fairness | The counts and the words that those rules are proved with |
 | src/access, reserve and secrecy | Who may see what, and the proofs of that |
 | src/names | Which names read the same |
-| src/posting, flagging, drawing, voting, replacing, roster and membership | The changes that can be made |
+| src/posting, flagging, drawing, answering, voting, withdrawing, replacing, roster and membership | The changes that can be made |
 | src/threads, posts, jury, steward and outcomes | The calls that the page makes |
 | site/src | The page, which starts in app.stet |
 
-Posts, flags and seats are private fields of `State`. They aren't `Private` rows, which leave their keys readable, since a seat's key names its juror.
+Posts, flags, answers and seats are private fields of `State`. They aren't `Private` rows, which leave their keys readable, since a seat's key names its juror.
 
 The page uses Stet's look, data table, pagination, dialogs, menus, toasts, avatars, relative times and icons. It leaves out relative times for deadlines, since they round 47 hours down to "1 day". The duty chart is drawn by hand, as there's no part for charts.
 
@@ -80,6 +87,6 @@ Stet's pages are experimental, and `stet doc KNOWN.pages` lists their known bugs
 For a hosting service, run `stet release --verify --target x86_64-linux-gnu` and then `stet deploy docker`, which adds a Dockerfile and out/backup. Ship everything in out/, and give it these settings. `stet doc DEPLOY BACKUPS` has the rest.
 - HOST=0.0.0.0 serves other machines, and PORT is 8080 by default. HOSTS lists the names that people call it by, separated by commas, such as notes.example.com or a router's nas.lan or nas.fritz.box. The server refuses any other, apart from an address or a local name such as localhost.
 - STET_BEHIND_PROXY=https says that a proxy in front of it handles TLS. With no proxy, as on a local network, set it to `none`. Passwords and cookies then travel unencrypted.
-- DATA is the folder that it saves in, which has to be on a disk that lasts. After the first start, set DATA_THERE=1, so that it won't start empty if that disk is missing. Back it up with `out/backup --from FOLDER --to NEW_FOLDER`, and never with cp. Do that before an upgrade, since an earlier release refuses data that has admissions.
+- DATA is the folder that it saves in, which has to be on a disk that lasts. After the first start, set DATA_THERE=1, so that it won't start empty if that disk is missing. Back it up with `out/backup --from FOLDER --to NEW_FOLDER`, and never with cp. Do that before an upgrade, since an earlier release refuses data that this one has saved.
 - ADMIN_EMAIL and ADMIN_PASSWORD add an admin. Use an address that's yours, since its mail can reset the password. If no admin can sign in, a new address adds another.
 - SMTP is the mail relay's HOST:PORT, and SMTP_LOGIN is user:password@HOST if it needs a login. MAIL_FROM is the sender's address, and SITE_URL is where a mail's links lead.
