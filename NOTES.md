@@ -1,9 +1,9 @@
 # Notes
 
 ## Open questions
-- **Should a juror read a withdrawn first post's title?** The ticket takes the title from wherever a
-  hidden one goes, and lets a juror go on reading "the post". A title can provoke as well as the
-  words below it, so for now the jury room shows it with them, and nothing else does.
+- **What should a quote show once its post is hidden or withdrawn?** The ticket always gives it 200
+  characters, but rules 13 and 21 keep those words from most readers. The rules win, so for now it
+  keeps the name, the number and the link, and only has words for those who could read the post there.
 
 ## Rules that always hold
 
@@ -63,6 +63,11 @@
     in that case's room.
 22. Only its author answers for a post or withdraws it, and neither is ever undone.
 
+### Quotes
+23. Nobody is misquoted. Any words quoted were written by the member who is named, in an earlier post
+    of that thread.
+24. Once a reply is posted, which post it quotes never changes.
+
 ## Other rules
 - The log is for members, and not for visitors, since it names threads.
 - If fewer than three can serve, they take their seats, and the rest wait until someone becomes
@@ -113,6 +118,7 @@
   were answers. It does wait for an author who is disabled, though they get no mail.
 - An author can withdraw any post of theirs that a jury hasn't hidden, after confirming. It keeps its
   place, name and time. Its words, and a first post's title, go from wherever a hidden post's would.
+- A juror who reads a withdrawn first post in their room reads its title there too.
 - A withdrawn post can't be edited or flagged. It still counts toward the 200 posts, and as having
   written in the thread. If a jury had kept it, that outcome stays.
 - The log gives a case that ended by withdrawal its reason and "Withdrawn", and nothing about votes.
@@ -125,6 +131,16 @@
 - Hiding a thread's first post hides its title too. The replies stay.
 - The log shows whether a vote was 2–0 or 2–1. It leaves out the author's name as well.
 - An author can edit a post until it's flagged or withdrawn, or another post follows it.
+- A reply can quote one post from its own thread, even its author's. The choice can be replaced or
+  removed until it's posted, and what was typed stays. Quoting mails nobody.
+- A quote has its author's name, the post's number and a link to it, and the first 200 characters of
+  that post's own words, with "…" if there are more. They're counted as the 5,000 are, and don't count
+  toward those.
+- A quote of a hidden or withdrawn post says so. Such a post has no Quote button, but a reply that
+  chose it earlier is still taken.
+- If the chosen post is edited before the reply is posted, the form shows the new words, and those
+  are quoted. They can't change after that, since the reply has followed them.
+- A hidden or withdrawn reply's quote is shown only where its own words are.
 - Jurors are mailed when they're called or replaced, and the author and flaggers when a case is
   settled. Those who hold a seat are mailed when a wait ends, and they and the flaggers when a
   withdrawal ends the case. No mail quotes a post, a title or an answer.
