@@ -6,26 +6,37 @@ const max_posts_per_day = 200
 // Returns the new thread's id.
 pub fn State.start_thread(edit self, edit tx: Tx, title: Title, body: Body) -> Text {
   thread_id = tx.new_id()
-  first_post_id = @add_post(edit tx, thread_id, body)
+  first_post_id = @add_post(edit tx, thread_id, body, none)
   @threads.insert(thread_id, Thread { title, first_post_id, last_post_at: tx.now })
   thread_id
 }
 
 // Returns the new post's id.
-pub fn State.reply(edit self, edit tx: Tx, thread_id: Str, body: Body) -> Text {
+pub fn State.reply(
+  edit self,
+  edit tx: Tx,
+  thread_id: Str,
+  body: Body,
+  quoted_id: Text? = none,
+) -> Text {
   @threads.put(thread_id, Thread { ..@thread(thread_id), last_post_at: tx.now })
-  @add_post(edit tx, thread_id, body)
+  @add_post(edit tx, thread_id, body, quoted_id)
 }
 
-fn State.add_post(edit self, edit tx: Tx, thread_id: Str, body: Body) -> Text {
+fn State.add_post(edit self, edit tx: Tx, thread_id: Str, body: Body, quoted_id: Text?) -> Text {
   if @case_heard_by(tx.user_id, thread_id) is not none {
     fail calls.forbidden(
       "You're on a jury for this thread, so you can't write here until it has decided."
     )
   }
 
+  if quoted_id is some(chosen_id) and @posts.get(chosen_id)?.thread_id != thread_id {
+    fail calls.invalid("You can only quote a post from this thread.")
+  }
+
   (id, number) = (tx.new_id(), @post_count(thread_id) + 1)
-  @posts.insert(id, Post { thread_id, number, author_id: tx.user_id, body, written_at: tx.now })
+  post = Post { thread_id, number, author_id: tx.user_id, body, written_at: tx.now, quoted_id }
+  @posts.insert(id, post)
 
   // This counts the new post too, which a refusal takes back.
   if @posts_since(tx.user_id, tx.now - 24h).size > max_posts_per_day {

@@ -23,8 +23,14 @@ export query in_thread(user: User, db: State, thread_id: Text, page: Int = 1) ->
 
 export mutation mark_read(edit db: State, edit tx: Tx, post_id: Text) { db.mark_read(tx, post_id) }
 
-export mutation reply(edit db: State, edit tx: Tx, thread_id: Text, body: Body) -> Text {
-  db.reply(edit tx, thread_id, body)
+export mutation reply(
+  edit db: State,
+  edit tx: Tx,
+  thread_id: Text,
+  body: Body,
+  quoted_id: Text? = none,
+) -> Text {
+  db.reply(edit tx, thread_id, body, quoted_id)
 }
 
 export mutation revise(edit db: State, edit tx: Tx, post_id: Text, change: Edit<Body>) -> Body {

@@ -56,7 +56,8 @@ pub ThreadIndexes is store.Indexes<Text, Thread> {
   fn add_keys(edit self, _id: Text, thread: Thread) { @activity.add(thread.last_post_at) }
 }
 
-// `number` is the post's place in its thread, counting from 1.
+// `number` is the post's place in its thread, counting from 1. A quote is saved as an id, and not
+// as a copy of the words, so that those go from it if they're hidden or withdrawn.
 pub data Post {
   thread_id: Text,
   number: Int,
@@ -64,6 +65,7 @@ pub data Post {
   body: Body,
   written_at: Moment,
   is_edited: Bool = false,
+  quoted_id: Text? = none,
 }
 
 pub data PostIndexes {

@@ -37,6 +37,15 @@ fn only_unflagged_posts_change(before: State, after: State, tx: Tx) -> Bool {
   })
 }
 
+fn quotes_are_earlier_and_fixed(before: State, after: State) -> Bool {
+  after.posts.all_changes(before.posts, (_, old_post, new_post) => {
+    post = new_post else return false
+    if old_post is some(previous) { return post.quoted_id == previous.quoted_id }
+    quoted_id = post.quoted_id else return true
+    before.posts.get(quoted_id)?.thread_id == post.thread_id
+  })
+}
+
 fn nobody_floods(before: State, after: State, tx: Tx) -> Bool {
   after.posts.all_changes(before.posts, (_, old_post, new_post) => {
     (none, some(post)) = (old_post, new_post) else return true

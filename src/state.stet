@@ -113,6 +113,12 @@ pub State is saved_state.Stored {
     )
     proved require kept_posts
 
+    kept_quotes = tx.keeps_rule(
+      "a reply quotes an earlier post of its thread, and never changes which",
+      quotes_are_earlier_and_fixed(before, after),
+    )
+    proved require kept_quotes
+
     kept_pace = tx.keeps_rule(
       "nobody writes more than 200 posts in 24 hours",
       nobody_floods(before, after, tx),

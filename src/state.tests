@@ -114,6 +114,24 @@ test "only its author edits a post, and never once it's flagged" {
   expect not is_allowed("ann", db => db.posts.put("p", Post { ..edited, author_id: "ann" }))
 }
 
+test "a reply quotes only an earlier post of its own thread" {
+  var before = open_case()
+  before.posts.put("far", post_by("ann", "elsewhere"))
+  (quoted_id, is_right) =
+    each(("p", true), ("reply", true), ("far", false), ("missing", false), ("new", false))
+  post = Post { ..post_by("bo"), quoted_id }
+  expect is_allowed("bo", before: before, db => db.posts.put("new", post)) == is_right
+}
+
+test "an edit doesn't add, change or remove a quote" {
+  var before = open_case()
+  before.posts.put("other", post_by("bo"))
+  (first, second) = (each<Text?>(none, "p", "other"), each<Text?>(none, "p", "other"))
+  before.posts.put("reply", Post { ..post_by("bo"), quoted_id: first })
+  edited = Post { ..post_by("bo"), body: "Sorry", is_edited: true, quoted_id: second }
+  expect is_allowed("bo", before: before, db => db.posts.put("reply", edited)) == (first == second)
+}
+
 test "nobody writes more than 200 posts in 24 hours, or backdates one" {
   var before = open_case()
   for number in 2..=200 { before.posts.put("{number}", post_by("bo", "elsewhere")) }

@@ -66,6 +66,11 @@ pub fn reply(author: TestClient, thread_id: Str, body: Str) -> Written {
   Written { thread_id, id: author.send(Server.posts.reply(thread_id, body)), body }
 }
 
+pub fn quote(author: TestClient, quoted: Written, body: Str) -> Written {
+  id = author.send(Server.posts.reply(quoted.thread_id, body, quoted.id))
+  Written { thread_id: quoted.thread_id, id, body }
+}
+
 pub fn flag(post: Written, reason: Reason = :attack, note: Str = "") -> ExportCall<()> {
   Server.posts.flag(post.id, Seen.of(post.body), reason, note)
 }
