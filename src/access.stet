@@ -45,7 +45,8 @@ pub fn State.title_of(self, thread_id: Str) -> Text {
 // the first flag's reason and the end of any wait.
 pub type Review = unmarked | with_jury | accused(Reason, Moment?) | settled(Verdict, Reason)
 
-// A post as one member may see it. It has no `body` if that's hidden or withdrawn from them.
+// A post as one member may see it. It has no `body` if that's hidden or withdrawn from them, and
+// then no `quote` either.
 pub data VisiblePost {
   key id: Text,
   thread_id: Text,
@@ -53,6 +54,7 @@ pub data VisiblePost {
   author: Text,
   is_mine: Bool,
   written_at: Moment,
+  quote: Quote?,
   body: Body?,
   review: Review,
   my_answer: Answer?,
@@ -74,6 +76,14 @@ pub fn State.visible_post(self, user: User, id: Str) -> VisiblePost {
     }
   }
 
+  claim if succeeds and @posts.row(id) is some(saved) {
+    if result.body is not none and saved.quoted_id is some(quoted_id) {
+      result.quote is some(quote) and @is_quote_of(quote, quoted_id, @is_readable_by(user.id, quoted_id))
+    } else {
+      result.quote is none
+    }
+  }
+
   claim if succeeds and result.my_answer is not none { @posts.row(id)?.author_id == user.id }
 
   post = @post(id)
@@ -86,6 +96,7 @@ pub fn State.visible_post(self, user: User, id: Str) -> VisiblePost {
     author: @name_of(post.author_id),
     is_mine,
     written_at: post.written_at,
+    quote: if is_mine or is_up { post.quoted_id.map(quoted_id => @quote_of(user, quoted_id)) } else { none },
     body: if is_mine or is_up { post.body } else { none },
     review: @review(id, is_author: is_mine, is_flagger: @flags.has((id, user.id))),
     my_answer: if is_mine { @answers.get(id) } else { none },
@@ -141,6 +152,61 @@ fn State.review(self, post_id: Str, is_author: Bool, is_flagger: Bool) -> Review
 
   if is_author { return :accused(case.reason, case.waits_until) }
   if is_flagger { :with_jury } else { :unmarked }
+}
+
+// ## Quotes
+
+const quoted_chars = 200
+
+// A quoted post as one member may see it. It has no `words` if they're hidden or withdrawn from them.
+pub data Quote {
+  thread_id: Text,
+  number: Int,
+  author: Text,
+  words: Text?,
+  is_hidden: Bool,
+  is_withdrawn: Bool,
+}
+
+pub fn State.quote_of(self, user: User, id: Str) -> Quote {
+  claim if succeeds { @is_quote_of(result, id, @is_readable_by(user.id, id)) }
+
+  post = @post(id)
+  (is_hidden, is_withdrawn) = (@verdict_on(id) is some(:hide), @withdrawals.has(id))
+  may_read = post.author_id == user.id or not (is_hidden or is_withdrawn)
+  Quote {
+    thread_id: post.thread_id,
+    number: post.number,
+    author: @name_of(post.author_id),
+    words: if may_read { excerpt(post.body) } else { none },
+    is_hidden,
+    is_withdrawn,
+  }
+}
+
+fn excerpt(body: Str) -> Text {
+  start = body.first_chars(quoted_chars)
+  if start.size < body.size { "{start}…" } else { start }
+}
+
+// The name, the place and any words all come from that one post.
+spec fn State.is_quote_of(self, quote: Quote, id: Str, has_words: Bool) -> Bool {
+  @posts.row(id) is some(saved)
+    and quote.author == @name_of(saved.author_id)
+    and quote.thread_id == saved.thread_id
+    and quote.number == saved.number
+    and if not has_words {
+      quote.words is none
+    } else if saved.body.char_count() <= 200 {
+      quote.words == saved.body
+    } else {
+      quote.words == "{saved.body.first_chars(200)}…"
+    }
+}
+
+spec fn State.is_readable_by(self, member_id: Str, id: Str) -> Bool {
+  @posts.row(id)?.author_id == member_id
+    or (@cases.row(id)?.outcome?.verdict is not some(:hide) and @withdrawals.row(id) is none)
 }
 
 // ## Jury duty

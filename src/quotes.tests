@@ -1,10 +1,95 @@
 // Replies that quote a post.
-import server/scenarios
+import calls { Edit }
+import tasks
+import test_tabs { css }
+import server/scenarios { TestClient, becomes_true, checkpoint, kill, start, wait }
 import ./main { play }
+import ./notices { recipients }
 import ./posts
-import ./town { flag, quote, start_thread, town }
+import ./town {
+  Written, as_seen_by, can_read, flag, quote, reply, start_thread, town, vote, withdraw,
+}
 
 with scenarios
+
+// The author, the number and the words of the reply's quote.
+fn quote_in(post: Written, reader: TestClient) -> (Text, Int, Text?)? {
+  shown = try as_seen_by(reader, post).quote
+  (shown.author, shown.number, shown.words)
+}
+
+test "a quote goes above the reply's words, lasts through a restart, and mails nobody"
+    with test_tabs {
+  is_restarted = each(false, true)
+  play(() => {
+    (cast, since) = (town(), checkpoint())
+    _ = quote(cast.bo, cast.insult, "I ride one.")
+    if is_restarted {
+      kill()
+      start([])
+    }
+
+    fay = cast.fay.open_tab("/threads/{cast.insult.thread_id}")
+    expect fay.texts(css("#post-3 .quote > *, #post-3 .body"))
+      == ["ann · #2", "Only fools ride bikes.", "I ride one."]
+    expect fay.count(css(".quote")) == 1 and recipients(since).is_empty()
+  })
+}
+
+test "a quote has 200 characters, which don't count toward the reply's" {
+  letter = each("é", "🪑", "a")
+  play(() => {
+    cast = town()
+    (thread_id, full) = (cast.insult.thread_id, letter.repeat(200))
+    (short, long) = (reply(cast.ann, thread_id, full), reply(cast.ann, thread_id, full + letter))
+    expect quote_in(quote(cast.bo, short, "Yes."), cast.fay) == some(("ann", 3, some(full)))
+    longest = quote(cast.bo, long, letter.repeat(5_000))
+    expect quote_in(longest, cast.fay) == some(("ann", 4, some(full + "…")))
+    expect as_seen_by(cast.fay, longest).body == longest.body
+
+    blank = `{"thread_id": "THREAD", "body": " ", "quoted_id": "POST"}`
+    refused = cast.bo.post(
+      "/_calls/posts/reply",
+      blank.replace("THREAD", thread_id).replace("POST", long.id),
+    )
+    expect refused.contains("Write something, in up to 5,000 characters.")
+    expect cast.bo.send(Server.posts.in_thread(thread_id)).post_count == 6
+  })
+}
+
+test "quotes don't nest, an edit leaves them alone, and people can quote themselves" {
+  play(() => {
+    cast = town()
+    apology = quote(cast.ann, quote(cast.bo, cast.insult, "I ride one."), "Sorry.")
+    expect quote_in(apology, cast.fay) == some(("bo", 3, some("I ride one.")))
+    before = as_seen_by(cast.fay, apology).quote
+    _ = cast.ann.send(Server.posts.revise(apology.id, Edit.of(apology.body, "Sorry, Bo.")))
+    after = as_seen_by(cast.fay, apology)
+    expect after.body == "Sorry, Bo." and after.quote == before
+    expect quote_in(quote(cast.ann, cast.insult, "I take this back."), cast.fay)
+      == some(("ann", 2, some("Only fools ride bikes.")))
+  })
+}
+
+test "when an edit races with a quote, the quote has the words that the post is left with" {
+  play(() => {
+    cast = town()
+    revising = Server.posts.revise(cast.insult.id, Edit.of(cast.insult.body, "I'd rather walk."))
+    quoting = Server.posts.reply(cast.insult.thread_id, "I ride one.", cast.insult.id)
+    simulate(only: [], () => {
+      worked = tasks.map_index(2, i => {
+        response = if i == 0 { cast.ann.post_call(revising) } else { cast.bo.post_call(quoting) }
+        response.status() == 200
+      })
+
+      words = if worked[0] { "I'd rather walk." } else { "Only fools ride bikes." }
+      [_, quoted, response] = cast.fay.send(Server.posts.in_thread(cast.insult.thread_id)).posts
+        else panic("the reply wasn't taken")
+      expect quoted.body == words and response.quote?.words == words
+      expect not as_seen_by(cast.ann, cast.insult).may_edit
+    })
+  })
+}
 
 test "a quote from another thread, or of a post that doesn't exist, is refused" {
   play(() => {
@@ -27,5 +112,47 @@ test "a juror can't reply by quoting" {
     cast.fay.send(flag(cast.insult))
     expect quote(cast.jo, cast.insult, "Really?") fails e
       and e.message.starts_with("You're on a jury for this thread")
+  })
+}
+
+// ## Hidden and withdrawn posts
+
+test "a post's words go from its quotes once it's hidden or withdrawn, except for its author"
+    with test_tabs {
+  (is_hidden, mark) = each((true, "Hidden by a jury"), (false, "Withdrawn by its author"))
+  play(() => {
+    cast = town()
+    _ = quote(cast.bo, cast.insult, "I ride one.")
+    cast.fay.send(flag(cast.insult, :spam))
+    bo = cast.bo.open_tab("/threads/{cast.insult.thread_id}")
+    expect bo.texts(css(".quote > *")) == ["ann · #2", "Only fools ride bikes."]
+    if is_hidden { cast.settle(:hide) } else { cast.ann.send(withdraw(cast.insult)) }
+    expect becomes_true(5s, () => bo.texts(css(".quote > *")) == ["ann · #2", mark])
+
+    late = quote(cast.ann, cast.insult, "I stand by it.")
+    for reader in [cast.bo, cast.fay, cast.jo] {
+      expect quote_in(late, reader) == some(("ann", 2, none))
+      expect not can_read(reader, cast.insult, "fools")
+    }
+
+    ann = cast.ann.open_tab("/threads/{cast.insult.thread_id}")
+    expect ann.texts(css("#post-3 .quote > *")) == ["ann · #2", "Only fools ride bikes.", mark]
+  })
+}
+
+test "a hidden or withdrawn reply's quote goes with its words" {
+  is_hidden = each(true, false)
+  play(() => {
+    cast = town()
+    retort = quote(cast.bo, cast.insult, "Says the fool.")
+    cast.fay.send(flag(retort, :spam))
+    if is_hidden {
+      for juror in [cast.jo, cast.kim] { juror.send(vote(retort, :hide)) }
+    } else {
+      cast.bo.send(withdraw(retort))
+    }
+
+    expect quote_in(retort, cast.ann) is none
+    expect quote_in(retort, cast.bo) == some(("ann", 2, some("Only fools ride bikes.")))
   })
 }

@@ -52,6 +52,13 @@ pub fn town_with_case() -> Town {
   cast
 }
 
+// Bo's post, which starts the thread.
+pub fn question(cast: Town) -> Written {
+  thread_id = cast.insult.thread_id
+  id = copy cast.bo.send(Server.posts.in_thread(thread_id)).posts[0].id
+  Written { thread_id, id, body: "Where should they go?" }
+}
+
 pub fn Town.settle(self, verdict: Verdict) {
   @jo.send(vote(@insult, verdict))
   @kim.send(vote(@insult, verdict))

@@ -15,20 +15,13 @@ import ./state { VisiblePost }
 import ./steward
 import ./threads
 import ./town {
-  Town, Written, answer, as_seen_by, can_read, flag, is_juror, refusal, reply, start_thread, town,
+  answer, as_seen_by, can_read, flag, is_juror, question, refusal, reply, start_thread, town,
   town_with_flag, vote, withdraw,
 }
 
 with scenarios
 
 const has_ended = "The author withdrew the post, so this case has ended."
-
-// Bo's post, which starts the thread.
-fn question(cast: Town) -> Written {
-  thread_id = cast.insult.thread_id
-  id = copy cast.bo.send(Server.posts.in_thread(thread_id)).posts[0].id
-  Written { thread_id, id, body: "Where should they go?" }
-}
 
 test "only its author withdraws a post, and its words and title then go" {
   play(() => {

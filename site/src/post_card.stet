@@ -3,6 +3,7 @@ import avatar { Avatar }
 import icons { Icon }
 import widgets/relative_time { RelativeTime }
 import ../../src/state { VisiblePost }
+import ./quoted_post { QuotedPost }
 import ./times { deadline }
 
 // `buttons` goes at the end of the heading, and `children` below it.
@@ -20,6 +21,7 @@ pub view PostCard(post: VisiblePost, buttons: view(), children: view(), ...artic
       </div>
       buttons()
     </header>
+    if post.quote is some(quote) { <QuotedPost quote={quote}/> }
     children()
   </article>
 }
