@@ -276,8 +276,8 @@ pub fn State.answer_for_juror(self, user: User, post_id: Str) -> Answer? {
   if @holds_seat(user.id, post_id) { @answers.get(post_id) } else { none }
 }
 
-// Gives a withdrawn post its words back, for the room of the case about `flagged_id`. Otherwise one
-// could provoke someone, and then erase the evidence.
+// Gives a withdrawn post, and a quote of one, its words back, for the room of the case about
+// `flagged_id`. Otherwise one could provoke someone, and then erase the evidence.
 pub fn State.as_evidence(self, user: User, flagged_id: Str, shown: VisiblePost) -> VisiblePost {
   claim if succeeds and @posts.row(shown.id) is some(saved) {
     is_evidence =
@@ -285,10 +285,34 @@ pub fn State.as_evidence(self, user: User, flagged_id: Str, shown: VisiblePost) 
     if is_evidence { result.body == saved.body } else { result.body == shown.body }
   }
 
-  if not @withdrawals.has(shown.id) { return shown }
-  post = @post(shown.id)
-  if @thread_heard_by(user.id, flagged_id) != post.thread_id { return shown }
-  VisiblePost { ..shown, body: post.body }
+  claim if succeeds and @posts.row(shown.id) is some(saved) {
+    if result.body is not none and saved.quoted_id is some(quoted_id) {
+      is_evidence = @withdrawals.row(quoted_id) is not none
+        and @posts.row(quoted_id) is some(quoted)
+        and @sits_in(user.id, flagged_id, quoted.thread_id)
+      result.quote is some(quote)
+        and @is_quote_of(quote, quoted_id, is_evidence or @is_readable_by(user.id, quoted_id))
+    } else {
+      result.quote is none
+    }
+  }
+
+  body = @withdrawn_body(user, flagged_id, shown.id) else shown.body
+  quoted_id = if body is none { none } else { @post(shown.id).quoted_id }
+  VisiblePost { ..shown, body, quote: quoted_id.map(id => @quote_in_room(user, flagged_id, id)) }
+}
+
+fn State.quote_in_room(self, user: User, flagged_id: Str, id: Str) -> Quote {
+  quote = @quote_of(user, id)
+  body = @withdrawn_body(user, flagged_id, id) else return quote
+  Quote { ..quote, words: excerpt(body) }
+}
+
+// Returns none unless the post is withdrawn, and is evidence in this juror's open case.
+fn State.withdrawn_body(self, user: User, flagged_id: Str, id: Str) -> Body? {
+  if not @withdrawals.has(id) { return none }
+  post = @post(id)
+  if @thread_heard_by(user.id, flagged_id) == post.thread_id { post.body } else { none }
 }
 
 // A title can provoke too, so it's evidence along with the first post.

@@ -7,7 +7,9 @@ import ./jury
 import ./main { play }
 import ./posts
 import ./threads
-import ./town { Town, Written, answer, flag, reply, start_thread, town, vote, withdraw }
+import ./town {
+  Town, Written, answer, flag, question, quote, reply, start_thread, town, vote, withdraw,
+}
 
 with scenarios
 
@@ -132,5 +134,28 @@ test "a juror reaches a withdrawn post that's far from the flagged one" with tes
     for number in [Int.min_value(), 0, 71, Int.max_value()] {
       expect cast.jo.send(Server.jury.room(flagged.id, number)) fails e and e.kind is :not_found
     }
+  })
+}
+
+test "a quote leads to its post's page, and goes with its reply to the jury room" with test_tabs {
+  play(() => {
+    cast = town()
+    thread_id = cast.insult.thread_id
+    for number in 3..=119 {
+      _ = reply(if number % 2 == 0 { cast.bo } else { cast.ann }, thread_id, "{number}")
+    }
+
+    flagged = quote(cast.bo, cast.insult, "I ride one.")
+    fay = cast.fay.open_tab("/threads/{thread_id}?page=3")
+    fay.click("ann · #2")
+    expect fay.address().ends_with("/threads/{thread_id}?page=1#post-2")
+    expect fay.texts(css("#post-2 .body")) == ["Only fools ride bikes."]
+
+    cast.fay.send(flag(flagged))
+    jo = cast.jo.open_tab("/jury/{flagged.id}")
+    expect jo.texts(css("#post-120 .quote > *, #post-120 .body"))
+      == ["ann · #2", "Only fools ride bikes.", "I ride one."]
+    expect quote(cast.jo, question(cast), "Outside.") fails e
+      and e.message.starts_with("You're on a jury for this thread")
   })
 }

@@ -3,6 +3,7 @@ import calls { Edit }
 import tasks
 import test_tabs { css }
 import server/scenarios { TestClient, becomes_true, checkpoint, kill, start, wait }
+import ./jury
 import ./main { play }
 import ./notices { recipients }
 import ./posts
@@ -154,5 +155,46 @@ test "a hidden or withdrawn reply's quote goes with its words" {
 
     expect quote_in(retort, cast.ann) is none
     expect quote_in(retort, cast.bo) == some(("ann", 2, some("Only fools ride bikes.")))
+  })
+}
+
+test "a juror reads a withdrawn post's quotes, and its own, only in the room of an open case"
+    with test_tabs {
+  play(() => {
+    cast = town()
+    retort = quote(cast.bo, cast.insult, "Says the fool.")
+    flagged = quote(cast.ann, retort, "Get lost.")
+    cast.ann.send(withdraw(cast.insult))
+    cast.bo.send(withdraw(retort))
+    cast.fay.send(flag(flagged, :spam))
+    expect quote_in(retort, cast.jo) is none and quote_in(flagged, cast.jo) == some(("bo", 3, none))
+
+    jo = cast.jo.open_tab("/jury/{flagged.id}")
+    expect jo.texts(css(".quote > *")) == [
+      "ann · #2", "Only fools ride bikes.", "Withdrawn by its author",
+      "bo · #3", "Says the fool.", "Withdrawn by its author",
+    ]
+
+    cast.lu.send(Server.jury.step_aside(flagged.id))
+    expect not can_read(cast.lu, flagged, "fool")
+    for juror in [cast.jo, cast.kim] { juror.send(vote(flagged, :keep)) }
+    expect becomes_true(
+      5s,
+      () => jo.texts(css(".quote > *")) == ["bo · #3", "Withdrawn by its author"],
+    )
+    expect not can_read(cast.jo, flagged, "fool")
+  })
+}
+
+test "a juror can't read a hidden post through a quote, or see whom it quoted" with test_tabs {
+  play(() => {
+    cast = town()
+    retort = quote(cast.bo, cast.insult, "Ann lives at number 12.")
+    flagged = quote(cast.ann, retort, "Get lost.")
+    for post in [retort, flagged] { cast.fay.send(flag(post, :privacy)) }
+    for juror in [cast.jo, cast.kim] { juror.send(vote(retort, :hide)) }
+    jo = cast.jo.open_tab("/jury/{flagged.id}")
+    expect jo.texts(css(".quote > *")) == ["bo · #3", "Hidden by a jury"]
+    expect not can_read(cast.jo, flagged, "number 12")
   })
 }

@@ -9,7 +9,8 @@ import ./people { admitted }
 import ./reset
 import ./steward
 import ./town {
-  Town, answer, flag, reply, start_thread, town, town_with_case, town_with_flag, vote, withdraw,
+  Town, answer, flag, quote, reply, start_thread, town, town_with_case, town_with_flag, vote,
+  withdraw,
 }
 
 with scenarios
@@ -225,6 +226,45 @@ test "a case that ended by withdrawal doesn't tell whether anyone had voted" {
     )
 
     cast.ann.send(withdraw(cast.insult))
+  })
+}
+
+// ## Quotes
+
+// If the post is withdrawn, Jo may read it, as a juror on the reply that quotes it.
+test "a quote doesn't tell what a hidden or withdrawn post said, or how long it was" {
+  set_time_limit(10m)
+  is_hidden = each(true, false)
+  two_worlds.run(play, worlds => {
+    cast = town()
+    _ = worlds.secretly_either(
+      owner: cast.ann,
+      outsiders: [cast.bo, if is_hidden { cast.jo } else { cast.fay }],
+      () => quote_and_take_down(cast, "Bo lives at number 12.", is_hidden),
+      () => quote_and_take_down(cast, "Bo lives by the station. ".repeat(10), is_hidden),
+    )
+  })
+}
+
+fn quote_and_take_down(cast: Town, body: Str, is_hidden: Bool) -> Reply {
+  post = reply(cast.ann, cast.insult.thread_id, body)
+  cast.fay.send(flag(quote(cast.ann, post, "Go and see.")))
+  if not is_hidden { return cast.ann.post_call(withdraw(post)) }
+  cast.fay.send(flag(post, :privacy))
+  cast.jo.send(vote(post, :hide))
+  cast.kim.post_call(vote(post, :hide))
+}
+
+test "a quote doesn't tell a bystander that its post has been flagged" {
+  set_time_limit(5m)
+  two_worlds.run(play, worlds => {
+    cast = town()
+    _ = quote(cast.bo, cast.insult, "I ride one.")
+    _ = worlds.secretly(
+      owner: cast.fay,
+      outsiders: [cast.bo],
+      () => cast.fay.post_call(flag(cast.insult)),
+    )
   })
 }
 
