@@ -140,6 +140,8 @@
   chose it earlier is still taken.
 - If the chosen post is edited before the reply is posted, the form shows the new words, and those
   are quoted. They can't change after that, since the reply has followed them.
+- Reloading or leaving the thread drops the choice. Words that were typed with it then come back in a
+  notice and not in the form, so they aren't posted without their quote by mistake.
 - A hidden or withdrawn reply's quote is shown only where its own words are.
 - Jurors are mailed when they're called or replaced, and the author and flaggers when a case is
   settled. Those who hold a seat are mailed when a wait ends, and they and the flaggers when a

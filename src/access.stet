@@ -78,7 +78,8 @@ pub fn State.visible_post(self, user: User, id: Str) -> VisiblePost {
 
   claim if succeeds and @posts.row(id) is some(saved) {
     if result.body is not none and saved.quoted_id is some(quoted_id) {
-      result.quote is some(quote) and @is_quote_of(quote, quoted_id, @is_readable_by(user.id, quoted_id))
+      result.quote is some(quote)
+        and @is_quote_of(quote, quoted_id, @is_readable_by(user.id, quoted_id))
     } else {
       result.quote is none
     }
@@ -96,7 +97,11 @@ pub fn State.visible_post(self, user: User, id: Str) -> VisiblePost {
     author: @name_of(post.author_id),
     is_mine,
     written_at: post.written_at,
-    quote: if is_mine or is_up { post.quoted_id.map(quoted_id => @quote_of(user, quoted_id)) } else { none },
+    quote: if is_mine or is_up {
+      post.quoted_id.map(quoted_id => @quote_of(user, quoted_id))
+    } else {
+      none
+    },
     body: if is_mine or is_up { post.body } else { none },
     review: @review(id, is_author: is_mine, is_flagger: @flags.has((id, user.id))),
     my_answer: if is_mine { @answers.get(id) } else { none },
@@ -158,7 +163,8 @@ fn State.review(self, post_id: Str, is_author: Bool, is_flagger: Bool) -> Review
 
 const quoted_chars = 200
 
-// A quoted post as one member may see it. It has no `words` if they're hidden or withdrawn from them.
+// A quoted post as one member may see it. It has no `words` if they're hidden or withdrawn from
+// them.
 pub data Quote {
   thread_id: Text,
   number: Int,

@@ -22,6 +22,7 @@ test "each route keeps users apart" with scenarios {
     :shared(
       "/_calls/posts/flag /_calls/jury/rotation /_calls/outcomes/log /_calls/outcomes/membership"
     ),
+    :shared("/_calls/posts/quote"),
     :shared("/_calls/jury/set_away"),  // Coming back takes an empty seat in anyone's case.
   ])
 }

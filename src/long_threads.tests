@@ -159,3 +159,17 @@ test "a quote leads to its post's page, and goes with its reply to the jury room
       and e.message.starts_with("You're on a jury for this thread")
   })
 }
+
+test "a chosen post and what was typed both stay as the pages are turned" with test_tabs {
+  play(() => {
+    cast = town()
+    _ = lengthen(cast, 51)
+    bo = cast.bo.open_tab("/threads/{cast.insult.thread_id}")
+    bo.click("Quote post 2")
+    bo.type("Your reply", "I ride one.")
+    bo.click("Next page")
+    expect bo.texts(css(".quote > *")) == ["ann · #2", "Only fools ride bikes."]
+    bo.click("Post reply")
+    expect bo.texts(css("#post-52 .quote a, #post-52 .body")) == ["ann · #2", "I ride one."]
+  })
+}

@@ -4,7 +4,7 @@ import server/backend { Tx, User }
 import ../share/paging
 import ../share/terms { Reason }
 import ./rows { Answer, Body, Note }
-import ./state { State, VisiblePost }
+import ./state { Quote, State, VisiblePost }
 
 // `posts` is one page. `my_case` is a post in the thread that the user is a juror for, which
 // keeps them from replying.
@@ -20,6 +20,9 @@ export query in_thread(user: User, db: State, thread_id: Text, page: Int = 1) ->
     my_case: db.own_case_in(user, thread_id),
   }
 }
+
+// What a reply that quotes this post would show.
+export query quote(user: User, db: State, post_id: Text) -> Quote { db.quote_of(user, post_id) }
 
 export mutation mark_read(edit db: State, edit tx: Tx, post_id: Text) { db.mark_read(tx, post_id) }
 

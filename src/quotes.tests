@@ -198,3 +198,80 @@ test "a juror can't read a hidden post through a quote, or see whom it quoted" w
     expect not can_read(cast.jo, flagged, "number 12")
   })
 }
+
+// ## Choosing a post
+
+test "a choice is replaced or removed without losing what was typed, and lasts for one reply"
+    with test_tabs {
+  play(() => {
+    cast = town()
+    fay = cast.fay.open_tab("/threads/{cast.insult.thread_id}")
+    fay.type("Your reply", "By the library.")
+    fay.click("Quote post 2")
+    expect fay.texts(css("form .quote > *")) == ["ann · #2", "Only fools ride bikes."]
+    expect fay.is_focused("Your reply")
+    fay.click("Quote post 1")
+    expect fay.texts(css("form .quote > *")) == ["bo · #1", "Where should they go?"]
+    expect fay.value("Your reply") == "By the library."
+    fay.click("Post reply")
+    expect fay.texts(css("#post-3 .quote > *, #post-3 .body"))
+      == ["bo · #1", "Where should they go?", "By the library."]
+
+    fay.type("Your reply", "Or the school.")
+    fay.click("Post reply")
+    fay.type("Your reply", "Or the park.")
+    fay.click("Quote post 2")
+    fay.click("Remove the quote")
+    fay.click("Post reply")
+    expect fay.texts(css("#post-4 .body, #post-5 .body")) == ["Or the school.", "Or the park."]
+    expect fay.count(css(".quote")) == 1
+  })
+}
+
+test "a refused reply keeps its choice, and another thread doesn't get it" with test_tabs {
+  play(() => {
+    cast = town()
+    _ = start_thread(cast.fay, "Bins")
+    bo = cast.bo.open_tab("/threads/{cast.insult.thread_id}")
+    bo.click("Quote post 2")
+    bo.type("Your reply", " ")
+    bo.click("Post reply")
+    expect bo.is_visible("Write something, in up to 5,000 characters.")
+    expect bo.texts(css("form .quote a")) == ["ann · #2"]
+    bo.click("All threads")
+    bo.click("Bins")
+    expect not bo.is_visible("Remove the quote")
+  })
+}
+
+test "the form follows the chosen post as it's edited and taken down" with test_tabs {
+  (is_hidden, mark) = each((true, "Hidden by a jury"), (false, "Withdrawn by its author"))
+  play(() => {
+    cast = town()
+    bo = cast.bo.open_tab("/threads/{cast.insult.thread_id}")
+    bo.click("Quote post 2")
+    bo.type("Your reply", "I ride one.")
+    body = cast.ann.send(Server.posts.revise(cast.insult.id, Edit.of(cast.insult.body, "Fools.")))
+    expect becomes_true(5s, () => bo.texts(css("form .quote p")) == ["Fools."])
+    cast.fay.send(flag(Written { ..cast.insult, body }, :spam))
+    if is_hidden { cast.settle(:hide) } else { cast.ann.send(withdraw(cast.insult)) }
+    expect becomes_true(5s, () => not bo.screen().contains("Fools"))
+    expect not bo.is_visible("Quote post 2")
+    bo.click("Post reply")
+    expect bo.texts(css("#post-3 .quote > *, #post-3 .body")) == ["ann · #2", mark, "I ride one."]
+  })
+}
+
+test "a reply is posted once with its quote, whatever the network does" with test_tabs {
+  play(() => {
+    cast = town()
+    bo = cast.bo.open_tab("/threads/{cast.insult.thread_id}")
+    bo.click("Quote post 2")
+    bo.type("Your reply", "I ride one.")
+    bo.set_network(each(:lost_request(1), :lost_reply(1), :repeat(5s)))
+    bo.click("Post reply")
+    wait(45s)
+    expect bo.count(css(".post")) == 3 and bo.texts(css(".quote a")) == ["ann · #2"]
+    expect not bo.is_visible("Remove the quote")
+  })
+}

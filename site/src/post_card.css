@@ -11,8 +11,11 @@
 .post:target { border-color: var(--primary) }
 
 .post header :global(button) { flex: none; color: var(--muted-foreground) }
-header { display: flex; align-items: center; gap: .65rem }
-header > div { display: flex; flex: 1; flex-wrap: wrap; align-items: baseline; gap: 0 .6rem; overflow-wrap: anywhere }
+header { display: flex; flex-wrap: wrap; align-items: center; gap: .25rem .65rem }
+.byline { display: flex; flex: 1 1 7rem; flex-wrap: wrap; align-items: baseline; gap: 0 .6rem; overflow-wrap: anywhere }
+
+/* Where they'd crowd the name, the buttons move down together. */
+.buttons { display: flex; margin-inline-start: auto }
 
 .body { font-size: 1rem; line-height: 1.6; white-space: pre-wrap; overflow-wrap: anywhere }
 

@@ -11,7 +11,7 @@ pub view PostCard(post: VisiblePost, buttons: view(), children: view(), ...artic
   <article class="post" id="post-{post.number}" aria-label="Post {post.number}" ...>
     <header>
       <Avatar name={post.author}/>
-      <div>
+      <div class="byline">
         <b>{post.author}</b>
         <small class="muted">
           "#{post.number} · "
@@ -19,7 +19,7 @@ pub view PostCard(post: VisiblePost, buttons: view(), children: view(), ...artic
           if post.is_edited { " · edited" }
         </small>
       </div>
-      buttons()
+      <div class="buttons">buttons()</div>
     </header>
     if post.quote is some(quote) { <QuotedPost quote={quote}/> }
     children()

@@ -4,7 +4,9 @@ import ../../src/state { Quote }
 
 pub view QuotedPost(quote: Quote) {
   <blockquote class="quote">
-    <a href={post_link(quote.thread_id, quote.number)}><bdi>{quote.author}</bdi> " · #{quote.number}"</a>
+    <a href={post_link(quote.thread_id, quote.number)}>
+      <bdi>{quote.author}</bdi> " · #{quote.number}"
+    </a>
     if quote.words is some(words) { <p dir="auto">{words}</p> }
     if quote.is_hidden { <small>"Hidden by a jury"</small> }
     if quote.is_withdrawn { <small>"Withdrawn by its author"</small> }

@@ -11,8 +11,10 @@ import ./layout { MemberLayout }
 import ./own_answer { OwnAnswer }
 import ./post_card { PostBody, PostCard }
 import ./post_editor { PostEditor }
+import ./quoted_post { QuotedPost }
 
 view ThreadScreen(id: Text, page: Size = 1) at "/threads/{id}" in MemberLayout {
+  var quoted_id: Text? = none
   live thread = await Server.posts.in_thread(id, page)
   live last_unread = @thread.posts.last_where(post => post.is_unread)?.id
 
@@ -29,12 +31,19 @@ view ThreadScreen(id: Text, page: Size = 1) at "/threads/{id}" in MemberLayout {
     if page != page_of(@thread.post_count) { router.push(post_link(id, @thread.post_count)) }
   }
 
+  fn choose_quote(post_id: Text) {
+    @quoted_id = post_id
+    Window.focus("reply")
+  }
+
   <title>{@thread.title}</title>
   <div class="reading stack">
     <a class="back" href="/"><Icon name={icons.arrow_left}/>"All threads"</a>
     <h1>{@thread.title}</h1>
     <div class="stack">
-      for post in @thread.posts { <ThreadPost post={post} my_case={@thread.my_case}/> }
+      for post in @thread.posts {
+        <ThreadPost post={post} my_case={@thread.my_case} on.quote={choose_quote(post.id)}/>
+      }
     </div>
     if page_of(@thread.post_count) > 1 {
       <Pagination
@@ -52,11 +61,16 @@ view ThreadScreen(id: Text, page: Size = 1) at "/threads/{id}" in MemberLayout {
         <a class="button" href="/jury/{post_id}">"Go to the case"</a>
       </p>
     }
-    <ReplyForm thread_id={id} is_barred={@thread.my_case is not none} on.reply={show_last_post()}/>
+    <ReplyForm
+      thread_id={id}
+      quoted_id={edit @quoted_id}
+      is_barred={@thread.my_case is not none}
+      on.reply={show_last_post()}
+    />
   </div>
 }
 
-view ThreadPost(post: VisiblePost, my_case: Text?) {
+view ThreadPost(post: VisiblePost, my_case: Text?, on.quote) {
   var is_editing = false
   var is_flagging = false
 
@@ -78,6 +92,12 @@ view ThreadPost(post: VisiblePost, my_case: Text?) {
 
   <PostCard post={post}>
     view buttons() {
+      if not post.is_withdrawn and post.review is not :settled(:hide, _) {
+        <button class="ghost small" aria-label="Quote post {post.number}" on.click={on.quote()}>
+          <Icon name={icons.quote}/>
+          <span class="wide-only">"Quote"</span>
+        </button>
+      }
       if post.may_edit and not @is_editing {
         <button
           class="ghost small"
@@ -130,15 +150,47 @@ view ThreadPost(post: VisiblePost, my_case: Text?) {
 
 // Someone can be called to a jury while they're typing, so the field stays, and only the button is
 // turned off.
-view ReplyForm(thread_id: Text, is_barred: Bool, on.reply) {
+view ReplyForm(thread_id: Text, edit quoted_id: Text?, is_barred: Bool, on.reply) {
   <form
     on.submit={
+      // allow(unchecked-edit): This only adds a post, and the hidden field is the quote that was chosen.
       _ = await Server.posts.reply(thread_id, form)
       form.reset()
+      @quoted_id = none
       on.reply()
     }
   >
-    <div><label>"Your reply" <textarea name="body" required></textarea></label></div>
+    if @quoted_id is some(post_id) {
+      <ChosenQuote
+        key={post_id}
+        post_id={post_id}
+        on.remove={
+          @quoted_id = none
+          Window.focus("reply")
+        }
+      />
+    }
+    <div><label>"Your reply" <textarea id="reply" name="body" required></textarea></label></div>
     <footer><button class="primary" disabled={is_barred}>"Post reply"</button></footer>
   </form>
+}
+
+// This asks the server, since the post may be on another page, or be edited or taken down
+// meanwhile.
+view ChosenQuote(post_id: Text, on.remove) {
+  live quote = Server.posts.quote(post_id)
+
+  <div class="chosen-quote">
+    <b>"You're quoting"</b>
+    <input type="hidden" name="quoted_id" value={post_id}/>
+    if @quote is some(quote) {
+      <QuotedPost quote={quote}/>
+    } else {
+      <p class="muted">"Loading the quote…"</p>
+    }
+    <button type="button" class="ghost small" aria-label="Remove the quote" on.click={on.remove()}>
+      <Icon name={icons.x}/>
+      <span class="wide-only">"Remove"</span>
+    </button>
+  </div>
 }

@@ -1,0 +1,2 @@
+.chosen-quote { display: grid; grid-template-columns: minmax(0, 1fr) auto; align-items: start; gap: .5rem }
+.chosen-quote > b { grid-column: 1 / -1; font-size: .875rem; font-weight: 500 }
