@@ -131,6 +131,7 @@ test "a new time to vote applies only to new cases" with test_tabs {
     expect desk.is_visible("No cases are open.")
     fay.send(flag(start_thread(ann, "Earlier")))
     wait(3s)
+    expect desk.screen().contains("It also sets how long a jury waits for the author's answer")
     desk.click("1 hour")
     fay.send(flag(start_thread(ann, "Later")))
     _ = admitted("kim")

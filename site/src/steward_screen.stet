@@ -131,7 +131,7 @@ view TimeToVoteForm(saved: TimeToVote) {
       }
     </div>
     <small class="muted">
-      "A juror can be replaced after this long. Cases that are already open keep the time that they began with."
+      "A juror can be replaced after this long. It also sets how long a jury waits for the author's answer, which is up to a quarter of this time. Cases that are already open keep the time that they began with."
     </small>
   </div>
 }
