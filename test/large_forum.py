@@ -9,6 +9,7 @@ POSTS = 15_000
 POSTS_PER_DAY = 200
 EARLY_POSTS = 60
 LONGEST_BODY = "café " + "🪑" * 4995
+LONGEST_QUOTE = LONGEST_BODY[:200] + "…"
 LONGEST_ANSWER = "🪑" * 1000
 
 
@@ -20,9 +21,11 @@ def try_cases(log):
             admin.call("people/admit", id=person["id"])
 
     thread_id = author.call("threads/start", title="T" * 120, body=LONGEST_BODY)
+    first_id = flagger.call("posts/in_thread", thread_id=thread_id)["posts"][0]["id"]
+    assert flagger.call("posts/quote", post_id=first_id)["words"] == LONGEST_QUOTE
 
     def reply(writer):
-        return writer.call("posts/reply", thread_id=thread_id, body=LONGEST_BODY)
+        return writer.call("posts/reply", thread_id=thread_id, body=LONGEST_BODY, quoted_id=first_id)
 
     early_ids = [reply(author) for _ in range(EARLY_POSTS)]
     writers = [Member().join(f"writer-{number}", log) for number in range(POSTS // POSTS_PER_DAY)]
@@ -46,7 +49,6 @@ def try_cases(log):
     assert flagger.call("posts/in_thread", thread_id=thread_id)["posts"][0]["body"] == LONGEST_BODY
 
     # The second case waits for its answer, and all the other posts in its room are withdrawn.
-    first_id = flagger.call("posts/in_thread", thread_id=thread_id)["posts"][0]["id"]
     flagged_id = early_ids.pop(EARLY_POSTS // 2)
     for withdrawn_id in [first_id, *early_ids]:
         author.call("posts/withdraw", post_id=withdrawn_id)
@@ -54,6 +56,7 @@ def try_cases(log):
     author.call("posts/answer", post_id=flagged_id, answer=LONGEST_ANSWER)
     room = jurors[0].call("jury/room", post_id=flagged_id, also=2)
     assert [post["body"] for post in room["posts"]] == [LONGEST_BODY] * 52
+    assert [post["quote"]["words"] for post in room["posts"][1:]] == [LONGEST_QUOTE] * 51
     assert (room["answer"], room["withdrawn_title"]) == (LONGEST_ANSWER, "T" * 120)
     jurors[0].call("jury/vote", post_id=flagged_id, verdict="hide")
     author.call("posts/withdraw", post_id=flagged_id)
