@@ -19,6 +19,10 @@ pub fn State.reply(
   body: Body,
   quoted_id: Text? = none,
 ) -> Text {
+  claim if succeeds {
+    @posts.row(result) is some(saved) and saved.body == body and saved.quoted_id == quoted_id
+  }
+
   @threads.put(thread_id, Thread { ..@thread(thread_id), last_post_at: tx.now })
   @add_post(edit tx, thread_id, body, quoted_id)
 }
