@@ -1,6 +1,6 @@
 # Three Chairs
 
-A community forum in which each flagged post goes to a jury of three uninvolved members. Those who have served least are called first, each votes alone to keep or hide the post, and two matching votes settle it. The author is told of the flag, and has time to answer it before voting opens. They can also withdraw a post, which ends its case. Stewards replace jurors who don't respond, without learning who they are, and every member can read the log of outcomes. Nobody is called until a steward has admitted them, and every member can read a record of whom the stewards admit, disable, enable or give a role. [NOTES.md](NOTES.md) has the rules and the open questions.
+A community forum in which each flagged post goes to a jury of three uninvolved members. Those who have served least are called first, each votes alone to keep or hide the post, and two matching votes settle it. The author is told of the flag, and has time to answer it before voting opens. They can also withdraw a post, which ends its case. A reply can quote the post that it answers. Stewards replace jurors who don't respond, without learning who they are, and every member can read the log of outcomes. Nobody is called until a steward has admitted them, and every member can read a record of whom the stewards admit, disable, enable or give a role. [NOTES.md](NOTES.md) has the rules and the open questions.
 
 ## Starting it
 You need Stet, and Node 22.15 or later.
@@ -32,6 +32,7 @@ These hold for every change that the server can make, and are also checked each 
 - Only its author withdraws a post, and never one that a jury has hidden. That isn't undone, and the post isn't edited or flagged afterward.
 - Nobody writes or flags from another's account, or takes a name that the app reads as another's. Which names read the same is only tested.
 - No post is deleted, a flagged post never changes, and nor does a thread's title.
+- A reply only quotes a post that was already in its thread, and which post that is never changes. Only its author changes a post's words.
 - No post is saved that would be its author's 201st in 24 hours.
 
 Those rules count jurors, turns, votes, writers and names through indexes. Each of those counts is proved to be what the rows themselves would give. The count of someone's recent posts is proved to miss none.
@@ -46,15 +47,19 @@ These are proved of the function or query that does the job:
 - Given the same cases and outcomes, each page of a thread reads the same, refusals included, whatever seats, votes and flags other people have. So do the log and, given the same lines, each page of the membership record. So do a member's summons and the flags that come with it, except that a sitting juror reads those flags.
 - The function that shows a post gives a hidden or withdrawn one's words, and any answer, only to its author. The one that shows a title gives a hidden or withdrawn one to nobody.
 - The functions that add to those for a jury room give an answer only to someone who holds a seat on its case. They give a withdrawn post's words or title only to someone who holds a seat on that room's case, while it's open, and only from its thread. That no other call gives them away is only tested.
+- A reply that's taken is saved with the words and the quoted post that were sent.
+- The functions that show a quote take its author, its number and its words from that one post. The words are its first 200 characters, with "…" if there are more. Looking up the author's name is only tested.
+- They give a hidden or withdrawn post's words in a quote to just those who can read the post there, which is its author or, for a withdrawn one, a juror in their room as above. A reply has its quote just where it has its own words.
 - The function that lists a thread's posts gives at most 100 at a time.
 
 ## What's only checked or tested
 - **That an author's name never changes, and that an admission isn't undone,** are checked each time that the server saves.
-- **The secrets, in every other call.** That includes whether a post has an open case, the desk, the duty chart, the lists, the jury room as a whole, and each mutation's refusals. src/secrets.tests plays each scene twice, with a different juror, former juror, vote, flagger, note, absence, further flag, answer, or hidden or withdrawn post or title, and compares what outsiders are sent. It doesn't reach the call that sets a password, or time the replies. src/probing.tests has an admin single members out by disabling or promoting the rest.
+- **The secrets, in every other call.** That includes whether a post has an open case, the desk, the duty chart, the lists, the jury room as a whole, and each mutation's refusals. src/secrets.tests plays each scene twice, with a different juror, former juror, vote, flagger, note, absence, further flag, answer, or hidden or withdrawn post, title or quoted post, and compares what outsiders are sent. It doesn't reach the call that sets a password, or time the replies. src/probing.tests has an admin single members out by disabling or promoting the rest.
 - **That the roster follows people's accounts,** which is what keeps stewards and disabled members from being called, and that a steward's time is recorded when they're demoted.
 - **The names that the record shows, its pages, and that nothing else adds a line,** such as a vote or a replacement.
 - **That a valid reply, flag, replacement or stepping aside is accepted.** src/fairness.tests compares long random histories with a plain model. Scenes check that an admission and a 200th post are.
-- **That data from before admissions, or before answers, still opens.** test/old_data.py and test/old_case.py start the server on some.
+- **That a quoted post can no longer be edited,** and that a quote says when its post is hidden or withdrawn.
+- **That data from before admissions, answers or quotes still opens.** test/old_data.py, test/old_case.py and test/old_posts.py start the server on some.
 - **Everything else,** including the page, which posts are on each page, what the log shows, the mail and the timer that sends it when a wait ends, the limit on flags and the drawing of lots. Scenes cover races, stale screens, lost replies, crashes and restarts.
 
 ## Limits
@@ -62,6 +67,7 @@ These are proved of the function or query that does the job:
 - A steward can still sway a draw, by choosing whom to admit or disable, and an admin by giving roles. They do it in plain view, since it's all in the membership record, but the app doesn't stop them.
 - An admission hints at who is called next, since a newcomer has served least. Where a case has nobody else to call, it can also hint to a steward that the newcomer flagged the post. That's an accepted limit of rule 11 in NOTES.md.
 - A withdrawn post isn't erased. The jurors of any later case in its thread read it, even if it gave private details, which a hidden post would keep from them.
+- Hiding or withdrawing a post takes its words out of quotes, but not out of a reply that someone pasted them into.
 - In a small community, members can sometimes work out a jury from who was eligible. A steward also sees an empty seat fill when someone is admitted or enabled. Whoever runs the server can read every vote on its disk.
 - Names that are only similar, such as "Ann" and "Anne" or "Bo" and "B0", are allowed.
 - Search reads every post. test/large_forum.py tries the server with a thread of 15,000 full-length posts, or 300 MB. The limit of 200 posts in 24 hours, or about 4 MB, is for each account. Anyone can join, so a steward still has to disable someone who floods the forum from many.
