@@ -16,12 +16,14 @@ Open http://127.0.0.1:8081. Mail is printed in the terminal, including each code
     stet accept             # records the saved types, after they change
 
 ## What's proved
-The proofs take the store's word for what its tables do. They say nothing of a call that panics, or of rows that an earlier release saved.
+The proofs are about the server, and take the store's word for what its tables do. They say nothing of what the page draws, a call that panics, or rows that an earlier release saved.
 
-These hold for every change that the server can make, and are also checked each time that it saves:
-- The author, a flagger and anyone who has written in the thread are never called to its jury, and nor is anyone who is away, off the roster, or on record as a steward since the case opened. A juror can't write in the thread while the case is open, or flag the post and keep their seat.
-- Nobody is called before they've been admitted. Only a steward admits someone, or sends the invitation that does.
-- Each admission adds a line to the membership record, under the account of that steward. So does moving someone else, who stays admitted, on or off the roster. A line has the time of its change, and is never changed or removed.
+They also go by accounts, while readers go by names. Which names read the same, and the name that's shown on a post or a quote, are only tested, and [REVIEWS.md](REVIEWS.md) has two ways to pass for another member.
+
+These hold for every change that the server can make, and are also checked each time that it saves. The *roster* is the app's list of who may be called. It should have each admitted member who isn't a steward or disabled, which is only tested.
+- A post's author, its flaggers and anyone who has written in its thread are never called to its jury, and nor is anyone who is away, off the roster, or on record as a steward since the case opened. A juror can't write in the thread while the case is open, or flag the post and keep their seat.
+- Nobody is called before they've been admitted. Only a steward admits someone, or sends the invitation that does. An invitation still works after its sender has been disabled or demoted.
+- The membership record gains a line, with the steward's account and the time, whenever a steward admits someone or moves an admitted member on or off the roster. No line is ever changed or removed.
 - A jury has at most three members. When a case opens, a seat is given up or a member becomes available, no seat is left empty that someone could take.
 - Nobody is called while someone who has served less, and could take the seat, is passed over. If one change gives a member seats on several juries, this goes by their turns before it.
 - Only a juror casts their vote, and it never changes. One who was replaced or stepped aside can never vote, or come back to that jury.
@@ -30,32 +32,35 @@ These hold for every change that the server can make, and are also checked each 
 - A new case waits for a quarter of its time to vote, unless its first flag is for spam or private details. Only an answer cuts the wait short, and no vote is taken during it.
 - Only its author answers for a post, once, while its case is open. An answer is never changed or removed.
 - Only its author withdraws a post, and never one that a jury has hidden. That isn't undone, and the post isn't edited or flagged afterward.
-- Nobody writes or flags from another's account, or takes a name that the app reads as another's. Which names read the same is only tested.
+- Nobody writes or flags from another's account, or takes a name that the app reads as another's.
 - No post is deleted, a flagged post never changes, and nor does a thread's title.
 - A reply only quotes a post that was already in its thread, and which post that is never changes. Only its author changes a post's words.
 - No post is saved that would be its author's 201st in 24 hours.
 
 Those rules count jurors, turns, votes, writers and names through indexes. Each of those counts is proved to be what the rows themselves would give. The count of someone's recent posts is proved to miss none.
 
-These are proved of the function or query that does the job:
+These are proved of the function that does the job, once a call has reached it. A member who is disabled can make no calls, and so can't vote, answer or withdraw.
 - Each single draw picks someone with the fewest turns at that moment.
-- Only two functions call the library to disable, enable or give a role. Each adds one line to the record if it changed that person's account, and none otherwise. An invitee's first role adds none.
+- Disabling someone, enabling them or changing their role adds one line to the record, or none if it changes nothing. An invitee's first role adds none, even if they're invited as an admin.
 - Once voting has opened, a waiting juror's vote in an open case is never refused, and is saved as they cast it.
 - An author's first answer in an open case is never refused, is saved as they wrote it, and ends any wait.
 - An author is never refused the withdrawal of a post, unless it's hidden or already withdrawn. It changes no post, flag or seat.
-- The desk's test for a spare member never finds one when there's none. It finds any that there is, unless someone outside the thread was disabled or promoted during the case, and is still out of its draw.
-- Given the same cases and outcomes, each page of a thread reads the same, refusals included, whatever seats, votes and flags other people have. So do the log and, given the same lines, each page of the membership record. So do a member's summons and the flags that come with it, except that a sitting juror reads those flags.
-- The function that shows a post gives a hidden or withdrawn one's words, and any answer, only to its author. The one that shows a title gives a hidden or withdrawn one to nobody.
-- The functions that add to those for a jury room give an answer only to someone who holds a seat on its case. They give a withdrawn post's words or title only to someone who holds a seat on that room's case, while it's open, and only from its thread. That no other call gives them away is only tested.
 - A reply that's taken is saved with the words and the quoted post that were sent.
-- The functions that show a quote take its author, its number and its words from that one post. The words are its first 200 characters, with "…" if there are more. Looking up the author's name is only tested.
-- They give a hidden or withdrawn post's words in a quote to just those who can read the post there, which is its author or, for a withdrawn one, a juror in their room as above. A reply has its quote just where it has its own words.
-- The function that lists a thread's posts gives at most 100 at a time.
+- A quote's author, number and words all come from the quoted post. The words are its first 200 characters, with "…" if there are more.
+- The desk never says that there's a spare member when there's none. It finds any that there is, unless someone outside the thread was disabled or promoted during the case, and still can't be called to it.
+- A thread is sent at most 100 posts at a time. That a page has just 50 is only tested.
+
+These secrets are proved of the functions that show posts, quotes, titles and the other things named here. That no other call gives them away is only tested.
+- A thread, the log, the membership record and a member's own summons don't change with other people's seats, votes or flags, except that a juror reads the flags on their case. This doesn't cover what's saved about the case itself, such as that it's open, its reason and its outcome.
+- Only its author gets a hidden post's words, whether in the post or in a quote. Nobody gets a hidden title.
+- Only its author gets a withdrawn post's words, and nobody gets a withdrawn title. The exception is a juror on an open case in that thread, in that case's room.
+- Only the author, and those who hold a seat on the case, get an answer.
+- A reply's quote is shown just where the reply's own words are.
 
 ## What's only checked or tested
 - **That an author's name never changes, and that an admission isn't undone,** are checked each time that the server saves.
-- **The secrets, in every other call.** That includes whether a post has an open case, the desk, the duty chart, the lists, the jury room as a whole, and each mutation's refusals. src/secrets.tests plays each scene twice, with a different juror, former juror, vote, flagger, note, absence, further flag, answer, or hidden or withdrawn post, title or quoted post, and compares what outsiders are sent. It doesn't reach the call that sets a password, or time the replies. src/probing.tests has an admin single members out by disabling or promoting the rest.
-- **That the roster follows people's accounts,** which is what keeps stewards and disabled members from being called, and that a steward's time is recorded when they're demoted.
+- **The secrets, in every other call.** That includes whether a post has an open case, the desk, the duty chart, the lists, the jury room as a whole, and each mutation's refusals. src/secrets.tests plays each scene twice, with a different juror, former juror, vote, flagger, note, absence, further flag, answer, or hidden or withdrawn post, title or quoted post, and compares what outsiders are sent. It doesn't time the replies. src/probing.tests has an admin single members out by disabling or promoting the rest.
+- **That stewards and disabled members aren't called,** which depends on the roster, and that a steward's time is recorded when they're demoted.
 - **The names that the record shows, its pages, and that nothing else adds a line,** such as a vote or a replacement.
 - **That a valid reply, flag, replacement or stepping aside is accepted.** src/fairness.tests compares long random histories with a plain model. Scenes check that an admission and a 200th post are.
 - **That a quoted post can no longer be edited,** and that a quote says when its post is hidden or withdrawn.
