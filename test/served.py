@@ -54,11 +54,19 @@ class Member:
         return self
 
     def call(self, export, **arguments):
+        status, body = self.post(export, arguments)
+        assert status == 200, (export, status, body)
+        return json.loads(body)
+
+    def is_refused(self, export, **arguments):
+        status, body = self.post(export, arguments)
+        assert status in (200, 403), (export, status, body)
+        return status == 403
+
+    def post(self, export, arguments):
         connection = http.client.HTTPConnection("127.0.0.1", int(os.environ["PORT"]), timeout=30)
         headers = {"content-type": "application/json", "cookie": self.cookie}
         connection.request("POST", f"/_calls/{export}", json.dumps(arguments), headers)
         response = connection.getresponse()
-        body = response.read()
-        assert response.status == 200, (export, response.status, body)
         self.cookie = response.getheader("set-cookie", self.cookie).split(";")[0]
-        return json.loads(body)
+        return response.status, response.read()
