@@ -1,10 +1,12 @@
 // An invitation never outlasts its sender's right to send it.
 import calls { ExportCall }
+import random
+import tasks
 import test_tabs { css }
 import server/scenarios { TestClient, anonymous, checkpoint, kill, start }
 import ./account { mailed_code, signed_in }
 import ./main { play }
-import ./people { admitted, id_of }
+import ./people { admitted, id_of, invited }
 import ./record { read_record }
 import ./reset
 import ./roles { Role }
@@ -75,5 +77,86 @@ test "an invitation survives its sender's promotion, and belongs to whoever sent
     admin.send(Server.people.set_disabled(lu_id, true))
     anonymous().send(accept(mos_code))
     expect read_record(admin)[..3] == ["Admin admitted mo", "Admin disabled lu", "lu admitted pat"]
+  })
+}
+
+test "an invitation that's sent or accepted as its sender is disabled either comes first or fails" {
+  play(() => {
+    ((lu, lu_id), admin) = (lu_as(:admin), signed_in("admin"))
+    racers = [
+      (admin, Server.people.set_disabled(lu_id, true)),
+      (anonymous(), accept(invite(lu, "mo", :admin))),
+      (lu, Server.people.invite("ned", "ned@example.com", :admin)),
+    ]
+    simulate(only: [], () => {
+      statuses = tasks.map_index(3, i => racers[i].0.post_call(racers[i].1).status())
+      (everyone, record) = (admin.send(Server.people.list()), read_record(admin))
+      expect record[0] == "Admin disabled lu" and not everyone.any(it => it.is_invited)
+      expect everyone.any(it => it.name == "mo") == (statuses[1] == 200)
+    })
+  })
+}
+
+// ## A plain model
+
+data Sender { id: Text, name: Text, role: Role, is_disabled: Bool = false }
+data Link { invitee: Text, sender: Text, code: Text, is_live: Bool = true }
+
+fn end_links(edit links: List<Link>, is_ended: fn(Link) -> Bool) {
+  for edit link in links {
+    if is_ended(link) { link.is_live = false }
+  }
+}
+
+test "a link works unless it's been sent again, or its sender has since been disabled or demoted" (
+  seed: u32,
+) {
+  play(() => {
+    admin = signed_in("admin")
+    var rng = random.new(seed), links = List<Link>()
+    var senders = [("lu", Role.admin), ("di", Role.steward)].map(((name, role)) => Sender {
+      id: invited(name, role).1,
+      name,
+      role,
+    })
+
+    for _ in 0..24 {
+      edit sender = senders[rng.below(2)]
+      (invitee, role) = (["mo", "ned", "pat"][rng.below(3)], Role.all[rng.below(3)])
+      invitee_now = admin.send(Server.people.list()).first_where(it => it.name == invitee)
+      match rng.below(8) {
+        0 => {
+          sender.is_disabled = not sender.is_disabled
+          admin.send(Server.people.set_disabled(sender.id, sender.is_disabled))
+          if sender.is_disabled { end_links(edit links, it => it.sender == sender.name) }
+        }
+        1 | 2 => {
+          admin.send(Server.people.set_role(sender.id, role))
+          if role.rank() < sender.role.rank() {
+            end_links(edit links, it => it.sender == sender.name)
+          }
+
+          sender.role = role
+        }
+
+        // That role is the admin's gift, so the sender needs no right to it.
+        3 => if invitee_now is some(it) { admin.send(Server.people.set_role(it.id, role)) }
+        else => {
+          if sender.is_disabled or sender.role is :member { continue }
+          if sender.role is :steward and invitee_now?.role is some(:steward | :admin) { continue }
+          offered: Role = if sender.role is :admin { role } else { :member }
+          code = invite(signed_in(sender.name), invitee, offered)
+          end_links(edit links, it => it.invitee == invitee)
+          links.push(Link { invitee, sender: sender.name, code })
+        }
+      }
+
+      listed = admin.send(Server.people.list()).filter(it => it.is_invited).map(it => it.name)
+      expect listed.sorted() == links.filter(it => it.is_live).map(it => it.invitee).sorted()
+    }
+
+    for link in links {
+      expect (anonymous().post_call(accept(link.code)).status() == 200) == link.is_live
+    }
   })
 }

@@ -16,6 +16,7 @@ pub fn State.set_disabled(
 
   claim if succeeds and result { @has_recorded(old self, tx, act, member_id) }
   claim if succeeds and not result { identical(@record, (old self).record) }
+  claim if succeeds and result and is_disabled { @has_no_invitations_out(member_id) }
 
   was_disabled = tx.members.get(member_id)?.disabled
   if is_disabled {
@@ -40,12 +41,19 @@ pub fn State.set_role(edit self, edit tx: Tx, staff: Staff, member_id: Str, role
 
   claim if succeeds and result { @has_recorded(old self, tx, :given_role(role), member_id) }
   claim if succeeds and not result { identical(@record, (old self).record) }
+  claim if succeeds and result and (old tx).members.get(member_id) is some(account) {
+    role.rank() >= account.role or @has_no_invitations_out(member_id)
+  }
 
   old_rank = tx.members.get(member_id)?.role
   members.set_role(edit tx, member_id, role.rank(), members.as_staff(staff), database)
   if not @profiles.has(member_id) or tx.members.get(member_id)?.role == old_rank { return false }
   @add_line(tx, tx.user_id, :given_role(role), member_id)
   true
+}
+
+spec fn State.has_no_invitations_out(self, sender_id: Str) -> Bool {
+  every id: Text { @profiles.row(id)?.admission != some(:invited(sender_id)) }
 }
 
 // The record has gained just one line, which is for this act.

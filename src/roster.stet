@@ -39,6 +39,13 @@ pub fn State.admit(edit self, edit tx: Tx, member_id: Str) {
 
 // Call this when someone has chosen a password, which is how an invitation is accepted.
 pub fn State.accept_any_invitation(edit self, edit tx: Tx, member_id: Str) {
+  // Nobody is let in by someone who couldn't invite them now.
+  claim if succeeds and (old self).profiles.row(member_id)?.admission is some(:invited(sender_id)) {
+    (old tx).members.get(sender_id) is some(sender)
+      and not sender.disabled
+      and sender.role >= Role.steward.rank()
+  }
+
   if @profiles.get(member_id) is some(profile) and profile.admission is :invited(inviter_id) {
     @profiles.put(member_id, Profile { ..profile, admission: :granted })
     @add_line(tx, inviter_id, :admitted, member_id)
