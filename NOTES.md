@@ -68,6 +68,9 @@
     of that thread.
 24. Once a reply is posted, which post it quotes never changes.
 
+### Invitations
+25. An invitation never outlasts its sender's right to send it.
+
 ## Other rules
 - The log is for members, and not for visitors, since it names threads.
 - If fewer than three can serve, they take their seats, and the rest wait until someone becomes
@@ -77,6 +80,13 @@
 - An admission fills empty seats at once. Someone who waits for one is told so on their jury duty
   screen, and isn't on the duty chart. Disabling them never holds up a replacement.
 - An accepted invitation is an admission by whoever sent it last. An invitee can't be admitted sooner.
+- Disabling someone, or giving them a lower role, withdraws for good each unaccepted invitation that
+  they were the last to send. That adds no line to the record.
+- An older invitation is refused if its sender is disabled, or lacks the role to send it. It stays on
+  People until it's withdrawn or sent again, or its sender's account is changed, which withdraws it.
+- If an admin changes an invitee's role, the link still works, and is still its sender's. They need
+  only the right to the role that they sent. Older invitations didn't save that, so there it's the
+  role that the invitee had at the upgrade.
 - The desk counts those who await admission, leaving out stewards, the disabled and invitees.
 - Nobody admits themselves, or someone whose account they couldn't disable.
 - A role admits nobody, so an admin from ADMIN_EMAIL who is made a member has to be admitted.

@@ -9,6 +9,21 @@ pub fn State.set_disabled(
   member_id: Str,
   is_disabled: Bool,
 ) -> Bool {
+  claim if succeeds and is_disabled { @has_no_invitations_out(member_id) }
+
+  ending = @invitations_to_end(tx, member_id, is_losing_right: is_disabled)
+  is_changed = @set_disabled_on_record(edit tx, staff, member_id, is_disabled)
+  @withdraw_invitations(edit tx, ending)
+  is_changed
+}
+
+fn State.set_disabled_on_record(
+  edit self,
+  edit tx: Tx,
+  staff: Staff,
+  member_id: Str,
+  is_disabled: Bool,
+) -> Bool {
   spec act = if is_disabled { Act.disabled } else { Act.enabled }
   claim if succeeds {
     result == (tx.members.get(member_id)?.disabled != (old tx).members.get(member_id)?.disabled)
@@ -16,7 +31,6 @@ pub fn State.set_disabled(
 
   claim if succeeds and result { @has_recorded(old self, tx, act, member_id) }
   claim if succeeds and not result { identical(@record, (old self).record) }
-  claim if succeeds and result and is_disabled { @has_no_invitations_out(member_id) }
 
   was_disabled = tx.members.get(member_id)?.disabled
   if is_disabled {
@@ -31,8 +45,27 @@ pub fn State.set_disabled(
 }
 
 // Returns whether this changed someone's role. If so, the caller has to call `follow_account`.
-// Someone who has no profile yet is being invited, and their first role isn't a change.
 pub fn State.set_role(edit self, edit tx: Tx, staff: Staff, member_id: Str, role: Role) -> Bool {
+  claim if succeeds and (old tx).members.get(member_id) is some(account) {
+    role.rank() >= account.role or @has_no_invitations_out(member_id)
+  }
+
+  old_rank = error.found(tx.members.get(member_id)).role
+  ending = @invitations_to_end(tx, member_id, is_losing_right: role.rank() < old_rank)
+  is_changed = @set_role_on_record(edit tx, staff, member_id, role)
+  if is_changed { @keep_invited_role(member_id, roles.with_rank(old_rank)) }
+  @withdraw_invitations(edit tx, ending)
+  is_changed
+}
+
+// Someone who has no profile yet is being invited, and their first role isn't a change.
+fn State.set_role_on_record(
+  edit self,
+  edit tx: Tx,
+  staff: Staff,
+  member_id: Str,
+  role: Role,
+) -> Bool {
   claim if succeeds {
     result
       == ((old self).profiles.has(member_id)
@@ -41,19 +74,12 @@ pub fn State.set_role(edit self, edit tx: Tx, staff: Staff, member_id: Str, role
 
   claim if succeeds and result { @has_recorded(old self, tx, :given_role(role), member_id) }
   claim if succeeds and not result { identical(@record, (old self).record) }
-  claim if succeeds and result and (old tx).members.get(member_id) is some(account) {
-    role.rank() >= account.role or @has_no_invitations_out(member_id)
-  }
 
   old_rank = tx.members.get(member_id)?.role
   members.set_role(edit tx, member_id, role.rank(), members.as_staff(staff), database)
   if not @profiles.has(member_id) or tx.members.get(member_id)?.role == old_rank { return false }
   @add_line(tx, tx.user_id, :given_role(role), member_id)
   true
-}
-
-spec fn State.has_no_invitations_out(self, sender_id: Str) -> Bool {
-  every id: Text { @profiles.row(id)?.admission != some(:invited(sender_id)) }
 }
 
 // The record has gained just one line, which is for this act.

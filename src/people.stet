@@ -95,7 +95,7 @@ data Invitation { name: UserName, email: Text, role: Role }
 
 Invitation is backend.Change {
   fn save(self, staff: Staff, edit db: State, edit tx: Tx) {
-    if @role is not :member { roles.check_at_least(staff.role, :admin) }
+    roles.check_at_least(staff.role, @role.least_inviter())
     member = password_reset.invite(edit tx, @email, members.as_staff(staff), database)
     _ = db.set_role(edit tx, staff, member.id, @role)  // No role puts an invitee on the roster.
     db.profiles.remove(member.id)                      // They may have been invited before.

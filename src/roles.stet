@@ -11,6 +11,11 @@ pub table Role.rank(self) -> Int {
   :admin   => 5
 }
 
+// The lowest role that may invite someone to have this one.
+pub fn Role.least_inviter(self) -> Role {
+  if self is :member { :steward } else { :admin }
+}
+
 pub fn with_rank(rank: Int) -> Role {
   Role.all.filter(role => role.rank() <= rank).max_by(role => role.rank()) else :member
 }

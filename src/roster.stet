@@ -46,6 +46,10 @@ pub fn State.accept_any_invitation(edit self, edit tx: Tx, member_id: Str) {
       and sender.role >= Role.steward.rank()
   }
 
+  if @has_lapsed_invitation(tx, member_id) {
+    fail error.forbidden("This invitation has ended. Please ask to be invited again.")
+  }
+
   if @profiles.get(member_id) is some(profile) and profile.admission is :invited(inviter_id) {
     @profiles.put(member_id, Profile { ..profile, admission: :granted })
     @add_line(tx, inviter_id, :admitted, member_id)

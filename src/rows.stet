@@ -22,13 +22,17 @@ pub data Profile {
   last_steward_at: Moment? = none,  // This is set when a steward's role changes.
   may_share_name: Bool = true,      // Only those who joined before names had to differ may.
   admission: Admission = :granted,  // Those who were here before admissions count as admitted.
+  invited_as: Role? = none,         // This is set when an admin changes an invitee's role.
 } where admission is :granted or not is_on_roster
 
-pub data ProfileIndexes { name: store.Index<Text> }
+pub data ProfileIndexes { name: store.Index<Text>, inviter: store.Index<Text> }
 
-// This isn't `add_unique`, or a server that already has two members of one name wouldn't start.
 pub ProfileIndexes is store.Indexes<Text, Profile> {
-  fn add_keys(edit self, _id: Text, profile: Profile) { @name.add(names.key(profile.name)) }
+  fn add_keys(edit self, _id: Text, profile: Profile) {
+    // This isn't `add_unique`, or a server that already has two members of one name wouldn't start.
+    @name.add(names.key(profile.name))
+    if profile.admission is :invited(inviter_id) { @inviter.add(inviter_id) }
+  }
 }
 
 pub type Act = admitted | disabled | enabled | given_role(Role)

@@ -6,6 +6,7 @@ part counting
 part drawing
 part fairness
 part flagging
+part inviting
 part lookups
 part membership
 part posting

@@ -18,31 +18,35 @@ CODES = {
     "Quin": "81211eadccfcfa36343e6ddc392e81en",  # a member, from Ed
     "Rex": "f177412e2a95d6fc762f2709d76025fn",  # an admin, from Ed
 }
+LAPSED = "This invitation has ended. Please ask to be invited again."
+WITHDRAWN = "This link has been used or has expired."
 
 
-def is_link_refused(name):
-    return Member().is_refused("reset/set_password", code=CODES[name], password="a-password")
+def use_link(name):
+    return Member().refusal("reset/set_password", code=CODES[name], password="a-password")
 
 
 def try_links(admin, ids):
     record = admin.call("outcomes/membership")
     for name in ["Mo", "Ned", "Oz", "Quin", "Rex"]:
-        assert is_link_refused(name), name
-        assert Member().post("account/sign_in", {"email": f"{name}@example.com", "password": "a-password"})[0] == 401
+        assert use_link(name) == LAPSED, name
+        refusal = Member().refusal("account/sign_in", email=f"{name}@example.com", password="a-password")
+        assert refusal == "Those details don't match an account."
     assert admin.call("outcomes/membership") == record
-    assert not is_link_refused("Pat")
+    assert use_link("Pat") == ""
 
 
 def try_restoring_senders(admin, ids):
     admin.call("people/set_disabled", id=ids["Lu"], is_disabled=False)
     admin.call("people/set_role", id=ids["Di"], role="admin")
     admin.call("people/set_role", id=ids["Ed"], role="steward")
-    assert [name for name in CODES if not is_link_refused(name)] == ["Pat"]
+    for name in CODES:
+        assert use_link(name) == ("" if name == "Pat" else WITHDRAWN), name
 
 
 def try_lowering_invitees(admin, ids):
     admin.call("people/set_role", id=ids["Ned"], role="member")
-    assert is_link_refused("Ned")
+    assert use_link("Ned") == LAPSED
 
 
 # Di can disable Ed, though she couldn't withdraw an admin's invitation herself.

@@ -58,10 +58,10 @@ class Member:
         assert status == 200, (export, status, body)
         return json.loads(body)
 
-    def is_refused(self, export, **arguments):
+    def refusal(self, export, **arguments):
+        """Gives what the member is told if the call is refused, or "" if it works."""
         status, body = self.post(export, arguments)
-        assert status in (200, 403), (export, status, body)
-        return status == 403
+        return "" if status == 200 else json.loads(body)["message"]
 
     def post(self, export, arguments):
         connection = http.client.HTTPConnection("127.0.0.1", int(os.environ["PORT"]), timeout=30)
