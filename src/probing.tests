@@ -9,7 +9,9 @@ import ./main { play }
 import ./people { admitted, id_of }
 import ./record { read_record }
 import ./steward
-import ./town { Town, answer, flag, refusal, reply, town, vote }
+import ./town {
+  Town, answer, flag, is_juror, refusal, reply, start_thread, town, town_with_case, vote, withdraw,
+}
 
 with scenarios
 
@@ -253,4 +255,26 @@ test "the duty chart doesn't show how many turns a replaced juror had served" {
     admin.send(Server.steward.replace_juror(post.id, 1))
     expect admin.send(Server.jury.rotation()) == chart
   })
+}
+
+// Returns the figures that the admin and Sam are sent once the suspect has sat alone on a case.
+fn probe_turns(suspect: Str) -> List<Text> {
+  (cast, sam, admin) = (town_with_case(), joined("sam"), signed_in("admin"))
+  cast.settle(:hide)
+  for name in everyone[..6] {
+    admin.send(Server.people.set_disabled(id_of(admin, name), true))
+  }
+
+  admin.send(Server.people.set_disabled(id_of(admin, suspect), false))
+  throwaway = start_thread(sam, "Throwaway")
+  admin.send(flag(throwaway))
+  sam.send(withdraw(throwaway))
+  expect is_juror(signed_in(suspect), throwaway)
+  [admin, sam].map(reader => reader.post_call(Server.jury.rotation()).body)
+}
+
+test "a throwaway case doesn't show whether its one juror sat on an earlier jury" {
+  var sent = List<List<Text>>()
+  for suspect in ["jo", "bo"] { play(() => sent.push(probe_turns(suspect))) }
+  expect sent[0] == sent[1]
 }
