@@ -97,3 +97,25 @@ pub fn summons_hides_others_parts(
   after = (ask(() => db.summons(user, post_id)), db.complaints(user, post_id))
   proof_only(identical(before, after))
 }
+
+// The secret here is who held a seat, so this hands one from any other member to any other.
+pub fn duty_figures_hide_who_served(
+  edit db: State,
+  user: User,
+  key: PostAndMember,
+  other_id: Text,
+) -> ProofOnly<Bool> fails nothing {
+  claim result
+
+  (post_id, juror_id) = key
+  if juror_id == user.id or other_id == user.id or db.seats.has((post_id, other_id)) {
+    return proof_only(true)
+  }
+
+  seat = db.seats.get(key) else return proof_only(true)
+  before = ask(() => jury.rotation(user, db))
+  db.seats.remove(key)
+  db.seats.put((post_id, other_id), seat)
+  after = ask(() => jury.rotation(user, db))
+  proof_only(identical(before, after))
+}
