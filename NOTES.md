@@ -39,9 +39,13 @@
 
 ### Secrets
 11. Nobody is told who else is on a jury, how another juror voted, or who flagged a post. That goes
-    for stewards and admins too. The owner accepts one limit: people can flag while they await
-    admission, so if admitting one fills no empty seat and finds no spare, a steward can infer that
-    they flagged the post, or are away.
+    for stewards and admins too. Apart from the reader's own turns, the figures on jury duty are the
+    same whichever members served them. The owner accepts two limits:
+    - People can flag while they await admission, so if admitting one fills no empty seat and finds
+      no spare, a steward can infer that they flagged the post, or are away.
+    - A steward who shrinks the roster, or admits someone to an empty seat, acts in plain view. The
+      seats that then fill can show who is away or was replaced, whom the draw favors, and how a
+      newcomer voted.
 12. A juror can't tell whether the others have voted until the case is settled. So nobody is called
     to a case that was open while they were a steward.
 13. Only its author can read a hidden post.
@@ -78,7 +82,7 @@
 - The time to vote is two days, until a steward chooses another.
 - Stewards and admins aren't called, since they can see how many jurors have voted.
 - An admission fills empty seats at once. Someone who waits for one is told so on their jury duty
-  screen, and isn't on the duty chart. Disabling them never holds up a replacement.
+  screen, and isn't among the members counted there. Disabling them never holds up a replacement.
 - An accepted invitation is an admission by whoever sent it last. An invitee can't be admitted sooner.
 - Disabling someone, or giving them a lower role, withdraws for good each unaccepted invitation that
   they were the last to send. That adds no line to the record.
@@ -99,8 +103,9 @@
 - Ties between members who have served equally are broken by lot.
 - A turn counts from the moment that someone is called, even if the case ends without their vote.
   It stops counting if they step aside or are replaced.
-- The duty chart goes on counting a member who is away, disabled or promoted, or it would show their
-  turns.
+- The jury duty screen gives the reader's own turns, the total of everyone's, and the number of
+  members. It counts only cases that have ended, and goes on counting a member who is away, disabled
+  or promoted. Nobody sees how the turns are spread.
 - A juror who is late can still vote until a steward replaces them.
 - A juror isn't replaced while there's nobody to take the seat. One spare member is usually enough.
 - It can take more while someone outside the thread, who was disabled or promoted off the roster

@@ -335,32 +335,18 @@ pub fn State.withdrawn_title(self, user: User, flagged_id: Str) -> Title? {
   if @withdrawals.has(thread.first_post_id) { thread.title } else { none }
 }
 
-// The members who have served the same number of turns.
-pub data TurnGroup { key turns: Int, members: Int, has_me: Bool }
+// This doesn't say how the turns are spread, or a steward could find out a member's by giving them
+// one more.
+pub data Rotation { own_turns: Int, total_turns: Int, members: Int }
 
 // Open cases are left out, or anyone who watched these figures could tell when a post is flagged.
-pub fn State.rotation(self, user: User) -> List<TurnGroup> {
-  charted = @profiles.all().keys().filter(id => @is_charted(id))
-  served = charted.map(id => @turns_finished(id)).sorted()
-  var groups = List<TurnGroup>()
-  for turns in Set.of(served) {
-    has_me = @is_charted(user.id) and @turns_finished(user.id) == turns
-    groups.push(TurnGroup { turns, members: served.count(it => it == turns), has_me })
+pub fn State.rotation(self, user: User) -> Rotation {
+  ended = @cases.all_by(it => it.settled).keys()
+  Rotation {
+    own_turns: ended.count(post_id => @holds_seat(user.id, post_id)),
+    total_turns: ended.sum(post_id => @jurors_on(post_id)),
+    members: @profiles.all().values().count(profile => profile.has_been_on_roster()),
   }
-
-  groups
-}
-
-// Those who are away or have left the roster still count. Otherwise a steward could read off a
-// member's turns by disabling them, and a juror's by replacing them.
-fn State.is_charted(self, member_id: Str) -> Bool {
-  @profiles.get(member_id) is some(profile)
-    and (profile.is_on_roster or profile.last_left_roster_at is not none)
-}
-
-fn State.turns_finished(self, member_id: Str) -> Int {
-  held = @seats.all_with_key(it => it.held_by, member_id).keys()
-  held.count(((post_id, _)) => @ending_of(post_id) is not none)
 }
 
 // ## The steward's desk

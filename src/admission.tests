@@ -157,7 +157,7 @@ test "a steward admits someone on the People screen" with test_tabs {
   })
 }
 
-test "the desk counts those who wait, and the chart and the jury leave them out" with test_tabs {
+test "the desk counts those who wait, and the figures and the jury leave them out" with test_tabs {
   play(() => {
     (sam, ann) = (invited("sam", :steward).0, admitted("ann"))
     jurors = ["jo", "kim", "lu"].map(name => admitted(name))
@@ -171,8 +171,7 @@ test "the desk counts those who wait, and the chart and the jury leave them out"
     newcomers[0].send(flag(post))
     for juror in jurors { expect is_juror(juror, post) }
     expect sam.open_tab("/steward").is_visible("3 people await admission.")
-    expect ann.open_tab("/jury").texts(css("aside li span"))
-      == ["1 member, including you", "3 members"]
+    expect ann.open_tab("/jury").texts(css("aside li b")) == ["0", "3", "4"]
   })
 }
 

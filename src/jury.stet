@@ -4,11 +4,11 @@ import server/backend { Tx, User }
 import ../share/paging { posts_per_page }
 import ../share/terms { Verdict }
 import ./rows { Answer, Title }
-import ./state { Complaint, State, Summons, TurnGroup, VisiblePost }
+import ./state { Complaint, Rotation, State, Summons, VisiblePost }
 
 export query my_duty(user: User, db: State) -> List<Summons> { db.summonses(user) }
 
-export query rotation(user: User, db: State) -> List<TurnGroup> { db.rotation(user) }
+export query rotation(user: User, db: State) -> Rotation { db.rotation(user) }
 
 export mutation set_away(edit db: State, edit tx: Tx, is_away: Bool) {
   db.set_away(edit tx, is_away)

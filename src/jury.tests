@@ -1,6 +1,7 @@
 // A juror's screens.
 import test_tabs { BrowserTab, css }
 import server/scenarios { becomes_true, wait }
+import ./account { signed_in }
 import ./main { play }
 import ./people { admitted }
 import ./town { as_seen_by, flag, is_juror, reply, start_thread, town, town_with_case, vote }
@@ -105,7 +106,7 @@ test "the duty screen lists what needs a vote, and keeps a record of the rest" {
   })
 }
 
-test "the chart counts the settled turns of every member" {
+test "the figures count the settled turns of every member" {
   play(() => {
     cast = town_with_case()
     cast.lu.send(Server.jury.step_aside(cast.insult.id))
@@ -116,9 +117,21 @@ test "the chart counts the settled turns of every member" {
 
     // Jo and Kim have served. Ann, Fay, Lu and Una haven't, and nor has Bo, who is away.
     jo = cast.jo.open_tab("/jury")
-    expect jo.texts(css("aside li b")) == ["0 turns", "1 turn"]
-    expect jo.texts(css("aside li span")) == ["5 members", "2 members, including you"]
-    expect jo.attribute(css(".mine .bar"), "style")?.contains("width: 40%") == true
+    expect jo.texts(css("aside li > *"))
+      == ["Your turns", "1", "Everyone's turns", "2", "Members", "7"]
+    expect cast.lu.open_tab("/jury").texts(css("aside li b")) == ["0", "2", "7"]
+  })
+}
+
+test "a turn counts once its case has ended, even without that juror's vote" {
+  play(() => {
+    expect signed_in("admin").open_tab("/jury").texts(css("aside li b")) == ["0", "0", "0"]
+    cast = town_with_case()
+    lu = cast.lu.open_tab("/jury")
+    expect lu.texts(css("aside li b")) == ["0", "0", "6"]
+    cast.settle(:hide)
+    expect becomes_true(5s, () => lu.texts(css("aside li b")) == ["1", "3", "6"])
+    expect cast.bo.open_tab("/jury").texts(css("aside li b")) == ["0", "3", "6"]
   })
 }
 

@@ -8,6 +8,7 @@ import ./jury
 import ./main { play }
 import ./people { admitted, id_of }
 import ./record { read_record }
+import ./state { Rotation }
 import ./steward
 import ./town {
   Town, answer, flag, is_juror, refusal, reply, start_thread, town, town_with_case, vote, withdraw,
@@ -232,28 +233,28 @@ test "the record reads the same whoever the jurors and flaggers are, and however
   })
 }
 
-test "the duty chart doesn't show who sat on a jury" {
+test "the figures on jury duty don't show who sat on a jury" {
   (secret, lever) = (each(Secret.all), each(Lever.all))
   play(() => {
     ((cast, jurors), admin) = (town_with(secret), signed_in("admin"))
     for juror in jurors[..2] { juror.send(vote(cast.insult, :hide)) }
     (alone, returning) = single_out(admin, lever, () => admin.send(Server.jury.rotation()))
-    for chart in alone + returning {
-      expect chart.map(group => (group.turns, group.members)) == [(0, 5), (1, 3)]
+    for figures in alone + returning {
+      expect figures == Rotation { own_turns: 0, total_turns: 3, members: 8 }
     }
   })
 }
 
-test "the duty chart doesn't show how many turns a replaced juror had served" {
+test "nor do they show how many turns a replaced juror had served" {
   play(() => {
     ((cast, jurors), admin) = (town_with(:first_jury), signed_in("admin"))
     for juror in jurors[..2] { juror.send(vote(cast.insult, :hide)) }
     post = reply(cast.ann, cast.insult.thread_id, "I meant it.")
     cast.fay.send(flag(post))
     wait(49h)
-    chart = admin.send(Server.jury.rotation())
+    figures = admin.send(Server.jury.rotation())
     admin.send(Server.steward.replace_juror(post.id, 1))
-    expect admin.send(Server.jury.rotation()) == chart
+    expect admin.send(Server.jury.rotation()) == figures
   })
 }
 
@@ -270,6 +271,11 @@ fn probe_turns(suspect: Str) -> List<Text> {
   admin.send(flag(throwaway))
   sam.send(withdraw(throwaway))
   expect is_juror(signed_in(suspect), throwaway)
+  for reader in [admin, sam] {
+    expect reader.send(Server.jury.rotation())
+      == Rotation { own_turns: 0, total_turns: 4, members: 6 }
+  }
+
   [admin, sam].map(reader => reader.post_call(Server.jury.rotation()).body)
 }
 

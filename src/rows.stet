@@ -25,6 +25,11 @@ pub data Profile {
   invited_as: Role? = none,         // This is set when an admin changes an invitee's role.
 } where admission is :granted or not is_on_roster
 
+// This stays true of someone who is away, disabled or promoted.
+pub fn Profile.has_been_on_roster(self) -> Bool {
+  @is_on_roster or @last_left_roster_at is not none
+}
+
 pub data ProfileIndexes { name: store.Index<Text>, inviter: store.Index<Text> }
 
 pub ProfileIndexes is store.Indexes<Text, Profile> {

@@ -114,8 +114,15 @@ pub fn duty_figures_hide_who_served(
 
   seat = db.seats.get(key) else return proof_only(true)
   before = ask(() => jury.rotation(user, db))
+  spec earlier = db
   db.seats.remove(key)
   db.seats.put((post_id, other_id), seat)
+  prove identical(db, State { ..earlier, seats: db.seats })
+  prove every id: Text { db.jurors_on(id) == earlier.jurors_on(id) }
+  prove every id: Text {
+    db.holds_seat(user.id, id) == earlier.holds_seat(user.id, id)
+  }
+
   after = ask(() => jury.rotation(user, db))
   proof_only(identical(before, after))
 }

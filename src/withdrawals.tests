@@ -82,7 +82,8 @@ test "withdrawing ends an open case, and says nothing about its votes" with test
       == ["#2 in “Bike racks”", "Personal attack", "Withdrawn", "", "Mar 1, 2027, 10:00 PM"]
     expect log.texts(css(".stats dd")) == ["1", "0", "0", "0"]
     expect log.texts(css(".list .badge")) == ["Withdrawn"]
-    expect sam.send(Server.jury.rotation()).map(it => (it.turns, it.members)) == [(0, 3), (1, 3)]
+    figures = cast.kim.send(Server.jury.rotation())
+    expect (figures.own_turns, figures.total_turns, figures.members) == (1, 3, 6)
 
     kim = cast.kim.open_tab("/jury/{cast.insult.id}")
     expect kim.is_visible("Ended without your vote") and not kim.screen().contains("agreed")

@@ -1,11 +1,10 @@
-// A member's own jury duty: the cases that need them, those that are past, and their place in line.
+// A member's own jury duty: the cases that need them, those that are past, and their turns.
 import icons { Icon }
 import ../../src/account { Me }
 import ../../src/jury
-import ../../src/state { Summons }
+import ../../src/state { Rotation, Summons }
 import ./calls_to_serve { CallsToServe }
 import ./layout { MemberLayout }
-import ./rotation_chart { RotationChart }
 import ./ending_badge { EndingBadge }
 
 view DutyScreen() at "/jury" in MemberLayout {
@@ -36,7 +35,7 @@ view DutyScreen() at "/jury" in MemberLayout {
       }
     </div>
     <aside class="stack">
-      <RotationChart rotation={@rotation}/>
+      <Turns rotation={@rotation}/>
       if @me.is_admitted or @me.role is not :member { <Availability me={@me}/> }
     </aside>
   </div>
@@ -71,6 +70,20 @@ view PastCase(summons: Summons) {
     </div>
     <EndingBadge ending={summons.ending}/>
   </li>
+}
+
+view Turns(rotation: Rotation) {
+  <div class="card stack">
+    <h2>"How duty is shared"</h2>
+    <ul class="list" aria-label="Turns served">
+      <li><div>"Your turns"</div><b>{rotation.own_turns.with_commas()}</b></li>
+      <li><div>"Everyone's turns"</div><b>{rotation.total_turns.with_commas()}</b></li>
+      <li><div>"Members"</div><b>{rotation.members.with_commas()}</b></li>
+    </ul>
+    <small class="muted">
+      "Those with the fewest turns are called first. This counts cases that have ended, and admitted members, past and present."
+    </small>
+  </div>
 }
 
 view Availability(me: Me) {
