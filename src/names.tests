@@ -4,6 +4,7 @@ import server/scenarios { Reply, anonymous, checkpoint, kill, start }
 import ./account { joined, mailed_code, signed_in }
 import ./main { play }
 import ./people { id_of }
+import ./town { quote, start_thread }
 
 test "a name that would be read as another has its key" {
   imitation = each(
@@ -50,6 +51,7 @@ test "no letter of another alphabet can hide in a Latin word" {
 }
 
 const name_is_taken = "Someone already has that name, or one that reads the same."
+const name_is_unreadable = "Enter a name without hidden characters, or words that mix alphabets."
 
 fn code_for(login: Str) -> Text {
   since = checkpoint()
@@ -73,11 +75,34 @@ test "nobody joins under another's name, or one that can't be read" with scenari
     }
 
     for name in ["\u{301}", "\u{202e}nna"] {
-      expect join_as("eve", name, code)
-        .contains("Enter a name without hidden characters, or words that mix alphabets.")
+      expect join_as("eve", name, code).contains(name_is_unreadable)
     }
 
     expect everyones_names() == ["Admin", "ann"]
+  })
+}
+
+fn expect_unreadable(name: Str) {
+  earlier = everyones_names()
+  expect join_as("eve", name, code_for("eve")).contains(name_is_unreadable)
+  expect signed_in("admin").send(Server.people.invite(name, "eva@example.com", :member)) fails e
+    and e.message == name_is_unreadable
+  expect everyones_names() == earlier
+}
+
+test "nobody joins or is invited under a name with a direction mark" with scenarios {
+  name = each("\u{200f}y\u{200f}a\u{200f}F", "Zed\u{200e}", "\u{61c}مريم")
+  play(() => expect_unreadable(name))
+}
+
+test "a name that's written from right to left joins, and is quoted" with scenarios, test_tabs {
+  name = each("שרה", "مريم")
+  play(() => {
+    _ = join_as("eve", name, code_for("eve"))
+    eve = signed_in("eve")
+    post = quote(eve, start_thread(eve, "Hello"), "Me again.")
+    expect eve.open_tab("/threads/{post.thread_id}").texts(css(".byline b, .quote a"))
+      == [name, name, "{name} · #1"]
   })
 }
 
