@@ -50,6 +50,21 @@ test "no letter of another alphabet can hide in a Latin word" {
   }
 }
 
+test "no name has a character that Unicode lists as controlling direction" {
+  bounds = unicode.property_ranges("Bidi_Control") else panic("that's a property")
+  for range in bounds.chunks(2) {
+    for code in range[0]..=range[1] {
+      mark = Char.of(code) else panic("a range holds characters")
+      for name in ["Zed", "שרה", "مريم", "山田", "7"] {
+        expect is_readable(name)
+        expect ["{mark}{name}", "{name}{mark}", "{name} {mark} {name}"].all(
+          it => not is_readable(it)
+        )
+      }
+    }
+  }
+}
+
 const name_is_taken = "Someone already has that name, or one that reads the same."
 const name_is_unreadable = "Enter a name without hidden characters, or words that mix alphabets."
 

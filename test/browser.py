@@ -3,6 +3,7 @@ import contextlib
 import fcntl
 import json
 import os
+import select
 import shutil
 import subprocess
 import sys
@@ -49,18 +50,22 @@ def open_tab():
 
 class Tab:
     def __init__(self, requests, replies):
-        self.requests, self.replies, self.unread, self.session = requests, replies, b"", {}
-        target = self.send("Target.createTarget", url="about:blank")
-        self.session = self.send("Target.attachToTarget", flatten=True, **target)
+        self.requests, self.replies, self.unread = requests, replies, b""
+        self.target, self.session = None, {}
 
     def visit(self, member, path, until):
-        """Opens a screen as the member, and waits for an element that matches `until`."""
+        """Opens a screen afresh as the member, and waits for an element that matches `until`."""
+        self.session = {}
+        if self.target:
+            self.send("Target.closeTarget", **self.target)
+        self.target = self.send("Target.createTarget", url="about:blank")
+        self.session = self.send("Target.attachToTarget", flatten=True, **self.target)
         site = f"http://127.0.0.1:{os.environ['PORT']}"
         name, value = member.cookie.split("=", 1)
-        self.send("Page.navigate", url="about:blank")
         self.send("Network.setCookie", name=name, value=value, url=site, path="/", secure=name.startswith("__"))
         self.send("Page.navigate", url=site + path)
         self.wait_for(until)
+        self.wait_for("body:not([aria-busy])")  # Until then it's the server's drawing, with no handlers.
 
     def wait_for(self, selector):
         for _ in range(1200):
@@ -80,6 +85,7 @@ class Tab:
         os.write(self.requests, json.dumps(request).encode() + b"\0")
         while True:
             while b"\0" not in self.unread:
+                assert select.select([self.replies], [], [], 60)[0], f"Chromium never answered {method}"
                 chunk = os.read(self.replies, 1 << 20)
                 assert chunk, "Chromium has stopped."
                 self.unread += chunk

@@ -46,8 +46,8 @@ class Member:
         self.call("account/sign_in", email=f"{name}@example.com", password="a-password")
         return self
 
-    def join(self, name, log):
-        details = {"name": name, "email": f"{name}@example.com", "password": "a-password"}
+    def join(self, name, log, shown_as=None):
+        details = {"name": shown_as or name, "email": f"{name}@example.com", "password": "a-password"}
         self.call("account/join", **details)
         code = wait_for(log, rf'to "{name}@example.com".*\n(?:.*\n)*?.*mail: +([\w-]{{14}})\n')[1]
         self.call("account/join", code=code, **details)
