@@ -69,7 +69,7 @@
 
 ### Quotes
 23. Nobody is misquoted. Any words quoted were written by the member who is named, in an earlier post
-    of that thread.
+    of that thread. A quote shows its author's name as their post does.
 24. Once a reply is posted, which post it quotes never changes.
 
 ### Invitations
@@ -162,9 +162,12 @@
   settled. Those who hold a seat are mailed when a wait ends, and they and the flaggers when a
   withdrawal ends the case. No mail quotes a post, a title or an answer.
 - Names read the same if they differ only in case, accents, spacing, hidden characters, an l for an
-  i, or the usual Greek and Cyrillic twins of Latin letters. A name needs a visible character, and
-  can't override the direction of its text. No word in it may mix Latin letters with another script,
-  except Chinese, Japanese or Korean. An invitation holds its name until it's withdrawn.
+  i, or the usual Greek and Cyrillic twins of Latin letters. An invitation holds its name until it's
+  withdrawn.
+- A new name, on joining or in an invitation, needs a visible character, and can't have a direction
+  mark. No word in it may mix Latin letters with another script, except Chinese, Japanese or Korean.
+  Saved names still work.
+- A name is drawn everywhere as it is above its owner's posts, in a line that runs left to right.
 - So "B0" is allowed beside "Bo", and the all-Greek "Ενα" beside "Eva", but not "Lan" beside "Ian".
 - If members already shared a name, the later ones are shown as "Ann #2" and so on. An admin who is
   added by a new ADMIN_EMAIL is called "Admin 2" if "Admin" is taken.

@@ -24,13 +24,18 @@ fn without_number(name: Str) -> Text {
   if stem.is_empty() or number.parse_digits(10) is none { name } else { stem }
 }
 
-// A name that overrides the direction of its text can be stored as "nna" and be read as "ann".
+// A name that controls the direction of its text can be stored as "nna" and be read as "ann".
 pub fn is_readable(name: Str) -> Bool {
   for character in name.chars {
-    if character is '\u{202a}'..='\u{202e}' | '\u{2066}'..='\u{2069}' { return false }
+    if is_direction_mark(character) { return false }
   }
 
   not key(name).is_empty() and not name.split(' ').list().any(mixes_alphabets)
+}
+
+fn is_direction_mark(character: Char) -> Bool {
+  character is '\u{61c}' | '\u{200e}' | '\u{200f}' | '\u{202a}'..='\u{202e}'
+    | '\u{2066}'..='\u{2069}'
 }
 
 // Too many letters look like Latin ones for `latin_twin` to list them all. Chinese, Japanese and

@@ -3,6 +3,7 @@ import avatar { Avatar }
 import icons { Icon }
 import widgets/relative_time { RelativeTime }
 import ../../src/state { VisiblePost }
+import ./member_name { MemberName }
 import ./quoted_post { QuotedPost }
 import ./times { deadline }
 
@@ -12,7 +13,7 @@ pub view PostCard(post: VisiblePost, buttons: view(), children: view(), ...artic
     <header>
       <Avatar name={post.author}/>
       <div class="byline">
-        <b>{post.author}</b>
+        <b><MemberName name={post.author}/></b>
         <small class="muted">
           "#{post.number} · "
           <RelativeTime at={post.written_at} is_past={true}/>

@@ -9,6 +9,7 @@ import ../../src/threads { Summary }
 import ./calls_to_serve { CallsToServe }
 import ./how_it_works { HowItWorks }
 import ./layout { MemberLayout }
+import ./member_name { MemberName }
 
 view ThreadsScreen(search: Text = "", before: Text = "") at "/" in MemberLayout {
   live page = await Server.threads.list(search, before)
@@ -81,7 +82,9 @@ view ThreadRow(thread: Summary) {
         for name in thread.writers { <Avatar name={name} title={name}/> }
       </span>
       <small class="muted">
-        "{thread.replies.with_noun("reply", "replies")} · Last post by {thread.last_writer} · "
+        "{thread.replies.with_noun("reply", "replies")} · Last post by "
+        <MemberName name={thread.last_writer}/>
+        " · "
         <RelativeTime at={thread.last_post_at} is_past={true}/>
       </small>
       if thread.unread > 0 { <span class="badge primary">"{thread.unread} new"</span> }
