@@ -136,6 +136,26 @@ test "nobody passes for a member by borrowing one letter" with scenarios {
   })
 }
 
+test "nobody passes for a member by mixing two other alphabets" with scenarios {
+  imitation = each(
+    "\u{3f9}\u{443}",         // Greek and Cyrillic
+    "\u{3dc}\u{430}\u{443}",  // the same
+    "\u{430}\u{578}\u{578}",  // Cyrillic and Armenian
+  )
+  play(() => {
+    _ = ["Cy", "Fay", "Ann"].map(name => joined(name))
+    expect_unreadable(imitation)
+  })
+}
+
+test "a name joins if each of its words keeps to one alphabet" with scenarios {
+  play(() => {
+    newcomers: List<Text> = ["Ольга", "Νίκος", "Արամ", "山田さくら", "Ольга Smith"]
+    for i, name in newcomers { _ = join_as("new-{i}", name, code_for("new-{i}")) }
+    expect everyones_names() == (newcomers + ["Admin"]).sorted()
+  })
+}
+
 test "a visitor with no code can't find out which names are taken" with scenarios {
   play(() => {
     _ = joined("ann")
