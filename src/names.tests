@@ -50,6 +50,26 @@ test "no letter of another alphabet can hide in a Latin word" {
   }
 }
 
+test "a word may have letters of any one alphabet, with Chinese, Japanese or Korean, but not of two" {
+  var samples = Map<unicode.Script, Char>()
+  for code in 0..0x20000 {
+    letter = Char.of(code) else continue
+    is_plain = unicode.is_letter(letter) and unicode.nfkd("{letter}") == "{letter}"
+    if is_plain and is_visible(letter) { _ = samples.get_or_insert(unicode.script(letter), letter) }
+  }
+
+  exempt: [unicode.Script] = [:common, :han, :hiragana, :katakana, :hangul]
+  expect samples.size > 150
+  for script, letter in samples {
+    for other_script, other in samples {
+      is_allowed = script == other_script or exempt.has(script) or exempt.has(other_script)
+      expect is_readable("{letter}{other}") == is_allowed
+      expect is_readable("Ann {letter}-山\u{301}{other}") == is_allowed
+      expect is_readable("{letter} {other}")
+    }
+  }
+}
+
 test "no name has a character that Unicode lists as controlling direction" {
   bounds = unicode.property_ranges("Bidi_Control") else panic("that's a property")
   for range in bounds.chunks(2) {
