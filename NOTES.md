@@ -165,7 +165,7 @@
   i, or the usual Greek and Cyrillic twins of Latin letters. An invitation holds its name until it's
   withdrawn.
 - A new name, on joining or in an invitation, needs a visible character, and can't have a direction
-  mark. No word in it may mix Latin letters with another script, except Chinese, Japanese or Korean.
+  mark. No word in it may mix two alphabets, though Chinese, Japanese and Korean may go with any.
   Saved names still work.
 - A name is drawn everywhere as it is above its owner's posts, in a line that runs left to right.
 - So "B0" is allowed beside "Bo", and the all-Greek "Ενα" beside "Eva", but not "Lan" beside "Ian".

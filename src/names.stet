@@ -38,20 +38,19 @@ fn is_direction_mark(character: Char) -> Bool {
     | '\u{2066}'..='\u{2069}'
 }
 
-// Too many letters look like Latin ones for `latin_twin` to list them all. Chinese, Japanese and
-// Korean are often written next to Latin letters, so they're allowed.
+// Too many letters look like those of another alphabet for `latin_twin` to list them all. Chinese,
+// Japanese and Korean are often written next to other letters, so they're allowed.
 fn mixes_alphabets(word: Str) -> Bool {
-  var has_latin = false, has_other = false
+  var alphabets = Set<unicode.Script>()
   both_forms: Text = "{word}{unicode.nfkd(word)}"  // Some letters only have a script in one.
   for character in both_forms.chars {
-    match unicode.script(character) {
-      :latin => has_latin = true
-      :common | :inherited | :han | :hiragana | :katakana | :hangul => {}
-      else => has_other = true
+    script = unicode.script(character)
+    if script is not :common | :inherited | :han | :hiragana | :katakana | :hangul {
+      _ = alphabets.add(script)
     }
   }
 
-  has_latin and has_other
+  alphabets.size > 1
 }
 
 const blank_braille = '\u{2800}'
