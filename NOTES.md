@@ -83,6 +83,8 @@
 - Stewards and admins aren't called, since they can see how many jurors have voted.
 - An admission fills empty seats at once. Someone who waits for one is told so on their jury duty
   screen, and isn't among the members counted there. Disabling them never holds up a replacement.
+- With 800 accounts and 4,000 open cases, an admission, an accepted invitation, an enabling, saying
+  "I'm available" and opening the desk each take under two seconds.
 - An accepted invitation is an admission by whoever sent it last. An invitee can't be admitted sooner.
 - Disabling someone, or giving them a lower role, withdraws for good each unaccepted invitation that
   they were the last to send. That adds no line to the record.

@@ -345,7 +345,7 @@ pub fn State.rotation(self, user: User) -> Rotation {
   Rotation {
     own_turns: ended.count(post_id => @holds_seat(user.id, post_id)),
     total_turns: ended.sum(post_id => @jurors_on(post_id)),
-    members: @profiles.all().values().count(profile => profile.has_been_on_roster()),
+    members: @past_and_present().size,
   }
 }
 
@@ -379,6 +379,7 @@ pub data OpenCase {
 
 // The oldest comes first. A steward who sat on a jury before their promotion doesn't get that case.
 pub fn State.open_cases(self, steward: Staff, now: Moment) -> List<OpenCase> {
+  survey = @survey()
   @cases.all_by(it => it.open_since).to_list().filter_map(((post_id, case)) => {
     if @holds_seat(steward.id, post_id) { return none }
     held = @seats.all_with_key(it => it.held_for, post_id).values()
@@ -390,7 +391,7 @@ pub fn State.open_cases(self, steward: Staff, now: Moment) -> List<OpenCase> {
       reason: case.reason,
       opened_at: case.opened_at,
       seats: held.map(seat => anonymous_seat(seat, now)).sorted_by(seat => seat.number),
-      has_reserve: @has_reserve(post_id),
+      has_reserve: @has_reserve(post_id, survey),
     }
   })
 }

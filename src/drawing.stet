@@ -22,18 +22,28 @@ fn State.can_be_called(self, member_id: Str, post_id: Str) -> Bool {
   @is_available(member_id) and not is_involved and not @seats.has((post_id, member_id))
 }
 
-fn State.candidates(self, post_id: Str) -> List<Text> {
-  claim every id: Text { result.has(id) == @is_eligible(id, post_id) }
+// A survey only makes this quicker.
+fn State.candidates(self, post_id: Str, survey: Survey?) -> List<Text> {
+  claim if @can_rely_on(survey) {
+    every id: Text { result.has(id) == @is_eligible(id, post_id) }
+  }
+
+  if survey is some(taken)
+      and @posts.get(post_id)?.thread_id is some(thread_id)
+      and taken.writers.get(thread_id) is some(writers) {
+    return available_outsiders(taken.members, writers).filter(id => @can_be_called(id, post_id))
+  }
 
   @profiles.all().keys().filter(id => @can_be_called(id, post_id))
 }
 
 // Returns whoever should take the next seat. `lot` chooses among those who have served least.
-fn State.next_juror(self, post_id: Str, lot: Int) -> Text? {
+fn State.next_juror(self, post_id: Str, lot: Int, survey: Survey? = none) -> Text? {
+  proved require @can_rely_on(survey)
   claim if result is some(juror_id) { @is_next_in_line(juror_id, post_id) }
   claim if result is none { @has_nobody_to_call(post_id) }
 
-  candidates = @candidates(post_id)
+  candidates = @candidates(post_id, survey)
   fewest_turns = try candidates.map(id => @turns_served(id)).min()
   tied = candidates.filter(id => @turns_served(id) == fewest_turns)
   tied[lot.floor_mod(tied.size)]
@@ -47,7 +57,9 @@ fn draw_lot(edit tx: Tx) -> Int {
 
 // Calls one juror, if the case is open, has an empty seat, and there's someone to take it. Returns
 // whether it did.
-fn State.call_juror(edit self, edit tx: Tx, post_id: Str) -> Bool {
+fn State.call_juror(edit self, edit tx: Tx, post_id: Str, survey: Survey?) -> Bool {
+  proved require @can_rely_on(survey)
+
   // Whoever gets the seat had served no more than anyone else who could have taken it.
   claim every juror_id: Text {
     if @seats.has((post_id, juror_id)) and not (old self).seats.has((post_id, juror_id)) {
@@ -60,14 +72,15 @@ fn State.call_juror(edit self, edit tx: Tx, post_id: Str) -> Bool {
 
   case = @cases.get(post_id) else return false
   if case.outcome is not none or @empty_seats(post_id) <= 0 { return false }
-  juror_id = @next_juror(post_id, draw_lot(edit tx)) else return false
+  juror_id = @next_juror(post_id, draw_lot(edit tx), survey: survey) else return false
   number = @seats.count_under(post_id) + 1
   @seats.insert((post_id, juror_id), Seat { number, due_at: tx.now + case.time_to_vote.duration })
   notices.queue(edit tx, juror_id, :called, post_id)
   true
 }
 
-fn State.fill_jury(edit self, edit tx: Tx, post_id: Str) {
+fn State.fill_jury(edit self, edit tx: Tx, post_id: Str, survey: Survey? = none) {
+  proved require @can_rely_on(survey)
   claim @has_only_gained_jurors(old self, tx.now) and @has_same_other_juries(old self, post_id)
   claim @has_full_jury(post_id)
 
@@ -76,7 +89,7 @@ fn State.fill_jury(edit self, edit tx: Tx, post_id: Str) {
       and @has_same_other_juries(old self, post_id)
 
     spec previous = self
-    has_called = @call_juror(edit tx, post_id)
+    has_called = @call_juror(edit tx, post_id, survey)
     proof gains_add_up(old self, previous, self, tx.now)
     if not has_called { return }
   }
@@ -88,12 +101,13 @@ fn State.offer_empty_seats(edit self, edit tx: Tx) {
   claim every post_id: Text { @has_full_jury(post_id) }
 
   open = @cases.all_by(it => it.open_since).keys()
+  survey = some(@survey())
   for done, post_id in open {
     invariant @has_only_gained_jurors(old self, tx.now)
     invariant every i in 0..done { @has_full_jury(open[i]) }
 
     spec previous = self
-    @fill_jury(edit tx, post_id)
+    @fill_jury(edit tx, post_id, survey: survey)
     proof gains_add_up(old self, previous, self, tx.now)
   }
 }

@@ -7,12 +7,16 @@ spec fn State.is_eligible(self, member_id: Str, post_id: Str) -> Bool {
     and not profile.is_away
     and @posts.row(post_id) is some(post)
     and post.author_id != member_id
-    and @posts.rows_with(it => it.writer, (post.thread_id, member_id)).size() == 0
+    and not @is_writer(member_id, post.thread_id)
     and @flags.row((post_id, member_id)) is none
     and @seats.row((post_id, member_id)) is none
     and if profile.last_steward_at is some(last) and @cases.row(post_id) is some(case) {
       last < case.opened_at
     }
+}
+
+spec fn State.is_writer(self, member_id: Str, thread_id: Str) -> Bool {
+  @posts.rows_with(it => it.writer, (thread_id, member_id)).size() > 0
 }
 
 spec fn State.has_nobody_to_call(self, post_id: Str) -> Bool {
@@ -73,6 +77,19 @@ spec fn State.has_drawn_least_served(self, earlier: State) -> Bool {
       every other_id: Text {
         if @is_eligible(other_id, key.0) { earlier.turns(key.1) <= @turns(other_id) }
       }
+    }
+  }
+}
+
+spec fn State.has_drawn_outsiders(self, earlier: State) -> Bool {
+  every key: PostAndMember {
+    if earlier.seats.row(key) is none and @seats.row(key) is not none {
+      @profiles.row(key.1) is some(profile)
+        and profile.is_available()
+        and @posts.row(key.0) is some(post)
+        and post.author_id != key.1
+        and not @is_writer(key.1, post.thread_id)
+        and @flags.row(key) is none
     }
   }
 }

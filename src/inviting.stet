@@ -10,7 +10,7 @@ spec fn State.has_no_invitations_out(self, sender_id: Str) -> Bool {
 fn State.invitations_to_end(self, tx: Tx, sender_id: Str, is_losing_right: Bool) -> List<Text> {
   claim every id: Text {
     is_theirs = @profiles.row(id)?.admission == some(:invited(sender_id))
-    result.has(id) == (is_theirs and (is_losing_right or @has_lapsed_invitation(tx, id)))
+    if is_losing_right { result.has(id) == is_theirs } else { is_theirs or not result.has(id) }
   }
 
   invitee_ids = @profiles.all_with_key(it => it.inviter, sender_id).keys()

@@ -19,12 +19,12 @@ fn State.own_seat(self, member_id: Str, post_id: Str) -> Seat {
 }
 
 fn State.is_available(self, member_id: Str) -> Bool {
-  @profiles.get(member_id) is some(profile) and profile.is_on_roster and not profile.is_away
+  @profiles.get(member_id) is some(profile) and profile.is_available()
 }
 
 fn State.was_steward_of(self, member_id: Str, post_id: Str) -> Bool {
-  last_steward_at = @profiles.get(member_id)?.last_steward_at else return false
-  @cases.get(post_id) is some(case) and last_steward_at >= case.opened_at
+  (some(profile), some(case)) = (@profiles.get(member_id), @cases.get(post_id)) else return false
+  profile.was_steward_of(case)
 }
 
 // Returns none unless the post has a case that has ended.

@@ -4,30 +4,50 @@ part of state
 // A steward can take everyone but one member off the roster, and the true answer would then say
 // whether that member is a juror or a flagger. So once the roster has shrunk, this goes only by how
 // many people can't be called, and supposes that they're all among those who are left.
-fn State.has_reserve(self, post_id: Str) -> Bool {
+fn State.has_reserve(self, post_id: Str, survey: Survey) -> Bool {
+  proved require @can_rely_on(survey)
   claim if @has_nobody_to_call(post_id) {
     not result
   } else {
     result or any id: Text { @is_missing_outsider(id, post_id) }
   }
 
-  everyone = @profiles.all().keys()
-  if not @has_roster_shrunk(post_id) { return everyone.any(id => @can_be_called(id, post_id)) }
+  (some(post), some(case)) = (@posts.get(post_id), @cases.get(post_id))
+    else panic("only a post that has a case needs a reserve")
+  writers = survey.writers.get(post.thread_id) else panic("that case is open")
+  parties = @parties_to(post_id)
   prove every id: Text {
-    if @looks_eligible(id, post_id) {
-      @can_be_called(id, post_id) or @is_secretly_ruled_out(id, post_id)
-    }
+    @is_eligible(id, post_id)
+      == (survey.members.get(id) is some(profile)
+        and looks_eligible(id, profile, post, case, writers)
+        and not profile.is_away
+        and not parties.has(id))
   }
 
-  everyone.count(id => @looks_eligible(id, post_id))
-    > everyone.count(id => @is_secretly_ruled_out(id, post_id))
+  if not has_roster_shrunk(case, survey) {
+    return survey.members.any((id, profile) => {
+      looks_eligible(id, profile, post, case, writers)
+        and not profile.is_away
+        and not parties.has(id)
+    })
+  }
+
+  // Being away counts as a secret, since it's what happens to a juror who is replaced.
+  secretly_ruled_out = survey.members.count((id, profile) => {
+    parties.has(id)
+      or (profile.is_away and (profile.is_on_roster or has_left_during(profile, case)))
+  })
+
+  other_parties = parties.count(id => @profiles.get(id)?.has_been_on_roster() == false)
+  survey.members.count((id, profile) => looks_eligible(id, profile, post, case, writers))
+    > secretly_ruled_out + other_parties
 }
 
 // Someone who hasn't written in the thread, and who was taken out of the draw during the case.
 spec fn State.is_missing_outsider(self, member_id: Str, post_id: Str) -> Bool {
   @profiles.row(member_id) is some(profile)
     and @cases.row(post_id) is some(case)
-    and not @has_written_in(member_id, case.thread_id)
+    and not @is_writer(member_id, case.thread_id)
     and profile.last_left_roster_at is some(left)
     and left >= case.opened_at
     and (not profile.is_on_roster
@@ -36,33 +56,42 @@ spec fn State.is_missing_outsider(self, member_id: Str, post_id: Str) -> Bool {
 
 // Whether someone has been taken out of the draw since the case opened. Those who have written in
 // the thread don't count, since everyone knows that they can't be called.
-fn State.has_roster_shrunk(self, post_id: Str) -> Bool {
-  case = @cases.get(post_id) else return false
-  @profiles.all()
-    .keys()
-    .any(id => @has_left_during(id, post_id) and not @has_written_in(id, case.thread_id))
+fn has_roster_shrunk(case: Case, survey: Survey) -> Bool {
+  writers = survey.writers.get(case.thread_id) else panic("the case is open")
+  survey.members.any((id, profile) => has_left_during(profile, case) and not writers.has(id))
 }
 
 // Enabling someone puts them back in the draw, but demoting them doesn't.
-fn State.has_left_during(self, member_id: Str, post_id: Str) -> Bool {
-  (some(profile), some(case)) = (@profiles.get(member_id), @cases.get(post_id)) else return false
+fn has_left_during(profile: Profile, case: Case) -> Bool {
   profile.last_left_roster_at is some(left)
     and left >= case.opened_at
-    and (not profile.is_on_roster or @was_steward_of(member_id, post_id))
+    and (not profile.is_on_roster or profile.was_steward_of(case))
 }
 
 // A steward can see all of this for themselves.
-fn State.looks_eligible(self, member_id: Str, post_id: Str) -> Bool {
-  @profiles.get(member_id)?.is_on_roster == true
-    and @posts.get(post_id) is some(post)
+fn looks_eligible(
+  member_id: Str,
+  profile: Profile,
+  post: Post,
+  case: Case,
+  writers: Set<Text>,
+) -> Bool {
+  profile.is_on_roster
     and post.author_id != member_id
-    and not @has_written_in(member_id, post.thread_id)
-    and not @was_steward_of(member_id, post_id)
+    and not profile.was_steward_of(case)
+    and not writers.has(member_id)
 }
 
-// Being away counts as a secret, since it's what happens to a juror who is replaced.
-fn State.is_secretly_ruled_out(self, member_id: Str, post_id: Str) -> Bool {
-  if @flags.has((post_id, member_id)) or @seats.has((post_id, member_id)) { return true }
-  profile = @profiles.get(member_id) else return false
-  profile.is_away and (profile.is_on_roster or @has_left_during(member_id, post_id))
+// Those who have flagged the post, or have been called to its jury.
+fn State.parties_to(self, post_id: Str) -> Set<Text> {
+  claim every id: Text {
+    result.has(id)
+      == (@flags.row((post_id, id)) is not none or @seats.row((post_id, id)) is not none)
+  }
+
+  keys = @flags.all().under(post_id).keys() + @seats.all().under(post_id).keys()
+  ids = keys.map(key => key.1)
+  prove every key in keys { key.0 == post_id }
+  prove every id: Text { ids.has(id) == keys.has((post_id, id)) }
+  Set.of(ids)
 }

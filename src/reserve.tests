@@ -53,5 +53,5 @@ test "the desk finds a reserve just when the plain version does" (seed: u32) {
     }
   }
 
-  expect db.has_reserve("p") == plain_reserve(db, writers)
+  expect db.has_reserve("p", db.survey()) == plain_reserve(db, writers)
 }

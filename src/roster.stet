@@ -63,7 +63,7 @@ pub fn State.accept_any_invitation(edit self, edit tx: Tx, member_id: Str) {
 // Someone who leaves the roster keeps their seats. Otherwise a steward could unseat a juror early
 // by disabling them, and would see from the desk that they had been one.
 pub fn State.follow_account(edit self, edit tx: Tx, member_id: Str) {
-  claim @has_drawn_least_served(old self)
+  claim @has_drawn_least_served(old self) and @has_drawn_outsiders(old self)
 
   is_on_roster = @profiles.get(member_id)?.admission is some(:granted)
     and tx.members.get(member_id) is some(account)

@@ -25,6 +25,12 @@ pub data Profile {
   invited_as: Role? = none,         // This is set when an admin changes an invitee's role.
 } where admission is :granted or not is_on_roster
 
+pub fn Profile.is_available(self) -> Bool { @is_on_roster and not @is_away }
+
+pub fn Profile.was_steward_of(self, case: Case) -> Bool {
+  @last_steward_at is some(last) and last >= case.opened_at
+}
+
 // This stays true of someone who is away, disabled or promoted.
 pub fn Profile.has_been_on_roster(self) -> Bool {
   @is_on_roster or @last_left_roster_at is not none

@@ -270,33 +270,40 @@ fn empty_seats_are_filled(before: State, after: State) -> Bool {
     })
 }
 
-fn State.is_jury_filled(self, post_id: Str) -> Bool {
+fn State.is_jury_filled(self, post_id: Str, survey: Survey? = none) -> Bool {
+  proved require @can_rely_on(survey)
   claim result == @has_full_jury(post_id)
 
   case = @cases.get(post_id) else return true
-  case.outcome is not none or @jurors_on(post_id) >= 3 or @candidates(post_id).is_empty()
+  case.outcome is not none or @jurors_on(post_id) >= 3 or @candidates(post_id, survey).is_empty()
 }
 
 fn State.are_juries_filled(self) -> Bool {
   claim result == every post_id: Text { @has_full_jury(post_id) }
 
-  @cases.all_by(it => it.open_since).keys().all(post_id => @is_jury_filled(post_id))
+  survey = some(@survey())
+  @cases.all_by(it => it.open_since).keys().all(post_id => @is_jury_filled(post_id, survey: survey))
 }
 
 // One change may fill several seats, so this compares each new juror with those who are left over.
 fn least_served_are_called(before: State, after: State) -> Bool {
+  fills_many = after.seats.size() - before.seats.size() > jury_size
+  survey = if fills_many { some(after.survey()) } else { none }
   after.seats.all_changes(before.seats, ((post_id, juror_id), old_seat, _) => {
     if old_seat is not none { return true }
-    after.is_available(juror_id) and after.all_have_served(post_id, before.turns_served(juror_id))
+    after.is_available(juror_id)
+      and after.all_have_served(post_id, before.turns_served(juror_id), survey)
   })
 }
 
-fn State.all_have_served(self, post_id: Str, turns: Int) -> Bool {
-  claim result == every id: Text {
-    if @is_eligible(id, post_id) { @turns(id) >= turns }
+fn State.all_have_served(self, post_id: Str, turns: Int, survey: Survey?) -> Bool {
+  claim if @can_rely_on(survey) {
+    result == every id: Text {
+      if @is_eligible(id, post_id) { @turns(id) >= turns }
+    }
   }
 
-  @candidates(post_id).all(id => @turns_served(id) >= turns)
+  @candidates(post_id, survey).all(id => @turns_served(id) >= turns)
 }
 
 // This is why a vote is final, and why a juror who was replaced can never cast one.

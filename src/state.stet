@@ -15,6 +15,7 @@ part reserve
 part roster
 part rules
 part secrecy
+part surveying
 part voting
 part withdrawing
 

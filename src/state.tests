@@ -430,6 +430,22 @@ test "nobody is called ahead of someone who has served less" {
     != is_a_turn
 }
 
+test "nor when one change fills many seats" {
+  var before = open_case()
+  (juror, is_next) = each(("vic", true), ("jo", false))
+  post_ids = ["a", "b", "c", "d"]
+  for id in post_ids {
+    before.posts.put(id, post_by("ann", "elsewhere"))
+    before.cases.put(id, case_in("elsewhere"))
+  }
+
+  expect is_next == is_allowed("steward", before: before, db => {
+    for id in post_ids {
+      db.seats.put((id, juror), Seat { number: 1, due_at: deadline })
+    }
+  })
+}
+
 test "a vote is its juror's own, and is final" {
   expect is_allowed("kim", db => set_seat(edit db, "kim", :voted(:keep)))
   expect not is_allowed("steward", db => set_seat(edit db, "kim", :voted(:keep)))
