@@ -2,7 +2,10 @@
 """Admits people to the built server while 4,000 cases have empty seats, and nobody else is admitted."""
 import tempfile
 
-from flood import CASES, flag_each_other, ids_of, in_parallel, invite, join_crowd, server_on_copy_of, start_thread, timed
+from browser import CHROMIUM, open_tab
+from flood import (
+    CASES, flag_each_other, ids_of, in_parallel, in_time, invite, join_crowd, server_on_copy_of, start_thread, timed,
+)
 from served import Member, server_in
 
 
@@ -32,6 +35,23 @@ def try_backlog(log, is_crowd_disabled):
     expect_seats(2 if is_crowd_disabled else 3)
     timed(lu.sign_in("lu"), "jury/set_away", is_away=False)
     expect_seats(3)
+    if CHROMIUM and not is_crowd_disabled:
+        try_screens(admin, jo)
+
+
+def try_screens(admin, jo):
+    with open_tab() as tab:
+        for member, path, row in [(admin, "/steward", ".seats"), (jo, "/jury", ".notice")]:
+            tab.visit(member, "/account", until="form")
+            with in_time(path):
+                tab.run("path => document.querySelector(`nav a[href='${path}']`).click()", path)
+                tab.wait_for(row)
+                tab.run("() => new Promise(drawn => requestAnimationFrame(() => setTimeout(drawn)))")
+
+        # The last case is at the end of the list.
+        last_id = jo.call("jury/my_duty")[-1]["post_id"]
+        tab.run("() => scrollTo(0, document.body.scrollHeight)")
+        tab.wait_for(f"a[href='/jury/{last_id}']")
 
 
 with tempfile.TemporaryDirectory() as folder:

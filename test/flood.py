@@ -61,10 +61,15 @@ def invite(admin, name, log):
     return wait_for(log, rf'to "{name}@example.com".*\n(?:.*\n)*?.*/reset#(\w+)')[1]
 
 
-def timed(member, export, **arguments):
+@contextlib.contextmanager
+def in_time(what):
     start = time.monotonic()
-    result = member.call(export, **arguments)
+    yield
     seconds = time.monotonic() - start
-    print(f"{seconds:.2f} s  {export}")
-    assert seconds < MAX_SECONDS, (export, seconds)
-    return result
+    print(f"{seconds:.2f} s  {what}")
+    assert seconds < MAX_SECONDS, (what, seconds)
+
+
+def timed(member, export, **arguments):
+    with in_time(export):
+        return member.call(export, **arguments)
