@@ -32,6 +32,10 @@ textarea[name=body] { min-height: 7rem }
   .with-aside { grid-template-columns: minmax(0, 1fr) 20rem }
 }
 
+/* A loop with a row_height has an empty element at each end, and the margin takes back their gaps. */
+.long-list { display: grid; grid-template-columns: minmax(0, 1fr); gap: 1.25rem; margin-block: -1.25rem }
+.long-list > * { margin: 0 }
+
 .notice {
   display: flex;
   flex-wrap: wrap;

@@ -26,8 +26,11 @@ view StewardScreen() at "/steward" in MemberLayout {
     <div class="stack">
       if @desk.cases.is_empty() {
         <div class="empty"><Icon name={icons.coffee}/><p>"No cases are open."</p></div>
+      } else {
+        <div class="long-list">
+          for case in @desk.cases row_height 300 { <CaseCard case={case}/> }
+        </div>
       }
-      for case in @desk.cases { <CaseCard case={case}/> }
     </div>
     <aside class="stack">
       <Admissions waiting={@waiting}/>
