@@ -1,9 +1,11 @@
 # Notes
 
 ## Open questions
-- **What should a quote show once its post is hidden or withdrawn?** The ticket always gives it 200
-  characters, but rules 13 and 21 keep those words from most readers. The rules win, so for now it
-  keeps the name, the number and the link, and only has words for those who could read the post there.
+- **Should a steward's invitation end if an admin makes the invitee a steward or an admin?** The
+  steward couldn't send that one, but it's the admin who gave the role, in the record. For now the
+  link still works, until the steward is disabled or demoted.
+- **Should invitations from before admissions be withdrawn?** They don't say who sent them, so rule 25
+  can't reach them. For now they work until they expire, a week after they were sent.
 
 ## Rules that always hold
 
@@ -90,9 +92,9 @@
   they were the last to send. That adds no line to the record.
 - An older invitation is refused if its sender is disabled, or lacks the role to send it. It stays on
   People until it's withdrawn or sent again, or its sender's account is changed, which withdraws it.
-- If an admin changes an invitee's role, the link still works, and is still its sender's. They need
-  only the right to the role that they sent. Older invitations didn't save that, so there it's the
-  role that the invitee had at the upgrade.
+- If an admin changes an invitee's role, the invitation is still its sender's, who needs only the right
+  to the role that they sent. For an older invitation, that's taken to be the invitee's role at the
+  upgrade.
 - The desk counts those who await admission, leaving out stewards, the disabled and invitees.
 - Nobody admits themselves, or someone whose account they couldn't disable.
 - A role admits nobody, so an admin from ADMIN_EMAIL who is made a member has to be admitted.
@@ -153,7 +155,8 @@
 - A quote has its author's name, the post's number and a link to it, and the first 200 characters of
   that post's own words, with "…" if there are more. They're counted as the 5,000 are, and don't count
   toward those.
-- A quote of a hidden or withdrawn post says so. Such a post has no Quote button, but a reply that
+- A quote of a hidden or withdrawn post says so. It keeps the name, the number and the link, and only
+  has words for those who could read the post there. Such a post has no Quote button, but a reply that
   chose it earlier is still taken.
 - If the chosen post is edited before the reply is posted, the form shows the new words, and those
   are quoted. They can't change after that, since the reply has followed them.
@@ -170,12 +173,12 @@
   mark. No word in it may mix two alphabets, though Chinese, Japanese and Korean may go with any.
   Saved names still work.
 - A name is drawn everywhere as it is above its owner's posts, in a line that runs left to right.
-- So "B0" is allowed beside "Bo", and the all-Greek "Ενα" beside "Eva", but not "Lan" beside "Ian".
+- "B0" is allowed beside "Bo", and the all-Greek "Ενα" beside "Eva", but not "Lan" beside "Ian".
 - If members already shared a name, the later ones are shown as "Ann #2" and so on. An admin who is
   added by a new ADMIN_EMAIL is called "Admin 2" if "Admin" is taken.
 - A thread has 50 posts to a page. A juror's room has the first post and 50 around the flagged one,
   and links to the rest. For a juror, a withdrawn post in the thread links back to the room, which
   then shows that one too.
-- Opening a page marks its posts as read, and all earlier ones. Nobody else can see what a member
-  has read.
+- Opening a page marks its unread posts as read, and all earlier ones. A page with nothing unread
+  marks nothing. Nobody else can see what a member has read.
 - A search has at most 100 words.

@@ -34,6 +34,8 @@ def try_cases(log):
     post_id = reply(author)
 
     flagger.call("posts/flag", post_id=post_id, seen=LONGEST_BODY, reason="spam", note="n" * 500)
+    jurors[0].call("jury/set_away", is_away=False)
+    assert [case["has_reserve"] for case in admin.call("steward/desk")["cases"]] == [False]
     for juror in jurors[:2]:
         room = juror.call("jury/room", post_id=post_id)
         shown = {post["number"]: post["body"] for post in room["posts"]}
