@@ -9,6 +9,9 @@ pub fn State.set_disabled(
   member_id: Str,
   is_disabled: Bool,
 ) -> Bool {
+  spec act = if is_disabled { Act.disabled } else { Act.enabled }
+  claim if succeeds and result { @has_recorded(old self, tx, act, member_id) }
+  claim if succeeds and not result { identical(@record, (old self).record) }
   claim if succeeds and is_disabled { @has_no_invitations_out(member_id) }
 
   ending = @invitations_to_end(tx, member_id, is_losing_right: is_disabled)
@@ -17,6 +20,8 @@ pub fn State.set_disabled(
   is_changed
 }
 
+// This and `set_role_on_record` stand apart, since a proof can't tell which accounts a withdrawal
+// leaves alone.
 fn State.set_disabled_on_record(
   edit self,
   edit tx: Tx,
@@ -24,13 +29,9 @@ fn State.set_disabled_on_record(
   member_id: Str,
   is_disabled: Bool,
 ) -> Bool {
-  spec act = if is_disabled { Act.disabled } else { Act.enabled }
   claim if succeeds {
     result == (tx.members.get(member_id)?.disabled != (old tx).members.get(member_id)?.disabled)
   }
-
-  claim if succeeds and result { @has_recorded(old self, tx, act, member_id) }
-  claim if succeeds and not result { identical(@record, (old self).record) }
 
   was_disabled = tx.members.get(member_id)?.disabled
   if is_disabled {
@@ -46,6 +47,8 @@ fn State.set_disabled_on_record(
 
 // Returns whether this changed someone's role. If so, the caller has to call `follow_account`.
 pub fn State.set_role(edit self, edit tx: Tx, staff: Staff, member_id: Str, role: Role) -> Bool {
+  claim if succeeds and result { @has_recorded(old self, tx, :given_role(role), member_id) }
+  claim if succeeds and not result { identical(@record, (old self).record) }
   claim if succeeds and (old tx).members.get(member_id) is some(account) {
     role.rank() >= account.role or @has_no_invitations_out(member_id)
   }
@@ -71,9 +74,6 @@ fn State.set_role_on_record(
       == ((old self).profiles.has(member_id)
         and tx.members.get(member_id)?.role != (old tx).members.get(member_id)?.role)
   }
-
-  claim if succeeds and result { @has_recorded(old self, tx, :given_role(role), member_id) }
-  claim if succeeds and not result { identical(@record, (old self).record) }
 
   old_rank = tx.members.get(member_id)?.role
   members.set_role(edit tx, member_id, role.rank(), members.as_staff(staff), database)
