@@ -1,6 +1,6 @@
 # Three Chairs
 
-A community forum in which each flagged post goes to a jury of three uninvolved members. Those who have served least are called first, each votes alone to keep or hide the post, and two matching votes settle it. The author is told of the flag, and has time to answer it before voting opens. They can also withdraw a post, which ends its case. A reply can quote the post that it answers. Stewards replace jurors who don't respond, from a desk that doesn't name them, and every member can read the log of outcomes. Nobody is called until a steward has admitted them, and every member can read a record of whom the stewards admit, disable, enable or give a role. [NOTES.md](NOTES.md) has the rules and the open questions.
+A community forum in which each flagged post goes to a jury of three uninvolved members. Those who have served least are called first, each votes alone to keep or hide the post, and two matching votes settle it. The author is told of the flag, and has time to answer it before voting opens. They can also withdraw a post, which ends its case. A reply can quote the post that it answers. Stewards replace jurors who don't respond, from a desk that doesn't name them, and every member can read the log of outcomes. Nobody is called until a steward has admitted them, and every member can read a record of whom the stewards admit, disable, enable or give a role. [NOTES.md](NOTES.md) has the rules.
 
 ## Starting it
 You need Stet, and Node 22.15 or later.
@@ -77,9 +77,9 @@ These secrets are proved of the functions that show posts, quotes, titles and th
 ## Limits
 - The app can't tell that two accounts are one person. If a steward admits both, both can be called.
 - A steward can still sway a draw, by choosing whom to admit or disable, and an admin by giving roles. They do it in plain view, since it's all in the membership record, but the app doesn't stop them.
-- A steward who shrinks the roster, or admits someone to an empty seat, acts in plain view. The seats that then fill can show who is away or was replaced, whom the draw favors, and how a newcomer voted. A seat that doesn't fill can hint that the newcomer flagged the post. Those are the accepted limits of rule 11 in NOTES.md.
+- A steward who shrinks the roster, or admits someone to an empty seat, acts in plain view. The seats that then fill can show who is away or was replaced, whom the draw favors, and how a newcomer voted. People can flag while they await admission, so if admitting one fills no empty seat and finds no spare, a steward can infer that they flagged the post, or are away. Those are the accepted limits of rule 14 in NOTES.md.
 - In a small community, members can sometimes work out a jury from who was eligible. Whoever runs the server can read every vote on its disk.
-- The record doesn't give the role that an invitee starts with. An invitation from before admissions has no saved sender, so it doesn't end with their right to send it.
+- The record doesn't give the role that an invitee starts with. An invitation from before admissions has no saved sender, so it works until it expires, a week after it was sent.
 - A withdrawn post isn't erased, and can't be flagged. The jurors of any later case in its thread read it, even if it gave private details, which a hidden post would keep from them.
 - Hiding or withdrawing a post takes its words out of quotes, but not out of a reply that someone pasted them into.
 - If a post is edited while someone is replying to it, their reply quotes the new words. The form shows those, with no warning.
