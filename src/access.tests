@@ -1,12 +1,12 @@
 import server/access_test { Customer }
 import server/scenarios { TestClient, anonymous }
 import server/two_worlds
-import ./account { joined, signed_in }
 import ./main { play }
-import ./people { admitted, invited }
+import ./people
 import ./town { answer, flag, start_thread }
 import ./jury
 import ./posts
+import ./townsfolk { admitted, id_of, invited, joined, signed_in }
 
 // This fails if a user can see or change what's another's, or use what's only for staff. It finds
 // each export by itself, so only those that members are meant to share are listed.
@@ -31,7 +31,7 @@ test "each route keeps users apart" with scenarios {
 test "only stewards can tell what a member's email address is" with scenarios {
   set_time_limit(5m)
   two_worlds.run(play, worlds => {
-    (admin, (bo, _)) = (signed_in("admin"), invited("bo"))
+    (admin, bo) = (signed_in("admin"), invited("bo"))
     _ = worlds.secretly_either(
       owner: admin,
       outsiders: [bo, anonymous()],
@@ -53,8 +53,8 @@ fn set_up_users(name: Str) -> Customer {
   (user, signed_out, admin) = (admitted(name), joined("old-{name}"), signed_in("admin"))
   signed_out.send(Server.jury.set_away(true))
   expect signed_out.post("/_calls/sign_out", "").status() == 204
-  ((clerk, _), (leaver, leaver_id)) =
-    (invited("clerk-{name}", :steward), invited("left-{name}", :steward))
+  (clerk, leaver) = (invited("clerk-{name}", :steward), invited("left-{name}", :steward))
+  leaver_id = id_of(admin, "left-{name}")
   own_post = start_thread(user, "Hello from {name}", "This is {name}.")
   _ = user.send(Server.posts.revise(own_post.id, Edit.of(own_post.body, "This is still {name}.")))
   give_jury_duty(name, user, author: admin, flagger: clerk)

@@ -2,20 +2,24 @@
 import tasks
 import test_tabs { css }
 import server/scenarios { anonymous, becomes_true, checkpoint, wait }
-import ./account { joined, mailed_code, signed_in }
+import ./account
 import ./main { play }
-import ./people { admitted, id_of, invited }
+import ./people
 import ./reset
 import ./steward
 import ./town { answer, flag, is_juror, refusal, reply, start_thread, town, vote }
 import ./jury
+import ./townsfolk {
+  accept, admit, admitted, disable, enable, give_role, id_of, invite, invited, joined, mailed_code,
+  signed_in,
+}
 
 with scenarios
 
 test "an author's spare accounts aren't called, though they've served least" {
   play(() => {
-    ann = invited("ann").0
-    others = ["bo", "cy", "di", "ed", "fay", "gus", "hal", "jo", "kim"].map(name => invited(name).0)
+    ann = invited("ann")
+    others = ["bo", "cy", "di", "ed", "fay", "gus", "hal", "jo", "kim"].map(name => invited(name))
 
     // This gives each of the nine a turn.
     admin = signed_in("admin")
@@ -32,11 +36,12 @@ test "an author's spare accounts aren't called, though they've served least" {
 test "a seat stays empty until an admission, which fills it at once" {
   play(() => {
     (sam, ann, fay, jo) =
-      (invited("sam", :steward).0, admitted("ann"), admitted("fay"), admitted("jo"))
+      (invited("sam", :steward), admitted("ann"), admitted("fay"), admitted("jo"))
     (_, lu, kim_id) = (joined("kim"), joined("lu"), id_of(sam, "kim"))
     post = start_thread(ann, "Offer")
     fay.send(flag(post))
-    for is_disabled in [true, false] { sam.send(Server.people.set_disabled(kim_id, is_disabled)) }
+    disable(sam, "kim")
+    enable(sam, "kim")
     kim = signed_in("kim")
     expect is_juror(jo, post) and not is_juror(kim, post)
 
@@ -47,12 +52,11 @@ test "a seat stays empty until an admission, which fills it at once" {
     expect 48h <= time_to_vote < 48h + 1s
     expect sam.send(Server.steward.desk()).cases[0].seats.size == 2
 
-    since = checkpoint()
-    sam.send(Server.people.invite("mo", "mo@example.com", :member))
+    code = invite(sam, "mo")
     expect refusal(sam, Server.people.admit(id_of(sam, "mo")))
       == "They'll be admitted when they accept their invitation."
     expect sam.send(Server.steward.desk()).cases[0].seats.size == 2
-    anonymous().send(Server.reset.set_password(mailed_code("mo", since), "a-password"))
+    anonymous().send(accept(code))
     expect is_juror(signed_in("mo"), post) and not is_juror(lu, post)
   })
 }
@@ -64,7 +68,7 @@ test "an admission doesn't seat someone who wrote or flagged while they waited" 
     post = start_thread(admitted("ann"), "Offer")
     admin.send(flag(post))
     if has_flagged { pat.send(flag(post)) } else { _ = reply(pat, post.thread_id, "No, thanks.") }
-    admin.send(Server.people.admit(id_of(admin, "pat")))
+    admit(admin, "pat")
     expect admin.send(Server.steward.desk()).cases[0].seats.is_empty()
   })
 }
@@ -73,8 +77,8 @@ test "a new password, a break or a spell as a steward admits nobody" {
   play(() => {
     (pat, admin, since) = (joined("pat"), signed_in("admin"), checkpoint())
     for is_away in [true, false] { pat.send(Server.jury.set_away(is_away)) }
-    admin.send(Server.people.set_role(id_of(admin, "pat"), :steward))
-    admin.send(Server.people.set_role(id_of(admin, "pat"), :member))
+    give_role(admin, "pat", :steward)
+    give_role(admin, "pat", :member)
     anonymous().send(Server.reset.send_link("pat@example.com"))
     anonymous().send(Server.reset.set_password(mailed_code("pat", since), "a-password"))
     expect admin.send(Server.people.invite("pat", "pat@example.com", :member)) fails _
@@ -89,13 +93,13 @@ test "a new password, a break or a spell as a steward admits nobody" {
 test "only someone who may change an account admits its owner" {
   play(() => {
     (jo, pat, sam, admin) =
-      (admitted("jo"), joined("pat"), invited("sam", :steward).0, signed_in("admin"))
+      (admitted("jo"), joined("pat"), invited("sam", :steward), signed_in("admin"))
     admitting = Server.people.admit(id_of(admin, "pat"))
     for member in [jo, pat] {
       expect member.send(admitting) fails e and e.kind is :forbidden
     }
 
-    admin.send(Server.people.set_role(id_of(admin, "pat"), :steward))
+    give_role(admin, "pat", :steward)
     for steward in [sam, pat] {
       expect steward.send(admitting) fails e and e.kind is :forbidden
     }
@@ -107,7 +111,7 @@ test "only someone who may change an account admits its owner" {
 
 test "disabling people who were never admitted doesn't hold up a replacement" {
   play(() => {
-    sam = invited("sam", :steward).0
+    sam = invited("sam", :steward)
     writers = ["ann", "bo", "cy", "di", "ed"].map(name => admitted(name))
     others = ["jo", "kim", "lu", "mo"].map(name => admitted(name))
     thread_id = start_thread(writers[0], "Bike racks").thread_id
@@ -117,9 +121,7 @@ test "disabling people who were never admitted doesn't hold up a replacement" {
     expect others.count(member => is_juror(member, spam)) == 3
     ninth = others.first_where(member => not is_juror(member, spam)) else panic("three are jurors")
 
-    for name in ["spammer", "lurker"] {
-      sam.send(Server.people.set_disabled(id_of(sam, name), true))
-    }
+    for name in ["spammer", "lurker"] { disable(sam, name) }
 
     wait(48h)
     sam.send(Server.steward.replace_juror(spam.id, 1))
@@ -129,7 +131,7 @@ test "disabling people who were never admitted doesn't hold up a replacement" {
 
 test "when two people are admitted at once, one of them gets the last seat" {
   play(() => {
-    (cast, admin, sam) = (town(), signed_in("admin"), invited("sam", :steward).0)
+    (cast, admin, sam) = (town(), signed_in("admin"), invited("sam", :steward))
     cast.lu.send(Server.jury.set_away(true))
     cast.fay.send(flag(cast.insult))
     newcomers = [joined("pat"), joined("quin")]
@@ -145,7 +147,7 @@ test "when two people are admitted at once, one of them gets the last seat" {
 
 test "a steward admits someone on the People screen" with test_tabs {
   play(() => {
-    (pat, sam) = (joined("pat"), invited("sam", :steward).0.open_tab("/people"))
+    (pat, sam) = (joined("pat"), invited("sam", :steward).open_tab("/people"))
     expect sam.texts(css("tbody .status")) == ["Active", "Awaits admission", "Active"]
     sam.click("Admit pat@example.com")
     sam.click("Cancel")
@@ -159,7 +161,7 @@ test "a steward admits someone on the People screen" with test_tabs {
 
 test "the desk counts those who wait, and the figures and the jury leave them out" with test_tabs {
   play(() => {
-    (sam, ann) = (invited("sam", :steward).0, admitted("ann"))
+    (sam, ann) = (invited("sam", :steward), admitted("ann"))
     jurors = ["jo", "kim", "lu"].map(name => admitted(name))
     earlier = start_thread(ann, "Earlier")
     sam.send(flag(earlier))
@@ -179,11 +181,11 @@ test "the desk counts those who wait, and the figures and the jury leave them ou
 test "the desk doesn't count stewards, invitees or the disabled" with test_tabs {
   play(() => {
     (_, _, admin) = (joined("pat"), joined("quin"), signed_in("admin"))
-    admin.send(Server.people.invite("mo", "mo@example.com", :member))
-    admin.send(Server.people.set_disabled(id_of(admin, "pat"), true))
+    _ = invite(admin, "mo")
+    disable(admin, "pat")
     desk = admin.open_tab("/steward")
     expect desk.is_visible("1 person awaits admission.")
-    admin.send(Server.people.set_role(id_of(admin, "quin"), :steward))
+    give_role(admin, "quin", :steward)
     expect becomes_true(5s, () => desk.is_visible("Nobody awaits admission."))
     _ = joined("rex")
     expect becomes_true(5s, () => desk.is_visible("1 person awaits admission."))
@@ -196,7 +198,7 @@ test "someone who waits is told so, until they're admitted" with test_tabs {
     waiting = "You're waiting for a steward to admit you."
     expect pat.is_visible(waiting) and not pat.screen().contains("Stewards look after")
     expect not admin.open_tab("/jury").is_visible(waiting)
-    admin.send(Server.people.admit(id_of(admin, "pat")))
+    admit(admin, "pat")
     expect becomes_true(5s, () => not pat.is_visible(waiting))
     expect pat.is_checked("I'm available to serve")
   })

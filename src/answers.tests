@@ -4,10 +4,10 @@ import test_tabs { css }
 import server/scenarios { becomes_true, wait }
 import ./jury
 import ./main { play }
-import ./people { admitted, invited }
 import ./posts
 import ./threads
 import ./town { answer, as_seen_by, can_read, flag, refusal, town, town_with_flag }
+import ./townsfolk { admitted, invited }
 
 with scenarios
 
@@ -15,7 +15,7 @@ const joke = "I was quoting an old joke."
 
 test "only its author answers for a post, and only once" {
   play(() => {
-    (cast, (sam, _)) = (town(), invited("sam", :steward))
+    (cast, sam) = (town(), invited("sam", :steward))
     expect refusal(cast.ann, answer(cast.insult)) == "This post hasn't been flagged."
     expect refusal(cast.bo, answer(cast.insult)) == "That isn't your post."
     cast.fay.send(flag(cast.insult))
@@ -46,7 +46,7 @@ test "an answer isn't blank, and has up to 1,000 characters" {
 
 test "whoever holds a seat reads the answer, and it's neither a post nor searched" {
   play(() => {
-    (cast, (sam, _)) = (town_with_flag(), invited("sam", :steward))
+    (cast, sam) = (town_with_flag(), invited("sam", :steward))
     cast.ann.send(answer(cast.insult, joke))
     for reader in [cast.ann, cast.jo, cast.kim, cast.lu] {
       expect can_read(reader, cast.insult, joke)

@@ -1,10 +1,10 @@
 import server/scenarios { wait }
-import ./account { signed_in }
 import ./jury
 import ./main { play }
-import ./people { admitted, id_of, invited }
+import ./people
 import ./steward
 import ./town { flag, is_juror, start_thread, town, town_with_case, vote }
+import ./townsfolk { admitted, disable, enable, give_role, id_of, invited, signed_in }
 
 with scenarios
 
@@ -38,8 +38,8 @@ test "a seat stays empty until someone uninvolved is admitted, or accepts an inv
     fay.send(flag(offer))
     expect not is_juror(ann, offer) and not is_juror(fay, offer)
     expect is_juror(admitted("jo"), offer)
-    expect is_juror(invited("kim").0, offer)
-    expect not is_juror(invited("sam", :steward).0, offer)
+    expect is_juror(invited("kim"), offer)
+    expect not is_juror(invited("sam", :steward), offer)
     expect is_juror(admitted("lu"), offer)
     expect not is_juror(admitted("mo"), offer)
   })
@@ -64,7 +64,7 @@ test "disabling or promoting a juror neither unseats them nor shows that they're
 test "a juror who is made a steward can still vote, but can't be the steward of that case" {
   play(() => {
     (cast, admin) = (town_with_case(), signed_in("admin"))
-    admin.send(Server.people.set_role(id_of(admin, "jo"), :steward))
+    give_role(admin, "jo", :steward)
     expect cast.jo.send(Server.steward.desk()).cases.is_empty()
     replacing = Server.steward.replace_juror(cast.insult.id, 1)
     expect cast.jo.send(replacing) fails e and e.message.starts_with("You're on this jury")
@@ -75,11 +75,11 @@ test "a juror who is made a steward can still vote, but can't be the steward of 
 // Two votes in an open case have to differ, so the desk has told Sam what they are.
 test "a former steward isn't called to a case that was on their desk, but is to later ones" {
   play(() => {
-    (cast, admin, (sam, sam_id)) = (town_with_case(), signed_in("admin"), invited("sam", :steward))
+    (cast, admin, sam) = (town_with_case(), signed_in("admin"), invited("sam", :steward))
     cast.jo.send(vote(cast.insult, :hide))
     cast.kim.send(vote(cast.insult, :keep))
     cast.lu.send(Server.jury.step_aside(cast.insult.id))
-    admin.send(Server.people.set_role(sam_id, :member))
+    give_role(admin, "sam", :member)
     expect not is_juror(sam, cast.insult)
 
     wait(1s)
@@ -92,10 +92,10 @@ test "a former steward isn't called to a case that was on their desk, but is to 
 test "someone who is disabled isn't called until they're enabled" {
   play(() => {
     (cast, admin) = (town(), signed_in("admin"))
-    admin.send(Server.people.set_disabled(id_of(admin, "jo"), true))
+    disable(admin, "jo")
     cast.fay.send(flag(cast.insult))
     expect admin.send(Server.steward.desk()).cases[0].seats.size == 2
-    admin.send(Server.people.set_disabled(id_of(admin, "jo"), false))
+    enable(admin, "jo")
     expect is_juror(signed_in("jo"), cast.insult)
   })
 }

@@ -2,9 +2,9 @@ import tasks
 import test_tabs { css }
 import server/scenarios { becomes_true, wait }
 import ./main { play }
-import ./people { admitted }
 import ./posts
 import ./town { answer, flag, is_juror, refusal, reply, start_thread, town, town_with_case }
+import ./townsfolk { admitted }
 
 with scenarios
 

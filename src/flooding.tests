@@ -3,11 +3,11 @@ import calls { Edit }
 import tasks
 import test_tabs
 import server/scenarios { TestClient, kill, start, wait }
-import ./account { joined, signed_in }
 import ./main { play }
 import ./posts
 import ./threads
 import ./town { flag, reply, start_thread, withdraw }
+import ./townsfolk { joined, signed_in }
 
 with scenarios
 

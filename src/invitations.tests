@@ -1,33 +1,24 @@
 // An invitation never outlasts its sender's right to send it.
-import calls { ExportCall }
+import calls
 import random
 import tasks
 import test_tabs { css }
-import server/scenarios { TestClient, anonymous, checkpoint, kill, start }
-import ./account { mailed_code, signed_in }
+import server/scenarios { TestClient, anonymous, kill, start }
+import ./account
 import ./main { play }
-import ./people { admitted, id_of, invited }
-import ./record { read_record }
-import ./reset
+import ./people
 import ./roles { Role }
-
-with scenarios
-
-// Returns the code in the link that's mailed.
-fn invite(sender: TestClient, name: Str, role: Role = :member) -> Text {
-  since = checkpoint()
-  sender.send(Server.people.invite(name, "{name}@example.com", role))
-  mailed_code(name, since)
+import ./townsfolk {
+  accept, admitted, disable, give_role, id_of, invite, invited, read_record, signed_in,
 }
 
-fn accept(code: Str) -> ExportCall<()> { Server.reset.set_password(code, "a-password") }
+with scenarios
 
 // Returns Lu and her account's id.
 fn lu_as(role: Role) -> (TestClient, Text) {
   (lu, admin) = (admitted("lu"), signed_in("admin"))
-  lu_id = id_of(admin, "lu")
-  admin.send(Server.people.set_role(lu_id, role))
-  (lu, lu_id)
+  give_role(admin, "lu", role)
+  (lu, id_of(admin, "lu"))
 }
 
 test "an admin who is disabled or demoted can't get back in by an invitation" with test_tabs {
@@ -69,12 +60,12 @@ test "an admin who is disabled or demoted can't get back in by an invitation" wi
 
 test "an invitation survives its sender's promotion, and belongs to whoever sent it last" {
   play(() => {
-    ((lu, lu_id), admin) = (lu_as(:steward), signed_in("admin"))
+    ((lu, _), admin) = (lu_as(:steward), signed_in("admin"))
     (_, pats_code) = (invite(lu, "mo"), invite(lu, "pat"))
     mos_code = invite(admin, "mo")
-    admin.send(Server.people.set_role(lu_id, :admin))
+    give_role(admin, "lu", :admin)
     anonymous().send(accept(pats_code))
-    admin.send(Server.people.set_disabled(lu_id, true))
+    disable(admin, "lu")
     anonymous().send(accept(mos_code))
     expect read_record(admin)[..3] == ["Admin admitted mo", "Admin disabled lu", "lu admitted pat"]
   })
@@ -114,10 +105,9 @@ test "a link works unless it's been sent again, or its sender has since been dis
   play(() => {
     admin = signed_in("admin")
     var rng = random.new(seed), links = List<Link>()
-    var senders = [("lu", Role.admin), ("di", Role.steward)].map(((name, role)) => Sender {
-      id: invited(name, role).1,
-      name,
-      role,
+    var senders = [("lu", Role.admin), ("di", Role.steward)].map(((name, role)) => {
+      _ = invited(name, role)
+      Sender { id: id_of(admin, name), name, role }
     })
 
     for _ in 0..24 {

@@ -1,10 +1,9 @@
 // A juror's screens.
 import test_tabs { BrowserTab, css }
 import server/scenarios { becomes_true, wait }
-import ./account { signed_in }
 import ./main { play }
-import ./people { admitted }
 import ./town { as_seen_by, flag, is_juror, reply, start_thread, town, town_with_case, vote }
+import ./townsfolk { admitted, signed_in }
 
 with scenarios, test_tabs
 

@@ -2,7 +2,6 @@
 import random
 import test_tabs { css }
 import server/scenarios
-import ./account { joined, signed_in }
 import ./jury
 import ./main { play }
 import ./posts
@@ -10,6 +9,7 @@ import ./threads
 import ./town {
   Town, Written, answer, flag, question, quote, reply, start_thread, town, vote, withdraw,
 }
+import ./townsfolk { joined, signed_in }
 
 with scenarios
 

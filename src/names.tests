@@ -1,10 +1,10 @@
 import tasks
 import test_tabs { css, open_tab }
-import server/scenarios { Reply, anonymous, checkpoint, kill, start }
-import ./account { joined, mailed_code, signed_in }
+import server/scenarios { checkpoint, kill, start }
 import ./main { play }
-import ./people { id_of }
+import ./people
 import ./town { quote, start_thread }
+import ./townsfolk { code_for, id_of, join_as, joined, mailed_code, signed_in }
 
 test "a name that would be read as another has its key" {
   imitation = each(
@@ -87,16 +87,6 @@ test "no name has a character that Unicode lists as controlling direction" {
 
 const name_is_taken = "Someone already has that name, or one that reads the same."
 const name_is_unreadable = "Enter a name without hidden characters, or words that mix alphabets."
-
-fn code_for(login: Str) -> Text {
-  since = checkpoint()
-  _ = join_as(login, "Anyone", none)
-  mailed_code(login, since)
-}
-
-fn join_as(login: Str, name: Str, code: Text?) -> Reply {
-  anonymous().post_call(Server.account.join(name, "{login}@example.com", "a-password", code))
-}
 
 fn everyones_names() -> List<Text> {
   signed_in("admin").send(Server.people.list()).map(person => person.name).sorted()

@@ -1,28 +1,12 @@
-import server/scenarios { Checkpoint, checkpoint, last_as_reply, wait }
+import server/scenarios { checkpoint, wait }
 import ../share/terms { Verdict }
-import ./account { signed_in }
 import ./main { play }
-import ./people { admitted }
 import ./posts
 import ./steward
 import ./town { flag, reply, town, town_with_case }
+import ./townsfolk { admitted, mail_to, recipients, signed_in }
 
 with scenarios
-
-// Returns those who have been sent a mail, once for each.
-pub fn recipients(since: Checkpoint) -> List<Text> {
-  wait(20s)
-  var names = List<Text>()
-  for name in ["admin", "ann", "bo", "fay", "jo", "kim", "lu", "una"] {
-    for _ in since.outgoing_calls("MAIL {name}@example.com") { names.push(name) }
-  }
-
-  names
-}
-
-pub fn mail_to(name: Str, since: Checkpoint) -> Text {
-  last_as_reply(since.outgoing_calls("MAIL {name}@example.com")).body
-}
 
 test "each juror is mailed a link to the case" {
   play(() => {

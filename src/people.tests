@@ -1,29 +1,10 @@
-import test_tabs { css, open_tab }
-import server/scenarios { TestClient, anonymous, checkpoint }
-import ./account { joined, mailed_code, signed_in }
+import test_tabs { css }
+import server/scenarios { anonymous, checkpoint }
+import ./account
 import ./main { play }
 import ./people
-import ./reset
-import ./roles { Role }
-
-// Returns someone whom the admin has invited, and their account's id.
-pub fn invited(name: Str, role: Role = :member) -> (TestClient, Text) {
-  (admin, since) = (signed_in("admin"), checkpoint())
-  admin.send(Server.people.invite(name, "{name}@example.com", role))
-  anonymous().send(Server.reset.set_password(mailed_code(name, since), "a-password"))
-  (signed_in(name), id_of(admin, name))
-}
-
-// Returns someone who has joined, and whom the admin has then admitted.
-pub fn admitted(name: Str) -> TestClient {
-  (member, admin) = (joined(name), signed_in("admin"))
-  admin.send(Server.people.admit(id_of(admin, name)))
-  member
-}
-
-pub fn id_of(staff: TestClient, name: Str) -> Text {
-  everyone = staff.send(Server.people.list())
-  copy (everyone.first_where(it => it.email == "{name}@example.com") else panic("not listed")).id
+import ./townsfolk {
+  accept, admitted, disable, give_role, id_of, invited, joined, mailed_code, signed_in,
 }
 
 test "an admin invites someone as a steward, demotes them, and disables them"
@@ -36,7 +17,7 @@ test "an admin invites someone as a steward, demotes them, and disables them"
     office.type("Their role", "steward")
     office.click("Invite")
     expect office.texts(css("tbody .status")) == ["Active", "Invited"]
-    anonymous().send(Server.reset.set_password(mailed_code("ann", since), "a-password"))
+    anonymous().send(accept(mailed_code("ann", since)))
 
     ann = signed_in("ann")
     expect ann.send(Server.people.list()).size == 2
@@ -52,7 +33,7 @@ test "an admin invites someone as a steward, demotes them, and disables them"
 
 test "a steward can't give a role, or change their equals or an admin" with scenarios {
   play(() => {
-    ((ann, _), _) = (invited("ann", :steward), invited("bo", :steward))
+    (ann, _) = (invited("ann", :steward), invited("bo", :steward))
     inviting = Server.people.invite("cy", "cy@example.com", :steward)
     expect ann.send(inviting) fails e and e.kind is :forbidden
     for person in ann.send(Server.people.list()) {
@@ -63,21 +44,22 @@ test "a steward can't give a role, or change their equals or an admin" with scen
 
 test "an admin can disable another, even the first, but not themselves" with scenarios {
   play(() => {
-    ((ann, ann_id), first) = (invited("ann", :admin), signed_in("admin"))
-    ann.send(Server.people.set_disabled(id_of(ann, "admin"), true))
+    (ann, first) = (invited("ann", :admin), signed_in("admin"))
+    disable(ann, "admin")
     expect first.send(Server.people.list()) fails e and e.kind is :signed_out
-    expect ann.send(Server.people.set_disabled(ann_id, true)) fails e and e.kind is :forbidden
+    expect ann.send(Server.people.set_disabled(id_of(ann, "ann"), true)) fails e
+      and e.kind is :forbidden
   })
 }
 
 test "members are on the roster however they were admitted, and stewards aren't" with scenarios {
   play(() => {
-    (admin, (bo, bo_id)) = (signed_in("admin"), invited("bo"))
+    (admin, bo) = (signed_in("admin"), invited("bo"))
     expect admitted("ann").send(Server.account.me()).is_on_roster
     expect not joined("cy").send(Server.account.me()).is_on_roster
     expect bo.send(Server.account.me()).is_on_roster
     expect not admin.send(Server.account.me()).is_on_roster
-    admin.send(Server.people.set_role(bo_id, :steward))
+    give_role(admin, "bo", :steward)
     expect not bo.send(Server.account.me()).is_on_roster
   })
 }

@@ -1,9 +1,9 @@
 import test_tabs { css }
 import server/scenarios { anonymous, becomes_true, wait }
-import ./account { joined }
 import ./main { play }
 import ./threads
 import ./town { as_seen_by, flag, refusal, town }
+import ./townsfolk { joined }
 
 test "one member starts a thread, and sees another's reply arrive" with scenarios, test_tabs {
   play(() => {

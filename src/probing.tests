@@ -3,15 +3,16 @@
 import calls { ExportCall }
 import server/scenarios { TestClient, wait }
 import ../share/terms { Verdict }
-import ./account { joined, signed_in }
 import ./jury
 import ./main { play }
-import ./people { admitted, id_of }
-import ./record { read_record }
+import ./people
 import ./state { Rotation }
 import ./steward
 import ./town {
   Town, answer, flag, is_juror, refusal, reply, start_thread, town, town_with_case, vote, withdraw,
+}
+import ./townsfolk {
+  admit, admitted, disable, enable, give_role, id_of, joined, read_record, signed_in,
 }
 
 with scenarios
@@ -107,10 +108,8 @@ test "nor does promoting all but one member, even if they're demoted again" {
     ((cast, _), admin) = (town_with(:first_jury), signed_in("admin"))
     wait(49h)
     for name in everyone.filter(it => it != left_out) {
-      admin.send(Server.people.set_role(id_of(admin, name), :steward))
-      if is_demoted {
-        admin.send(Server.people.set_role(id_of(admin, name), :member))
-      }
+      give_role(admin, name, :steward)
+      if is_demoted { give_role(admin, name, :member) }
     }
 
     expect not admin.send(Server.steward.desk()).cases[0].has_reserve
@@ -152,11 +151,11 @@ test "the desk doesn't pick out who is away, as a juror replaced in another case
 test "one spare member is enough if nobody who has left since the case opened is still out" {
   play(() => {
     (cast, admin, _) = (town(), signed_in("admin"), admitted("gone"))
-    admin.send(Server.people.set_disabled(id_of(admin, "gone"), true))
+    disable(admin, "gone")
     wait(1s)
     cast.bo.send(flag(cast.insult))
-    admin.send(Server.people.set_disabled(id_of(admin, "jo"), true))
-    admin.send(Server.people.set_disabled(id_of(admin, "jo"), false))
+    disable(admin, "jo")
+    enable(admin, "jo")
     wait(49h)
     expect refusal(admin, Server.steward.replace_juror(cast.insult.id, 1)) == ""
   })
@@ -177,7 +176,7 @@ test "with five flaggers in the thread and an outsider disabled, it takes six sp
   play(() => {
     (cast, admin) = (town_with_case_from_five_writers(), signed_in("admin"))
     _ = admitted("gone")
-    admin.send(Server.people.set_disabled(id_of(admin, "gone"), true))
+    disable(admin, "gone")
     wait(49h)
     replacing = Server.steward.replace_juror(cast.insult.id, 1)
     for number in 1..=6 {
@@ -204,11 +203,11 @@ test "admitting newcomers one by one, with the roster shrunk, doesn't pick out t
     (cast, admin, _, _) = (town(), signed_in("admin"), joined("pat"), joined("quin"))
     cast.fay.send(Server.jury.set_away(true))  // so that the jury is the same either way
     signed_in(flagger).send(flag(cast.insult))
-    admin.send(Server.people.set_disabled(id_of(admin, "jo"), true))
+    disable(admin, "jo")
     _ = joined("rex")
     var answers = List<(Int, Bool)>()
     for name in ["pat", "quin", "rex"] {
-      admin.send(Server.people.admit(id_of(admin, name)))
+      admit(admin, name)
       waiting = admin.send(Server.people.count_waiting())
       answers.push((waiting, admin.send(Server.steward.desk()).cases[0].has_reserve))
     }
@@ -262,11 +261,9 @@ test "nor do they show how many turns a replaced juror had served" {
 fn probe_turns(suspect: Str) -> List<Text> {
   (cast, sam, admin) = (town_with_case(), joined("sam"), signed_in("admin"))
   cast.settle(:hide)
-  for name in everyone[..6] {
-    admin.send(Server.people.set_disabled(id_of(admin, name), true))
-  }
+  for name in everyone[..6] { disable(admin, name) }
 
-  admin.send(Server.people.set_disabled(id_of(admin, suspect), false))
+  enable(admin, suspect)
   throwaway = start_thread(sam, "Throwaway")
   admin.send(flag(throwaway))
   sam.send(withdraw(throwaway))

@@ -5,11 +5,11 @@ import test_tabs { css }
 import server/scenarios { TestClient, becomes_true, checkpoint, kill, start, wait }
 import ./jury
 import ./main { play }
-import ./notices { recipients }
 import ./posts
 import ./town {
   Written, as_seen_by, can_read, flag, quote, reply, start_thread, town, vote, withdraw,
 }
+import ./townsfolk { recipients }
 
 with scenarios
 

@@ -2,42 +2,33 @@
 import tasks
 import test_tabs { css }
 import server/scenarios { TestClient, anonymous, checkpoint, kill, start, wait }
-import ./account { joined, mailed_code, signed_in }
 import ./jury
 import ./main { play }
 import ./outcomes
-import ./people { admitted, id_of, invited }
+import ./people
 import ./reset
 import ./steward
 import ./town { flag, start_thread, town_with_case }
+import ./townsfolk {
+  accept, admit, admitted, disable, enable, give_role, id_of, invite, invited, joined, mailed_code,
+  read_record, signed_in,
+}
 
 with scenarios
-
-// The first page of the record, with the newest line first.
-pub fn read_record(reader: TestClient) -> List<Text> {
-  reader.send(Server.outcomes.membership()).lines.map(line => match line.act {
-    :admitted => "{line.actor} admitted {line.member}"
-    :disabled => "{line.actor} disabled {line.member}"
-    :enabled => "{line.actor} enabled {line.member}"
-    :given_role(role) => "{line.actor} made {line.member} {role.name}"
-  })
-}
 
 const ten: [Str] = ["ann", "bo", "cy", "di", "ed", "fay", "gus", "jo", "kim", "lu"]
 
 // Sam disables all but Jo, Kim and Lu, flags a post of Ann's, and enables the rest again.
 fn pick_jury(sam: TestClient) {
   post = start_thread(signed_in("ann"), "Offer")
-  for name in ten[..7] { sam.send(Server.people.set_disabled(id_of(sam, name), true)) }
+  for name in ten[..7] { disable(sam, name) }
   sam.send(flag(post))
-  for name in ten[..7] {
-    sam.send(Server.people.set_disabled(id_of(sam, name), false))
-  }
+  for name in ten[..7] { enable(sam, name) }
 }
 
 test "a member can find out that a steward picked a jury" with test_tabs {
   play(() => {
-    (sam, members) = (invited("sam", :steward).0, ten.map(name => admitted(name)))
+    (sam, members) = (invited("sam", :steward), ten.map(name => admitted(name)))
     pick_jury(sam)
     tab = members[9].open_tab("/outcomes")
     tab.click("Membership record")
@@ -51,7 +42,7 @@ test "a member can find out that a steward picked a jury" with test_tabs {
 
 test "someone who has only joined reads the same lines as a steward, even after a restart" {
   play(() => {
-    (sam, _, pat) = (invited("sam", :steward).0, ten.map(name => admitted(name)), joined("pat"))
+    (sam, _, pat) = (invited("sam", :steward), ten.map(name => admitted(name)), joined("pat"))
     earlier = read_record(pat)
     pick_jury(sam)
     added = ten[..7].map(name => "sam disabled {name}") + ten[..7].map(name => "sam enabled {name}")
@@ -69,21 +60,19 @@ test "someone who has only joined reads the same lines as a steward, even after 
 
 test "an invitation is recorded when it's accepted, under whoever sent it last" {
   play(() => {
-    (sam, admin, _) = (invited("sam", :steward).0, signed_in("admin"), joined("kim"))
-    kim_id = id_of(sam, "kim")
-    for is_disabled in [true, false] { sam.send(Server.people.set_disabled(kim_id, is_disabled)) }
-    sam.send(Server.people.admit(kim_id))
+    (sam, admin, _) = (invited("sam", :steward), signed_in("admin"), joined("kim"))
+    disable(sam, "kim")
+    enable(sam, "kim")
+    admit(sam, "kim")
     earlier = read_record(sam)
     expect earlier
       == ["sam admitted kim", "sam enabled kim", "sam disabled kim", "Admin admitted sam"]
 
-    inviting = Server.people.invite("mo", "mo@example.com", :member)
-    admin.send(inviting)
+    _ = invite(admin, "mo")
     wait(1m)
-    since = checkpoint()
-    sam.send(inviting)
+    code = invite(sam, "mo")
     expect read_record(sam) == earlier
-    anonymous().send(Server.reset.set_password(mailed_code("mo", since), "a-password"))
+    anonymous().send(accept(code))
     expect read_record(sam) == [Text("sam admitted mo")] + earlier
 
     wait(1h)
@@ -97,11 +86,11 @@ test "an invitation is recorded when it's accepted, under whoever sent it last" 
 test "what's refused, changes nothing or concerns a jury adds no line" {
   play(() => {
     (cast, _, _) = (town_with_case(), admitted("una"), joined("pat"))
-    (sam, admin) = (invited("sam", :steward).0, signed_in("admin"))
+    (sam, admin) = (invited("sam", :steward), signed_in("admin"))
     (jo_id, earlier) = (id_of(sam, "jo"), read_record(sam))
-    sam.send(Server.people.admit(jo_id))
-    sam.send(Server.people.set_disabled(jo_id, false))
-    admin.send(Server.people.set_role(jo_id, :member))
+    admit(sam, "jo")
+    enable(sam, "jo")
+    give_role(admin, "jo", :member)
     expect cast.jo.send(Server.people.admit(id_of(sam, "pat"))) fails e and e.kind is :forbidden
     expect sam.send(Server.people.set_role(jo_id, :steward)) fails e and e.kind is :forbidden
     expect sam.send(Server.people.set_disabled(id_of(sam, "admin"), true)) fails e
@@ -111,7 +100,7 @@ test "what's refused, changes nothing or concerns a jury adds no line" {
     sam.send(Server.steward.replace_juror(cast.insult.id, 1))
     expect read_record(sam) == earlier
 
-    admin.send(Server.people.set_role(jo_id, :steward))
+    give_role(admin, "jo", :steward)
     expect read_record(sam) == [Text("Admin made jo steward")] + earlier
   })
 }
@@ -133,7 +122,7 @@ test "inviting someone again can't change their role unseen, or change a line ab
 test "when two stewards do the same thing at once, it's recorded once" {
   is_admitting = each(true, false)
   play(() => {
-    (stewards, _) = ([invited("sam", :steward).0, signed_in("admin")], joined("pat"))
+    (stewards, _) = ([invited("sam", :steward), signed_in("admin")], joined("pat"))
     id = id_of(stewards[0], "pat")
     act = if is_admitting { Server.people.admit(id) } else { Server.people.set_disabled(id, true) }
     simulate(only: [], () => {

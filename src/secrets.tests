@@ -2,16 +2,15 @@
 // that the server has, and the test fails if any reply differs.
 import server/scenarios { Reply, TestClient, anonymous, checkpoint, wait }
 import server/two_worlds
-import ./account { mailed_code, signed_in }
 import ./jury
 import ./main { play }
-import ./people { admitted }
 import ./reset
 import ./steward
 import ./town {
   Town, answer, flag, quote, reply, start_thread, town, town_with_case, town_with_flag, vote,
   withdraw,
 }
+import ./townsfolk { admitted, mailed_code, signed_in }
 
 with scenarios
 

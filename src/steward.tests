@@ -2,10 +2,10 @@ import calls { ExportCall }
 import tasks
 import test_tabs { css }
 import server/scenarios { kill, start, wait }
-import ./account { signed_in }
+import ./account
 import ./main { play }
-import ./people { admitted, invited }
 import ./town { Town, as_seen_by, flag, is_juror, refusal, start_thread, town_with_case, vote }
+import ./townsfolk { admitted, invited, signed_in }
 
 with scenarios
 
@@ -22,7 +22,7 @@ const seat_is_gone = "A steward has given your seat to someone else, so your vot
 
 test "a late juror is replaced, and it's the newcomer's vote that counts, even after a restart" {
   play(() => {
-    (cast, una, (sam, _)) = (town_with_case(), admitted("una"), invited("sam", :steward))
+    (cast, una, sam) = (town_with_case(), admitted("una"), invited("sam", :steward))
     replacing = split_jury(cast)
     wait(47h)
     expect refusal(sam, replacing) == "That juror still has time to vote."

@@ -1,9 +1,8 @@
 import test_tabs { css }
 import server/scenarios { wait }
-import ./account { joined }
 import ./main { play }
-import ./people { admitted }
 import ./town { flag, reply, start_thread, town, town_with_case, vote }
+import ./townsfolk { admitted, joined }
 
 with scenarios, test_tabs
 

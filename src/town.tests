@@ -1,13 +1,13 @@
-// The cast that most scenes start with, and the things that they do.
+// Helpers for the forum: the cast that most scenes start with, and the things that they do.
 import calls { ExportCall, Seen }
 import server/scenarios { TestClient }
 import ../share/terms { Reason, Verdict }
 import ./jury
-import ./people { admitted }
 import ./posts
 import ./rows { Body }
 import ./state { VisiblePost }
 import ./threads
+import ./townsfolk { admitted }
 
 // A post, as someone who has read it knows it.
 pub data Written { thread_id: Text, id: Text, body: Body }

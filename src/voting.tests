@@ -1,11 +1,10 @@
 import tasks
 import server/scenarios { anonymous, kill, start, wait }
-import ./account { signed_in }
 import ./jury
 import ./main { play }
-import ./people { admitted }
 import ./posts
 import ./town { as_seen_by, flag, is_juror, refusal, reply, start_thread, town_with_case, vote }
+import ./townsfolk { admitted, signed_in }
 
 with scenarios
 

@@ -4,11 +4,11 @@ import server/scenarios { becomes_true, checkpoint, kill, start, wait }
 import ../share/terms { Reason }
 import ./jury
 import ./main { play }
-import ./notices { Occasion, mail_to, recipients }
+import ./notices { Occasion }
 import ./outcomes
-import ./people { admitted, id_of, invited }
 import ./steward
 import ./town { answer, as_seen_by, flag, refusal, town, town_with_flag, vote }
+import ./townsfolk { admitted, disable, invited, mail_to, recipients }
 
 with scenarios
 
@@ -94,12 +94,12 @@ test "only spam and private details are voted on at once, with no mail about a w
 
 test "a steward can neither stretch the wait, nor cut it short by disabling the author" {
   play(() => {
-    (cast, (sam, _)) = (town(), invited("sam", :steward))
+    (cast, sam) = (town(), invited("sam", :steward))
     sam.send(Server.steward.set_time_to_vote(:hour))
     cast.fay.send(flag(cast.insult))
     wait(5m)
     sam.send(Server.steward.set_time_to_vote(:week))
-    sam.send(Server.people.set_disabled(id_of(sam, "ann"), true))
+    disable(sam, "ann")
     wait(9m)
     expect refusal(cast.jo, vote(cast.insult, :hide)) == too_early
     wait(1m)

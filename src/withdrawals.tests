@@ -4,12 +4,10 @@ import tasks
 import test_tabs { css }
 import server/scenarios { becomes_true, checkpoint, kill, start, wait }
 import ../share/terms { Verdict }
-import ./account { signed_in }
 import ./jury
 import ./main { play }
-import ./notices { Occasion, mail_to, recipients }
+import ./notices { Occasion }
 import ./outcomes
-import ./people { admitted, invited }
 import ./posts
 import ./state { VisiblePost }
 import ./steward
@@ -18,6 +16,7 @@ import ./town {
   answer, as_seen_by, can_read, flag, is_juror, question, refusal, reply, start_thread, town,
   town_with_flag, vote, withdraw,
 }
+import ./townsfolk { admitted, invited, mail_to, recipients, signed_in }
 
 with scenarios
 
@@ -25,7 +24,7 @@ const has_ended = "The author withdrew the post, so this case has ended."
 
 test "only its author withdraws a post, and its words and title then go" {
   play(() => {
-    (cast, (sam, _)) = (town(), invited("sam", :steward))
+    (cast, sam) = (town(), invited("sam", :steward))
     (post, since) = (question(cast), checkpoint())
     for other in [cast.ann, sam] {
       expect refusal(other, withdraw(post)) == "That isn't your post."
@@ -63,7 +62,7 @@ test "a withdrawn post can't be edited" {
 test "withdrawing ends an open case, and says nothing about its votes" with test_tabs {
   jos_vote = each<Verdict?>(Verdict.hide, Verdict.keep, none)
   play(() => {
-    (cast, (sam, _)) = (town_with_flag(), invited("sam", :steward))
+    (cast, sam) = (town_with_flag(), invited("sam", :steward))
     wait(12h)
     if jos_vote is some(verdict) { cast.jo.send(vote(cast.insult, verdict)) }
     wait(1h)
