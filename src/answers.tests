@@ -101,7 +101,7 @@ test "an answer from a screen that was left open is refused once the case is set
     ann.type(css("#post-2 textarea"), joke)
     ann.set_network(:late_request(3s))
     ann.click("Send to the jury")
-    cast.settle(:hide)
+    cast.settle(cast.insult, :hide)
     wait(5s)
     expect ann.is_visible("This case has ended, so it's too late to answer.")
     expect not can_read(cast.jo, cast.insult, joke)

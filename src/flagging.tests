@@ -96,7 +96,7 @@ test "a verdict reaches a thread that's open" with test_tabs {
   play(() => {
     cast = town_with_case()
     bo = cast.bo.open_tab("/threads/{cast.insult.thread_id}")
-    cast.settle(verdict)
+    cast.settle(cast.insult, verdict)
     expect becomes_true(5s, () => bo.texts(css("#post-2 .review")) == [mark])
     expect bo.is_visible("Only fools ride bikes.") == (verdict is :keep)
     expect not bo.is_visible("Flag post 2")
@@ -113,7 +113,7 @@ test "someone who is called while they type keeps their words, and can post them
     expect becomes_true(5s, () => lu.is_disabled("Post reply"))
     expect lu.is_visible("Go to the case")
     cast.ann.send(answer(cast.insult))
-    cast.settle(:keep)
+    cast.settle(cast.insult, :keep)
     wait(3s)
     lu.click("Post reply")
     expect lu.texts(css("#post-3 .body")) == ["By the library."]

@@ -87,7 +87,7 @@ test "the duty screen lists what needs a vote, and keeps a record of the rest" {
     cast = town_with_case()
     second = reply(cast.ann, cast.insult.thread_id, "Buy my pills.")
     cast.fay.send(flag(second, :spam))
-    cast.settle(:hide)
+    cast.settle(cast.insult, :hide)
     lu = cast.lu.open_tab("/jury")
     expect lu.texts(css("nav .count")) == ["1"]
     expect lu.texts(css(".list small")) == ["Personal attack · Settled without your vote"]
@@ -109,7 +109,7 @@ test "the figures count the settled turns of every member" {
   play(() => {
     cast = town_with_case()
     cast.lu.send(Server.jury.step_aside(cast.insult.id))
-    cast.settle(:keep)
+    cast.settle(cast.insult, :keep)
     cast.bo.send(Server.jury.set_away(true))
     _ = admitted("una")
     cast.fay.send(flag(start_thread(cast.ann, "Offer")))
@@ -128,7 +128,7 @@ test "a turn counts once its case has ended, even without that juror's vote" {
     cast = town_with_case()
     lu = cast.lu.open_tab("/jury")
     expect lu.texts(css("aside li b")) == ["0", "0", "6"]
-    cast.settle(:hide)
+    cast.settle(cast.insult, :hide)
     expect becomes_true(5s, () => lu.texts(css("aside li b")) == ["1", "3", "6"])
     expect cast.bo.open_tab("/jury").texts(css("aside li b")) == ["0", "3", "6"]
   })

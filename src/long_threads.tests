@@ -6,9 +6,7 @@ import ./jury
 import ./main { play }
 import ./posts
 import ./threads
-import ./town {
-  Town, Written, answer, flag, question, quote, reply, start_thread, town, vote, withdraw,
-}
+import ./town { Town, Written, answer, flag, question, quote, reply, start_thread, town, withdraw }
 import ./townsfolk { joined, signed_in }
 
 with scenarios
@@ -111,7 +109,7 @@ test "a juror, the desk and the log all reach a post in the middle" with test_ta
     expect desk.texts(css("#post-60 .body")) == ["60"]
 
     cast.ann.send(answer(flagged))
-    for juror in [cast.jo, cast.kim] { juror.send(vote(flagged, :keep)) }
+    cast.settle(flagged, :keep)
     log = cast.bo.open_tab("/outcomes")
     log.click("#60 in “Bike racks”")
     expect log.texts(css("#post-60 .review")) == ["A jury kept this post."]

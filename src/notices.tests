@@ -40,7 +40,7 @@ test "the author and the flagger are told of the outcome" {
     cast = town_with_case()
     wait(20s)
     since = checkpoint()
-    cast.settle(verdict)
+    cast.settle(cast.insult, verdict)
     expect recipients(since) == ["ann", "fay"]
     expect mail_to("ann", since).contains(words)
     expect mail_to("fay", since).contains("https://app.example/outcomes")
@@ -64,7 +64,7 @@ test "no mail has anything but its fixed words and a link" {
   play(() => {
     (cast, since) = (town(), checkpoint())
     cast.fay.send(flag(cast.insult, :spam, note: "This is aimed at Bo."))
-    cast.settle(:hide)
+    cast.settle(cast.insult, :hide)
     wait(20s)
     for (name, occasion, path) in [
       ("jo", Occasion.called, "jury/{cast.insult.id}"),

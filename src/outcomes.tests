@@ -9,17 +9,17 @@ with scenarios, test_tabs
 // is left open.
 fn town_with_history() -> Town {
   cast = town_with_case()
-  cast.settle(:hide)
+  cast.settle(cast.insult, :hide)
   wait(24h)
   rumor = reply(cast.ann, cast.insult.thread_id, "Racks cause rust.")
   cast.fay.send(flag(rumor, :misleading))
   cast.ann.send(answer(rumor))
-  cast.jo.send(vote(rumor, :hide))
-  for juror in [copy cast.kim, copy cast.lu] { juror.send(vote(rumor, :keep)) }
+  cast.lu.send(vote(rumor, :hide))
+  cast.settle(rumor, :keep)
   wait(24h)
   offer = reply(cast.bo, cast.insult.thread_id, "Buy my pills.")
   cast.fay.send(flag(offer, :spam))
-  for juror in [copy cast.kim, copy cast.lu] { juror.send(vote(offer, :hide)) }
+  cast.settle(offer, :hide)
   cast.ann.send(flag(start_thread(cast.bo, "Offer")))
   cast
 }

@@ -260,7 +260,7 @@ test "nor do they show how many turns a replaced juror had served" {
 // Returns the figures that the admin and Sam are sent once the suspect has sat alone on a case.
 fn probe_turns(suspect: Str) -> List<Text> {
   (cast, sam, admin) = (town_with_case(), joined("sam"), signed_in("admin"))
-  cast.settle(:hide)
+  cast.settle(cast.insult, :hide)
   for name in everyone[..6] { disable(admin, name) }
 
   enable(admin, suspect)

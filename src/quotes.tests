@@ -6,9 +6,7 @@ import server/scenarios { TestClient, becomes_true, checkpoint, kill, start, wai
 import ./jury
 import ./main { play }
 import ./posts
-import ./town {
-  Written, as_seen_by, can_read, flag, quote, reply, start_thread, town, vote, withdraw,
-}
+import ./town { Written, as_seen_by, can_read, flag, quote, reply, start_thread, town, withdraw }
 import ./townsfolk { recipients }
 
 with scenarios
@@ -127,7 +125,7 @@ test "a post's words go from its quotes once it's hidden or withdrawn, except fo
     cast.fay.send(flag(cast.insult, :spam))
     bo = cast.bo.open_tab("/threads/{cast.insult.thread_id}")
     expect bo.texts(css(".quote > *")) == ["ann · #2", "Only fools ride bikes."]
-    if is_hidden { cast.settle(:hide) } else { cast.ann.send(withdraw(cast.insult)) }
+    if is_hidden { cast.settle(cast.insult, :hide) } else { cast.ann.send(withdraw(cast.insult)) }
     expect becomes_true(5s, () => bo.texts(css(".quote > *")) == ["ann · #2", mark])
 
     late = quote(cast.ann, cast.insult, "I stand by it.")
@@ -147,12 +145,7 @@ test "a hidden or withdrawn reply's quote goes with its words" {
     cast = town()
     retort = quote(cast.bo, cast.insult, "Says the fool.")
     cast.fay.send(flag(retort, :spam))
-    if is_hidden {
-      for juror in [cast.jo, cast.kim] { juror.send(vote(retort, :hide)) }
-    } else {
-      cast.bo.send(withdraw(retort))
-    }
-
+    if is_hidden { cast.settle(retort, :hide) } else { cast.bo.send(withdraw(retort)) }
     expect quote_in(retort, cast.ann) is none
     expect quote_in(retort, cast.bo) == some(("ann", 2, some("Only fools ride bikes.")))
   })
@@ -177,7 +170,7 @@ test "a juror reads a withdrawn post's quotes, and its own, only in the room of 
 
     cast.lu.send(Server.jury.step_aside(flagged.id))
     expect not can_read(cast.lu, flagged, "fool")
-    for juror in [cast.jo, cast.kim] { juror.send(vote(flagged, :keep)) }
+    cast.settle(flagged, :keep)
     expect becomes_true(
       5s,
       () => jo.texts(css(".quote > *")) == ["bo · #3", "Withdrawn by its author"],
@@ -192,7 +185,7 @@ test "a juror can't read a hidden post through a quote, or see whom it quoted" w
     retort = quote(cast.bo, cast.insult, "Ann lives at number 12.")
     flagged = quote(cast.ann, retort, "Get lost.")
     for post in [retort, flagged] { cast.fay.send(flag(post, :privacy)) }
-    for juror in [cast.jo, cast.kim] { juror.send(vote(retort, :hide)) }
+    cast.settle(retort, :hide)
     jo = cast.jo.open_tab("/jury/{flagged.id}")
     expect jo.texts(css(".quote > *")) == ["bo · #3", "Hidden by a jury"]
     expect not can_read(cast.jo, flagged, "number 12")
@@ -254,7 +247,7 @@ test "the form follows the chosen post as it's edited and taken down" with test_
     body = cast.ann.send(Server.posts.revise(cast.insult.id, Edit.of(cast.insult.body, "Fools.")))
     expect becomes_true(5s, () => bo.texts(css("form .quote p")) == ["Fools."])
     cast.fay.send(flag(Written { ..cast.insult, body }, :spam))
-    if is_hidden { cast.settle(:hide) } else { cast.ann.send(withdraw(cast.insult)) }
+    if is_hidden { cast.settle(cast.insult, :hide) } else { cast.ann.send(withdraw(cast.insult)) }
     expect becomes_true(5s, () => not bo.screen().contains("Fools"))
     expect not bo.is_visible("Quote post 2")
     bo.click("Post reply")

@@ -53,7 +53,7 @@ test "nobody can tell who sat on a jury, even once it's in the log" {
     )
 
     cast.ann.send(answer(cast.insult))
-    if is_settled { cast.settle(:hide) }
+    if is_settled { cast.settle(cast.insult, :hide) }
   })
 }
 
@@ -123,8 +123,7 @@ test "only its author can tell what a hidden post said" {
 fn post_and_hide(cast: Town, body: Str) -> Reply {
   post = reply(cast.ann, cast.insult.thread_id, body)
   cast.fay.send(flag(post, :privacy))
-  cast.jo.send(vote(post, :hide))
-  cast.kim.post_call(vote(post, :hide))
+  cast.settle_with_reply(post, :hide)
 }
 
 test "nobody can tell what a hidden first post's title was" {
@@ -146,8 +145,7 @@ fn start_and_hide(cast: Town, title: Str) -> Reply {
   post = start_thread(cast.ann, title, "Bo lives at this address: {title}")
   cast.fay.send(flag(post, :privacy))
   cast.fay.send(flag(reply(cast.ann, post.thread_id, "Go and see.")))
-  cast.jo.send(vote(post, :hide))
-  cast.kim.post_call(vote(post, :hide))
+  cast.settle_with_reply(post, :hide)
 }
 
 test "only those on the jury can tell what a flag's note says" {
@@ -162,7 +160,7 @@ test "only those on the jury can tell what a flag's note says" {
       () => cast.bo.post_call(flag(cast.insult, note: "She is my landlady.")),
     )
 
-    if is_settled { cast.settle(:keep) }
+    if is_settled { cast.settle(cast.insult, :keep) }
   })
 }
 
@@ -250,8 +248,7 @@ fn quote_and_take_down(cast: Town, body: Str, is_hidden: Bool) -> Reply {
   cast.fay.send(flag(quote(cast.ann, post, "Go and see.")))
   if not is_hidden { return cast.ann.post_call(withdraw(post)) }
   cast.fay.send(flag(post, :privacy))
-  cast.jo.send(vote(post, :hide))
-  cast.kim.post_call(vote(post, :hide))
+  cast.settle_with_reply(post, :hide)
 }
 
 test "a quote doesn't tell a bystander that its post has been flagged" {
@@ -325,7 +322,7 @@ test "nobody can tell that a member is away" {
   set_time_limit(5m)
   two_worlds.run(play, worlds => {
     (cast, _, _) = (town_with_case(), admitted("una"), admitted("vic"))
-    cast.settle(:hide)
+    cast.settle(cast.insult, :hide)
     _ = worlds.secretly(
       owner: cast.lu,
       outsiders: [cast.jo, signed_in("admin")],

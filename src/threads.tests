@@ -32,7 +32,7 @@ test "search looks in titles and posts, but not in a hidden post" {
     tab.type("Search threads", "ONLY racks")
     tab.click("Search")
     expect tab.texts(css(".threads a")) == ["Bike racks"]
-    cast.settle(:hide)
+    cast.settle(cast.insult, :hide)
     wait(3s)
     expect tab.is_visible("No thread has those words.")
     tab.click("Show all")

@@ -1,6 +1,6 @@
 // Helpers for the forum: the cast that most scenes start with, and the things that they do.
 import calls { ExportCall, Seen }
-import server/scenarios { TestClient }
+import server/scenarios { Reply, TestClient }
 import ../share/terms { Reason, Verdict }
 import ./jury
 import ./posts
@@ -59,9 +59,15 @@ pub fn question(cast: Town) -> Written {
   Written { thread_id, id, body: "Where should they go?" }
 }
 
-pub fn Town.settle(self, verdict: Verdict) {
-  @jo.send(vote(@insult, verdict))
-  @kim.send(vote(@insult, verdict))
+// Jo and Kim cast the two matching votes.
+pub fn Town.settle(self, post: Written, verdict: Verdict) {
+  expect @settle_with_reply(post, verdict).status() == 200
+}
+
+// Returns the reply to the second vote, since `two_worlds` wants a secret to end in one.
+pub fn Town.settle_with_reply(self, post: Written, verdict: Verdict) -> Reply {
+  @jo.send(vote(post, verdict))
+  @kim.post_call(vote(post, verdict))
 }
 
 pub fn start_thread(author: TestClient, title: Str, body: Str = "Buy my pills.") -> Written {

@@ -53,7 +53,7 @@ test "a settled post can't be flagged again, even after a restart, and its juror
   verdict = each(Verdict.keep, :hide)
   play(() => {
     cast = town_with_case()
-    cast.settle(verdict)
+    cast.settle(cast.insult, verdict)
     kill()
     start([])
     expect refusal(cast.bo, flag(cast.insult))
@@ -91,7 +91,7 @@ test "a late vote counts if nobody has replaced the juror" {
   play(() => {
     cast = town_with_case()
     wait(49h)
-    cast.settle(:hide)
+    cast.settle(cast.insult, :hide)
     expect as_seen_by(cast.bo, cast.insult).body is none
   })
 }

@@ -61,7 +61,7 @@ test "an answer opens voting, and the jurors are mailed then and not later" {
     expect not mail_to("jo", since).contains("joke")
     if is_settled {
       wait(30m)
-      cast.settle(:keep)
+      cast.settle(cast.insult, :keep)
       expect cast.bo.send(Server.outcomes.log()).map(it => (it.ending, it.votes_against))
         == [(:kept, 0)]
     }

@@ -132,7 +132,7 @@ test "a post that was kept can be withdrawn, and one that was hidden can't" {
   play(() => {
     cast = town()
     cast.fay.send(flag(cast.insult, :privacy))
-    cast.settle(verdict)
+    cast.settle(cast.insult, verdict)
     wait(20s)
     (log, since) = (cast.fay.send(Server.outcomes.log()), checkpoint())
     too_late = "A jury has hidden this post, so it can't be withdrawn."
@@ -203,7 +203,7 @@ test "a withdrawal from a screen that was left open is refused once the post is 
     // Her page would drop the question as soon as it heard, so the jury overtakes a slow request.
     ann.set_network(:late_request(3s))
     ann.click("Withdraw it")
-    cast.settle(:hide)
+    cast.settle(cast.insult, :hide)
     wait(5s)
     expect ann.is_visible("A jury has hidden this post, so it can't be withdrawn.")
   })
@@ -223,7 +223,7 @@ test "a juror reads a withdrawn post in the room and not in the thread, until th
     jo.click("Read it in your jury room")
     expect jo.texts(css("#post-1 .title, #post-1 .body, #post-1 .review"))
       == ["Bike racks", "Where should they go?", "Withdrawn by its author"]
-    cast.settle(:keep)
+    cast.settle(cast.insult, :keep)
     expect becomes_true(5s, () => jo.texts(css(".post .body")) == ["Only fools ride bikes."])
     expect not can_read(cast.jo, cast.insult, "Where") and not jo.screen().contains("racks")
   })
