@@ -1,10 +1,11 @@
+import test_tabs
 import server/scenarios { wait }
 import ./jury
 import ./main { play }
 import ./people
 import ./steward
-import ./town { flag, is_juror, start_thread, town, town_with_case, vote }
-import ./townsfolk { admitted, disable, enable, give_role, id_of, invited, signed_in }
+import ./town { flag, is_juror, question, start_thread, town, town_with_case, vote }
+import ./townsfolk { admit, admitted, disable, enable, give_role, id_of, invited, signed_in }
 
 with scenarios
 
@@ -86,6 +87,24 @@ test "a former steward isn't called to a case that was on their desk, but is to 
     offer = start_thread(cast.ann, "Offer")
     cast.fay.send(flag(offer))
     expect is_juror(sam, offer)
+  })
+}
+
+test "nor is the first admin, who has to be admitted once they're demoted" with test_tabs {
+  play(() => {
+    (cast, first_admin) = (town(), signed_in("admin"))
+    give_role(first_admin, "lu", :admin)
+    cast.fay.send(flag(cast.insult))
+    expect is_juror(cast.jo, cast.insult) and is_juror(cast.kim, cast.insult)
+    give_role(cast.lu, "admin", :member)
+    expect cast.lu.open_tab("/steward").is_visible("1 person awaits admission.")
+    admit(cast.lu, "admin")
+    expect cast.lu.send(Server.steward.desk()).cases[0].seats.size == 2
+
+    wait(1m)
+    post = question(cast)
+    cast.fay.send(flag(post))
+    for juror in [cast.jo, cast.kim, first_admin] { expect is_juror(juror, post) }
   })
 }
 

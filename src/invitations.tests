@@ -7,9 +7,11 @@ import server/scenarios { TestClient, anonymous, kill, start }
 import ./account
 import ./main { play }
 import ./people
+import ./outcomes
 import ./roles { Role }
+import ./town { town }
 import ./townsfolk {
-  accept, admitted, disable, give_role, id_of, invite, invited, read_record, signed_in,
+  accept, admitted, disable, give_role, id_of, invite, invited, joined, read_record, signed_in,
 }
 
 with scenarios
@@ -68,6 +70,32 @@ test "an invitation survives its sender's promotion, and belongs to whoever sent
     disable(admin, "lu")
     anonymous().send(accept(mos_code))
     expect read_record(admin)[..3] == ["Admin admitted mo", "Admin disabled lu", "lu admitted pat"]
+  })
+}
+
+test "a steward's link still works once an admin has promoted the invitee" {
+  play(() => {
+    (cast, admin) = (town(), signed_in("admin"))
+    give_role(admin, "lu", :steward)
+    code = invite(cast.lu, "mo")
+    give_role(admin, "mo", :admin)
+    anonymous().send(accept(code))
+    expect signed_in("mo").send(Server.account.me()).role is :admin
+    expect read_record(admin)[..2] == ["lu admitted mo", "Admin made mo admin"]
+  })
+}
+
+test "whoever joins with the name and address of an ended invitation gets nothing from it"
+    with test_tabs {
+  play(() => {
+    (cast, admin) = (town(), signed_in("admin"))
+    give_role(admin, "lu", :admin)
+    _ = invite(cast.lu, "mo", :admin)
+    disable(admin, "lu")
+    me = joined("mo").send(Server.account.me())
+    expect me.name == "mo" and me.role is :member and not me.is_admitted
+    expect admin.open_tab("/steward").is_visible("1 person awaits admission.")
+    expect not admin.send(Server.outcomes.membership()).lines.any(line => line.member == "mo")
   })
 }
 

@@ -2,7 +2,10 @@
 import test_tabs { BrowserTab, css }
 import server/scenarios { becomes_true, wait }
 import ./main { play }
-import ./town { as_seen_by, flag, is_juror, reply, start_thread, town, town_with_case, vote }
+import ./town {
+  answer, as_seen_by, can_read, flag, is_juror, refusal, reply, start_thread, town, town_with_case,
+  town_with_flag, vote,
+}
 import ./townsfolk { admitted, signed_in }
 
 with scenarios, test_tabs
@@ -31,6 +34,26 @@ test "a juror reads the post in its thread, votes, and then sees the outcome" {
 
     lu = cast.lu.open_tab("/jury/{cast.insult.id}")
     expect lu.is_visible("Settled without your vote") and not lu.is_visible(button)
+  })
+}
+
+test "a juror who has voted can't flag, and a settled room keeps the flags and the answer" {
+  play(() => {
+    cast = town_with_flag()
+    wait(1m)
+    cast.bo.send(flag(cast.insult, :spam))
+    cast.ann.send(answer(cast.insult, "Sorry."))
+    cast.jo.send(vote(cast.insult, :hide))
+    expect refusal(cast.jo, flag(cast.insult))
+      == "You've voted on this post as a juror, so you can't flag it too."
+    cast.kim.send(vote(cast.insult, :hide))
+
+    lu = cast.lu.open_tab("/jury/{cast.insult.id}")
+    expect lu.texts(css(".complaint b")) == ["Personal attack", "Spam"]
+    expect lu.texts(css(".answer blockquote")) == ["Sorry."]
+    expect not can_read(cast.lu, cast.insult, "fools")
+    lu.visit("/outcomes")
+    expect lu.texts(css("tbody tr > :nth-child(2)")) == ["Personal attack"]
   })
 }
 

@@ -91,6 +91,22 @@ test "a reader picks up on the next page, turns back, and is taken to their repl
   })
 }
 
+test "a reply that skips a page leaves that page unread" with test_tabs {
+  play(() => {
+    cast = town()
+    thread_id = start_thread(cast.ann, "Seed swap").thread_id
+    for number in 2..=100 { _ = reply(cast.ann, thread_id, "{number}") }
+    bo = cast.bo.open_tab("/threads/{thread_id}")
+    bo.type("Your reply", "Enough.")
+    bo.click("Post reply")
+    expect bo.address().contains("page=3") and bo.texts(css(".post .body")) == ["Enough."]
+    bo.click("All threads")
+    expect bo.texts(css(".threads .badge")) == ["50 new", "1 new"]
+    bo.click("Seed swap")
+    expect bo.address().ends_with("/threads/{thread_id}?page=2#post-51")
+  })
+}
+
 test "a juror, the desk and the log all reach a post in the middle" with test_tabs {
   play(() => {
     cast = town()

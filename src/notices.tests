@@ -1,10 +1,10 @@
-import server/scenarios { checkpoint, wait }
+import server/scenarios { Checkpoint, checkpoint, last_as_reply, wait }
 import ../share/terms { Verdict }
 import ./main { play }
 import ./posts
 import ./steward
 import ./town { flag, reply, town, town_with_case }
-import ./townsfolk { admitted, mail_to, recipients, signed_in }
+import ./townsfolk { admitted, disable, mail_to, recipients, signed_in }
 
 with scenarios
 
@@ -56,6 +56,29 @@ test "a replaced juror is told, and so is the newcomer" {
     told = recipients(since)
     expect told.size == 2 and told[1] == "una"
     expect mail_to(told[0], since).contains("Your time to vote ran out.")
+  })
+}
+
+fn subjects_to(name: Str, since: Checkpoint) -> List<Text> {
+  mails = since.outgoing_calls("MAIL {name}@example.com")
+  mails.map(mail => last_as_reply([mail]).header("subject"))
+}
+
+test "an author or a juror who is disabled gets no mail, and the juror keeps their seat" {
+  play(() => {
+    (cast, admin) = (town(), signed_in("admin"))
+    disable(admin, "ann")
+    since = checkpoint()
+    cast.fay.send(flag(cast.insult))
+    wait(1m)
+    disable(admin, "jo")
+    wait(13h)
+    expect admin.send(Server.steward.desk()).cases[0].seats.size == 3
+    expect subjects_to("ann", since).is_empty()
+    expect subjects_to("jo", since) == ["You've been called to a jury"]
+    for name in ["kim", "lu"] {
+      expect subjects_to(name, since) == ["You've been called to a jury", "Voting has opened"]
+    }
   })
 }
 

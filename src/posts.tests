@@ -67,6 +67,18 @@ test "an author edits their post, and a flag of the old words is refused"
   })
 }
 
+test "saving a post with no change closes the editor, and doesn't mark it as edited"
+    with scenarios, test_tabs {
+  play(() => {
+    cast = town()
+    ann = cast.ann.open_tab("/threads/{cast.insult.thread_id}")
+    ann.click("Edit post 2")
+    ann.click("Save")
+    expect not ann.is_visible("Save") and ann.texts(css("#post-2 .body")) == [cast.insult.body]
+    expect ann.texts(css("#post-2 small")) == ["#2 · now"]
+  })
+}
+
 test "an editor that was left open can't change a post that's been flagged"
     with scenarios, test_tabs {
   play(() => {

@@ -4,8 +4,10 @@ import test_tabs { css }
 import server/scenarios { kill, start, wait }
 import ./account
 import ./main { play }
-import ./town { Town, as_seen_by, flag, is_juror, refusal, start_thread, town_with_case, vote }
-import ./townsfolk { admitted, invited, signed_in }
+import ./town {
+  Town, as_seen_by, flag, is_juror, refusal, start_thread, town_with_case, town_with_flag, vote,
+}
+import ./townsfolk { admitted, give_role, invited, signed_in }
 
 with scenarios
 
@@ -54,6 +56,18 @@ test "a juror keeps their seat if they've voted, or if nobody could take it" {
       "That juror has voted, so they keep their seat.",
       "There's no such seat.",
     ]
+  })
+}
+
+test "a steward replaces a late juror in a case about their own post" {
+  play(() => {
+    cast = town_with_flag()
+    give_role(signed_in("admin"), "ann", :steward)
+    una = admitted("una")
+    wait(49h)
+    cast.ann.send(Server.steward.replace_juror(cast.insult.id, 1))
+    expect is_juror(una, cast.insult)
+    expect [cast.jo, cast.kim, cast.lu].count(member => is_juror(member, cast.insult)) == 2
   })
 }
 
