@@ -453,28 +453,3 @@ pub fn State.own_cases(self, user: User) -> List<OwnCase> {
     }
   })
 }
-
-// ## The membership record
-
-pub data RecordEntry { number: Int, at: Moment, actor: Text, act: Act, member: Text }
-
-pub RecordEntry is fields.Fields
-
-pub data RecordPage { lines: List<RecordEntry>, page_count: Size }
-
-// The newest line comes first. An empty record has one page.
-pub fn State.record_page(self, page: Int) -> RecordPage {
-  page_count = max(1, @record.size().ceil_div(lines_per_page))
-  if not 1 <= page <= page_count { fail calls.not_found("There's no such page.") }
-  newest = @record.size() - (page - 1) * lines_per_page
-  rows = @record.all().through(newest).reversed().limit(lines_per_page).to_list()
-  lines = rows.map(((number, line)) => RecordEntry {
-    number,
-    at: line.at,
-    actor: line.actor.name,
-    act: line.act,
-    member: line.member.name,
-  })
-
-  RecordPage { lines, page_count }
-}

@@ -10,7 +10,7 @@ pub type UserName = rows.UserName
 pub data Me { name: Text, role: Role, is_admitted: Bool, is_on_roster: Bool, is_away: Bool }
 
 export query me(user: User, db: State) -> Me {
-  profile = db.profiles.get(user.id) else panic("every account is added with a profile")
+  profile = db.own_profile(user)
   Me {
     name: profile.name,
     role: roles.with_rank(user.role),
@@ -34,7 +34,7 @@ export mutation join(
 
   account_mail.check_can_send()
   backend.sign_up_with_code(edit session, email, password, code, database, (draft, user) => {
-    draft.state.add_profile(user.id, name, :awaited)
+    draft.state.join(user.id, name)
   })
 }
 

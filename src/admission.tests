@@ -9,7 +9,10 @@ import ./reset
 import ./steward
 import ./town { answer, flag, is_juror, refusal, reply, start_thread, town, vote }
 import ./jury
-import ./townsfolk { accept, admit, admitted, disable, enable, give_role, id_of, invite, invited, joined, mailed_code, signed_in }
+import ./townsfolk {
+  accept, admit, admitted, disable, enable, give_role, id_of, invite, invited, joined, mailed_code,
+  signed_in,
+}
 
 with scenarios
 

@@ -1,51 +1,87 @@
-// An invitation lasts only as long as its sender's right to send it.
+// An invitation, from sending it to accepting or withdrawing it. It lasts only as long as its
+// sender's right to send it.
 part of state
+
+// Adds an account, and queues the mail with its link. Inviting someone again replaces their
+// invitation.
+pub fn State.invite(edit self, edit tx: Tx, staff: Staff, name: UserName, email: Str, role: Role) {
+  roles.check_at_least(staff.role, role.least_inviter())
+  invitee = password_reset.invite(edit tx, email, members.as_staff(staff), database)
+  @set_role(edit tx, staff, invitee.id, role)
+  if @profiles.get(invitee.id)?.is_on_roster == true { panic("no invitee is put on the roster") }
+  @profiles.remove(invitee.id)
+  @add_profile(invitee.id, name, :invited(tx.user_id))
+}
+
+// An invitation is accepted by choosing a password, so this runs whenever someone does that.
+pub fn State.accept_any_invitation(edit self, edit tx: Tx, member_id: Str) {
+  // Nobody is let in by someone who couldn't invite them now.
+  claim if succeeds and (old self).profiles.row(member_id)?.admission is some(:invited(sender_id)) {
+    (old tx).members.get(sender_id) is some(sender)
+      and not sender.disabled
+      and sender.role >= Role.steward.rank()
+  }
+
+  if @profiles.get(member_id) is some(profile) and profile.admission is :invited(inviter_id) {
+    is_valid = tx.members.get(inviter_id) is some(sender) and @could_invite(tx, sender, member_id)
+    if not is_valid {
+      fail error.forbidden("This invitation has ended. Please ask to be invited again.")
+    }
+
+    @profiles.put(member_id, Profile { ..profile, admission: :granted })
+    @add_line(tx, inviter_id, :admitted, member_id)
+  }
+
+  @update_roster(edit tx, member_id)
+}
+
+// Removes someone who hasn't accepted, which ends their link and frees their name and address.
+pub fn State.withdraw_invitation(
+  edit self,
+  edit tx: Tx,
+  invitee_id: Str,
+  permission: members.Permission,
+) {
+  members.withdraw_invitation(edit tx, invitee_id, permission, database)
+  @profiles.remove(invitee_id)
+}
+
+// Withdraws the invitations that a change to `sender` ends, given that account as it was. Any that
+// had lapsed go too, or enabling or promoting their sender would revive them.
+fn State.end_invitations(edit self, edit tx: Tx, sender: members.Member, is_losing_right: Bool) {
+  claim identical(self, State { ..old self, profiles: @profiles })
+  claim if succeeds and is_losing_right { @has_no_invitations_out(sender.id) }
+
+  // Nobody else is removed, and nobody who stays is changed.
+  claim every id: Text {
+    identical(@profiles.row(id), (old self).profiles.row(id))
+      or (@profiles.row(id) is none and (old self).is_invitee_of(id, sender.id))
+  }
+
+  invitee_ids = @profiles.all_with_key(it => it.inviter, sender.id).keys()
+  ending = invitee_ids.filter(id => is_losing_right or not @could_invite(tx, sender, id))
+  for done, id in ending {
+    invariant @has_only_lost(old self, ending[..done])
+
+    // Whoever may change a sender's account may do this, even to an invitee who outranks them.
+    @withdraw_invitation(edit tx, id, members.allowed_by_app())
+  }
+}
+
+// Whether the sender could send this invitation now. If not, it has lapsed, and only an earlier
+// release could have left it.
+fn State.could_invite(self, tx: Tx, sender: members.Member, invitee_id: Str) -> Bool {
+  invitee = tx.members.get(invitee_id) else return false
+  role = @profiles.get(invitee_id)?.invited_as else roles.with_rank(invitee.role)
+  not sender.disabled and sender.role >= role.least_inviter().rank()
+}
+
+spec fn State.is_invitee_of(self, member_id: Str, sender_id: Str) -> Bool {
+  @profiles.row(member_id)?.admission == some(:invited(sender_id))
+}
 
 spec fn State.has_no_invitations_out(self, sender_id: Str) -> Bool {
   every id: Text { @profiles.row(id)?.admission != some(:invited(sender_id)) }
-}
-
-// Call this before changing the sender's account, and withdraw these invitees afterward. Those that
-// have lapsed go too, or enabling or promoting their sender would revive them.
-fn State.invitations_to_end(self, tx: Tx, sender_id: Str, is_losing_right: Bool) -> List<Text> {
-  claim every id: Text {
-    is_theirs = @profiles.row(id)?.admission == some(:invited(sender_id))
-    if is_losing_right { result.has(id) == is_theirs } else { is_theirs or not result.has(id) }
-  }
-
-  invitee_ids = @profiles.all_with_key(it => it.inviter, sender_id).keys()
-  invitee_ids.filter(id => is_losing_right or @has_lapsed_invitation(tx, id))
-}
-
-// Whether the member has an invitation that its sender couldn't send now. Only an earlier release
-// could have left one.
-fn State.has_lapsed_invitation(self, tx: Tx, member_id: Str) -> Bool {
-  profile = @profiles.get(member_id) else return false
-  :invited(sender_id) = profile.admission else return false
-  (some(sender), some(invitee)) =
-    (tx.members.get(sender_id), tx.members.get(member_id)) else return true
-  role = profile.invited_as else roles.with_rank(invitee.role)
-  sender.disabled or sender.role < role.least_inviter().rank()
-}
-
-// A role that an admin gives an invitee is the admin's act, so the sender needs no right to it.
-fn State.keep_invited_role(edit self, member_id: Str, role: Role) {
-  _ = @profiles.update(member_id, profile => {
-    if profile.admission is :invited(_) and profile.invited_as is none { profile.invited_as = role }
-  })
-}
-
-// Whoever may change a sender's account may do this, even to an invitee who outranks them.
-fn State.withdraw_invitations(edit self, edit tx: Tx, invitee_ids: [Text]) {
-  claim identical(self, State { ..old self, profiles: @profiles })
-  claim if succeeds { @has_only_lost(old self, invitee_ids) }
-
-  for done, id in invitee_ids {
-    invariant @has_only_lost(old self, invitee_ids[..done])
-
-    members.withdraw_invitation(edit tx, id, members.allowed_by_app(), database)
-    @profiles.remove(id)
-  }
 }
 
 spec fn State.has_only_lost(self, earlier: State, member_ids: [Text]) -> Bool {

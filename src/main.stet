@@ -24,6 +24,9 @@ claim never uses members.set_role except [state.State.set_role]
 // Only those two skip the library's check of rank, to withdraw that account's invitations.
 claim never uses members.allowed_by_app except [state.State.set_disabled, state.State.set_role]
 
+// There's one way to withdraw an invitation, which also removes the invitee's profile.
+claim never uses members.withdraw_invitation except [state.State.withdraw_invitation]
+
 fn main() {
   system.private_file_modes()  // so that this machine's other users can't read what it saves
   host = settings.host("HOST") else "127.0.0.1"

@@ -1,100 +1,107 @@
-// Changes to accounts, and the record of them that every member can read.
+// Members' profiles, and what can happen to an account. Each change here is a whole act, which
+// itself brings the account's invitations, the record and the roster up to date. If the library
+// refuses it, as for someone of a higher rank, none of that is saved.
 part of state
 
-// Returns whether this changed anything. If so, the caller has to call `follow_account`.
-pub fn State.set_disabled(
-  edit self,
-  edit tx: Tx,
-  staff: Staff,
-  member_id: Str,
-  is_disabled: Bool,
-) -> Bool {
-  spec act = if is_disabled { Act.disabled } else { Act.enabled }
-  claim if succeeds and result { @has_recorded(old self, tx, act, member_id) }
-  claim if succeeds and not result { identical(@record, (old self).record) }
-  claim if succeeds and is_disabled { @has_no_invitations_out(member_id) }
-
-  ending = @invitations_to_end(tx, member_id, is_losing_right: is_disabled)
-  is_changed = @set_disabled_on_record(edit tx, staff, member_id, is_disabled)
-  @withdraw_invitations(edit tx, ending)
-  is_changed
+pub fn State.own_profile(self, user: User) -> Profile {
+  @profiles.get(user.id) else panic("every account is added with a profile")
 }
 
-// This and `set_role_on_record` stand apart, since a proof can't tell which accounts a withdrawal
-// leaves alone.
-fn State.set_disabled_on_record(
-  edit self,
-  edit tx: Tx,
-  staff: Staff,
-  member_id: Str,
-  is_disabled: Bool,
-) -> Bool {
-  claim if succeeds {
-    result == (tx.members.get(member_id)?.disabled != (old tx).members.get(member_id)?.disabled)
+pub fn State.name_of(self, member_id: Str) -> Text {
+  profile = @profiles.get(member_id) else return ""
+  if not profile.may_share_name { return profile.name }
+  oldest_first = @profiles.all_with_key(it => it.name, names.key(profile.name)).keys()
+  names.numbered(profile.name, oldest_first.find(member_id) else 0)
+}
+
+pub fn State.join(edit self, member_id: Str, name: UserName) {
+  @add_profile(member_id, name, :awaited)
+}
+
+fn State.add_profile(edit self, member_id: Str, name: UserName, admission: Admission) {
+  if not names.is_readable(name) {
+    unreadable =
+      error.bad_request("Enter a name without hidden characters, or words that mix alphabets.")
+    fail error.with_field(unreadable, "name")
   }
 
-  was_disabled = tx.members.get(member_id)?.disabled
+  profile = Profile { name, is_on_roster: false, may_share_name: false, admission }
+  @profiles.insert(member_id, profile)
+  if @members_named(name) > 1 {
+    taken = error.bad_request("Someone already has that name, or one that reads the same.")
+    fail error.with_field(taken, "name")
+  }
+}
+
+// Admitting someone a second time does nothing.
+pub fn State.admit(edit self, edit tx: Tx, member_id: Str) {
+  profile = @profiles.get(member_id) else fail calls.not_found("There's no such person.")
+  if member_id == tx.user_id { fail calls.forbidden("You can't admit yourself.") }
+  if profile.admission is :invited(_) {
+    fail calls.forbidden("They'll be admitted when they accept their invitation.")
+  }
+
+  if profile.admission is :granted { return }
+  @profiles.put(member_id, Profile { ..profile, admission: :granted })
+  @add_line(tx, tx.user_id, :admitted, member_id)
+  @update_roster(edit tx, member_id)
+}
+
+pub fn State.set_disabled(edit self, edit tx: Tx, staff: Staff, member_id: Str, is_disabled: Bool) {
+  claim if succeeds {
+    if tx.members.get(member_id)?.disabled != (old tx).members.get(member_id)?.disabled {
+      @has_recorded(old self, tx, if is_disabled { :disabled } else { :enabled }, member_id)
+    } else {
+      identical(@record, (old self).record)
+    }
+  }
+
+  claim if succeeds and is_disabled { @has_no_invitations_out(member_id) }
+
+  earlier = error.found(tx.members.get(member_id))
+  @end_invitations(edit tx, earlier, is_losing_right: is_disabled)
   if is_disabled {
     members.disable(edit tx, member_id, members.as_staff(staff), database)
   } else {
     members.enable(edit tx, member_id, members.as_staff(staff), database)
   }
 
-  if tx.members.get(member_id)?.disabled == was_disabled { return false }
+  if tx.members.get(member_id)?.disabled == earlier.disabled { return }
   @add_line(tx, tx.user_id, if is_disabled { :disabled } else { :enabled }, member_id)
-  true
+  @update_roster(edit tx, member_id)
 }
 
-// Returns whether this changed someone's role. If so, the caller has to call `follow_account`.
-pub fn State.set_role(edit self, edit tx: Tx, staff: Staff, member_id: Str, role: Role) -> Bool {
-  claim if succeeds and result { @has_recorded(old self, tx, :given_role(role), member_id) }
-  claim if succeeds and not result { identical(@record, (old self).record) }
+// Someone who has no profile yet is being invited, and their first role isn't a change.
+pub fn State.set_role(edit self, edit tx: Tx, staff: Staff, member_id: Str, role: Role) {
+  claim if succeeds {
+    if @profiles.has(member_id)
+        and tx.members.get(member_id)?.role != (old tx).members.get(member_id)?.role {
+      @has_recorded(old self, tx, :given_role(role), member_id)
+    } else {
+      identical(@record, (old self).record)
+    }
+  }
+
   claim if succeeds and (old tx).members.get(member_id) is some(account) {
     role.rank() >= account.role or @has_no_invitations_out(member_id)
   }
 
-  old_rank = error.found(tx.members.get(member_id)).role
-  ending = @invitations_to_end(tx, member_id, is_losing_right: role.rank() < old_rank)
-  is_changed = @set_role_on_record(edit tx, staff, member_id, role)
-  if is_changed { @keep_invited_role(member_id, roles.with_rank(old_rank)) }
-  @withdraw_invitations(edit tx, ending)
-  is_changed
-}
-
-// Someone who has no profile yet is being invited, and their first role isn't a change.
-fn State.set_role_on_record(
-  edit self,
-  edit tx: Tx,
-  staff: Staff,
-  member_id: Str,
-  role: Role,
-) -> Bool {
-  claim if succeeds {
-    result
-      == ((old self).profiles.has(member_id)
-        and tx.members.get(member_id)?.role != (old tx).members.get(member_id)?.role)
-  }
-
-  old_rank = tx.members.get(member_id)?.role
+  earlier = error.found(tx.members.get(member_id))
+  @end_invitations(edit tx, earlier, is_losing_right: role.rank() < earlier.role)
   members.set_role(edit tx, member_id, role.rank(), members.as_staff(staff), database)
-  if not @profiles.has(member_id) or tx.members.get(member_id)?.role == old_rank { return false }
+  if not @profiles.has(member_id) or tx.members.get(member_id)?.role == earlier.role { return }
+  @remember_role(tx, member_id, roles.with_rank(earlier.role))
   @add_line(tx, tx.user_id, :given_role(role), member_id)
-  true
+  @update_roster(edit tx, member_id)
 }
 
-// The record has gained just one line, which is for this act.
-spec fn State.has_recorded(self, earlier: State, tx: Tx, act: Act, member_id: Str) -> Bool {
-  number = earlier.record.size() + 1
-  @record.differs_only_at(earlier.record, number)
-    and @record.row(number) is some(line)
-    and line.actor.id == tx.user_id
-    and line.act == act
-    and line.member.id == member_id
-}
+// Keeps what will still matter about a role that someone no longer has.
+fn State.remember_role(edit self, tx: Tx, member_id: Str, role: Role) {
+  _ = @profiles.update(member_id, profile => {
+    // A steward has seen how the open cases stand, and so can never be called to those.
+    if role is not :member { profile.last_steward_at = tx.now }
 
-// Lines are numbered, since ids from `tx.new_id` would show how many jurors were drawn meanwhile.
-fn State.add_line(edit self, tx: Tx, actor_id: Str, act: Act, member_id: Str) {
-  actor = Named { id: actor_id, name: @name_of(actor_id) }
-  member = Named { id: member_id, name: @name_of(member_id) }
-  @record.insert(@record.size() + 1, RecordLine { at: tx.now, actor, act, member })
+    // An invitee's new role is the admin's act, so their sender needs no right to it.
+    if profile.admission is :invited(_) and profile.invited_as is none { profile.invited_as = role }
+  })
 }

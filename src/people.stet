@@ -8,7 +8,6 @@ import calls
 import fields
 import server/backend { After, Staff, Tx }
 import server/members
-import server/password_reset
 import ./account { UserName }
 import ./account_mail
 import ./roles
@@ -23,9 +22,7 @@ pub fn add_first_admin() {
     "ADMIN_PASSWORD",
     database,
     Role.admin.rank(),
-    (draft, admin) => {
-      draft.state.add_profile(admin.id, free_admin_name(draft.state), :awaited)
-    },
+    (draft, admin) => draft.state.join(admin.id, free_admin_name(draft.state)),
   )
 }
 
@@ -95,24 +92,17 @@ data Invitation { name: UserName, email: Text, role: Role }
 
 Invitation is backend.Change {
   fn save(self, staff: Staff, edit db: State, edit tx: Tx) {
-    roles.check_at_least(staff.role, @role.least_inviter())
-    member = password_reset.invite(edit tx, @email, members.as_staff(staff), database)
-    _ = db.set_role(edit tx, staff, member.id, @role)  // No role puts an invitee on the roster.
-    db.profiles.remove(member.id)                      // They may have been invited before.
-    db.add_profile(member.id, @name, :invited(tx.user_id))
+    db.invite(edit tx, staff, @name, @email, @role)
   }
 }
 
-// Removes someone who hasn't accepted, which ends their link and frees their address.
 export mutation withdraw(staff: Staff, edit db: State, edit tx: Tx, id: Text) {
-  members.withdraw_invitation(edit tx, id, members.as_staff(staff), database)
-  db.profiles.remove(id)
+  db.withdraw_invitation(edit tx, id, members.as_staff(staff))
 }
 
 export mutation set_role(staff: Staff, edit db: State, edit tx: Tx, id: Text, role: Role) {
   roles.check_at_least(staff.role, :admin)
-  db.record_stewardship(tx, id)
-  if db.set_role(edit tx, staff, id, role) { db.follow_account(edit tx, id) }
+  db.set_role(edit tx, staff, id, role)
 }
 
 // For someone who has left. They're signed out and can't sign in, and their rows stay.
@@ -123,5 +113,5 @@ export mutation set_disabled(
   id: Text,
   is_disabled: Bool,
 ) {
-  if db.set_disabled(edit tx, staff, id, is_disabled) { db.follow_account(edit tx, id) }
+  db.set_disabled(edit tx, staff, id, is_disabled)
 }

@@ -3,7 +3,9 @@ import server/scenarios { anonymous, checkpoint }
 import ./account
 import ./main { play }
 import ./people
-import ./townsfolk { accept, admitted, disable, give_role, id_of, invited, joined, mailed_code, signed_in }
+import ./townsfolk {
+  accept, admitted, disable, give_role, id_of, invited, joined, mailed_code, signed_in,
+}
 
 test "an admin invites someone as a steward, demotes them, and disables them"
     with scenarios, test_tabs {

@@ -11,7 +11,9 @@ import ./steward
 import ./town {
   Town, answer, flag, is_juror, refusal, reply, start_thread, town, town_with_case, vote, withdraw,
 }
-import ./townsfolk { admit, admitted, disable, enable, give_role, id_of, joined, read_record, signed_in }
+import ./townsfolk {
+  admit, admitted, disable, enable, give_role, id_of, joined, read_record, signed_in,
+}
 
 with scenarios
 

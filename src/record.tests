@@ -9,7 +9,10 @@ import ./people
 import ./reset
 import ./steward
 import ./town { flag, start_thread, town_with_case }
-import ./townsfolk { accept, admit, admitted, disable, enable, give_role, id_of, invite, invited, joined, mailed_code, read_record, signed_in }
+import ./townsfolk {
+  accept, admit, admitted, disable, enable, give_role, id_of, invite, invited, joined, mailed_code,
+  read_record, signed_in,
+}
 
 with scenarios
 

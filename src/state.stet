@@ -10,6 +10,7 @@ part inviting
 part lookups
 part membership
 part posting
+part record
 part replacing
 part reserve
 part roster
@@ -23,6 +24,7 @@ import calls { Edit, Seen }
 import error
 import server/backend { Staff, User }
 import server/members
+import server/password_reset
 import server/saved_state { Tx }
 import server/store
 import ../share/paging { lines_per_page, posts_per_page }
@@ -41,7 +43,7 @@ import ./rows {
 pub type State {
   pub time_to_vote: TimeToVote = :two_days,  // for new cases
   // by account id
-  pub profiles: store.Table<Text, Profile, store.InMemory, ProfileIndexes> = store.Table(),
+  profiles: store.Table<Text, Profile, store.InMemory, ProfileIndexes> = store.Table(),
   record: store.Table<Int, RecordLine> = store.Table(),  // numbered from 1
   threads: store.Table<Text, Thread, store.InMemory, ThreadIndexes> = store.Table(),
   posts: store.Table<Text, Post, store.InMemory, PostIndexes> = store.Table(),
