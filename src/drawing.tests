@@ -135,5 +135,5 @@ test "the lot can fall on any of those who have served least" {
 
   db.seats.put(("earlier", "kim"), Seat { number: 1, due_at: Moment.epoch() })
   db.seats.put(("earlier", "lu"), Seat { number: 2, due_at: Moment.epoch(), status: :replaced })
-  expect [0, 1, 2].filter_map(lot => db.next_juror("p", lot)) == ["jo", "lu", "jo"]
+  expect [0, 1, 2].filter_map(lot => db.next_juror(db.candidates("p"), lot)) == ["jo", "lu", "jo"]
 }

@@ -19,6 +19,10 @@ spec fn State.is_writer(self, member_id: Str, thread_id: Str) -> Bool {
   @posts.rows_with(it => it.writer, (thread_id, member_id)).size() > 0
 }
 
+spec fn State.are_candidates(self, member_ids: [Text], post_id: Str) -> Bool {
+  every id: Text { member_ids.has(id) == @is_eligible(id, post_id) }
+}
+
 spec fn State.has_nobody_to_call(self, post_id: Str) -> Bool {
   every id: Text { not @is_eligible(id, post_id) }
 }

@@ -3,6 +3,8 @@ part of state
 
 // A seat's number is never reused, so a screen that's out of date can't unseat the newcomer.
 pub fn State.replace_juror(edit self, edit tx: Tx, post_id: Str, seat_number: Int) {
+  claim @has_drawn_least_served(old self) and @has_drawn_outsiders(old self)
+
   // The refusals below would tell a juror who has been promoted whether the others have voted.
   if @holds_seat(tx.user_id, post_id) {
     fail calls.forbidden("You're on this jury, so another steward has to look after it.")

@@ -5,7 +5,7 @@ part of state
 // whether that member is a juror or a flagger. So once the roster has shrunk, this goes only by how
 // many people can't be called, and supposes that they're all among those who are left.
 fn State.has_reserve(self, post_id: Str, survey: Survey) -> Bool {
-  proved require @can_rely_on(survey)
+  proved require @is_survey_true(survey)
   claim if @has_nobody_to_call(post_id) {
     not result
   } else {

@@ -270,40 +270,51 @@ fn empty_seats_are_filled(before: State, after: State) -> Bool {
     })
 }
 
-fn State.is_jury_filled(self, post_id: Str, survey: Survey? = none) -> Bool {
-  proved require @can_rely_on(survey)
+fn State.is_jury_filled(self, post_id: Str) -> Bool {
   claim result == @has_full_jury(post_id)
 
-  case = @cases.get(post_id) else return true
-  case.outcome is not none or @jurors_on(post_id) >= 3 or @candidates(post_id, survey).is_empty()
+  not @is_jury_short(post_id) or @candidates(post_id).is_empty()
 }
 
 fn State.are_juries_filled(self) -> Bool {
   claim result == every post_id: Text { @has_full_jury(post_id) }
 
-  survey = some(@survey())
-  @cases.all_by(it => it.open_since).keys().all(post_id => @is_jury_filled(post_id, survey: survey))
+  survey = @survey()
+  @cases.all_by(it => it.open_since).keys().all(post_id => {
+    not @is_jury_short(post_id) or @surveyed_candidates(post_id, survey).is_empty()
+  })
+}
+
+// This doesn't call `has_empty_seat`, which the draw relies on.
+fn State.is_jury_short(self, post_id: Str) -> Bool {
+  @cases.get(post_id) is some(case) and case.outcome is none and @jurors_on(post_id) < 3
 }
 
 // One change may fill several seats, so this compares each new juror with those who are left over.
 fn least_served_are_called(before: State, after: State) -> Bool {
-  fills_many = after.seats.size() - before.seats.size() > jury_size
-  survey = if fills_many { some(after.survey()) } else { none }
+  claim if after.has_drawn_least_served(before) and after.has_drawn_outsiders(before) { result }
+
+  // The answer is the same with or without a survey. It would slow down most changes, which fill
+  // one jury at most, but a member who becomes available can take thousands of seats.
+  is_worth_surveying = after.seats.size() - before.seats.size() > jury_size
+  survey = if is_worth_surveying { some(after.survey()) } else { none }
   after.seats.all_changes(before.seats, ((post_id, juror_id), old_seat, _) => {
     if old_seat is not none { return true }
-    after.is_available(juror_id)
-      and after.all_have_served(post_id, before.turns_served(juror_id), survey)
+    left_over = match survey {
+      some(taken) => after.surveyed_candidates(post_id, taken)
+      none => after.candidates(post_id)
+    }
+
+    after.is_available(juror_id) and after.all_have_served(left_over, before.turns_served(juror_id))
   })
 }
 
-fn State.all_have_served(self, post_id: Str, turns: Int, survey: Survey?) -> Bool {
-  claim if @can_rely_on(survey) {
-    result == every id: Text {
-      if @is_eligible(id, post_id) { @turns(id) >= turns }
-    }
+fn State.all_have_served(self, member_ids: [Text], turns: Int) -> Bool {
+  claim result == every id: Text {
+    if member_ids.has(id) { @turns(id) >= turns }
   }
 
-  @candidates(post_id, survey).all(id => @turns_served(id) >= turns)
+  member_ids.all(id => @turns_served(id) >= turns)
 }
 
 // This is why a vote is final, and why a juror who was replaced can never cast one.

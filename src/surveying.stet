@@ -1,5 +1,6 @@
-// A flood can leave thousands of cases open. Looking up every account for each of them would hold
-// up the server for many seconds, so whatever goes through them all takes a survey first.
+// A backlog can have thousands of open cases. Looking up every account for each of them would hold
+// up the server for many seconds, so whatever goes through them all takes a survey first. That
+// reads every thread that has an open case, so it isn't worth taking to fill one jury.
 part of state
 
 data Survey {
@@ -8,12 +9,12 @@ data Survey {
 }
 
 fn State.survey(self) -> Survey {
-  claim @can_rely_on(result)
+  claim @is_survey_true(result)
 
   thread_ids = Set.of(@cases.all_by(it => it.open_since).values().map(case => case.thread_id))
   var writers = Map<Text, Set<Text>>()
   for thread_id in thread_ids {
-    invariant @has_writers(writers)
+    invariant @are_surveyed_writers_true(writers)
 
     writers[thread_id] = @writers_in(thread_id)
   }
@@ -22,7 +23,7 @@ fn State.survey(self) -> Survey {
 }
 
 fn State.past_and_present(self) -> Map<Text, Profile> {
-  claim @has_members(result)
+  claim @are_surveyed_members_true(result)
 
   var members = @profiles.all().to_map()
   members.retain((_, profile) => profile.has_been_on_roster())
@@ -43,6 +44,15 @@ fn State.writers_in(self, thread_id: Str) -> Set<Text> {
   Set.of(authors)
 }
 
+// Gives what `candidates` does, but only looks up the members who are likely to be among them.
+fn State.surveyed_candidates(self, post_id: Str, survey: Survey) -> List<Text> {
+  claim if @is_survey_true(survey) { @are_candidates(result, post_id) }
+
+  thread_id = @posts.get(post_id)?.thread_id else return []
+  writers = survey.writers.get(thread_id) else return @candidates(post_id)
+  available_outsiders(survey.members, writers).filter(id => @can_be_called(id, post_id))
+}
+
 fn available_outsiders(members: Map<Text, Profile>, writers: Set<Text>) -> List<Text> {
   claim every id: Text {
     result.has(id)
@@ -53,11 +63,11 @@ fn available_outsiders(members: Map<Text, Profile>, writers: Set<Text>) -> List<
 }
 
 // A survey stays true while only seats change.
-spec fn State.can_rely_on(self, survey: Survey?) -> Bool {
-  if survey is some(taken) { @has_members(taken.members) and @has_writers(taken.writers) }
+spec fn State.is_survey_true(self, survey: Survey) -> Bool {
+  @are_surveyed_members_true(survey.members) and @are_surveyed_writers_true(survey.writers)
 }
 
-spec fn State.has_members(self, members: Map<Text, Profile>) -> Bool {
+spec fn State.are_surveyed_members_true(self, members: Map<Text, Profile>) -> Bool {
   every id: Text {
     if @profiles.row(id) is some(profile) and profile.has_been_on_roster() {
       members.get(id) is some(surveyed) and identical(surveyed, profile)
@@ -67,7 +77,7 @@ spec fn State.has_members(self, members: Map<Text, Profile>) -> Bool {
   }
 }
 
-spec fn State.has_writers(self, writers: Map<Text, Set<Text>>) -> Bool {
+spec fn State.are_surveyed_writers_true(self, writers: Map<Text, Set<Text>>) -> Bool {
   every thread_id, ids in writers {
     every id: Text { ids.has(id) == @is_writer(id, thread_id) }
   }
