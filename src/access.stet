@@ -391,7 +391,7 @@ pub fn State.open_cases(self, steward: Staff, now: Moment) -> List<OpenCase> {
       reason: case.reason,
       opened_at: case.opened_at,
       seats: held.map(seat => anonymous_seat(seat, now)).sorted_by(seat => seat.number),
-      has_reserve: @has_reserve(post_id, survey),
+      has_reserve: @reserve(post_id, survey) is :spare,
     }
   })
 }

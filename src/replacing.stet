@@ -38,11 +38,10 @@ fn State.replacement_refusal(self, post_id: Str, seat: Seat, now: Moment) -> Lit
   if seat.status is :voted(_) { return "That juror has voted, so they keep their seat." }
   if seat.status is not :waiting { return "That juror has already left the jury." }
   if now < seat.due_at { return "That juror still has time to vote." }
-  survey = @survey()
-  if @has_reserve(post_id, survey) { return none }
-  if @cases.get(post_id) is some(case) and has_roster_shrunk(case, survey) {
-    "Too few members are left to be sure of filling that seat, so the juror keeps it for now."
-  } else {
-    "Nobody else can take that seat, so the juror keeps it for now."
+  match @reserve(post_id, @survey()) {
+    :spare => none
+    :nobody => "Nobody else can take that seat, so the juror keeps it for now."
+    :unsure =>
+      "Too few members are left to be sure of filling that seat, so the juror keeps it for now."
   }
 }

@@ -1,15 +1,17 @@
 // Telling a steward whether someone else could be called to a case, without telling them who.
 part of state
 
+// With `unsure` there may be a spare member, but saying so could give a secret away.
+type Reserve = spare | nobody | unsure
+
 // A steward can take everyone but one member off the roster, and the true answer would then say
-// whether that member is a juror or a flagger. So once the roster has shrunk, this goes only by how
-// many people can't be called, and supposes that they're all among those who are left.
-fn State.has_reserve(self, post_id: Str, survey: Survey) -> Bool {
+// whether that member is a juror or a flagger. So it's only given until the roster has shrunk.
+fn State.reserve(self, post_id: Str, survey: Survey) -> Reserve {
   proved require @is_survey_true(survey)
   claim if @has_nobody_to_call(post_id) {
-    not result
+    result is not :spare
   } else {
-    result or any id: Text { @is_missing_outsider(id, post_id) }
+    result is :spare or any id: Text { @is_missing_outsider(id, post_id) }
   }
 
   (some(post), some(case)) = (@posts.get(post_id), @cases.get(post_id))
@@ -24,23 +26,46 @@ fn State.has_reserve(self, post_id: Str, survey: Survey) -> Bool {
         and not parties.has(id))
   }
 
-  if not has_roster_shrunk(case, survey) {
-    return survey.members.any((id, profile) => {
-      looks_eligible(id, profile, post, case, writers)
-        and not profile.is_away
-        and not parties.has(id)
-    })
+  if has_roster_shrunk(case, survey) {
+    if must_have_spare(survey.members, post, case, writers, parties) { :spare } else { :unsure }
+  } else {
+    if has_spare(survey.members, post, case, writers, parties) { :spare } else { :nobody }
   }
+}
 
+// The true answer.
+fn has_spare(
+  members: Map<Text, Profile>,
+  post: Post,
+  case: Case,
+  writers: Set<Text>,
+  parties: Set<Text>,
+) -> Bool {
+  members.any((id, profile) => {
+    looks_eligible(id, profile, post, case, writers) and not profile.is_away and not parties.has(id)
+  })
+}
+
+// The cautious answer. It goes only by how many people are secretly ruled out, and supposes that
+// they're all among those who look eligible.
+fn must_have_spare(
+  members: Map<Text, Profile>,
+  post: Post,
+  case: Case,
+  writers: Set<Text>,
+  parties: Set<Text>,
+) -> Bool {
   // Being away counts as a secret, since it's what happens to a juror who is replaced.
-  secretly_ruled_out = survey.members.count((id, profile) => {
+  secretly_ruled_out = members.count((id, profile) => {
     parties.has(id)
       or (profile.is_away and (profile.is_on_roster or has_left_during(profile, case)))
   })
 
-  other_parties = parties.count(id => @profiles.get(id)?.has_been_on_roster() == false)
-  survey.members.count((id, profile) => looks_eligible(id, profile, post, case, writers))
-    > secretly_ruled_out + other_parties
+  // A flagger who has never been on the roster counts too. Otherwise admitting them would add to
+  // those who are ruled out, and so show that they had flagged.
+  unlisted_flaggers = parties.count(id => not members.has(id))
+  members.count((id, profile) => looks_eligible(id, profile, post, case, writers))
+    > secretly_ruled_out + unlisted_flaggers
 }
 
 // Someone who hasn't written in the thread, and who was taken out of the draw during the case.

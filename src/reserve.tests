@@ -3,7 +3,7 @@ import random
 
 const opening = Moment.epoch() + 24h
 
-fn plain_reserve(db: State, writers: [Text]) -> Bool {
+fn plain_reserve(db: State, writers: [Text]) -> Reserve {
   var has_shrunk = false, free = 0, apparently_free = 0, secretly_out = 0
   for (id, profile) in db.profiles.all().to_list() {
     saw_the_desk = profile.last_steward_at is some(last) and last >= opening
@@ -18,7 +18,11 @@ fn plain_reserve(db: State, writers: [Text]) -> Bool {
     if has_part or (profile.is_away and (profile.is_on_roster or has_left)) { secretly_out += 1 }
   }
 
-  if has_shrunk { apparently_free > secretly_out } else { free > 0 }
+  if has_shrunk {
+    return if apparently_free > secretly_out { :spare } else { :unsure }
+  }
+
+  if free > 0 { :spare } else { :nobody }
 }
 
 test "the desk finds a reserve just when the plain version does" (seed: u32) {
@@ -53,5 +57,5 @@ test "the desk finds a reserve just when the plain version does" (seed: u32) {
     }
   }
 
-  expect db.has_reserve("p", db.survey()) == plain_reserve(db, writers)
+  expect db.reserve("p", db.survey()) == plain_reserve(db, writers)
 }
