@@ -2,14 +2,19 @@
 // synced to a log on disk before the reply is sent.
 part access
 part answering
+part case_log
 part counting
+part desk
 part drawing
+part duty
 part fairness
 part flagging
 part inviting
 part lookups
 part membership
 part posting
+part quoting
+part reading
 part record
 part replacing
 part reserve
@@ -39,7 +44,8 @@ import ./rows {
 }
 
 // Only this module's parts can touch a table that isn't `pub`. That hides its keys and indexes as
-// well as its rows, which matters because a seat's key says who the juror is.
+// well as its rows, which matters because a seat's key says who the juror is. So a query can only
+// learn what a `pub` method tells it.
 pub type State {
   pub time_to_vote: TimeToVote = :two_days,  // for new cases
   // by account id

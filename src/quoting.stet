@@ -1,0 +1,51 @@
+// The quote that goes above a reply.
+part of state
+
+const quoted_chars = 200
+
+// A quoted post as one member may see it. It has no `words` if they're hidden or withdrawn from
+// them.
+pub data Quote {
+  thread_id: Text,
+  number: Int,
+  author: Text,
+  words: Text?,
+  is_hidden: Bool,
+  is_withdrawn: Bool,
+}
+
+pub fn State.quote_of(self, user: User, id: Str) -> Quote {
+  claim if succeeds { @is_quote_of(result, id, @is_readable_by(user.id, id)) }
+
+  post = @post(id)
+  (is_hidden, is_withdrawn) = (@verdict_on(id) is some(:hide), @withdrawals.has(id))
+  may_read = post.author_id == user.id or not (is_hidden or is_withdrawn)
+  Quote {
+    thread_id: post.thread_id,
+    number: post.number,
+    author: @name_of(post.author_id),
+    words: if may_read { excerpt(post.body) } else { none },
+    is_hidden,
+    is_withdrawn,
+  }
+}
+
+fn excerpt(body: Str) -> Text {
+  start = body.first_chars(quoted_chars)
+  if start.size < body.size { "{start}…" } else { start }
+}
+
+// The name, the place and any words all come from that one post.
+spec fn State.is_quote_of(self, quote: Quote, id: Str, has_words: Bool) -> Bool {
+  @posts.row(id) is some(saved)
+    and quote.author == @name_of(saved.author_id)
+    and quote.thread_id == saved.thread_id
+    and quote.number == saved.number
+    and if not has_words {
+      quote.words is none
+    } else if saved.body.char_count() <= 200 {
+      quote.words == saved.body
+    } else {
+      quote.words == "{saved.body.first_chars(200)}…"
+    }
+}
