@@ -1,6 +1,46 @@
 // Who may read a post's words, and the title that was written with it.
 part of state
 
+// Where a post is being read. A jury room is known by the id of its flagged post.
+pub type Venue = forum | jury_room(flagged_id: Text)
+
+data Standing { is_hidden: Bool, is_withdrawn: Bool }
+
+fn State.standing_of(self, post_id: Str) -> Standing {
+  Standing {
+    is_hidden: @verdict_on(post_id) is some(:hide),
+    is_withdrawn: @withdrawals.has(post_id),
+  }
+}
+
+// Whatever shows a post's words asks this, whether they're in the post or in a quote.
+fn State.may_read(self, user: User, venue: Venue, post: Post, standing: Standing) -> Bool {
+  if post.author_id == user.id { return true }
+
+  // A jury reads what was withdrawn from its thread. Otherwise one could provoke someone, and then
+  // erase the evidence.
+  if standing.is_withdrawn {
+    return venue is :jury_room(flagged_id)
+      and @thread_heard_by(user.id, flagged_id) == post.thread_id
+  }
+
+  not standing.is_hidden
+}
+
+// The claims on posts and quotes go by this. It reads the rows, and calls nothing above.
+spec fn State.is_readable_by(self, member_id: Str, venue: Venue, id: Str) -> Bool {
+  is_hidden = @cases.row(id)?.outcome?.verdict is some(:hide)
+  is_withdrawn = @withdrawals.row(id) is not none
+  @posts.row(id) is some(saved)
+    and (saved.author_id == member_id
+      or not (is_hidden or is_withdrawn)
+      or (is_withdrawn
+        and venue is :jury_room(flagged_id)
+        and @sits_in(member_id, flagged_id, saved.thread_id)))
+}
+
+// ## Titles
+
 // The title was written with the first post, and may be what a jury objected to.
 pub fn State.title_of(self, thread_id: Str) -> Text {
   claim if succeeds and @threads.row(thread_id) is some(saved) {
@@ -15,57 +55,14 @@ pub fn State.title_of(self, thread_id: Str) -> Text {
   }
 
   thread = @thread(thread_id)
-  if @verdict_on(thread.first_post_id) is some(:hide) {
+  standing = @standing_of(thread.first_post_id)
+  if standing.is_hidden {
     "Title hidden by a jury"
-  } else if @withdrawals.has(thread.first_post_id) {
+  } else if standing.is_withdrawn {
     "Title withdrawn by its author"
   } else {
     thread.title
   }
-}
-
-spec fn State.is_readable_by(self, member_id: Str, id: Str) -> Bool {
-  @posts.row(id)?.author_id == member_id
-    or (@cases.row(id)?.outcome?.verdict is not some(:hide) and @withdrawals.row(id) is none)
-}
-
-// Gives a withdrawn post, and a quote of one, its words back, for the room of the case about
-// `flagged_id`. Otherwise one could provoke someone, and then erase the evidence.
-pub fn State.as_evidence(self, user: User, flagged_id: Str, shown: VisiblePost) -> VisiblePost {
-  claim if succeeds and @posts.row(shown.id) is some(saved) {
-    is_evidence =
-      @withdrawals.row(shown.id) is not none and @sits_in(user.id, flagged_id, saved.thread_id)
-    if is_evidence { result.body == saved.body } else { result.body == shown.body }
-  }
-
-  claim if succeeds and @posts.row(shown.id) is some(saved) {
-    if result.body is not none and saved.quoted_id is some(quoted_id) {
-      is_evidence = @withdrawals.row(quoted_id) is not none
-        and @posts.row(quoted_id) is some(quoted)
-        and @sits_in(user.id, flagged_id, quoted.thread_id)
-      result.quote is some(quote)
-        and @is_quote_of(quote, quoted_id, is_evidence or @is_readable_by(user.id, quoted_id))
-    } else {
-      result.quote is none
-    }
-  }
-
-  body = @withdrawn_body(user, flagged_id, shown.id) else shown.body
-  quoted_id = if body is none { none } else { @post(shown.id).quoted_id }
-  VisiblePost { ..shown, body, quote: quoted_id.map(id => @quote_in_room(user, flagged_id, id)) }
-}
-
-fn State.quote_in_room(self, user: User, flagged_id: Str, id: Str) -> Quote {
-  quote = @quote_of(user, id)
-  body = @withdrawn_body(user, flagged_id, id) else return quote
-  Quote { ..quote, words: excerpt(body) }
-}
-
-// Returns none unless the post is withdrawn, and is evidence in this juror's open case.
-fn State.withdrawn_body(self, user: User, flagged_id: Str, id: Str) -> Body? {
-  if not @withdrawals.has(id) { return none }
-  post = @post(id)
-  if @thread_heard_by(user.id, flagged_id) == post.thread_id { post.body } else { none }
 }
 
 // A title can provoke too, so it's evidence along with the first post.
@@ -79,5 +76,5 @@ pub fn State.withdrawn_title(self, user: User, flagged_id: Str) -> Title? {
   }
 
   thread = @thread(try @thread_heard_by(user.id, flagged_id))
-  if @withdrawals.has(thread.first_post_id) { thread.title } else { none }
+  if @standing_of(thread.first_post_id).is_withdrawn { thread.title } else { none }
 }

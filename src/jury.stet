@@ -4,7 +4,7 @@ import server/backend { Tx, User }
 import ../share/paging { posts_per_page }
 import ../share/terms { Verdict }
 import ./rows { Answer, Title }
-import ./state { Complaint, Rotation, State, Summons, VisiblePost }
+import ./state { Complaint, Rotation, State, Summons, Venue, VisiblePost }
 
 export query my_duty(user: User, db: State) -> List<Summons> { db.summonses(user) }
 
@@ -30,11 +30,12 @@ export query room(user: User, db: State, post_id: Text, also: Int = 1) -> Room {
   summons = db.summons(user, post_id)
   post_count = db.post_count(summons.thread_id)
   if not 1 <= also <= post_count { fail calls.not_found("There's no such post.") }
-  first_nearby = max(2, db.visible_post(user, post_id).number - posts_per_page / 2)
-  var posts = db.visible_posts(user, summons.thread_id, first_nearby)
+  here = Venue.jury_room(post_id)
+  first_nearby = max(2, db.visible_post(user, here, post_id).number - posts_per_page / 2)
+  var posts = db.visible_posts(user, here, summons.thread_id, first_nearby)
   for number in [1, also] {
     if posts.any(post => post.number == number) { continue }
-    posts.push(db.visible_post_at(user, summons.thread_id, number))
+    posts.push(db.visible_post_at(user, here, summons.thread_id, number))
   }
 
   posts.sort_by(post => post.number)
@@ -42,7 +43,7 @@ export query room(user: User, db: State, post_id: Text, also: Int = 1) -> Room {
     summons,
     complaints: db.complaints(user, post_id),
     answer: db.answer_for_juror(user, post_id),
-    posts: posts.map(post => db.as_evidence(user, post_id, post)),
+    posts,
     post_count,
     withdrawn_title: db.withdrawn_title(user, post_id),
   }

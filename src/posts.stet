@@ -15,14 +15,16 @@ export query in_thread(user: User, db: State, thread_id: Text, page: Int = 1) ->
   if not 1 <= page <= paging.page_of(post_count) { fail calls.not_found("There's no such page.") }
   Conversation {
     title,
-    posts: db.visible_posts(user, thread_id, paging.first_post_on(page)),
+    posts: db.visible_posts(user, :forum, thread_id, paging.first_post_on(page)),
     post_count,
     my_case: db.own_case_in(user, thread_id),
   }
 }
 
 // What a reply that quotes this post would show.
-export query quote(user: User, db: State, post_id: Text) -> Quote { db.quote_of(user, post_id) }
+export query quote(user: User, db: State, post_id: Text) -> Quote {
+  db.quote_of(user, :forum, post_id)
+}
 
 export mutation mark_read(edit db: State, edit tx: Tx, post_id: Text) { db.mark_read(tx, post_id) }
 

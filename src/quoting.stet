@@ -14,19 +14,19 @@ pub data Quote {
   is_withdrawn: Bool,
 }
 
-pub fn State.quote_of(self, user: User, id: Str) -> Quote {
-  claim if succeeds { @is_quote_of(result, id, @is_readable_by(user.id, id)) }
+pub fn State.quote_of(self, user: User, venue: Venue, id: Str) -> Quote {
+  claim if succeeds {
+    @is_quote_of(result, id, @is_readable_by(user.id, venue, id))
+  }
 
-  post = @post(id)
-  (is_hidden, is_withdrawn) = (@verdict_on(id) is some(:hide), @withdrawals.has(id))
-  may_read = post.author_id == user.id or not (is_hidden or is_withdrawn)
+  (post, standing) = (@post(id), @standing_of(id))
   Quote {
     thread_id: post.thread_id,
     number: post.number,
     author: @name_of(post.author_id),
-    words: if may_read { excerpt(post.body) } else { none },
-    is_hidden,
-    is_withdrawn,
+    words: if @may_read(user, venue, post, standing) { excerpt(post.body) } else { none },
+    is_hidden: standing.is_hidden,
+    is_withdrawn: standing.is_withdrawn,
   }
 }
 

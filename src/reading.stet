@@ -38,20 +38,19 @@ pub data VisiblePost {
   may_withdraw: Bool,
 }
 
-pub fn State.visible_post(self, user: User, id: Str) -> VisiblePost {
+pub fn State.visible_post(self, user: User, venue: Venue, id: Str) -> VisiblePost {
   claim if succeeds and @posts.row(id) is some(saved) {
-    is_down = @cases.row(id)?.outcome?.verdict is some(:hide) or @withdrawals.row(id) is not none
-    if is_down and saved.author_id != user.id {
-      result.body is none
-    } else {
+    if @is_readable_by(user.id, venue, id) {
       result.body == saved.body
+    } else {
+      result.body is none
     }
   }
 
   claim if succeeds and @posts.row(id) is some(saved) {
     if result.body is not none and saved.quoted_id is some(quoted_id) {
       result.quote is some(quote)
-        and @is_quote_of(quote, quoted_id, @is_readable_by(user.id, quoted_id))
+        and @is_quote_of(quote, quoted_id, @is_readable_by(user.id, venue, quoted_id))
     } else {
       result.quote is none
     }
@@ -59,9 +58,8 @@ pub fn State.visible_post(self, user: User, id: Str) -> VisiblePost {
 
   claim if succeeds and result.my_answer is not none { @posts.row(id)?.author_id == user.id }
 
-  post = @post(id)
-  (is_mine, is_withdrawn) = (post.author_id == user.id, @withdrawals.has(id))
-  is_up = not is_withdrawn and @verdict_on(id) is not some(:hide)
+  (post, standing) = (@post(id), @standing_of(id))
+  (is_mine, has_words) = (post.author_id == user.id, @may_read(user, venue, post, standing))
   VisiblePost {
     id,
     thread_id: post.thread_id,
@@ -69,17 +67,17 @@ pub fn State.visible_post(self, user: User, id: Str) -> VisiblePost {
     author: @name_of(post.author_id),
     is_mine,
     written_at: post.written_at,
-    quote: if is_mine or is_up {
-      post.quoted_id.map(quoted_id => @quote_of(user, quoted_id))
+    quote: if has_words {
+      post.quoted_id.map(quoted_id => @quote_of(user, venue, quoted_id))
     } else {
       none
     },
-    body: if is_mine or is_up { post.body } else { none },
+    body: if has_words { post.body } else { none },
     review: @review(id, is_author: is_mine, is_flagger: @flags.has((id, user.id))),
     my_answer: if is_mine { @answers.get(id) } else { none },
     is_unread: not is_mine and post.number > (@bookmarks.get((user.id, post.thread_id)) else 0),
     is_edited: post.is_edited,
-    is_withdrawn,
+    is_withdrawn: standing.is_withdrawn,
     may_edit: @edit_refusal(user.id, id, post) is none,
     may_flag: @flag_refusal(user.id, id, post) is none,
     may_withdraw: @withdrawal_refusal(user.id, id, post) is none,
@@ -87,18 +85,30 @@ pub fn State.visible_post(self, user: User, id: Str) -> VisiblePost {
 }
 
 // Up to a page of a thread's posts, in order, starting with the one whose number is `first`.
-pub fn State.visible_posts(self, user: User, thread_id: Str, first: Int) -> List<VisiblePost> {
+pub fn State.visible_posts(
+  self,
+  user: User,
+  venue: Venue,
+  thread_id: Str,
+  first: Int,
+) -> List<VisiblePost> {
   // A thread has no limit, but a request's memory does.
   claim if succeeds { result.size <= 100 }
 
   onward = @posts.all_by(it => it.place).under(thread_id).from((thread_id, first))
-  onward.limit(posts_per_page).keys().map(id => @visible_post(user, id))
+  onward.limit(posts_per_page).keys().map(id => @visible_post(user, venue, id))
 }
 
-pub fn State.visible_post_at(self, user: User, thread_id: Str, number: Int) -> VisiblePost {
+pub fn State.visible_post_at(
+  self,
+  user: User,
+  venue: Venue,
+  thread_id: Str,
+  number: Int,
+) -> VisiblePost {
   [id] = @posts.all_with_key(it => it.place, (thread_id, number)).keys()
     else panic("a thread has one post for each number up to its count")
-  @visible_post(user, id)
+  @visible_post(user, venue, id)
 }
 
 // Returns the id of the post's thread, and its number there.

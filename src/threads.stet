@@ -42,7 +42,7 @@ fn has_words(db: State, user: User, id: Str, words: SearchWords) -> Bool {
   var missing = missing_from(db.title_of(id), words)
   for page in 1..=paging.page_of(db.post_count(id)) {
     if missing.is_empty() { break }
-    posts = db.visible_posts(user, id, paging.first_post_on(page))
+    posts = db.visible_posts(user, :forum, id, paging.first_post_on(page))
     missing = missing_from(posts.map(post => Text(post.body else "")).join(" "), missing)
   }
 
@@ -55,8 +55,8 @@ fn missing_from(text: Str, words: [Text]) -> List<Text> {
 }
 
 fn summary(db: State, user: User, id: Str) -> Summary {
-  posts = db.visible_posts(user, id, 1)
-  (first, last) = (posts[0], db.visible_post_at(user, id, db.post_count(id)))
+  posts = db.visible_posts(user, :forum, id, 1)
+  (first, last) = (posts[0], db.visible_post_at(user, :forum, id, db.post_count(id)))
   (unread, first_unread) = db.unread_in(user, id)
   var writers = List<Text>()
   for post in posts {
