@@ -18,7 +18,7 @@ pub LogEntry is fields.Fields
 
 // The cases that have ended, with the newest first.
 pub fn State.log(self) -> List<LogEntry> {
-  @cases.all_by(it => it.settled).reversed().to_list().filter_map(((post_id, case)) => {
+  @cases.all_by(it => it.ended).reversed().to_list().filter_map(((post_id, case)) => {
     outcome = try case.outcome
     LogEntry {
       post_id,

@@ -68,12 +68,12 @@ pub fn State.answer_for_juror(self, user: User, post_id: Str) -> Answer? {
 
 // This doesn't say how the turns are spread, or a steward could find out a member's by giving them
 // one more.
-pub data Rotation { own_turns: Int, total_turns: Int, members: Int }
+pub data DutyFigures { own_turns: Int, total_turns: Int, members: Int }
 
 // Open cases are left out, or anyone who watched these figures could tell when a post is flagged.
-pub fn State.rotation(self, user: User) -> Rotation {
-  ended = @cases.all_by(it => it.settled).keys()
-  Rotation {
+pub fn State.duty_figures(self, user: User) -> DutyFigures {
+  ended = @cases.all_by(it => it.ended).keys()
+  DutyFigures {
     own_turns: ended.count(post_id => @holds_seat(user.id, post_id)),
     total_turns: ended.sum(post_id => @jurors_on(post_id)),
     members: @past_and_present().size,

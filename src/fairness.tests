@@ -84,7 +84,7 @@ fn Model.accepts(self, step: Step, member: Str, post: ModelPost, now: Moment) ->
   }
 }
 
-fn ModelPost.end_wait(edit self, member: Str, status: SeatStatus) {
+fn ModelPost.change_waiting_seat(edit self, member: Str, status: SeatStatus) {
   for edit seat in @seats {
     if seat.juror == member and seat.status is :waiting { seat.status = status }
   }
@@ -104,7 +104,7 @@ fn take_step(edit db: State, edit tx: Tx, edit model: Model, step: Step, member:
       db.flag(edit tx, id, Seen.of(db.post(id).body), reason, "")
       if model.posts[at].flags.is_empty() { model.posts[at].first_reason = reason }
       model.posts[at].flags.push((member, tx.now))
-      model.posts[at].end_wait(member, :stepped_aside)
+      model.posts[at].change_waiting_seat(member, :stepped_aside)
     }
     :answer => {
       db.answer(edit tx, id, "Sorry.")
@@ -116,15 +116,15 @@ fn take_step(edit db: State, edit tx: Tx, edit model: Model, step: Step, member:
     }
     :vote(verdict) => {
       db.vote(edit tx, id, verdict)
-      model.posts[at].end_wait(member, :voted(verdict))
+      model.posts[at].change_waiting_seat(member, :voted(verdict))
     }
     :step_aside => {
       db.step_aside(edit tx, id)
-      model.posts[at].end_wait(member, :stepped_aside)
+      model.posts[at].change_waiting_seat(member, :stepped_aside)
     }
     :replace => {
       db.replace_juror(edit tx, id, db.own_seat(member, id).number)
-      model.posts[at].end_wait(member, :replaced)
+      model.posts[at].change_waiting_seat(member, :replaced)
       _ = model.away.add(member)
     }
     :set_away(is_away) => {

@@ -4,11 +4,12 @@ import server/backend { Tx, User }
 import ../share/paging { posts_per_page }
 import ../share/terms { Verdict }
 import ./rows { Answer, Title }
-import ./state { Complaint, Rotation, State, Summons, Venue, VisiblePost }
+import ./state { Complaint, DutyFigures, State, Summons, Venue, VisiblePost }
 
 export query my_duty(user: User, db: State) -> List<Summons> { db.summonses(user) }
 
-export query rotation(user: User, db: State) -> Rotation { db.rotation(user) }
+// This keeps its old name, which is part of its address.
+export query rotation(user: User, db: State) -> DutyFigures { db.duty_figures(user) }
 
 export mutation set_away(edit db: State, edit tx: Tx, is_away: Bool) {
   db.set_away(edit tx, is_away)

@@ -6,7 +6,7 @@ import ../share/terms { Verdict }
 import ./jury
 import ./main { play }
 import ./people
-import ./state { Rotation }
+import ./state { DutyFigures }
 import ./steward
 import ./town {
   Town, answer, flag, is_juror, refusal, reply, start_thread, town, town_with_case, vote, withdraw,
@@ -239,7 +239,7 @@ test "the figures on jury duty don't show who sat on a jury" {
     for juror in jurors[..2] { juror.send(vote(cast.insult, :hide)) }
     (alone, returning) = single_out(admin, lever, () => admin.send(Server.jury.rotation()))
     for figures in alone + returning {
-      expect figures == Rotation { own_turns: 0, total_turns: 3, members: 8 }
+      expect figures == DutyFigures { own_turns: 0, total_turns: 3, members: 8 }
     }
   })
 }
@@ -270,7 +270,7 @@ fn probe_turns(suspect: Str) -> List<Text> {
   expect is_juror(signed_in(suspect), throwaway)
   for reader in [admin, sam] {
     expect reader.send(Server.jury.rotation())
-      == Rotation { own_turns: 0, total_turns: 4, members: 6 }
+      == DutyFigures { own_turns: 0, total_turns: 4, members: 6 }
   }
 
   [admin, sam].map(reader => reader.post_call(Server.jury.rotation()).body)

@@ -119,6 +119,7 @@ pub data Case {
 pub fn Case.is_waiting(self, now: Moment) -> Bool { @waits_until is some(end) and now < end }
 
 // A case that ended because its post was withdrawn has no verdict, and no votes against one.
+// `settled_at` is when it ended either way, and keeps that name because it's saved.
 pub data Outcome { verdict: Verdict?, votes_against: Int, settled_at: Moment }
 
 pub fn Outcome.ending(self) -> Ending {
@@ -132,14 +133,14 @@ pub fn Outcome.ending(self) -> Ending {
 pub data CaseIndexes {
   open_since: store.Index<Moment>,
   open_in_thread: store.Index<Text>,
-  settled: store.Index<Moment>,
+  ended: store.Index<Moment>,
   wait_ends: store.Due,
 }
 
 pub CaseIndexes is store.Indexes<Text, Case> {
   fn add_keys(edit self, _post_id: Text, case: Case) {
     if case.outcome is some(outcome) {
-      @settled.add(outcome.settled_at)
+      @ended.add(outcome.settled_at)
     } else {
       @open_since.add(case.opened_at)
       @open_in_thread.add(case.thread_id)

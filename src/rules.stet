@@ -365,7 +365,7 @@ fn two_votes_settle(before: State, after: State) -> Bool {
   })
 }
 
-fn settled_is_for_good(before: State, after: State) -> Bool {
+fn endings_are_final(before: State, after: State) -> Bool {
   after.cases.all_old_rows(before.cases, case => case.outcome is none)
     and after.seats.all_changes(
       before.seats,

@@ -22,6 +22,7 @@ part roster
 part rules
 part secrecy
 part surveying
+part telling
 part voting
 part withdrawing
 
@@ -268,8 +269,10 @@ pub State is saved_state.Stored {
       tx.keeps_rule("two matching votes settle the case", two_votes_settle(before, after))
     proved require kept_settling
 
-    kept_outcomes =
-      tx.keeps_rule("a settled case and its jury never change", settled_is_for_good(before, after))
+    kept_outcomes = tx.keeps_rule(
+      "once a case has ended, it and its jury never change",
+      endings_are_final(before, after),
+    )
     proved require kept_outcomes
   }
 }

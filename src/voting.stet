@@ -34,18 +34,6 @@ fn State.announce(self, edit tx: Tx, post_id: Str, verdict: Verdict) {
   @tell_flaggers(edit tx, post_id, :flag_settled)
 }
 
-fn State.tell_flaggers(self, edit tx: Tx, post_id: Str, occasion: notices.Occasion) {
-  for (_, flagger_id) in @flags.all().under(post_id).keys() {
-    notices.queue(edit tx, flagger_id, occasion, post_id)
-  }
-}
-
-fn State.tell_jurors(self, edit tx: Tx, post_id: Str, occasion: notices.Occasion) {
-  for (_, juror_id) in @seats.all_with_key(it => it.held_for, post_id).keys() {
-    notices.queue(edit tx, juror_id, occasion, post_id)
-  }
-}
-
 spec fn State.awaits_vote(self, member_id: Str, post_id: Str, now: Moment) -> Bool {
   @cases.row(post_id) is some(case)
     and case.outcome is none

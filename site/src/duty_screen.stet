@@ -2,7 +2,7 @@
 import icons { Icon }
 import ../../src/account { Me }
 import ../../src/jury
-import ../../src/state { Rotation, Summons }
+import ../../src/state { DutyFigures, Summons }
 import ./calls_to_serve { CallsToServe }
 import ./layout { MemberLayout }
 import ./ending_badge { EndingBadge }
@@ -10,7 +10,7 @@ import ./ending_badge { EndingBadge }
 view DutyScreen() at "/jury" in MemberLayout {
   live me = await Server.account.me()
   live duty = await Server.jury.my_duty()
-  live rotation = await Server.jury.rotation()
+  live figures = await Server.jury.rotation()
   live past = @duty.filter(summons => not summons.needs_vote).reversed()
 
   <title>"Your jury duty"</title>
@@ -35,7 +35,7 @@ view DutyScreen() at "/jury" in MemberLayout {
       }
     </div>
     <aside class="stack">
-      <Turns rotation={@rotation}/>
+      <Turns figures={@figures}/>
       if @me.is_admitted or @me.role is not :member { <Availability me={@me}/> }
     </aside>
   </div>
@@ -72,13 +72,13 @@ view PastCase(summons: Summons) {
   </li>
 }
 
-view Turns(rotation: Rotation) {
+view Turns(figures: DutyFigures) {
   <div class="card stack">
     <h2>"How duty is shared"</h2>
     <ul class="list" aria-label="Turns served">
-      <li><div>"Your turns"</div><b>{rotation.own_turns.with_commas()}</b></li>
-      <li><div>"Everyone's turns"</div><b>{rotation.total_turns.with_commas()}</b></li>
-      <li><div>"Members"</div><b>{rotation.members.with_commas()}</b></li>
+      <li><div>"Your turns"</div><b>{figures.own_turns.with_commas()}</b></li>
+      <li><div>"Everyone's turns"</div><b>{figures.total_turns.with_commas()}</b></li>
+      <li><div>"Members"</div><b>{figures.members.with_commas()}</b></li>
     </ul>
     <small class="muted">
       "Those with the fewest turns are called first. This counts cases that have ended, and admitted members, past and present."
