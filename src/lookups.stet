@@ -9,6 +9,9 @@ fn State.post(self, id: Str) -> Post {
   @posts.get(id) else fail calls.not_found("There's no such post.")
 }
 
+// For an id that was saved, and not one that a caller sent.
+fn State.known_post(self, id: Str) -> Post { @posts.get(id) else panic("a post is never deleted") }
+
 fn State.case(self, post_id: Str) -> Case {
   @cases.get(post_id) else fail calls.not_found("There's no such case.")
 }

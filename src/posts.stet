@@ -21,9 +21,8 @@ export query in_thread(user: User, db: State, thread_id: Text, page: Int = 1) ->
   }
 }
 
-// What a reply that quotes this post would show.
 export query quote(user: User, db: State, post_id: Text) -> Quote {
-  db.quote_of(user, :forum, post_id)
+  db.preview_quote(user, post_id)
 }
 
 export mutation mark_read(edit db: State, edit tx: Tx, post_id: Text) { db.mark_read(tx, post_id) }

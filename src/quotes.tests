@@ -99,6 +99,7 @@ test "a quote from another thread, or of a post that doesn't exist, is refused" 
         and e.message == "You can only quote a post from this thread."
     }
 
+    expect cast.fay.send(Server.posts.quote("none")) fails e and e.kind is :not_found
     expect cast.fay.send(Server.posts.in_thread(bins.thread_id)).post_count == 1
     _ = quote(cast.fay, bins, "Look.")
     expect cast.fay.send(Server.posts.in_thread(bins.thread_id)).post_count == 2

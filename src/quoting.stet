@@ -14,12 +14,20 @@ pub data Quote {
   is_withdrawn: Bool,
 }
 
-pub fn State.quote_of(self, user: User, venue: Venue, id: Str) -> Quote {
+// What a reply that quotes this post would show.
+pub fn State.preview_quote(self, user: User, id: Str) -> Quote {
   claim if succeeds {
-    @is_quote_of(result, id, @is_readable_by(user.id, venue, id))
+    @is_quote_of(result, id, @is_readable_by(user.id, :forum, id))
   }
 
-  (post, standing) = (@post(id), @standing_of(id))
+  if not @posts.has(id) { fail calls.not_found("There's no such post.") }
+  @quote_of(user, :forum, id)
+}
+
+fn State.quote_of(self, user: User, venue: Venue, id: Str) -> Quote {
+  claim @is_quote_of(result, id, @is_readable_by(user.id, venue, id))
+
+  (post, standing) = (@known_post(id), @standing_of(id))
   Quote {
     thread_id: post.thread_id,
     number: post.number,

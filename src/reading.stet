@@ -39,7 +39,7 @@ pub data VisiblePost {
 }
 
 pub fn State.visible_post(self, user: User, venue: Venue, id: Str) -> VisiblePost {
-  claim if succeeds and @posts.row(id) is some(saved) {
+  claim if @posts.row(id) is some(saved) {
     if @is_readable_by(user.id, venue, id) {
       result.body == saved.body
     } else {
@@ -47,7 +47,7 @@ pub fn State.visible_post(self, user: User, venue: Venue, id: Str) -> VisiblePos
     }
   }
 
-  claim if succeeds and @posts.row(id) is some(saved) {
+  claim if @posts.row(id) is some(saved) {
     if result.body is not none and saved.quoted_id is some(quoted_id) {
       result.quote is some(quote)
         and @is_quote_of(quote, quoted_id, @is_readable_by(user.id, venue, quoted_id))
@@ -56,9 +56,9 @@ pub fn State.visible_post(self, user: User, venue: Venue, id: Str) -> VisiblePos
     }
   }
 
-  claim if succeeds and result.my_answer is not none { @posts.row(id)?.author_id == user.id }
+  claim if result.my_answer is not none { @posts.row(id)?.author_id == user.id }
 
-  (post, standing) = (@post(id), @standing_of(id))
+  (post, standing) = (@known_post(id), @standing_of(id))
   (is_mine, has_words) = (post.author_id == user.id, @may_read(user, venue, post, standing))
   VisiblePost {
     id,
@@ -93,7 +93,7 @@ pub fn State.visible_posts(
   first: Int,
 ) -> List<VisiblePost> {
   // A thread has no limit, but a request's memory does.
-  claim if succeeds { result.size <= 100 }
+  claim result.size <= 100
 
   onward = @posts.all_by(it => it.place).under(thread_id).from((thread_id, first))
   onward.limit(posts_per_page).keys().map(id => @visible_post(user, venue, id))
@@ -113,7 +113,7 @@ pub fn State.visible_post_at(
 
 // Returns the id of the post's thread, and its number there.
 pub fn State.place_of(self, post_id: Str) -> (Text, Int) {
-  post = @posts.get(post_id) else panic("a post is never deleted")
+  post = @known_post(post_id)
   (post.thread_id, post.number)
 }
 
