@@ -71,7 +71,7 @@ These secrets are proved of the functions that show posts, quotes, titles and th
 - **Which invitations work.** src/invitations.tests compares random histories of invitations, roles and disablings with a plain model.
 - **Which new names are refused, and how a name is drawn.** src/names.tests tries every direction mark and every pair of scripts. test/drawn_names.py reads where Chromium puts each letter, on each screen.
 - **That a backlog holds nobody up.** test/backlog.py times the built server with 800 accounts and 4,000 open cases, and slow/backlogs.py tries other kinds of that size.
-- **That data from earlier releases still opens.** The test/old_*.py scripts and test/drawn_names.py start the server on some.
+- **That data from earlier releases still opens.** The test/data_before_*.py scripts and test/drawn_names.py start the server on some.
 - **Everything else,** including the page, which posts are on each page, what the log shows, the mail and the timer that sends it when a wait ends, the limit on flags and the drawing of lots. Scenes cover races, stale screens, lost replies, crashes and restarts.
 
 ## Limits

@@ -9,7 +9,9 @@ import tempfile
 from pathlib import Path
 
 sys.path.insert(0, str(Path(__file__).parents[1] / "test"))
-from flood import CASES, flag_each_other, ids_of, in_parallel, invite, join_crowd, server_on_copy_of, start_thread, timed
+from backlog_helpers import (
+    CASES, flag_each_other, ids_of, in_parallel, join_crowd, server_on_copy_of, start_thread, timed,
+)
 from served import Member, server_in
 
 QUERIES = ["jury/my_duty", "jury/rotation", "outcomes/log", "outcomes/mine", "threads/list"]
@@ -54,7 +56,7 @@ def where_all_have_written(crowd):
 
 def time_calls(log, seats):
     admin, jo = Member().sign_in("admin"), Member().join("jo", log)
-    [jo_id], kims_code = ids_of(admin, "jo"), invite(admin, "kim", log)
+    [jo_id], kims_code = ids_of(admin, "jo"), admin.invite("kim", log)
     timed(admin, "steward/desk")
     timed(admin, "people/admit", id=jo_id)
     timed(Member(), "reset/set_password", code=kims_code, password="a-password")

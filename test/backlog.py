@@ -2,16 +2,16 @@
 """Admits people to the built server while 4,000 cases have empty seats, and nobody else is admitted."""
 import tempfile
 
-from browser import CHROMIUM, open_tab
-from flood import (
-    CASES, flag_each_other, ids_of, in_parallel, in_time, invite, join_crowd, server_on_copy_of, start_thread, timed,
+from backlog_helpers import (
+    CASES, flag_each_other, ids_of, in_parallel, in_time, join_crowd, server_on_copy_of, start_thread, timed,
 )
+from browser import CHROMIUM, open_tab
 from served import Member, server_in
 
 
 def try_backlog(log, is_crowd_disabled):
     admin, jo, lu = Member().sign_in("admin"), Member().join("jo", log), Member().join("lu", log)
-    [jo_id], [lu_id], kims_code = ids_of(admin, "jo"), ids_of(admin, "lu"), invite(admin, "kim", log)
+    [jo_id], [lu_id], kims_code = ids_of(admin, "jo"), ids_of(admin, "lu"), admin.invite("kim", log)
     if is_crowd_disabled:
         in_parallel(lambda id: admin.call("people/set_disabled", id=id, is_disabled=True), ids_of(admin, "crowd"))
 

@@ -5,12 +5,8 @@ The page's text has a name's letters in their saved order, so this goes by where
 The data was saved when a name could have direction marks. In it, a stranger has written #3 of the
 only thread and quoted it in #4, and Jo is on the jury for that.
 """
-import shutil
-import tempfile
-from pathlib import Path
-
 from browser import open_tab, skip_without_chromium
-from served import Member, server_in
+from served import Member, server_on_archive
 
 STRANGER = "\u200fy\u200fa\u200fF"
 
@@ -93,11 +89,9 @@ def try_every_screen(tab, owner, name):
 
 
 skip_without_chromium()
-with tempfile.TemporaryDirectory() as folder:
-    shutil.unpack_archive(Path(__file__).with_name("before_sender_and_name_checks.tar.gz"), folder)
-    with server_in(folder) as log, open_tab() as tab:
-        try_saved_quote(tab)
-        for login, name in SAVED_NAMES.items():
-            try_every_screen(tab, Member().sign_in(login), name)
-        for number, name in enumerate(NEW_NAMES):
-            try_every_screen(tab, Member().join(f"new-{number}", log, shown_as=name), name)
+with server_on_archive("before_sender_and_name_checks") as log, open_tab() as tab:
+    try_saved_quote(tab)
+    for login, name in SAVED_NAMES.items():
+        try_every_screen(tab, Member().sign_in(login), name)
+    for number, name in enumerate(NEW_NAMES):
+        try_every_screen(tab, Member().join(f"new-{number}", log, shown_as=name), name)

@@ -4,7 +4,9 @@ import http.client
 import json
 import os
 import re
+import shutil
 import subprocess
+import tempfile
 import time
 from pathlib import Path
 
@@ -31,6 +33,15 @@ def server_in(folder):
         server.wait()
 
 
+@contextlib.contextmanager
+def server_on_archive(name):
+    """Starts it on the data in an archive in this folder, which an earlier release saved."""
+    with tempfile.TemporaryDirectory() as folder:
+        shutil.unpack_archive(Path(__file__).with_name(f"{name}.tar.gz"), folder)
+        with server_in(folder) as log:
+            yield log
+
+
 def wait_for(log, pattern):
     for _ in range(600):
         if found := re.search(pattern, log.read_text()):
@@ -52,6 +63,11 @@ class Member:
         code = wait_for(log, rf'to "{name}@example.com".*\n(?:.*\n)*?.*mail: +([\w-]{{14}})\n')[1]
         self.call("account/join", code=code, **details)
         return self
+
+    def invite(self, name, log):
+        """Gives the code in the link that's mailed."""
+        self.call("people/invite", name=name, email=f"{name}@example.com", role="member")
+        return wait_for(log, rf'to "{name}@example.com".*\n(?:.*\n)*?.*/reset#(\w+)')[1]
 
     def call(self, export, **arguments):
         status, body = self.post(export, arguments)

@@ -5,15 +5,12 @@ In it, Jo, Kim and Lu have kept Bo's "Seed swap" 2-1. Fay has then flagged Ann's
 as a personal attack, and the same three have been called.
 """
 import re
-import shutil
-import tempfile
 import time
-from pathlib import Path
 
-from served import Member, server_in, wait_for
+from served import Member, server_on_archive, wait_for
 
 
-def try_old_case(log):
+def try_open_case(log):
     ann, fay, jo, kim = [Member().sign_in(name) for name in ["ann", "fay", "jo", "kim"]]
 
     def mailed():
@@ -40,7 +37,5 @@ def try_old_case(log):
     assert mailed() == [(name, "A case has ended") for name in ["fay", "jo", "kim", "lu"]]
 
 
-with tempfile.TemporaryDirectory() as folder:
-    shutil.unpack_archive(Path(__file__).with_name("before_answers.tar.gz"), folder)
-    with server_in(folder) as log:
-        try_old_case(log)
+with server_on_archive("before_answers") as log:
+    try_open_case(log)

@@ -4,11 +4,7 @@
 Lu, Di and Ed sent them as admins. Lu was then disabled, Di made a steward, and Ed made a member.
 The server that saved them gave its links a hundred years, so that none is refused for its age.
 """
-import shutil
-import tempfile
-from pathlib import Path
-
-from served import Member, server_in
+from served import Member, server_on_archive
 
 CODES = {
     "Mo": "0664afec79834ddc7c0c8e5938382b6n",  # an admin, from Lu
@@ -57,8 +53,6 @@ def try_disabling_a_sender(admin, ids):
 
 
 for attempt in [try_links, try_restoring_senders, try_lowering_invitees, try_disabling_a_sender]:
-    with tempfile.TemporaryDirectory() as folder:
-        shutil.unpack_archive(Path(__file__).with_name("before_sender_and_name_checks.tar.gz"), folder)
-        with server_in(folder):
-            admin = Member().sign_in("admin")
-            attempt(admin, {person["name"]: person["id"] for person in admin.call("people/list")})
+    with server_on_archive("before_sender_and_name_checks"):
+        admin = Member().sign_in("admin")
+        attempt(admin, {person["name"]: person["id"] for person in admin.call("people/list")})

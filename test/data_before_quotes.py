@@ -3,16 +3,12 @@
 
 In it, Bo has started "Bike racks", and Ann has replied.
 """
-import shutil
-import tempfile
-from pathlib import Path
-
-from served import Member, server_in
+from served import Member, server_on_archive
 
 OLD_POSTS = [("bo", 1, "Where should they go?"), ("ann", 2, "Only fools ride bikes.")]
 
 
-def try_old_posts():
+def try_quoting():
     bo, fay = [Member().sign_in(name) for name in ["bo", "fay"]]
     [thread] = fay.call("threads/list")["threads"]
 
@@ -28,7 +24,5 @@ def try_old_posts():
     assert [(quote["author"], quote["number"], quote["words"]) for quote in quotes] == OLD_POSTS
 
 
-with tempfile.TemporaryDirectory() as folder:
-    shutil.unpack_archive(Path(__file__).with_name("before_quotes.tar.gz"), folder)
-    with server_in(folder):
-        try_old_posts()
+with server_on_archive("before_quotes"):
+    try_quoting()

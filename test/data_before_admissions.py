@@ -4,14 +4,10 @@
 In it, Fay has flagged Ann's post, and Jo and Kim are its jurors. The third seat is empty, since Lu
 is disabled. Mo and Nat have been invited, and haven't accepted.
 """
-import shutil
-import tempfile
-from pathlib import Path
-
-from served import Member, server_in, wait_for
+from served import Member, server_on_archive
 
 
-def try_old_data(log):
+def try_admissions(log):
     admin = Member().sign_in("admin")
 
     def record():
@@ -31,14 +27,10 @@ def try_old_data(log):
 
     # An old invitation doesn't say who sent it, but a new one to the same person does.
     admin.call("people/withdraw", id=ids["mo"])
-    admin.call("people/invite", name="nat", email="nat@example.com", role="member")
-    code = wait_for(log, r'to "nat@example.com".*\n(?:.*\n)*?.*/reset#(\w+)')[1]
-    Member().call("reset/set_password", code=code, password="a-password")
+    Member().call("reset/set_password", code=admin.invite("nat", log), password="a-password")
     assert Member().sign_in("nat").call("account/me")["is_on_roster"]
     assert record() == [("Admin", "admitted", "nat"), ("Admin", "enabled", "lu")]
 
 
-with tempfile.TemporaryDirectory() as folder:
-    shutil.unpack_archive(Path(__file__).with_name("before_admissions.tar.gz"), folder)
-    with server_in(folder) as log:
-        try_old_data(log)
+with server_on_archive("before_admissions") as log:
+    try_admissions(log)

@@ -6,7 +6,7 @@ import time
 from concurrent.futures import ThreadPoolExecutor
 from pathlib import Path
 
-from served import Member, server_in, wait_for
+from served import Member, server_in
 
 ACCOUNTS = 800
 FLAGS_EACH = 5
@@ -54,11 +54,6 @@ def server_on_copy_of(folder):
 
 def ids_of(admin, prefix):
     return [person["id"] for person in admin.call("people/list") if person["name"].startswith(prefix)]
-
-
-def invite(admin, name, log):
-    admin.call("people/invite", name=name, email=f"{name}@example.com", role="member")
-    return wait_for(log, rf'to "{name}@example.com".*\n(?:.*\n)*?.*/reset#(\w+)')[1]
 
 
 @contextlib.contextmanager
